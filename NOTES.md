@@ -1,0 +1,23 @@
+# Notes
+
+## Open questions about the spec
+- **What can a stray write hit?** Taken to be any byte of the heap's memory: payloads, headers,
+  footers, the directory and the free lists' links. The small fixed state beside it (the first block
+  of each free list, the patrol's position and the log) is trusted.
+- **What if damage is itself a valid record?** One such record is outvoted. Two that agree can't be
+  told from the truth by any vote. Headers and footers carry a 32-bit check of their contents and
+  position, so that doesn't happen by chance. It does if an old copy of the memory is written back,
+  or if someone forges records on purpose, and the rules below don't cover that.
+- **Does sealing have to take constant work too?** Taken to be yes. Finding where a lost span ends
+  means searching it, so the search is done a piece at a time. Nothing is allocated from the span
+  in the meantime.
+
+## Rules that must always hold
+1. No byte is ever given to two owners at once.
+2. The heap never changes a live block's payload, whatever it's repairing or sealing.
+3. Damage to any one of a block's three records is repaired exactly when the block is next examined.
+4. A span without two agreeing records is sealed, and is never allocated again. Its healthy
+   neighbors aren't sealed with it.
+5. No damage makes a call crash or hang, and the work for each block doesn't grow with the heap.
+6. A full patrol makes all free memory that isn't sealed available again.
+7. The log says what was repaired and what was sealed, and never passes one off as the other.

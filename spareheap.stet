@@ -1,0 +1,3 @@
+// An allocator that survives stray writes.
+
+pub module
