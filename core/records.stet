@@ -1,0 +1,96 @@
+// How a block's description is written down.
+//
+// Memory is counted in granules of 32 bytes. A description has a 32-bit summary, with the size in
+// the upper 30 bits and the state in the lower two. The start isn't stored, since a record's
+// position gives it, but it's mixed in so that a record means nothing anywhere else.
+//
+//   a header or a footer   64 bits: a check of the start and the summary, and then the summary
+//   a directory entry      32 bits: the summary, with its size scrambled by the start
+//   a signpost             32 bits: the number of granules back to the block's start, and two zeros
+//
+// A directory cell holds an entry or a signpost, or else zero.
+
+pub const max_granules = (1 << 30) - 1
+
+// A position or a size, in granules.
+pub type Granule = Int where 0 <= it <= max_granules
+
+pub type State = free | live | sealed
+
+pub data Description { start: Granule, size: Granule, state: State }
+  where size >= 1, start + size <= max_granules
+
+pub fn Description.end(self) -> Granule { @start + @size }
+
+// Returns the word for a block's header and footer.
+pub fn to_tag(block: Description) -> u64 {
+  summary = to_summary(block)
+  (u64(mix(block.start, summary)) << 32) | u64(summary)
+}
+
+// Reads the header of the block at `start`, or a footer that's expected to be that block's.
+pub fn from_tag(tag: u64, start: Granule) -> Description? {
+  summary = u32.wrap(tag)
+  if tag >> 32 != mix(start, summary) { return none }
+  from_summary(summary, start)
+}
+
+// Returns the size that a footer gives, unchecked, since checking it needs the block's start.
+pub fn size_in_tag(tag: u64) -> Granule { Int(u32.wrap(tag) >> 2) }
+
+pub fn to_entry(block: Description) -> u32 { to_summary(block) ^ scramble(block.start) }
+
+pub fn from_entry(cell: u32, start: Granule) -> Description? {
+  from_summary(cell ^ scramble(start), start)
+}
+
+pub fn to_signpost(distance: Granule) -> u32 { u32(distance) << 2 }
+
+pub fn from_signpost(cell: u32) -> Granule? {
+  if cell & 3 == 0 { Int(cell >> 2) } else { none }
+}
+
+fn to_summary(block: Description) -> u32 {
+  code: u32 = match block.state {
+    :free => 1
+    :live => 2
+    :sealed => 3
+  }
+
+  (u32(block.size) << 2) | code
+}
+
+fn from_summary(summary: u32, start: Granule) -> Description? {
+  size = Int(summary >> 2)
+  if size == 0 or start + size > max_granules { return none }
+  state: State = match summary & 3 {
+    1 => :free
+    2 => :live
+    3 => :sealed
+    else => return none
+  }
+
+  Description { start, size, state }
+}
+
+// Multiplying spreads any change over the result, so the same bit flipped in a header and in its
+// footer doesn't make two valid records.
+fn mix(start: Granule, summary: u32) -> u32 {
+  u32((((u64(start + 1) << 32) | u64(summary)) *% 0x9e37_79b9_7f4a_7c15) >> 32)
+}
+
+// The state's bits are left alone, so that they tell an entry from a signpost.
+fn scramble(start: Granule) -> u32 { mix(start, 0) & 0xffff_fffc }
+
+// What's written can be read back.
+pub proof fn records_read_back(block: Description, distance: Granule) {
+  claim from_tag(to_tag(block), block.start) == block
+  claim size_in_tag(to_tag(block)) == block.size
+  claim from_entry(to_entry(block), block.start) == block
+  claim from_signpost(to_signpost(distance)) == distance
+}
+
+// A directory cell can't be read both as an entry and as a signpost.
+pub proof fn cells_are_unambiguous(cell: u32, start: Granule) {
+  claim from_entry(cell, start) is none or from_signpost(cell) is none
+}
