@@ -1,0 +1,125 @@
+// The heap's memory, and the vote that reads a block's description out of it.
+//
+//   | directory: a cell for each granule | header, payload, footer | header, payload, footer | …
+//
+// A block's directory entry is in the cell of its first granule. If it has more granules, the cell
+// of the last holds a signpost, so that it can be found from its end even if its footer is damaged.
+// A signpost only says where to look, and has no vote.
+//
+// The directory comes first, so that writing past the end of a payload leads away from it.
+
+import ./records { Description, Granule }
+
+pub const granule_size = 32
+pub const tag_size = 8
+pub const cell_size = 4
+
+pub table Record {
+  header
+  footer
+  directory
+}
+
+// Any of the bytes may change between two calls, so nothing that's read from them is trusted.
+pub type Region { memory: List<u8>, pub readonly granules: Granule, first_header: Size }
+  where first_header >= granules * cell_size, memory.size == first_header + granules * granule_size
+
+pub fn Region.new(granules: Granule) -> Region {
+  first_header = (granules * cell_size).round_up(granule_size)
+  memory = List.filled(first_header + granules * granule_size, u8(0))
+  Region { memory, granules, first_header }
+}
+
+pub fn Region.bytes(self) -> edit [u8] { @memory[..] }
+
+pub fn Region.holds(self, block: Description) -> Bool { block.end() <= @granules }
+
+// Returns the byte offset at which a granule starts.
+pub fn Region.offset_of(self, granule: Granule) -> Size { @first_header + granule * granule_size }
+
+pub fn Region.record_offset(self, block: Description, record: Record) -> Size {
+  match record {
+    :header => @offset_of(block.start)
+    :footer => @offset_of(block.end()) - tag_size
+    :directory => block.start * cell_size
+  }
+}
+
+// Writes all three of a block's records.
+pub fn Region.write(edit self, block: Description) {
+  require @holds(block)
+
+  tag = records.to_tag(block)
+  @memory.store_le64(@record_offset(block, :header), tag)
+  @memory.store_le64(@record_offset(block, :footer), tag)
+
+  // In a block of one granule, the entry takes the signpost's place.
+  @memory.store_le32((block.end() - 1) * cell_size, records.to_signpost(block.size - 1))
+  @memory.store_le32(@record_offset(block, :directory), records.to_entry(block))
+}
+
+// Returns whether one of a block's records is exactly as `write` leaves it.
+pub fn Region.is_intact(self, block: Description, record: Record) -> Bool {
+  require @holds(block)
+
+  offset = @record_offset(block, record)
+  match record {
+    :header | :footer => @memory.load_le64(offset) == records.to_tag(block)
+    :directory => @cell(block.start) == records.to_entry(block)
+      and (block.size == 1 or @cell(block.end() - 1) == records.to_signpost(block.size - 1))
+  }
+}
+
+// Returns the description that two records agree on, for a block that starts at this granule.
+pub fn Region.vote(self, start: Granule) -> Description? {
+  require start < @granules
+  claim if result is some(block) { block.start == start and @holds(block) }
+
+  by_header = @read_header(start)
+  by_entry = @read_entry(start)
+  if by_header == by_entry { return by_header }
+
+  // They may disagree on where the footer is, so each gets to look for its own.
+  match (@if_footer_agrees(by_header), @if_footer_agrees(by_entry)) {
+    (some(first), some(second)) => @break_tie(first, second)
+    (some(block), none) | (none, some(block)) => block
+    (none, none) => none
+  }
+}
+
+// Two footers were found, so one is really part of a payload. The directory has no entry for the
+// place after that one, since it's in the middle of a block.
+fn Region.break_tie(self, first: Description, second: Description) -> Description? {
+  first_is_whole = @directory_shows_boundary(first.end())
+  if first_is_whole == @directory_shows_boundary(second.end()) { return none }
+  if first_is_whole { first } else { second }
+}
+
+fn Region.directory_shows_boundary(self, granule: Granule) -> Bool {
+  granule >= @granules or @read_entry(granule) is not none
+}
+
+fn Region.if_footer_agrees(self, candidate: Description?) -> Description? {
+  block = try candidate
+  if @holds(block) and @is_intact(block, :footer) { block } else { none }
+}
+
+fn Region.read_header(self, start: Granule) -> Description? {
+  require start < @granules
+
+  block = try records.from_tag(@memory.load_le64(@offset_of(start)), start)
+  if @holds(block) { block } else { none }
+}
+
+fn Region.read_entry(self, start: Granule) -> Description? {
+  require start < @granules
+
+  block = try records.from_entry(@cell(start), start)
+  if @holds(block) { block } else { none }
+}
+
+fn Region.cell(self, granule: Granule) -> u32 {
+  require granule < @granules
+
+  @memory.load_le32(granule * cell_size)
+}
