@@ -20,6 +20,13 @@ pub table Record {
   directory
 }
 
+// The part of the heap's memory that lies between a header and a footer, in bytes.
+pub data Block { offset: Size, size: Size }
+
+Block is Shown {
+  fn text(self) -> Text { "{@size} bytes at {@offset}" }
+}
+
 // Any of the bytes may change between two calls, so nothing that's read from them is trusted.
 pub type Region { memory: List<u8>, pub readonly granules: Granule, first_header: Size }
   where first_header >= granules * cell_size, memory.size == first_header + granules * granule_size
@@ -42,6 +49,13 @@ pub fn Region.record_offset(self, block: Description, record: Record) -> Size {
     :header => @offset_of(block.start)
     :footer => @offset_of(block.end()) - tag_size
     :directory => block.start * cell_size
+  }
+}
+
+pub fn Region.payload(self, block: Description) -> Block {
+  Block {
+    offset: @offset_of(block.start) + tag_size,
+    size: block.size * granule_size - 2 * tag_size,
   }
 }
 
@@ -68,6 +82,18 @@ pub fn Region.is_intact(self, block: Description, record: Record) -> Bool {
     :directory => @cell(block.start) == records.to_entry(block)
       and (block.size == 1 or @cell(block.end() - 1) == records.to_signpost(block.size - 1))
   }
+}
+
+// Returns the block at this granule if none of its records is damaged. It's the usual case, and is
+// quicker than a vote.
+pub fn Region.intact_block(self, start: Granule) -> Description? {
+  require start < @granules
+  claim if result is some(block) { block.start == start and @holds(block) }
+
+  block = try @read_entry(start)
+  is_whole =
+    @is_intact(block, :header) and @is_intact(block, :footer) and @is_intact(block, :directory)
+  if is_whole { block } else { none }
 }
 
 // Returns the description that two records agree on, for a block that starts at this granule.

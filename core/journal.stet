@@ -1,0 +1,62 @@
+// The log of damage. It has a fixed size, so that logging never needs memory.
+
+import ./region { Block, Record }
+
+pub type Event =
+  // One record was outvoted and rewritten, and nothing was lost.
+  | repaired(Block, Record)
+  // No two records agreed, so this span is out of use for good.
+  | sealed(Block)
+  // A free block's link led nowhere, and was cut. The patrol rebuilds the list.
+  | cut_link(Block)
+
+Event is Shown {
+  fn text(self) -> Text {
+    match self {
+      :repaired(block, record) => "repaired the {record.name} record of {block}"
+      :sealed(span) => "sealed {span}"
+      :cut_link(block) => "cut a broken free-list link of {block}"
+    }
+  }
+}
+
+// How many events there have ever been. `missed` counts those that were pushed out of the log
+// before they were read. Each count stops at the largest u64.
+pub data Totals { repairs: u64 = 0, seals: u64 = 0, cut_links: u64 = 0, missed: u64 = 0 }
+
+pub type Capacity = Size where it >= 1
+
+pub type Journal {
+  slots: List<Event?>,
+  oldest: Size = 0,
+  unread: Size = 0,
+  pub readonly totals: Totals = Totals {},
+} where oldest < slots.size, unread <= slots.size
+
+pub fn Journal.new(capacity: Capacity) -> Journal { Journal { slots: List.filled(capacity, none) } }
+
+// Adds an event, in place of the oldest if the log is full.
+pub fn Journal.add(edit self, event: Event) {
+  match event {
+    :repaired(_, _) => @totals.repairs = @totals.repairs.saturating_add(1)
+    :sealed(_) => @totals.seals = @totals.seals.saturating_add(1)
+    :cut_link(_) => @totals.cut_links = @totals.cut_links.saturating_add(1)
+  }
+
+  @slots[(@oldest + @unread) % @slots.size] = event
+  if @unread < @slots.size {
+    @unread += 1
+  } else {
+    @oldest = (@oldest + 1) % @slots.size
+    @totals.missed = @totals.missed.saturating_add(1)
+  }
+}
+
+// Removes and returns the oldest event.
+pub fn Journal.next(edit self) -> Event? {
+  if @unread == 0 { return none }
+  event = @slots[@oldest]
+  @oldest = (@oldest + 1) % @slots.size
+  @unread -= 1
+  event
+}

@@ -1,0 +1,39 @@
+// Examines blocks, repairs the records that lose a vote, and logs it.
+
+import hint
+import ./journal { Journal }
+import ./records { Description, Granule }
+import ./region { Record, Region }
+
+pub data Keeper { region: Region, journal: Journal }
+
+// Returns the block that starts at this granule, after repairing it if it needs that. Any granule
+// may be asked about, and nothing is written unless a block is known to start there.
+pub inline fn Keeper.examine(edit self, start: Granule) -> Description? {
+  require start < @region.granules
+  claim if result is some(block) { block.start == start and @region.holds(block) }
+
+  @region.intact_block(start) else @recover(start)
+}
+
+fn Keeper.recover(edit self, start: Granule) -> Description? {
+  require start < @region.granules
+  claim if result is some(block) { block.start == start and @region.holds(block) }
+
+  hint.no_inline()
+  block = try @region.vote(start)
+  @repair(block)
+  block
+}
+
+fn Keeper.repair(edit self, block: Description) {
+  require @region.holds(block)
+
+  for record in Record.all {
+    if not @region.is_intact(block, record) {
+      @journal.add(:repaired(@region.payload(block), record))
+    }
+  }
+
+  @region.write(block)
+}
