@@ -10,9 +10,9 @@ pub data Keeper { region: Region, journal: Journal }
 // Returns the block that starts at this granule, after repairing it if it needs that. Any granule
 // may be asked about, and nothing is written unless a block is known to start there.
 pub inline fn Keeper.examine(edit self, start: Granule) -> Description? {
-  require start < @region.granules
   claim if result is some(block) { block.start == start and @region.holds(block) }
 
+  if start >= @region.granules { return none }
   @region.intact_block(start) else @recover(start)
 }
 

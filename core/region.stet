@@ -20,6 +20,15 @@ pub table Record {
   directory
 }
 
+// A free block's payload starts with these two links.
+pub table Link | offset: Size {
+  next         | 0
+  previous     | 4
+}
+
+// Links are stored under this mask, so that zeros and small numbers lead out of the heap.
+const link_mask: u32 = 0x9d5c_a63b
+
 // The part of the heap's memory that lies between a header and a footer, in bytes.
 pub data Block { offset: Size, size: Size }
 
@@ -70,6 +79,20 @@ pub fn Region.write(edit self, block: Description) {
   // In a block of one granule, the entry takes the signpost's place.
   @memory.store_le32((block.end() - 1) * cell_size, records.to_signpost(block.size - 1))
   @memory.store_le32(@record_offset(block, :directory), records.to_entry(block))
+}
+
+// Returns the granule that a link names, which may be any number if it's damaged.
+pub fn Region.read_link(self, start: Granule, link: Link) -> u32 {
+  require start < @granules
+
+  @memory.load_le32(@offset_of(start) + tag_size + link.offset) ^ link_mask
+}
+
+// This is the only write that the heap makes to a payload, and so it insists on a free block.
+pub fn Region.write_link(edit self, block: Description, link: Link, target: Granule) {
+  require @holds(block), block.state is :free
+
+  @memory.store_le32(@offset_of(block.start) + tag_size + link.offset, u32(target) ^ link_mask)
 }
 
 // Returns whether one of a block's records is exactly as `write` leaves it.

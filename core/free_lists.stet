@@ -1,0 +1,134 @@
+// A doubly linked list of free blocks for each size class. A block with no neighbor on one side
+// links to itself.
+//
+// The links lie in the heap's memory and have no spares, so they're only hints. One is followed
+// only if it leads to a block that's voted free, is of the same class and links back. Otherwise the
+// list is cut there, and what lay beyond is out of reach until the patrol puts it back.
+
+import hint
+import ./keeper { Keeper }
+import ./records { Description, Granule }
+import ./region { Link }
+import ./size_classes { Class, Heads, class_count, class_of }
+
+pub type FreeLists { heads: Heads = Heads(), was_cut: Bool = false }
+
+pub fn FreeLists.new() -> FreeLists { FreeLists {} }
+
+// Returns false if damage may have put some free blocks out of reach.
+pub fn FreeLists.is_complete(self) -> Bool { not @was_cut }
+
+// Returns a free block of at least this size, and leaves it in its list.
+pub fn FreeLists.find(edit self, edit keeper: Keeper, size: Granule) -> Description? {
+  claim if result is some(block) {
+    block.state is :free and block.size >= size and keeper.region.holds(block)
+  }
+
+  // A block of the size's own class may be too small, but any of a higher class will do. The loop
+  // goes on past that only if a list turns out to be lost.
+  var class = class_of(size)
+  for _ in 0..class_count {
+    if @first(edit keeper, class) is some(block) and block.size >= size { return block }
+    class = try @heads.next_occupied(class)
+  }
+
+  none
+}
+
+// Puts a free block at the front of its list.
+pub fn FreeLists.push(edit self, edit keeper: Keeper, block: Description) {
+  require keeper.region.holds(block), block.state is :free
+
+  class = class_of(block.size)
+  next = @first(edit keeper, class) else block
+  keeper.region.write_link(next, :previous, block.start)
+  keeper.region.write_link(block, :next, next.start)
+  keeper.region.write_link(block, :previous, block.start)
+  @heads.set(class, block.start)
+}
+
+// Takes a free block out of its list. It needn't be within reach of the list's head.
+pub fn FreeLists.remove(edit self, edit keeper: Keeper, block: Description) {
+  require keeper.region.holds(block), block.state is :free
+
+  class = class_of(block.size)
+  next = @follow(edit keeper, block, :next)
+  if @heads.get(class) == block.start { return @start_list_at(edit keeper, class, next) }
+
+  previous = @follow(edit keeper, block, :previous)
+  if previous is some(before) {
+    keeper.region.write_link(before, :next, (next else before).start)
+  }
+
+  if next is some(after) {
+    keeper.region.write_link(after, :previous, (previous else after).start)
+  }
+}
+
+// Returns the first block of a list.
+fn FreeLists.first(edit self, edit keeper: Keeper, class: Class) -> Description? {
+  claim if result is some(block) { block.state is :free and keeper.region.holds(block) }
+
+  start = try @heads.get(class)
+  member(edit keeper, start, class) else @skip_lost_head(edit keeper, start, class)
+}
+
+// The first block's records are gone, but its link may still lead to the rest of the list.
+fn FreeLists.skip_lost_head(
+  edit self,
+  edit keeper: Keeper,
+  start: Granule,
+  class: Class,
+) -> Description? {
+  claim if result is some(block) { block.state is :free and keeper.region.holds(block) }
+
+  hint.no_inline()
+  next = linked_member(edit keeper, start, :next, class)
+  @start_list_at(edit keeper, class, next)
+  @was_cut = true
+  next
+}
+
+fn FreeLists.start_list_at(edit self, edit keeper: Keeper, class: Class, head: Description?) {
+  require if head is some(block) { block.state is :free and keeper.region.holds(block) }
+
+  if head is some(block) { keeper.region.write_link(block, :previous, block.start) }
+  @heads.set(class, head?.start)
+}
+
+// Returns a block's neighbor in its list, or none if it has none or the link is broken.
+fn FreeLists.follow(
+  edit self,
+  edit keeper: Keeper,
+  block: Description,
+  link: Link,
+) -> Description? {
+  require keeper.region.holds(block)
+  claim if result is some(other) { other.state is :free and keeper.region.holds(other) }
+
+  if keeper.region.read_link(block.start, link) == block.start { return none }
+  neighbor = linked_member(edit keeper, block.start, link, class_of(block.size))
+  if neighbor is none {
+    keeper.journal.add(:cut_link(keeper.region.payload(block)))
+    @was_cut = true
+  }
+
+  neighbor
+}
+
+// Returns the member of a list that a link leads to, if that links back.
+fn linked_member(edit keeper: Keeper, start: Granule, link: Link, class: Class) -> Description? {
+  claim if result is some(block) { block.state is :free and keeper.region.holds(block) }
+
+  if start >= keeper.region.granules { return none }
+  target = try Granule.of(keeper.region.read_link(start, link))
+  block = try member(edit keeper, target, class)
+  back: Link = if link is :next { :previous } else { :next }
+  if keeper.region.read_link(target, back) == start { block } else { none }
+}
+
+// Returns the block at this granule, if it belongs in this class's list.
+inline fn member(edit keeper: Keeper, start: Granule, class: Class) -> Description? {
+  block = try keeper.examine(start)
+  if block.state is :free and class_of(block.size) == class { block } else { none }
+}
