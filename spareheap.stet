@@ -1,3 +1,155 @@
 // An allocator that survives stray writes.
+//
+// Each block's extent and state are recorded three times: in a header, a footer and a directory.
+// Every call compares the records of the blocks that it relies on, and rewrites one that's
+// outvoted.
 
 pub module
+
+import ./core/free_lists { FreeLists }
+import ./core/journal { Journal }
+import ./core/keeper { Keeper }
+import ./core/records { Description, Granule }
+import ./core/region { Region, granule_size, tag_size }
+
+// A block's address and size in the heap's memory. It's plain data, so it can be kept anywhere,
+// even in another block.
+pub type Block = region.Block
+
+// One of a block's three records: `header`, `footer` or `directory`.
+pub type Record = region.Record
+
+pub type Event = journal.Event
+pub type Totals = journal.Totals
+
+// Bytes for blocks, from 32 to just under 32 GiB, which is the most that a record can describe.
+pub type Capacity = Int where granule_size <= it < (records.max_granules + 1) * granule_size
+
+// How many unread events the log holds.
+pub type LogCapacity = journal.Capacity
+
+pub type NoRoom =
+  | full
+  // Damage has put some free memory out of reach, so there may be room after a patrol.
+  | needs_patrol
+
+NoRoom is Shown {
+  fn text(self) -> Text {
+    match self {
+      :full => "the heap has no room for a block of that size"
+      :needs_patrol => "the heap has no room within reach until a patrol rebuilds its free lists"
+    }
+  }
+}
+
+pub type BadBlock =
+  // No live block of that size is known at that offset. It may have been freed already.
+  | not_found
+
+BadBlock is Shown {
+  fn text(self) -> Text { "no live block of that size is known at that offset" }
+}
+
+pub type SpareHeap { keeper: Keeper, lists: FreeLists }
+
+// Makes a heap, and takes all the memory that it will ever use. The capacity is rounded down to a
+// multiple of 32, and the directory adds an eighth to it.
+pub fn SpareHeap.new(capacity: Capacity, log_capacity: LogCapacity = 256) -> SpareHeap {
+  granules = capacity / granule_size
+  var heap = SpareHeap {
+    keeper: Keeper { region: Region(granules), journal: Journal(log_capacity) },
+    lists: FreeLists(),
+  }
+
+  heap.add_free(Description { start: 0, size: granules, state: :free })
+  heap
+}
+
+// Returns a block of `size` bytes, at an offset that's a multiple of 8. It isn't cleared. It uses
+// `size + 16` bytes of the capacity, rounded up to a multiple of 32.
+pub fn SpareHeap.allocate(edit self, size: Size) -> Block fails NoRoom {
+  wanted = granules_for(size)
+  if wanted > @keeper.region.granules { fail :full }
+  found = @lists.find(edit @keeper, wanted) else {
+    fail if @lists.is_complete() { NoRoom.full } else { :needs_patrol }
+  }
+
+  @lists.remove(edit @keeper, found)
+  block = Description { start: found.start, size: wanted, state: :live }
+  @keeper.region.write(block)
+  if found.size > wanted {
+    @add_free(Description { start: block.end(), size: found.size - wanted, state: :free })
+  }
+
+  Block { offset: @keeper.region.payload(block).offset, size }
+}
+
+// Gives a block back.
+pub fn SpareHeap.free(edit self, block: Block) fails BadBlock { @release(@find_live(block)) }
+
+// Checks a block's records, and returns its payload, to read or to change in place.
+pub fn SpareHeap.bytes(edit self, block: Block) -> edit [u8] fails BadBlock {
+  _ = @find_live(block)
+  @keeper.region.bytes()[block.offset..block.offset + block.size]
+}
+
+// Removes and returns the oldest event in the log.
+pub fn SpareHeap.next_event(edit self) -> Event? { @keeper.journal.next() }
+
+pub fn SpareHeap.totals(self) -> Totals { @keeper.journal.totals }
+
+// Returns all of the heap's memory, unchecked: the directory, the records and the payloads. A write
+// here that's outside your own blocks is a stray write, so this is also how to rehearse one.
+pub fn SpareHeap.memory(self) -> edit [u8] { @keeper.region.bytes() }
+
+// Returns where in `memory` a block keeps one of its records, or none if no block could lie there.
+// A header or a footer has 8 bytes, and a directory entry has 4.
+pub fn SpareHeap.record_offset(self, block: Block, record: Record) -> Size? {
+  @keeper.region.record_offset(try @as_live(block), record)
+}
+
+fn granules_for(size: Size) -> Int { (size + 2 * tag_size).ceil_div(granule_size) }
+
+// Returns what a caller's block would have in its records.
+fn SpareHeap.as_live(self, block: Block) -> Description? {
+  start = try @keeper.region.granule_of_payload(block.offset)
+  size = granules_for(block.size)
+  if start + size > @keeper.region.granules { return none }
+  Description { start, size, state: :live }
+}
+
+fn SpareHeap.find_live(edit self, block: Block) -> Description fails BadBlock {
+  expected = @as_live(block) else fail :not_found
+  if @keeper.examine(expected.start) != expected { fail :not_found }
+  expected
+}
+
+// Makes a block free, and joins it to any free neighbors. It mustn't be in a list.
+fn SpareHeap.release(edit self, block: Description) {
+  require @keeper.region.holds(block)
+
+  before = @unlist_if_free(@keeper.examine_before(block.start))
+  after = @unlist_if_free(@keeper.examine(block.end()))
+  if before is not none { @keeper.region.erase_boundary(block.start) }
+  if after is not none { @keeper.region.erase_boundary(block.end()) }
+
+  start = (before else block).start
+  end = (after else block).end()
+  @add_free(Description { start, size: end - start, state: :free })
+}
+
+fn SpareHeap.unlist_if_free(edit self, neighbor: Description?) -> Description? {
+  require if neighbor is some(block) { @keeper.region.holds(block) }
+
+  block = try neighbor
+  if block.state is not :free { return none }
+  @lists.remove(edit @keeper, block)
+  block
+}
+
+fn SpareHeap.add_free(edit self, block: Description) {
+  require @keeper.region.holds(block), block.state is :free
+
+  @keeper.region.write(block)
+  @lists.push(edit @keeper, block)
+}

@@ -16,6 +16,19 @@ pub inline fn Keeper.examine(edit self, start: Granule) -> Description? {
   @region.intact_block(start) else @recover(start)
 }
 
+// Returns the block that ends at this granule, after repairing it if it needs that.
+pub fn Keeper.examine_before(edit self, end: Granule) -> Description? {
+  require end <= @region.granules
+  claim if result is some(block) { block.end() == end }
+
+  if end == 0 { return none }
+  start = @region.follow_signpost(end - 1)
+  if @region.intact_block(start) is some(block) and block.end() == end { return block }
+  block = try @region.vote_before(end)
+  @repair(block)
+  block
+}
+
 fn Keeper.recover(edit self, start: Granule) -> Description? {
   require start < @region.granules
   claim if result is some(block) { block.start == start and @region.holds(block) }

@@ -68,6 +68,13 @@ pub fn Region.payload(self, block: Description) -> Block {
   }
 }
 
+// Returns the granule of a block whose payload would start at this byte offset.
+pub fn Region.granule_of_payload(self, offset: Size) -> Granule? {
+  distance = offset - tag_size - @first_header
+  is_possible = 0 <= distance < @granules * granule_size and distance % granule_size == 0
+  if is_possible { distance / granule_size } else { none }
+}
+
 // Writes all three of a block's records.
 pub fn Region.write(edit self, block: Description) {
   require @holds(block)
@@ -79,6 +86,15 @@ pub fn Region.write(edit self, block: Description) {
   // In a block of one granule, the entry takes the signpost's place.
   @memory.store_le32((block.end() - 1) * cell_size, records.to_signpost(block.size - 1))
   @memory.store_le32(@record_offset(block, :directory), records.to_entry(block))
+}
+
+// Wipes the records on both sides of a boundary, when the blocks there are joined. If they were
+// left, they could win a vote later, in the middle of someone's payload.
+pub fn Region.erase_boundary(edit self, boundary: Granule) {
+  require 0 < boundary < @granules
+
+  @memory[@offset_of(boundary) - tag_size..][..2 * tag_size].fill(0)
+  @memory[(boundary - 1) * cell_size..][..2 * cell_size].fill(0)
 }
 
 // Returns the granule that a link names, which may be any number if it's damaged.
@@ -134,6 +150,29 @@ pub fn Region.vote(self, start: Granule) -> Description? {
     (some(block), none) | (none, some(block)) => block
     (none, none) => none
   }
+}
+
+// Returns the block that ends here. Either its signpost or its footer is enough to find it.
+pub fn Region.vote_before(self, end: Granule) -> Description? {
+  require 0 < end <= @granules
+  claim if result is some(block) { block.end() == end }
+
+  footer = @memory.load_le64(@offset_of(end) - tag_size)
+  for start in [@follow_signpost(end - 1), end - records.size_in_tag(footer)] {
+    if 0 <= start < end and @vote(start) is some(block) and block.end() == end { return block }
+  }
+
+  none
+}
+
+// Returns where a granule's cell says that its block starts, or the granule itself if the cell has
+// no usable signpost.
+pub fn Region.follow_signpost(self, granule: Granule) -> Granule {
+  require granule < @granules
+  claim result <= granule
+
+  distance = records.from_signpost(@cell(granule)) else return granule
+  if distance <= granule { granule - distance } else { granule }
 }
 
 // Two footers were found, so one is really part of a payload. The directory has no entry for the

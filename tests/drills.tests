@@ -1,0 +1,32 @@
+// Helpers for tests that damage a heap from outside, as a user would.
+
+import spareheap { Block, Event, Record, SpareHeap }
+
+// Fills a heap with blocks of these sizes, each with its own pattern, and leaves no room over.
+pub fn packed(sizes: [Size]) -> (SpareHeap, List<Block>) {
+  var heap = SpareHeap(sizes.sum(size => (size + 16).round_up(32)))
+  blocks = sizes.map(size => heap.allocate(size))
+  for block in blocks { heap.bytes(block).copy_from(pattern(block)) }
+  (heap, blocks)
+}
+
+pub fn pattern(block: Block) -> List<u8> {
+  List.filled_by(block.size, i => u8.wrap(block.offset / 32 + i * 7))
+}
+
+pub fn has_pattern(heap: SpareHeap, block: Block) -> Bool {
+  heap.memory()[block.offset..][..block.size] == pattern(block)
+}
+
+pub fn damage(edit heap: SpareHeap, block: Block, records: [Record]) {
+  for record in records {
+    offset = heap.record_offset(block, record) else panic("the block is in the heap")
+    heap.memory()[offset..][..if record is :directory { 4 } else { 8 }].fill(0xa5)
+  }
+}
+
+pub fn events(edit heap: SpareHeap) -> List<Event> {
+  var found = List<Event>()
+  while heap.next_event() is some(event) { found.push(event) }
+  found
+}
