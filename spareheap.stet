@@ -2,7 +2,7 @@
 //
 // Each block's extent and state are recorded three times: in a header, a footer and a directory.
 // Every call compares the records of the blocks that it relies on, and rewrites one that's
-// outvoted.
+// outvoted. If no two agree, the span is sealed, and is never allocated again.
 
 pub module
 
@@ -45,9 +45,16 @@ NoRoom is Shown {
 pub type BadBlock =
   // No live block of that size is known at that offset. It may have been freed already.
   | not_found
+  // Its records were lost. Its payload is still in `memory`, where the heap will never touch it.
+  | sealed
 
 BadBlock is Shown {
-  fn text(self) -> Text { "no live block of that size is known at that offset" }
+  fn text(self) -> Text {
+    match self {
+      :not_found => "no live block of that size is known at that offset"
+      :sealed => "the block's records were lost, and its span is sealed"
+    }
+  }
 }
 
 pub type SpareHeap { keeper: Keeper, lists: FreeLists }
@@ -120,8 +127,8 @@ fn SpareHeap.as_live(self, block: Block) -> Description? {
 
 fn SpareHeap.find_live(edit self, block: Block) -> Description fails BadBlock {
   expected = @as_live(block) else fail :not_found
-  if @keeper.examine(expected.start) != expected { fail :not_found }
-  expected
+  if @keeper.examine(expected.start) == expected { return expected }
+  fail if @keeper.is_lost(expected.start) { BadBlock.sealed } else { :not_found }
 }
 
 // Makes a block free, and joins it to any free neighbors. It mustn't be in a list.

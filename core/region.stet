@@ -84,8 +84,15 @@ pub fn Region.write(edit self, block: Description) {
   @memory.store_le64(@record_offset(block, :footer), tag)
 
   // In a block of one granule, the entry takes the signpost's place.
-  @memory.store_le32((block.end() - 1) * cell_size, records.to_signpost(block.size - 1))
+  @write_signpost(block.end() - 1, block.start)
   @memory.store_le32(@record_offset(block, :directory), records.to_entry(block))
+}
+
+// Points a granule's cell at the start of the span that it lies in.
+pub fn Region.write_signpost(edit self, granule: Granule, start: Granule) {
+  require start <= granule < @granules
+
+  @memory.store_le32(granule * cell_size, records.to_signpost(granule - start))
 }
 
 // Wipes the records on both sides of a boundary, when the blocks there are joined. If they were
@@ -163,6 +170,20 @@ pub fn Region.vote_before(self, end: Granule) -> Description? {
   }
 
   none
+}
+
+// Returns whether a block must start here, because the heap does, or another block ends here.
+pub fn Region.is_boundary(self, granule: Granule) -> Bool {
+  require granule < @granules
+
+  granule == 0 or @vote_before(granule) is not none
+}
+
+// Returns whether a granule is in a sealed span. Each cell of one has a signpost to its start.
+pub fn Region.is_sealed(self, granule: Granule) -> Bool {
+  require granule < @granules
+
+  @vote(@follow_signpost(granule)) is some(span) and span.state is :sealed and granule < span.end()
 }
 
 // Returns where a granule's cell says that its block starts, or the granule itself if the cell has

@@ -25,6 +25,22 @@ pub fn damage(edit heap: SpareHeap, block: Block, records: [Record]) {
   }
 }
 
+// Each way to leave a block without two good records.
+pub const losses: List<List<Record>> = [
+  [:header, :footer],
+  [:header, :directory],
+  [:footer, :directory],
+  [:header, :footer, :directory],
+]
+
+// Allocates the smallest blocks until there's no room.
+pub fn exhaust(edit heap: SpareHeap) -> List<Block> {
+  var blocks = List<Block>()
+  loop {
+    blocks.push(heap.allocate(16) catch _ { return blocks })
+  }
+}
+
 pub fn events(edit heap: SpareHeap) -> List<Event> {
   var found = List<Event>()
   while heap.next_event() is some(event) { found.push(event) }
