@@ -7,10 +7,10 @@
 pub module
 
 import ./core/free_lists { FreeLists }
-import ./core/journal { Journal }
+import ./core/journal
 import ./core/keeper { Keeper }
 import ./core/records { Description, Granule }
-import ./core/region { Region, granule_size, tag_size }
+import ./core/region { granule_size, tag_size }
 
 // A block's address and size in the heap's memory. It's plain data, so it can be kept anywhere,
 // even in another block.
@@ -18,6 +18,13 @@ pub type Block = region.Block
 
 // One of a block's three records: `header`, `footer` or `directory`.
 pub type Record = region.Record
+
+// `free`, `live` or `sealed`.
+pub type State = records.State
+
+// A block as a survey finds it. Its size is all the room that it has, so it may be more than was
+// asked for.
+pub data Span { block: Block, state: State }
 
 pub type Event = journal.Event
 pub type Totals = journal.Totals
@@ -63,10 +70,7 @@ pub type SpareHeap { keeper: Keeper, lists: FreeLists }
 // multiple of 32, and the directory adds an eighth to it.
 pub fn SpareHeap.new(capacity: Capacity, log_capacity: LogCapacity = 256) -> SpareHeap {
   granules = capacity / granule_size
-  var heap = SpareHeap {
-    keeper: Keeper { region: Region(granules), journal: Journal(log_capacity) },
-    lists: FreeLists(),
-  }
+  var heap = SpareHeap { keeper: Keeper(granules, log_capacity), lists: FreeLists() }
 
   heap.add_free(Description { start: 0, size: granules, state: :free })
   heap
@@ -83,7 +87,7 @@ pub fn SpareHeap.allocate(edit self, size: Size) -> Block fails NoRoom {
 
   @lists.remove(edit @keeper, found)
   block = Description { start: found.start, size: wanted, state: :live }
-  @keeper.region.write(block)
+  @keeper.write(block)
   if found.size > wanted {
     @add_free(Description { start: block.end(), size: found.size - wanted, state: :free })
   }
@@ -98,6 +102,43 @@ pub fn SpareHeap.free(edit self, block: Block) fails BadBlock { @release(@find_l
 pub fn SpareHeap.bytes(edit self, block: Block) -> edit [u8] fails BadBlock {
   _ = @find_live(block)
   @keeper.region.bytes()[block.offset..block.offset + block.size]
+}
+
+// Checks the next few blocks in order of address, and rebuilds their part of the free lists. A lost
+// span takes a step for each 8 KiB. Returns true, perhaps early, when it has finished a round of
+// the heap, and then the next call starts another.
+pub fn SpareHeap.patrol(edit self, steps: Size = 8) -> Bool {
+  for _ in 0..steps {
+    @patrol_step()
+    if @keeper.is_at_end() {
+      @keeper.rewind()
+      @lists.finish_round()
+      return true
+    }
+  }
+
+  false
+}
+
+// Patrols the whole heap at once. Afterward every record is sound, and every free block is in
+// reach.
+pub fn SpareHeap.patrol_all(edit self) {
+  @keeper.rewind()
+  while not @keeper.is_at_end() { @patrol_step() }
+  @keeper.rewind()
+  @lists.finish_unbroken_round()
+}
+
+// Patrols the whole heap, and returns its blocks in order of address.
+pub fn SpareHeap.survey(edit self) -> List<Span> {
+  @patrol_all()
+  var spans = List<Span>(), start: Granule = 0
+  while @keeper.examine(start) is some(block) {
+    spans.push(Span { block: @keeper.region.payload(block), state: block.state })
+    start = block.end()
+  }
+
+  spans
 }
 
 // Removes and returns the oldest event in the log.
@@ -131,11 +172,31 @@ fn SpareHeap.find_live(edit self, block: Block) -> Description fails BadBlock {
   fail if @keeper.is_lost(expected.start) { BadBlock.sealed } else { :not_found }
 }
 
+fn SpareHeap.patrol_step(edit self) {
+  block = @keeper.examine_next() else return
+  match block.state {
+    :live => {}
+    :sealed => @lists.leave_out(edit @keeper, block)
+
+    // Sound links don't show that a block can be reached, since its part of the list may have been
+    // cut off. So each one is moved to the front, where it certainly can.
+    :free => {
+      @lists.remove(edit @keeper, block)
+      @release(block)
+    }
+  }
+}
+
 // Makes a block free, and joins it to any free neighbors. It mustn't be in a list.
 fn SpareHeap.release(edit self, block: Description) {
   require @keeper.region.holds(block)
 
-  before = @unlist_if_free(@keeper.examine_before(block.start))
+  // The block before may be too damaged to find from this side. If it's free, the patrol joins
+  // them.
+  neighbor = @keeper.examine_before(block.start)
+  if neighbor is none and block.start > 0 { @lists.mark_incomplete() }
+
+  before = @unlist_if_free(neighbor)
   after = @unlist_if_free(@keeper.examine(block.end()))
   if before is not none { @keeper.region.erase_boundary(block.start) }
   if after is not none { @keeper.region.erase_boundary(block.end()) }
@@ -157,6 +218,6 @@ fn SpareHeap.unlist_if_free(edit self, neighbor: Description?) -> Description? {
 fn SpareHeap.add_free(edit self, block: Description) {
   require @keeper.region.holds(block), block.state is :free
 
-  @keeper.region.write(block)
+  @keeper.write(block)
   @lists.push(edit @keeper, block)
 }

@@ -11,12 +11,30 @@ import ./records { Description, Granule }
 import ./region { Link }
 import ./size_classes { Class, Heads, class_count, class_of }
 
-pub type FreeLists { heads: Heads = Heads(), was_cut: Bool = false }
+// What damage puts out of reach is back after the first round of the patrol that starts later.
+pub type FreeLists {
+  heads: Heads = Heads(),
+  lost_this_round: Bool = false,
+  lost_last_round: Bool = false,
+}
 
 pub fn FreeLists.new() -> FreeLists { FreeLists {} }
 
 // Returns false if damage may have put some free blocks out of reach.
-pub fn FreeLists.is_complete(self) -> Bool { not @was_cut }
+pub fn FreeLists.is_complete(self) -> Bool { not @lost_this_round and not @lost_last_round }
+
+pub fn FreeLists.mark_incomplete(edit self) { @lost_this_round = true }
+
+// Notes that a round has ended in which every free block was removed and pushed again.
+pub fn FreeLists.finish_round(edit self) {
+  @lost_last_round = replace(edit @lost_this_round, false)
+}
+
+// Notes the same of a round that ran without a pause, and so can't have had damage behind it.
+pub fn FreeLists.finish_unbroken_round(edit self) {
+  @lost_this_round = false
+  @lost_last_round = false
+}
 
 // Returns a free block of at least this size, and leaves it in its list.
 pub fn FreeLists.find(edit self, edit keeper: Keeper, size: Granule) -> Description? {
@@ -65,6 +83,15 @@ pub fn FreeLists.remove(edit self, edit keeper: Keeper, block: Description) {
   }
 }
 
+// Moves on any list whose first block has been lost in this sealed span.
+pub fn FreeLists.leave_out(edit self, edit keeper: Keeper, span: Description) {
+  for class in 0..class_count {
+    if @heads.get(class) is some(start) and span.start <= start < span.end() {
+      _ = @skip_lost_head(edit keeper, start, class)
+    }
+  }
+}
+
 // Returns the first block of a list.
 fn FreeLists.first(edit self, edit keeper: Keeper, class: Class) -> Description? {
   claim if result is some(block) { block.state is :free and keeper.region.holds(block) }
@@ -85,7 +112,7 @@ fn FreeLists.skip_lost_head(
   hint.no_inline()
   next = linked_member(edit keeper, start, :next, class)
   @start_list_at(edit keeper, class, next)
-  @was_cut = true
+  @mark_incomplete()
   next
 }
 
@@ -110,7 +137,7 @@ fn FreeLists.follow(
   neighbor = linked_member(edit keeper, block.start, link, class_of(block.size))
   if neighbor is none {
     keeper.journal.add(:cut_link(keeper.region.payload(block)))
-    @was_cut = true
+    @mark_incomplete()
   }
 
   neighbor

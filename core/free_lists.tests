@@ -1,13 +1,10 @@
-import ./journal { Journal }
-import ./region { Region }
-
 const live = Description { start: 8, size: 2, state: :live }
 
 fn free_at(start: Granule) -> Description { Description { start, size: 2, state: :free } }
 
 // Makes a list of the blocks at 0, 2, 4 and 6, in that order, with a live block after them.
 fn four_in_a_list() -> (FreeLists, Keeper) {
-  var lists = FreeLists(), keeper = Keeper { region: Region(10), journal: Journal(16) }
+  var lists = FreeLists(), keeper = Keeper(10, 16)
   keeper.region.write(live)
   for start in [6, 4, 2, 0] {
     keeper.region.write(free_at(start))

@@ -11,7 +11,23 @@ pub const search_limit = 256
 
 type Search = sealed(Description) | stopped_at(Granule)
 
-pub data Keeper { region: Region, journal: Journal }
+// Where the patrol is. `at` is always a boundary between blocks, which is what lets the patrol seal
+// there. If it's the start of a lost span, `searched_to` is how far that's known to reach.
+type Cursor { at: Granule = 0, searched_to: Granule = 0 }
+
+pub type Keeper { pub region: Region, pub journal: Journal, cursor: Cursor = Cursor {} }
+
+pub fn Keeper.new(granules: Granule, log_capacity: journal.Capacity) -> Keeper {
+  Keeper { region: Region(granules), journal: Journal(log_capacity) }
+}
+
+// Writes a block's records. If it swallows the boundary that the patrol is at, that moves on.
+pub fn Keeper.write(edit self, block: Description) {
+  require @region.holds(block)
+
+  @region.write(block)
+  if block.start < @cursor.at < block.end() { @cursor = Cursor { at: block.end() } }
+}
 
 // Returns the block that starts at this granule, after repairing or sealing it if it needs that.
 // Any granule may be asked about, and nothing is written unless a block is known to start there.
@@ -30,10 +46,24 @@ pub fn Keeper.examine_before(edit self, end: Granule) -> Description? {
   if end == 0 { return none }
   start = @region.follow_signpost(end - 1)
   if @region.intact_block(start) is some(block) and block.end() == end { return block }
-  block = try @region.vote_before(end)
-  @repair(block)
+  @repair(try @region.vote_before(end))
+}
+
+// Examines the block that the patrol is at, and moves past it. Returns none at the end of the heap,
+// and after a piece of the search through a long lost span.
+pub fn Keeper.examine_next(edit self) -> Description? {
+  claim if result is some(block) { @region.holds(block) }
+
+  start = @cursor.at
+  if start >= @region.granules { return none }
+  block = @region.intact_block(start) else try @recover_at_cursor()
+  @cursor = Cursor { at: block.end() }
   block
 }
+
+pub fn Keeper.is_at_end(self) -> Bool { @cursor.at >= @region.granules }
+
+pub fn Keeper.rewind(edit self) { @cursor = Cursor {} }
 
 // Returns whether a granule is in a sealed span, or starts one that's too long for a call to seal.
 pub fn Keeper.is_lost(self, granule: Granule) -> Bool {
@@ -48,14 +78,27 @@ fn Keeper.recover(edit self, start: Granule) -> Description? {
 
   hint.no_inline()
   if @region.follow_signpost(start) != start and @region.is_sealed(start) { return none }
-  if @region.vote(start) is some(block) {
-    @repair(block)
-    return block
-  }
+  if @region.vote(start) is some(block) { return @repair(block) }
 
   // A stale address or link gets no majority either, but it may point into someone's payload.
   if not @region.is_boundary(start) { return none }
   if @seal(start, start + 1) is :sealed(span) { span } else { none }
+}
+
+fn Keeper.recover_at_cursor(edit self) -> Description? {
+  require @cursor.at < @region.granules
+  claim if result is some(block) { block.start == old @cursor.at and @region.holds(block) }
+
+  hint.no_inline()
+  start = @cursor.at
+  if @region.vote(start) is some(block) { return @repair(block) }
+  match @seal(start, max(start + 1, @cursor.searched_to)) {
+    :sealed(span) => span
+    :stopped_at(granule) => {
+      @cursor.searched_to = granule
+      none
+    }
+  }
 }
 
 // Seals from a boundary up to the next block that wins a vote, if that's found soon enough. The
@@ -72,12 +115,13 @@ fn Keeper.seal(edit self, start: Granule, search_from: Granule) -> Search {
   }
 
   span = Description { start, size: end - start, state: :sealed }
-  @region.write(span)
+  @write(span)
   @journal.add(:sealed(@region.payload(span)))
   :sealed(span)
 }
 
-fn Keeper.repair(edit self, block: Description) {
+// Rewrites the records of a block that has won a vote, and returns it.
+fn Keeper.repair(edit self, block: Description) -> Description {
   require @region.holds(block)
 
   for record in Record.all {
@@ -87,4 +131,5 @@ fn Keeper.repair(edit self, block: Description) {
   }
 
   @region.write(block)
+  block
 }
