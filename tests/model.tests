@@ -1,0 +1,169 @@
+// Runs the heap beside a plain list of pieces, which knows which records have been damaged. The
+// heap may choose where to allocate and when to notice damage, and the model checks each choice.
+
+import random
+import spareheap { Block, Event, NoRoom, Record, Span, SpareHeap, State }
+import ./drills { events, has_pattern, pattern }
+
+// `start` and `end` are byte offsets, and take in the header and the footer.
+data Piece { start: Size, end: Size, state: State, damaged: List<Record> = [] }
+
+fn Piece.block(self) -> Block { Block { offset: @start + 8, size: @end - @start - 16 } }
+fn Piece.is_lost(self) -> Bool { @damaged.size >= 2 }
+fn Piece.is_usable(self) -> Bool { @state is :free and not @is_lost() }
+
+type Model { pieces: List<Piece> }
+
+fn Model.find(self, block: Block) -> Size? {
+  @pieces.find_where(piece => piece.start + 8 == block.offset)
+}
+
+fn Model.expect_event(edit self, event: Event) {
+  match event {
+    :repaired(block, record) => {
+      edit piece = @pieces[@find(block) else panic("{event}, where no block starts")]
+      expect piece.block() == block and piece.damaged == [record]
+      piece.damaged = []
+    }
+    :sealed(span) => {
+      first = @find(span) else panic("{event}, where no block starts")
+      var past = first
+      while past < @pieces.size and @pieces[past].is_lost() { past += 1 }
+      expect past > first
+      sealed = Piece { start: @pieces[first].start, end: @pieces[past - 1].end, state: :sealed }
+      expect span == sealed.block()
+      @pieces.remove_range(first, past)
+      @pieces.insert(first, sealed)
+    }
+    :cut_link(block) => expect @find(block) is some(i) and @pieces[i].state is :free
+  }
+}
+
+fn Model.read_log(edit self, edit heap: SpareHeap) {
+  for event in events(edit heap) { @expect_event(event) }
+}
+
+fn Model.allocate(edit self, edit heap: SpareHeap, size: Size) -> Block? {
+  needed = (size + 16).round_up(32)
+  block = heap.allocate(size) catch reason {
+    @read_log(edit heap)
+    enough = if needed <= 512 { needed } else { needed + needed / 8 + 1 }
+    has_room = @pieces.any(piece => piece.is_usable() and piece.end - piece.start >= enough)
+    expect not has_room or reason == NoRoom.needs_patrol
+    return none
+  }
+
+  @read_log(edit heap)
+  i = @find(block) else panic("{block} was allocated, where no block starts")
+  Piece { start, end, state, damaged } = @pieces[i]
+  expect state is :free and damaged == [] and start + needed <= end and block.size == size
+  @pieces[i] = Piece { start, end: start + needed, state: :live }
+  if start + needed < end {
+    @pieces.insert(i + 1, Piece { start: start + needed, end, state })
+  }
+
+  block
+}
+
+fn Model.free(edit self, edit heap: SpareHeap, block: Block) -> Bool {
+  is_sound = @find(block) is some(at) and @pieces[at].state is :live and not @pieces[at].is_lost()
+  expect (heap.free(block) succeeds) == is_sound
+  @read_log(edit heap)
+  if not is_sound { return false }
+
+  i = @find(block) else panic("a sound block was sealed")
+  @pieces[i].state = :free
+  for piece in @pieces[max(i - 1, 0)..min(i + 2, @pieces.size)] { expect piece.damaged.size != 1 }
+  for right in [i + 1, i] {
+    if 0 < right < @pieces.size and @pieces[right - 1].is_usable() and @pieces[right].is_usable() {
+      joined = @pieces.remove(right)
+      @pieces[right - 1].end = joined.end
+    }
+  }
+
+  true
+}
+
+fn Model.survey(edit self, edit heap: SpareHeap) {
+  spans = heap.survey()
+  @read_log(edit heap)
+  expect @pieces.all(piece => piece.damaged == [])
+  expect spans == @pieces.map(piece => Span { block: piece.block(), state: piece.state })
+}
+
+type Step =
+  | allocate(u8)
+  | allocate_large(u8)
+  | free(u8)
+  | damage(u8, Record)
+  | lose(u8, Record)
+  | use_after_free(u8)
+  | patrol(u8)
+  | survey
+
+fn run(steps: [Step], seed: u64) {
+  var heap = SpareHeap(4096), rng = random.new(seed), owned = List<Block>()
+  first = heap.survey()[0].block.offset - 8
+  var model = Model { pieces: [Piece { start: first, end: first + 4096, state: :free }] }
+  for step in steps {
+    match step {
+      :allocate(n) | :allocate_large(n) => {
+        size = if step is :allocate(_) { Int(n) / 2 } else { Int(n) * 5 }
+        block = model.allocate(edit heap, size) else continue
+        heap.bytes(block).copy_from(pattern(block))
+        owned.push(block)
+      }
+      :free(pick) => if not owned.is_empty() {
+        i = Int(pick) % owned.size
+        if model.free(edit heap, owned[i]) { _ = owned.remove(i) }
+      }
+      :damage(pick, chosen) | :lose(pick, chosen) => {
+        edit piece = model.pieces[Int(pick) % model.pieces.size]
+        for record in Record.all.filter(each => (each == chosen) == (step is :damage(_, _))) {
+          offset = heap.record_offset(piece.block(), record) else panic("the piece is in the heap")
+          heap.memory()[offset..][..4].copy_from(rng.bytes(4))
+          piece.damaged.push_unique(record)
+        }
+      }
+      :use_after_free(pick) => {
+        piece = model.pieces[Int(pick) % model.pieces.size]
+        if piece.state is :free {
+          heap.memory()[piece.start + 8..][..8].copy_from(rng.bytes(8))
+        }
+      }
+      :patrol(count) => {
+        _ = heap.patrol(Int(count) % 8)
+        model.read_log(edit heap)
+      }
+      :survey => model.survey(edit heap)
+    }
+
+    expect owned.all(block => has_pattern(heap, block))
+  }
+
+  model.survey(edit heap)
+  usable = model.pieces.filter(piece => piece.is_usable()).sum(piece => piece.end - piece.start)
+  expect drills.exhaust(edit heap).size * 32 == usable
+}
+
+test "the heap agrees with a plain list" (steps: List<Step>, seed: u64) { run(steps, seed) }
+
+// Generated lists are short and full of damage, so they never get to a busy, fragmented heap.
+test "the heap agrees with a plain list over a long run with rare damage" (seed: u64) {
+  var rng = random.stream(seed, 1), steps = List<Step>()
+  for _ in 0..300 {
+    n = u8(rng.below(256))
+    record = Record.all[rng.below(3)]
+    steps.push(match rng.below(100) {
+      0..=37 => :allocate(n)
+      38..=41 => :allocate_large(n)
+      42..=76 => :free(n)
+      77..=86 => :damage(n, record)
+      87 => :lose(n, record)
+      88..=90 => :use_after_free(n)
+      else => :patrol(n)
+    })
+  }
+
+  run(steps, seed)
+}
