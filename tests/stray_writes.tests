@@ -1,0 +1,118 @@
+// Scribbles anywhere in a busy heap, with no regard for where records lie, and looks only for harm.
+
+import random { Rng }
+import spareheap { Block, SpareHeap }
+import ./drills { events }
+
+type Storm {
+  heap: SpareHeap,
+  rng: Rng,
+  // What the owners and the stray writes have put in memory. The heap's own writes aren't in it.
+  shadow: List<u8>,
+  owned: List<Block> = [],
+  sealed: List<Block> = [],
+}
+
+fn overlap(a: Block, b: Block) -> Bool {
+  a.offset - 8 < b.offset + b.size + 8 and b.offset - 8 < a.offset + a.size + 8
+}
+
+fn covers(outer: Block, inner: Block) -> Bool {
+  outer.offset <= inner.offset and inner.offset + inner.size <= outer.offset + outer.size
+}
+
+fn Storm.put(edit self, offset: Size, bytes: [u8]) {
+  @heap.memory()[offset..][..bytes.size].copy_from(bytes)
+  @shadow[offset..][..bytes.size].copy_from(bytes)
+}
+
+fn Storm.read_log(edit self) {
+  for event in events(edit @heap) {
+    if event is :sealed(span) { @sealed.push(span) }
+  }
+}
+
+fn Storm.allocate(edit self) {
+  size = @rng.below(if @rng.chance(0.05) { 12_000 } else { 150 })
+  block = @heap.allocate(size) catch _ { return }
+  @read_log()
+  expect not (@owned + @sealed).any(other => overlap(block, other))
+  @put(block.offset, @rng.bytes(size))
+  @owned.push(block)
+}
+
+fn Storm.free(edit self) {
+  if @owned.is_empty() { return }
+  i = @rng.below(@owned.size)
+  @heap.free(@owned[i]) catch _ { return }
+  _ = @owned.remove(i)
+}
+
+fn Storm.scribble(edit self) {
+  size = 1 + @rng.below(if @rng.chance(0.2) { 300 } else { 20 })
+
+  // Most of a heap is payload, so half of the writes are aimed near a block's edge.
+  var offset = @rng.below(@shadow.size - size + 1)
+  if @rng.chance(0.5) and @rng.choice(@owned) is some(block) {
+    offset = (block.offset - @rng.below(40)).clamp(0, @shadow.size - size)
+  }
+
+  // Copies only go forward, since one that came back could restore two old records together.
+  @put(offset, match @rng.below(5) {
+    0 => List.filled(size, u8(0))
+    1 => List.filled(size, u8(@rng.below(256)))
+    2 => List.filled_by(size, i => if (offset + i) % 4 == 0 { u8(@rng.below(16)) } else { 0 })
+    3 => copy @heap.memory()[max(0, offset - 32 * @rng.below(8))..][..size]
+    else => @rng.bytes(size)
+  })
+}
+
+fn Storm.expect_payloads_untouched(self) {
+  for block in @owned {
+    expect @heap.memory()[block.offset..][..block.size] == @shadow[block.offset..][..block.size]
+  }
+}
+
+// After a patrol, every byte is accounted for, and there's nothing left to mend.
+fn Storm.expect_recovery(edit self, capacity: Size) {
+  spans = @heap.survey()
+  @read_log()
+  expect spans.sum(span => span.block.size + 16) == capacity
+  for span in spans {
+    expect (span.state is :sealed) == @sealed.any(sealed => overlap(sealed, span.block))
+    owners = @owned.filter(block => overlap(block, span.block))
+    match span.state {
+      :free => expect owners == []
+      :live => expect owners.size == 1 and covers(span.block, owners[0])
+      :sealed => expect owners.all(block => covers(span.block, block))
+    }
+  }
+
+  expect @heap.survey() == spans
+  room = spans.filter(span => span.state is :free).sum(span => span.block.size + 16)
+  expect drills.exhaust(edit @heap).size * 32 == room
+  expect @heap.allocate(0) fails :full
+  expect events(edit @heap) == [] and @heap.totals().missed == 0
+}
+
+test "stray writes never lead the heap to harm a payload or reuse a sealed span" (seed: u64) {
+  var rng = random.new(seed)
+  capacity = [1024, 8192, 32_768][rng.below(3)]
+  scribbles = [1, 4, 15][rng.below(3)]
+  heap = SpareHeap(capacity, log_capacity: 2048)
+  var storm = Storm { shadow: copy heap.memory(), heap, rng }
+  for _ in 0..300 {
+    match storm.rng.below(100) {
+      n if n < scribbles => storm.scribble()
+      0..=54 => storm.allocate()
+      55..=84 => storm.free()
+      else => _ = storm.heap.patrol(storm.rng.below(6))
+    }
+
+    storm.read_log()
+    storm.expect_payloads_untouched()
+  }
+
+  storm.expect_recovery(capacity)
+  storm.expect_payloads_untouched()
+}
