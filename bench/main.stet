@@ -1,0 +1,39 @@
+// Times the heap at several sizes. Each is about half full of blocks of up to 256 bytes.
+
+import random
+import spareheap { Block, SpareHeap }
+
+const calls = 2_000_000
+
+fn per_item(started: MonotonicTime, count: Int) -> Text {
+  nanoseconds = (Clock.monotonic() - started).float_seconds() * 1e9 / F64(count)
+  "{nanoseconds.to_fixed(1)} ns".pad_start(12)
+}
+
+fn measure(capacity: spareheap.Capacity) -> Text {
+  var heap = SpareHeap(capacity), rng = random.new(1)
+  var blocks = List.filled_by(capacity / 320, _ => heap.allocate(rng.between(1, 256)))
+  var row = "{capacity >> 10} KiB".pad_start(12)
+
+  var started = Clock.monotonic()
+  for _ in 0..calls {
+    i = rng.below(blocks.size)
+    heap.free(blocks[i])
+    blocks[i] = heap.allocate(rng.between(1, 256))
+  }
+
+  row += per_item(started, calls)
+
+  started = Clock.monotonic()
+  for _ in 0..calls { heap.bytes(blocks[rng.below(blocks.size)])[0] ^= 1 }
+  row += per_item(started, calls)
+
+  started = Clock.monotonic()
+  for _ in 0..calls { _ = heap.patrol(1) }
+  row + per_item(started, calls)
+}
+
+fn main() {
+  Console.print("    capacity  free+alloc       bytes patrol step")
+  for power in [16, 20, 26, 30] { Console.print(measure(1 << power)) }
+}
