@@ -168,6 +168,9 @@ fn SpareHeap.as_live(self, block: Block) -> Description? {
 
 fn SpareHeap.find_live(edit self, block: Block) -> Description fails BadBlock {
   expected = @as_live(block) else fail :not_found
+
+  // The caller has said where all three records are, so they can be fetched at the same time.
+  if @keeper.region.is_whole(expected) { return expected }
   if @keeper.examine(expected.start) == expected { return expected }
   fail if @keeper.is_lost(expected.start) { BadBlock.sealed } else { :not_found }
 }

@@ -119,15 +119,22 @@ pub fn Region.write_link(edit self, block: Description, link: Link, target: Gran
 }
 
 // Returns whether one of a block's records is exactly as `write` leaves it.
-pub fn Region.is_intact(self, block: Description, record: Record) -> Bool {
+pub inline fn Region.is_intact(self, block: Description, record: Record) -> Bool {
   require @holds(block)
 
   offset = @record_offset(block, record)
   match record {
     :header | :footer => @memory.load_le64(offset) == records.to_tag(block)
-    :directory => @cell(block.start) == records.to_entry(block)
-      and (block.size == 1 or @cell(block.end() - 1) == records.to_signpost(block.size - 1))
+    :directory => (@cell(block.start) == records.to_entry(block))
+      & ((block.size == 1) | (@cell(block.end() - 1) == records.to_signpost(block.size - 1)))
   }
+}
+
+// Returns whether all three records are intact. It has no branches, so the loads overlap.
+pub inline fn Region.is_whole(self, block: Description) -> Bool {
+  require @holds(block)
+
+  @is_intact(block, :header) & @is_intact(block, :footer) & @is_intact(block, :directory)
 }
 
 // Returns the block at this granule if none of its records is damaged. It's the usual case, and is
@@ -137,9 +144,7 @@ pub fn Region.intact_block(self, start: Granule) -> Description? {
   claim if result is some(block) { block.start == start and @holds(block) }
 
   block = try @read_entry(start)
-  is_whole =
-    @is_intact(block, :header) and @is_intact(block, :footer) and @is_intact(block, :directory)
-  if is_whole { block } else { none }
+  if @is_whole(block) { block } else { none }
 }
 
 // Returns the description that two records agree on, for a block that starts at this granule.
