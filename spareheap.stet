@@ -6,6 +6,10 @@
 
 pub module
 
+// No contents of memory, and no block that a caller makes up, may crash the program.
+must not panic
+
+import cost
 import ./core/free_lists { FreeLists }
 import ./core/journal
 import ./core/keeper { Keeper }
@@ -79,6 +83,9 @@ pub fn SpareHeap.new(capacity: Capacity, log_capacity: LogCapacity = 256) -> Spa
 // Returns a block of `size` bytes, at an offset that's a multiple of 8. It isn't cleared. It uses
 // `size + 16` bytes of the capacity, rounded up to a multiple of 32.
 pub fn SpareHeap.allocate(edit self, size: Size) -> Block fails NoRoom {
+  claim never allocates
+  claim cost.steps() <= 150_000
+
   wanted = granules_for(size)
   if wanted > @keeper.region.granules { fail :full }
   found = @lists.find(edit @keeper, wanted) else {
@@ -96,7 +103,12 @@ pub fn SpareHeap.allocate(edit self, size: Size) -> Block fails NoRoom {
 }
 
 // Gives a block back.
-pub fn SpareHeap.free(edit self, block: Block) fails BadBlock { @release(@find_live(block)) }
+pub fn SpareHeap.free(edit self, block: Block) fails BadBlock {
+  claim never allocates
+  claim cost.steps() <= 3000
+
+  @release(@find_live(block))
+}
 
 // Checks a block's records, and returns its payload, to read or to change in place.
 pub fn SpareHeap.bytes(edit self, block: Block) -> edit [u8] fails BadBlock {
@@ -108,6 +120,9 @@ pub fn SpareHeap.bytes(edit self, block: Block) -> edit [u8] fails BadBlock {
 // span takes a step for each 8 KiB. Returns true, perhaps early, when it has finished a round of
 // the heap, and then the next call starts another.
 pub fn SpareHeap.patrol(edit self, steps: Size = 8) -> Bool {
+  claim never allocates
+  claim cost.steps() <= 70_000 * steps
+
   for _ in 0..steps {
     @patrol_step()
     if @keeper.is_at_end() {
@@ -123,6 +138,8 @@ pub fn SpareHeap.patrol(edit self, steps: Size = 8) -> Bool {
 // Patrols the whole heap at once. Afterward every record is sound, and every free block is in
 // reach.
 pub fn SpareHeap.patrol_all(edit self) {
+  claim never allocates
+
   @keeper.rewind()
   while not @keeper.is_at_end() { @patrol_step() }
   @keeper.rewind()
@@ -167,6 +184,10 @@ fn SpareHeap.as_live(self, block: Block) -> Description? {
 }
 
 fn SpareHeap.find_live(edit self, block: Block) -> Description fails BadBlock {
+  claim if succeeds { block.offset + block.size <= @keeper.region.bytes().size }
+  claim never allocates
+  claim cost.steps() <= 320
+
   expected = @as_live(block) else fail :not_found
 
   // The caller has said where all three records are, so they can be fetched at the same time.
@@ -176,6 +197,8 @@ fn SpareHeap.find_live(edit self, block: Block) -> Description fails BadBlock {
 }
 
 fn SpareHeap.patrol_step(edit self) {
+  claim cost.steps() < 70_000
+
   block = @keeper.examine_next() else return
   match block.state {
     :live => {}

@@ -5,6 +5,7 @@
 // only if it leads to a block that's voted free, is of the same class and links back. Otherwise the
 // list is cut there, and what lay beyond is out of reach until the patrol puts it back.
 
+import cost
 import hint
 import ./keeper { Keeper }
 import ./records { Description, Granule }
@@ -85,6 +86,8 @@ pub fn FreeLists.remove(edit self, edit keeper: Keeper, block: Description) {
 
 // Moves on any list whose first block has been lost in this sealed span.
 pub fn FreeLists.leave_out(edit self, edit keeper: Keeper, span: Description) {
+  claim cost.steps() <= 310 * class_count
+
   for class in 0..class_count {
     if @heads.get(class) is some(start) and span.start <= start < span.end() {
       _ = @skip_lost_head(edit keeper, start, class)

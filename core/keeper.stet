@@ -1,6 +1,7 @@
 // Examines blocks, repairs the records that lose a vote, seals the spans where there's no majority,
 // and logs it all.
 
+import cost
 import hint
 import ./journal { Journal }
 import ./records { Description, Granule }
@@ -9,7 +10,7 @@ import ./region { Record, Region }
 // The most granules that are searched at a time for the end of a lost span.
 pub const search_limit = 256
 
-type Search = sealed(Description) | stopped_at(Granule)
+type Search = ends_at(Granule) | stopped_at(Granule)
 
 // Where the patrol is. `at` is always a boundary between blocks, which is what lets the patrol seal
 // there. If it's the start of a lost span, `searched_to` is how far that's known to reach.
@@ -33,6 +34,7 @@ pub fn Keeper.write(edit self, block: Description) {
 // Any granule may be asked about, and nothing is written unless a block is known to start there.
 pub inline fn Keeper.examine(edit self, start: Granule) -> Description? {
   claim if result is some(block) { block.start == start and @region.holds(block) }
+  claim cost.steps() <= 300
 
   if start >= @region.granules { return none }
   @region.intact_block(start) else @recover(start)
@@ -53,6 +55,7 @@ pub fn Keeper.examine_before(edit self, end: Granule) -> Description? {
 // and after a piece of the search through a long lost span.
 pub fn Keeper.examine_next(edit self) -> Description? {
   claim if result is some(block) { @region.holds(block) }
+  claim cost.steps() <= 300
 
   start = @cursor.at
   if start >= @region.granules { return none }
@@ -82,7 +85,7 @@ fn Keeper.recover(edit self, start: Granule) -> Description? {
 
   // A stale address or link gets no majority either, but it may point into someone's payload.
   if not @region.is_boundary(start) { return none }
-  if @seal(start, start + 1) is :sealed(span) { span } else { none }
+  if @search(start, start + 1) is :ends_at(end) { @seal(start, end) } else { none }
 }
 
 fn Keeper.recover_at_cursor(edit self) -> Description? {
@@ -92,8 +95,8 @@ fn Keeper.recover_at_cursor(edit self) -> Description? {
   hint.no_inline()
   start = @cursor.at
   if @region.vote(start) is some(block) { return @repair(block) }
-  match @seal(start, max(start + 1, @cursor.searched_to)) {
-    :sealed(span) => span
+  match @search(start, max(start + 1, @cursor.searched_to)) {
+    :ends_at(end) => @seal(start, end)
     :stopped_at(granule) => {
       @cursor.searched_to = granule
       none
@@ -101,23 +104,31 @@ fn Keeper.recover_at_cursor(edit self) -> Description? {
   }
 }
 
-// Seals from a boundary up to the next block that wins a vote, if that's found soon enough. The
-// span's header and footer then take the places of lost ones, so any payloads in it are untouched.
-fn Keeper.seal(edit self, start: Granule, search_from: Granule) -> Search {
-  require start < search_from <= @region.granules
-  claim if result is :sealed(span) { span.start == start and @region.holds(span) }
+// Looks for the end of a lost span, which is the next block that wins a vote, or the end of the
+// heap. Each granule that it passes gets a signpost to the span's start.
+fn Keeper.search(edit self, start: Granule, from: Granule) -> Search {
+  require start < from, start < @region.granules
+  claim if result is :ends_at(end) { start < end <= @region.granules }
+  claim cost.steps() <= search_limit + 1
 
-  var end = search_from
-  while end < @region.granules and @region.vote(end) is none {
-    if end - search_from >= search_limit { return :stopped_at(end) }
-    @region.write_signpost(end, start)
-    end += 1
+  for granule in from..min(from + search_limit, @region.granules) {
+    if @region.vote(granule) is not none { return :ends_at(granule) }
+    @region.write_signpost(granule, start)
   }
+
+  reached = from + search_limit
+  if reached < @region.granules { :stopped_at(reached) } else { :ends_at(@region.granules) }
+}
+
+// Both ends must be boundaries. The span's header and footer then take the places of lost ones, so
+// any payloads in it are untouched.
+fn Keeper.seal(edit self, start: Granule, end: Granule) -> Description {
+  require start < end <= @region.granules
 
   span = Description { start, size: end - start, state: :sealed }
   @write(span)
   @journal.add(:sealed(@region.payload(span)))
-  :sealed(span)
+  span
 }
 
 // Rewrites the records of a block that has won a vote, and returns it.
