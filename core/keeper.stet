@@ -35,6 +35,15 @@ pub fn Keeper.write(edit self, block: Description) {
 pub inline fn Keeper.examine(edit self, start: Granule) -> Description? {
   claim if result is some(block) { block.start == start and @region.holds(block) }
   claim cost.steps() <= 300
+  claim if result is some(block) { @region.is_whole(block) }
+  claim if result is some(block) {
+    block.state is :sealed or (old @region).votes_for(block) >= 2
+  }
+
+  claim touches_only_records(old @region, @region, result)
+  claim if start < @region.granules and not (old @region).is_sealed(start) {
+    if (old @region).vote(start) is some(block) { result == block }
+  }
 
   if start >= @region.granules { return none }
   @region.intact_block(start) else @recover(start)
@@ -143,4 +152,12 @@ fn Keeper.repair(edit self, block: Description) -> Description {
 
   @region.write(block)
   block
+}
+
+// Whether examining left every payload alone, and every header and footer but the block's own.
+spec fn touches_only_records(before: Region, after: Region, found: Description?) -> Bool {
+  match found {
+    some(block) => after.differs_only_in_records(before, block)
+    none => after.differs_only_in_directory(before)
+  }
 }

@@ -30,6 +30,8 @@ pub fn to_tag(block: Description) -> u64 {
 
 // Reads the header of the block at `start`, or a footer that's expected to be that block's.
 pub fn from_tag(tag: u64, start: Granule) -> Description? {
+  claim if result is some(block) { block.start == start and to_tag(block) == tag }
+
   summary = u32.wrap(tag)
   if tag >> 32 != mix(start, summary) { return none }
   from_summary(summary, start)
@@ -41,6 +43,8 @@ pub fn size_in_tag(tag: u64) -> Granule { Int(u32.wrap(tag) >> 2) }
 pub fn to_entry(block: Description) -> u32 { to_summary(block) ^ scramble(block.start) }
 
 pub fn from_entry(cell: u32, start: Granule) -> Description? {
+  claim if result is some(block) { block.start == start and to_entry(block) == cell }
+
   from_summary(cell ^ scramble(start), start)
 }
 

@@ -78,6 +78,8 @@ pub fn Region.granule_of_payload(self, offset: Size) -> Granule? {
 // Writes all three of a block's records.
 pub fn Region.write(edit self, block: Description) {
   require @holds(block)
+  claim @is_whole(block)
+  claim @differs_only_in_records(old self, block)
 
   tag = records.to_tag(block)
   @memory.store_le64(@record_offset(block, :header), tag)
@@ -91,6 +93,7 @@ pub fn Region.write(edit self, block: Description) {
 // Points a granule's cell at the start of the span that it lies in.
 pub fn Region.write_signpost(edit self, granule: Granule, start: Granule) {
   require start <= granule < @granules
+  claim @differs_only_in_directory(old self)
 
   @memory.store_le32(granule * cell_size, records.to_signpost(granule - start))
 }
@@ -142,8 +145,10 @@ pub inline fn Region.is_whole(self, block: Description) -> Bool {
 pub fn Region.intact_block(self, start: Granule) -> Description? {
   require start < @granules
   claim if result is some(block) { block.start == start and @holds(block) }
+  claim if result is some(block) { @vote(start) == block }
 
   block = try @read_entry(start)
+  proof records.records_read_back(block, 0)
   if @is_whole(block) { block } else { none }
 }
 
@@ -151,6 +156,7 @@ pub fn Region.intact_block(self, start: Granule) -> Description? {
 pub fn Region.vote(self, start: Granule) -> Description? {
   require start < @granules
   claim if result is some(block) { block.start == start and @holds(block) }
+  claim if result is some(block) { @votes_for(block) >= 2 }
 
   by_header = @read_header(start)
   by_entry = @read_entry(start)
@@ -214,12 +220,15 @@ fn Region.directory_shows_boundary(self, granule: Granule) -> Bool {
 }
 
 fn Region.if_footer_agrees(self, candidate: Description?) -> Description? {
+  claim result == if candidate is some(block) and @footer_says(block) { candidate } else { none }
+
   block = try candidate
   if @holds(block) and @is_intact(block, :footer) { block } else { none }
 }
 
 fn Region.read_header(self, start: Granule) -> Description? {
   require start < @granules
+  claim if result is some(block) { block.start == start and @header_says(block) }
 
   block = try records.from_tag(@memory.load_le64(@offset_of(start)), start)
   if @holds(block) { block } else { none }
@@ -227,6 +236,7 @@ fn Region.read_header(self, start: Granule) -> Description? {
 
 fn Region.read_entry(self, start: Granule) -> Description? {
   require start < @granules
+  claim if result is some(block) { block.start == start and @entry_says(block) }
 
   block = try records.from_entry(@cell(start), start)
   if @holds(block) { block } else { none }
@@ -236,4 +246,65 @@ fn Region.cell(self, granule: Granule) -> u32 {
   require granule < @granules
 
   @memory.load_le32(granule * cell_size)
+}
+
+// These say whether a record is, bit for bit, what would be written for a block.
+spec fn Region.header_says(self, block: Description) -> Bool {
+  @holds(block) and @memory.load_le64(@first_header + 32 * block.start) == records.to_tag(block)
+}
+
+spec fn Region.footer_says(self, block: Description) -> Bool {
+  @holds(block) and @memory.load_le64(@first_header + 32 * block.end() - 8) == records.to_tag(block)
+}
+
+spec fn Region.entry_says(self, block: Description) -> Bool {
+  @holds(block) and @memory.load_le32(4 * block.start) == records.to_entry(block)
+}
+
+pub spec fn Region.votes_for(self, block: Description) -> Int {
+  Int(@header_says(block)) + Int(@footer_says(block)) + Int(@entry_says(block))
+}
+
+// Whether no block of another size from the same start has a valid footer, as it would if one were
+// forged in a payload.
+pub spec fn Region.has_no_rival_footer(self, block: Description) -> Bool {
+  every rival: Description {
+    if rival.start == block.start and rival.size != block.size { not @footer_says(rival) }
+  }
+}
+
+pub spec fn Region.differs_only_in_directory(self, before: Region) -> Bool {
+  @memory.size == before.memory.size
+    and every i in @first_header..@memory.size { @memory[i] == before.memory[i] }
+}
+
+// Whether all is as it was, apart from the directory and one block's header and footer.
+pub spec fn Region.differs_only_in_records(self, before: Region, block: Description) -> Bool {
+  first = @first_header + 32 * block.start
+  past = first + 32 * block.size
+  @memory.size == before.memory.size and every i in @first_header..@memory.size {
+    first <= i < first + 8 or past - 8 <= i < past or @memory[i] == before.memory[i]
+  }
+}
+
+// Two good records win the vote, whatever the third has become.
+pub proof fn one_bad_record_is_outvoted(region: Region, block: Description) {
+  require region.votes_for(block) >= 2, region.has_no_rival_footer(block)
+  claim region.vote(block.start) == block
+
+  records.records_read_back(block, 0)
+  by_header = region.read_header(block.start)
+  by_entry = region.read_entry(block.start)
+  prove if region.header_says(block) { by_header == block }
+  prove if region.entry_says(block) { by_entry == block }
+  if by_header is some(other) { only_footer(region, block, other) }
+  if by_entry is some(other) { only_footer(region, block, other) }
+}
+
+proof fn only_footer(region: Region, block: Description, other: Description) {
+  require region.has_no_rival_footer(block), other.start == block.start
+  claim if region.footer_says(block) and region.footer_says(other) { other == block }
+
+  records.records_read_back(block, 0)
+  records.records_read_back(other, 0)
 }

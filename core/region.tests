@@ -68,3 +68,17 @@ test "three valid records that all differ give no answer" {
   region.overwrite(middle, :directory, encoded(Description { ..middle, size: 7 }, :directory))
   expect region.vote(1) is none
 }
+
+test "two rival pairs of records give no answer, if the directory supports both" {
+  var region = three_blocks()
+  rival = Description { ..middle, size: 7 }
+  for record in [Record.header, :footer] { region.overwrite(rival, record, encoded(rival, record)) }
+  expect region.vote(1) is none
+}
+
+test "a valid record of a block that would run past the end of the heap is outvoted" {
+  var region = three_blocks()
+  record = each(Record.all)
+  region.overwrite(right, record, encoded(Description { ..right, size: 4 }, record))
+  expect region.vote(5) == right
+}
