@@ -34,13 +34,9 @@ pub fn Keeper.write(edit self, block: Description) {
 // Any granule may be asked about, and nothing is written unless a block is known to start there.
 pub inline fn Keeper.examine(edit self, start: Granule) -> Description? {
   claim if result is some(block) { block.start == start and @region.holds(block) }
-  claim cost.steps() <= 300
-  claim if result is some(block) { @region.is_whole(block) }
-  claim if result is some(block) {
-    block.state is :sealed or (old @region).votes_for(block) >= 2
-  }
-
+  claim is_agreed_or_sealed(old @region, @region, result)
   claim touches_only_records(old @region, @region, result)
+  claim cost.steps() <= 300
   claim if start < @region.granules and not (old @region).is_sealed(start) {
     if (old @region).vote(start) is some(block) { result == block }
   }
@@ -53,6 +49,8 @@ pub inline fn Keeper.examine(edit self, start: Granule) -> Description? {
 pub fn Keeper.examine_before(edit self, end: Granule) -> Description? {
   require end <= @region.granules
   claim if result is some(block) { block.end() == end }
+  claim is_agreed_or_sealed(old @region, @region, result)
+  claim touches_only_records(old @region, @region, result)
 
   if end == 0 { return none }
   start = @region.follow_signpost(end - 1)
@@ -64,7 +62,12 @@ pub fn Keeper.examine_before(edit self, end: Granule) -> Description? {
 // and after a piece of the search through a long lost span.
 pub fn Keeper.examine_next(edit self) -> Description? {
   claim if result is some(block) { @region.holds(block) }
+  claim is_agreed_or_sealed(old @region, @region, result)
+  claim touches_only_records(old @region, @region, result)
   claim cost.steps() <= 300
+  claim if not (old self).is_at_end() and (old @region).vote(old @cursor.at) is some(block) {
+    result == block
+  }
 
   start = @cursor.at
   if start >= @region.granules { return none }
@@ -87,6 +90,7 @@ pub fn Keeper.is_lost(self, granule: Granule) -> Bool {
 fn Keeper.recover(edit self, start: Granule) -> Description? {
   require start < @region.granules
   claim if result is some(block) { block.start == start and @region.holds(block) }
+  claim touches_only_records(old @region, @region, result)
 
   hint.no_inline()
   if @region.follow_signpost(start) != start and @region.is_sealed(start) { return none }
@@ -100,6 +104,7 @@ fn Keeper.recover(edit self, start: Granule) -> Description? {
 fn Keeper.recover_at_cursor(edit self) -> Description? {
   require @cursor.at < @region.granules
   claim if result is some(block) { block.start == old @cursor.at and @region.holds(block) }
+  claim touches_only_records(old @region, @region, result)
 
   hint.no_inline()
   start = @cursor.at
@@ -118,6 +123,7 @@ fn Keeper.recover_at_cursor(edit self) -> Description? {
 fn Keeper.search(edit self, start: Granule, from: Granule) -> Search {
   require start < from, start < @region.granules
   claim if result is :ends_at(end) { start < end <= @region.granules }
+  claim @region.differs_only_in_directory(old @region)
   claim cost.steps() <= search_limit + 1
 
   for granule in from..min(from + search_limit, @region.granules) {
@@ -152,6 +158,12 @@ fn Keeper.repair(edit self, block: Description) -> Description {
 
   @region.write(block)
   block
+}
+
+// Whether a block that was found now has three good records, and had two unless it's sealed.
+spec fn is_agreed_or_sealed(before: Region, after: Region, found: Description?) -> Bool {
+  block = found else return true
+  after.votes_for(block) == 3 and (block.state is :sealed or before.votes_for(block) >= 2)
 }
 
 // Whether examining left every payload alone, and every header and footer but the block's own.

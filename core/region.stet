@@ -78,7 +78,7 @@ pub fn Region.granule_of_payload(self, offset: Size) -> Granule? {
 // Writes all three of a block's records.
 pub fn Region.write(edit self, block: Description) {
   require @holds(block)
-  claim @is_whole(block)
+  claim @votes_for(block) == 3
   claim @differs_only_in_records(old self, block)
 
   tag = records.to_tag(block)

@@ -20,7 +20,6 @@ fn shift_for(size: Granule) -> Int { (u64(size) | 8).bit_width() - 4 }
 pub proof fn higher_classes_fit(wanted: Granule, size: Granule) {
   claim if class_of(size) > class_of(wanted) { size > wanted }
 
-  prove if size <= wanted { shift_for(size) <= shift_for(wanted) } by bits
   prove (size >> shift_for(size)) < 16 by bits
   prove shift_for(wanted) == 0 or (wanted >> shift_for(wanted)) >= 8 by bits
 }
