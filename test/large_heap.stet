@@ -1,0 +1,44 @@
+// Damages a record of every block in a heap of a million, loses a span of 128 MiB, and checks that
+// a patrol puts it right in the number of steps that's promised.
+
+import spareheap { Record, SpareHeap }
+
+const block_count = 1_000_000
+const long_span = 128 << 20
+
+data Wrong { what: Text }
+
+fn check(holds: Bool, what: Str) {
+  if not holds { fail Wrong { what } }
+}
+
+fn flip(edit heap: SpareHeap, block: spareheap.Block, record: Record) {
+  offset = heap.record_offset(block, record) else panic("the block is in the heap")
+  heap.memory()[offset] ^= 0x40
+}
+
+fn main() {
+  var heap = SpareHeap(long_span + block_count * 128)
+  lost = heap.allocate(long_span - 16)
+  blocks = List.filled_by(block_count, _ => heap.allocate(112))
+  for i, block in blocks {
+    if i % 2 == 0 { heap.bytes(block).fill(u8.wrap(i)) } else { heap.free(block) }
+  }
+
+  for i, block in blocks { flip(edit heap, block, Record.all[i % 3]) }
+  for record in [Record.header, :directory] { flip(edit heap, lost, record) }
+
+  var steps = 1
+  while not heap.patrol(1) { steps += 1 }
+  check(steps == block_count + long_span / 8192, "a round took {steps} steps")
+  check(heap.totals().repairs == block_count, "there were {heap.totals().repairs} repairs")
+  check(heap.totals().seals == 1 and heap.totals().cut_links == 0, "more than one span was lost")
+
+  for i in 0..block_count by 2 {
+    check(heap.bytes(blocks[i]).all(byte => byte == u8.wrap(i)), "a payload changed")
+    heap.free(blocks[i])
+  }
+
+  rest = heap.allocate(block_count * 128 - 16)
+  check(rest.offset == lost.offset + long_span, "the sealed span was allocated")
+}
