@@ -61,3 +61,14 @@ test "a list outlives the loss of its first block" {
 
   expect lists.drain(edit keeper) == [2, 4, 6]
 }
+
+test "a free block of another class isn't linked to, even if it links back" {
+  var (lists, keeper) = four_in_a_list()
+  other = Description { start: 8, size: 1, state: :free }
+  for block in [other, Description { start: 9, size: 1, state: :live }] { keeper.write(block) }
+  keeper.region.write_link(free_at(0), :next, other.start)
+  keeper.region.write_link(other, :previous, 0)
+  lists.remove(edit keeper, free_at(0))
+  expect lists.heads.get(class_of(2)) is none
+  expect keeper.journal.next() == :cut_link(keeper.region.payload(free_at(0)))
+}

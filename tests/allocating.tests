@@ -101,3 +101,25 @@ test "a block's old header, which calls it free, doesn't get it allocated twice"
   expect heap.allocate(48) fails :full
   expect events(edit heap) == [:repaired(first, :header)]
 }
+
+test "a neighbor whose signpost is damaged is found by its footer, repaired and joined" {
+  var (heap, blocks) = packed([80, 16])
+  heap.free(blocks[0])
+  heap.memory()[8..12].fill(each(0, 4, 0xff))
+  heap.free(blocks[1])
+  expect events(edit heap) == [:repaired(blocks[0], :directory)]
+  expect heap.allocate(112) succeeds
+}
+
+test "no record outlives its block, to side with an old one that's written back" {
+  var (heap, blocks) = packed([16, 48, 16])
+  before = copy heap.memory()
+  for i in [0, 2, 1] { heap.free(blocks[i]) }
+  _ = heap.allocate(112)
+  record = each(Record.all)
+  offset = heap.record_offset(blocks[1], record) else panic("the block is in the heap")
+  size = if record is :directory { 4 } else { 8 }
+  heap.memory()[offset..][..size].copy_from(before[offset..][..size])
+  expect heap.free(blocks[1]) fails :not_found
+  expect events(edit heap) == []
+}
