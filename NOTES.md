@@ -21,3 +21,23 @@
 5. No damage makes a call crash or hang, and the work for each block doesn't grow with the heap.
 6. A full patrol makes all free memory that isn't sealed available again.
 7. The log says what was repaired and what was sealed, and never passes one off as the other.
+
+## Other rules that a user would notice
+- A call seals a lost span at once if it's at most 8 KiB and the block before it can be read.
+  Otherwise the patrol seals it, 8 KiB a step, and it's logged when that's finished.
+- Until then, a lost block gives `:sealed` if the block before it can be read, and `:not_found` if
+  it can't.
+- Lost blocks that lie side by side are sealed as one span. A sealed span that loses its own records
+  is sealed and logged again.
+- Only the first block of each size class is tried. So `allocate` can give `:full` for a block of
+  over 496 bytes while a free one that's up to an eighth larger would have done.
+- `:needs_patrol` lasts until `patrol_all`, or until a whole round of `patrol` has passed that began
+  after the damage was found and met no more of it. It doesn't promise that there will be room.
+- The patrol reorders the free lists, so it affects which free block is allocated next.
+- A block that's freed twice is refused, unless a new one has its offset and its rounded size. The
+  two can't be told apart then.
+- A block of over 16 bytes also has a directory cell at its end, which points to its start and has
+  no vote. Damage to that is logged as a repair of the directory record.
+- A full log drops its oldest event, and counts it in `totals().missed`. `survey` still lists every
+  sealed span.
+- The size in an event or a survey is all the room in the block, and not the size that was asked for.
