@@ -52,6 +52,7 @@ These hold whatever is in the heap's memory.
   type's range, such as a negative one, is the caller's to check.
 - `allocate`, `free`, `bytes` and each step of `patrol` do a bounded amount of work, whatever the
   size of the heap or the block. They and `patrol_all` take no memory from the system.
+- `patrol_all` and `survey` always come to an end.
 - Two good records win the vote, whatever the third has become, as long as no footer has been forged
   for a block of another size from the same start. When a call looks up that block by its address,
   or the patrol reaches it, it's the block that they find, unless the directory places it inside a
@@ -67,7 +68,7 @@ The proofs are about one block at a time. These depend on the whole heap:
 - A seal covers just the lost blocks, so its header and footer never land in a payload. Nor do the
   writes that split, join and link free blocks.
 - A forged footer doesn't stop one bad record from being repaired.
-- A full patrol ends, and brings all free memory back within reach.
+- A full patrol brings all free memory back within reach.
 - The log is right and complete, until it overflows.
 
 tests/model.tests runs the heap beside a plain list that knows what was damaged, and

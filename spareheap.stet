@@ -75,7 +75,6 @@ pub type SpareHeap { keeper: Keeper, lists: FreeLists }
 pub fn SpareHeap.new(capacity: Capacity, log_capacity: LogCapacity = 256) -> SpareHeap {
   granules = capacity / granule_size
   var heap = SpareHeap { keeper: Keeper(granules, log_capacity), lists: FreeLists() }
-
   heap.add_free(Description { start: 0, size: granules, state: :free })
   heap
 }
@@ -135,22 +134,31 @@ pub fn SpareHeap.patrol(edit self, steps: Size = 8) -> Bool {
   false
 }
 
-// Patrols the whole heap at once. Afterward every record is sound, and every free block is in
-// reach.
+// Patrols the whole heap at once. Afterward all records are sound, and all free blocks in reach.
 pub fn SpareHeap.patrol_all(edit self) {
   claim never allocates
+  claim terminates
 
   @keeper.rewind()
-  while not @keeper.is_at_end() { @patrol_step() }
+  while not @keeper.is_at_end() {
+    decreases (@keeper.left_to_pass(), @keeper.left_to_search())
+
+    @patrol_step()
+  }
+
   @keeper.rewind()
   @lists.finish_unbroken_round()
 }
 
 // Patrols the whole heap, and returns its blocks in order of address.
 pub fn SpareHeap.survey(edit self) -> List<Span> {
+  claim terminates
+
   @patrol_all()
   var spans = List<Span>(), start: Granule = 0
   while @keeper.examine(start) is some(block) {
+    decreases records.max_granules - start
+
     spans.push(Span { block: @keeper.region.payload(block), state: block.state })
     start = block.end()
   }
@@ -198,6 +206,7 @@ fn SpareHeap.find_live(edit self, block: Block) -> Description fails BadBlock {
 
 fn SpareHeap.patrol_step(edit self) {
   claim cost.steps() < 70_000
+  claim (old @keeper).is_at_end() or @keeper.is_ahead_of(old @keeper)
 
   block = @keeper.examine_next() else return
   match block.state {
@@ -216,9 +225,9 @@ fn SpareHeap.patrol_step(edit self) {
 // Makes a block free, and joins it to any free neighbors. It mustn't be in a list.
 fn SpareHeap.release(edit self, block: Description) {
   require @keeper.region.holds(block)
+  claim @keeper.is_not_behind(old @keeper)
 
-  // The block before may be too damaged to find from this side. If it's free, the patrol joins
-  // them.
+  // The block before may be too damaged to find from here. If it's free, the patrol joins them.
   neighbor = @keeper.examine_before(block.start)
   if neighbor is none and block.start > 0 { @lists.mark_incomplete() }
 

@@ -57,6 +57,7 @@ pub fn FreeLists.find(edit self, edit keeper: Keeper, size: Granule) -> Descript
 // Puts a free block at the front of its list.
 pub fn FreeLists.push(edit self, edit keeper: Keeper, block: Description) {
   require keeper.region.holds(block), block.state is :free
+  claim keeper.is_not_behind(old keeper)
 
   class = class_of(block.size)
   next = @first(edit keeper, class) else block
@@ -69,6 +70,7 @@ pub fn FreeLists.push(edit self, edit keeper: Keeper, block: Description) {
 // Takes a free block out of its list. It needn't be within reach of the list's head.
 pub fn FreeLists.remove(edit self, edit keeper: Keeper, block: Description) {
   require keeper.region.holds(block), block.state is :free
+  claim keeper.is_not_behind(old keeper)
 
   class = class_of(block.size)
   next = @follow(edit keeper, block, :next)
@@ -87,8 +89,11 @@ pub fn FreeLists.remove(edit self, edit keeper: Keeper, block: Description) {
 // Moves on any list whose first block has been lost in this sealed span.
 pub fn FreeLists.leave_out(edit self, edit keeper: Keeper, span: Description) {
   claim cost.steps() <= 310 * class_count
+  claim keeper.is_not_behind(old keeper)
 
   for class in 0..class_count {
+    invariant keeper.is_not_behind(old keeper)
+
     if @heads.get(class) is some(start) and span.start <= start < span.end() {
       _ = @skip_lost_head(edit keeper, start, class)
     }
@@ -150,6 +155,7 @@ fn FreeLists.follow(
 fn linked_member(edit keeper: Keeper, start: Granule, link: Link, class: Class) -> Description? {
   claim if result is some(block) { block.state is :free and keeper.region.holds(block) }
 
+  // A list's head is a hint like any other, so this doesn't assume that it's inside the heap.
   if start >= keeper.region.granules { return none }
   target = try Granule.of(keeper.region.read_link(start, link))
   block = try member(edit keeper, target, class)

@@ -37,6 +37,7 @@ pub inline fn Keeper.examine(edit self, start: Granule) -> Description? {
   claim is_agreed_or_sealed(old @region, @region, result)
   claim touches_only_records(old @region, @region, result)
   claim cost.steps() <= 300
+  claim @is_not_behind(old self)
   claim if start < @region.granules and not (old @region).is_sealed(start) {
     if (old @region).vote(start) is some(block) { result == block }
   }
@@ -65,6 +66,7 @@ pub fn Keeper.examine_next(edit self) -> Description? {
   claim is_agreed_or_sealed(old @region, @region, result)
   claim touches_only_records(old @region, @region, result)
   claim cost.steps() <= 300
+  claim (old self).is_at_end() or @is_ahead_of(old self)
   claim if not (old self).is_at_end() and (old @region).vote(old @cursor.at) is some(block) {
     result == block
   }
@@ -123,6 +125,7 @@ fn Keeper.recover_at_cursor(edit self) -> Description? {
 fn Keeper.search(edit self, start: Granule, from: Granule) -> Search {
   require start < from, start < @region.granules
   claim if result is :ends_at(end) { start < end <= @region.granules }
+  claim if result is :stopped_at(granule) { from < granule < @region.granules }
   claim @region.differs_only_in_directory(old @region)
   claim cost.steps() <= search_limit + 1
 
@@ -158,6 +161,21 @@ fn Keeper.repair(edit self, block: Description) -> Description {
 
   @region.write(block)
   block
+}
+
+// What the patrol has left to do in this round: granules to pass, and then granules to search.
+pub spec fn Keeper.left_to_pass(self) -> Int { max(@region.granules - @cursor.at, 0) }
+pub spec fn Keeper.left_to_search(self) -> Int { max(@region.granules - @cursor.searched_to, 0) }
+
+// Whether the patrol has passed more granules, or is where it was and has searched more.
+pub spec fn Keeper.is_ahead_of(self, before: Keeper) -> Bool {
+  @cursor.at > before.cursor.at
+    or (@cursor.at == before.cursor.at
+      and before.cursor.searched_to < @cursor.searched_to <= @region.granules)
+}
+
+pub spec fn Keeper.is_not_behind(self, before: Keeper) -> Bool {
+  @cursor.at > before.cursor.at or @cursor == before.cursor
 }
 
 // Whether a block that was found now has three good records, and had two unless it's sealed.
