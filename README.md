@@ -50,9 +50,8 @@ finer rules, and the damage that no vote can detect.
 These hold whatever is in the heap's memory.
 - No call panics, even on a block that the caller made up. A size or a capacity that's outside its
   type's range, such as a negative one, is the caller's to check.
-- `allocate`, `free`, `bytes` and each step of `patrol` do a bounded amount of work, whatever the
-  size of the heap or the block. They and `patrol_all` take no memory from the system.
-- `patrol_all` and `survey` always come to an end.
+- `allocate`, `free`, `bytes`, `patrol`, `patrol_all` and `survey` always come to an end. All but
+  `survey` take no memory from the system.
 - Two good records win the vote, whatever the third has become, as long as no footer has been forged
   for a block of another size from the same start. When a call looks up that block by its address,
   or the patrol reaches it, it's the block that they find, unless the directory places it inside a
@@ -69,6 +68,8 @@ The proofs are about one block at a time. These depend on the whole heap:
   writes that split, join and link free blocks.
 - A forged footer doesn't stop one bad record from being repaired.
 - A full patrol brings all free memory back within reach.
+- `allocate`, `free`, `bytes` and each step of `patrol` examine only a few sound blocks, however
+  large the heap is, and search at most 8 KiB of a lost span at a time.
 - The log is right and complete, until it overflows.
 
 tests/model.tests runs the heap beside a plain list that knows what was damaged, and
@@ -77,7 +78,8 @@ blocks at once.
 
 ## Speed
 These are rough times from bench/main.stet, for random blocks of up to 256 bytes in a half-full
-heap. The larger heaps do the same work, but wait for cache misses.
+heap. They were up to twice as long when the machine was busy. The larger heaps do the same work,
+but wait for cache misses.
 
 | Capacity | `free` and `allocate` | `bytes` | A step of `patrol` |
 |-|-|-|-|

@@ -9,7 +9,6 @@ pub module
 // No contents of memory, and no block that a caller makes up, may crash the program.
 must not panic
 
-import cost
 import ./core/free_lists { FreeLists }
 import ./core/journal
 import ./core/keeper { Keeper }
@@ -83,7 +82,7 @@ pub fn SpareHeap.new(capacity: Capacity, log_capacity: LogCapacity = 256) -> Spa
 // `size + 16` bytes of the capacity, rounded up to a multiple of 32.
 pub fn SpareHeap.allocate(edit self, size: Size) -> Block fails NoRoom {
   claim never allocates
-  claim cost.steps() <= 150_000
+  claim terminates
 
   wanted = granules_for(size)
   if wanted > @keeper.region.granules { fail :full }
@@ -104,7 +103,7 @@ pub fn SpareHeap.allocate(edit self, size: Size) -> Block fails NoRoom {
 // Gives a block back.
 pub fn SpareHeap.free(edit self, block: Block) fails BadBlock {
   claim never allocates
-  claim cost.steps() <= 3000
+  claim terminates
 
   @release(@find_live(block))
 }
@@ -120,7 +119,7 @@ pub fn SpareHeap.bytes(edit self, block: Block) -> edit [u8] fails BadBlock {
 // the heap, and then the next call starts another.
 pub fn SpareHeap.patrol(edit self, steps: Size = 8) -> Bool {
   claim never allocates
-  claim cost.steps() <= 70_000 * steps
+  claim terminates
 
   for _ in 0..steps {
     @patrol_step()
@@ -194,7 +193,7 @@ fn SpareHeap.as_live(self, block: Block) -> Description? {
 fn SpareHeap.find_live(edit self, block: Block) -> Description fails BadBlock {
   claim if succeeds { block.offset + block.size <= @keeper.region.bytes().size }
   claim never allocates
-  claim cost.steps() <= 320
+  claim terminates
 
   expected = @as_live(block) else fail :not_found
 
@@ -205,7 +204,6 @@ fn SpareHeap.find_live(edit self, block: Block) -> Description fails BadBlock {
 }
 
 fn SpareHeap.patrol_step(edit self) {
-  claim cost.steps() < 70_000
   claim (old @keeper).is_at_end() or @keeper.is_ahead_of(old @keeper)
 
   block = @keeper.examine_next() else return

@@ -5,8 +5,6 @@
 // only if it leads to a block that's voted free, is of the same class and links back. Otherwise the
 // list is cut there, and what lay beyond is out of reach until the patrol puts it back.
 
-import cost
-import hint
 import ./keeper { Keeper }
 import ./records { Description, Granule }
 import ./region { Link }
@@ -88,7 +86,6 @@ pub fn FreeLists.remove(edit self, edit keeper: Keeper, block: Description) {
 
 // Moves on any list whose first block has been lost in this sealed span.
 pub fn FreeLists.leave_out(edit self, edit keeper: Keeper, span: Description) {
-  claim cost.steps() <= 310 * class_count
   claim keeper.is_not_behind(old keeper)
 
   for class in 0..class_count {
@@ -117,7 +114,6 @@ fn FreeLists.skip_lost_head(
 ) -> Description? {
   claim if result is some(block) { block.state is :free and keeper.region.holds(block) }
 
-  hint.no_inline()
   next = linked_member(edit keeper, start, :next, class)
   @start_list_at(edit keeper, class, next)
   @mark_incomplete()

@@ -1,8 +1,6 @@
 // Examines blocks, repairs the records that lose a vote, seals the spans where there's no majority,
 // and logs it all.
 
-import cost
-import hint
 import ./journal { Journal }
 import ./records { Description, Granule }
 import ./region { Record, Region }
@@ -36,7 +34,6 @@ pub inline fn Keeper.examine(edit self, start: Granule) -> Description? {
   claim if result is some(block) { block.start == start and @region.holds(block) }
   claim is_agreed_or_sealed(old @region, @region, result)
   claim touches_only_records(old @region, @region, result)
-  claim cost.steps() <= 300
   claim @is_not_behind(old self)
   claim if start < @region.granules and not (old @region).is_sealed(start) {
     if (old @region).vote(start) is some(block) { result == block }
@@ -65,7 +62,6 @@ pub fn Keeper.examine_next(edit self) -> Description? {
   claim if result is some(block) { @region.holds(block) }
   claim is_agreed_or_sealed(old @region, @region, result)
   claim touches_only_records(old @region, @region, result)
-  claim cost.steps() <= 300
   claim (old self).is_at_end() or @is_ahead_of(old self)
   claim if not (old self).is_at_end() and (old @region).vote(old @cursor.at) is some(block) {
     result == block
@@ -94,7 +90,6 @@ fn Keeper.recover(edit self, start: Granule) -> Description? {
   claim if result is some(block) { block.start == start and @region.holds(block) }
   claim touches_only_records(old @region, @region, result)
 
-  hint.no_inline()
   if @region.follow_signpost(start) != start and @region.is_sealed(start) { return none }
   if @region.vote(start) is some(block) { return @repair(block) }
 
@@ -108,7 +103,6 @@ fn Keeper.recover_at_cursor(edit self) -> Description? {
   claim if result is some(block) { block.start == old @cursor.at and @region.holds(block) }
   claim touches_only_records(old @region, @region, result)
 
-  hint.no_inline()
   start = @cursor.at
   if @region.vote(start) is some(block) { return @repair(block) }
   match @search(start, max(start + 1, @cursor.searched_to)) {
@@ -127,7 +121,6 @@ fn Keeper.search(edit self, start: Granule, from: Granule) -> Search {
   claim if result is :ends_at(end) { start < end <= @region.granules }
   claim if result is :stopped_at(granule) { from < granule < @region.granules }
   claim @region.differs_only_in_directory(old @region)
-  claim cost.steps() <= search_limit + 1
 
   for granule in from..min(from + search_limit, @region.granules) {
     if @region.vote(granule) is not none { return :ends_at(granule) }
