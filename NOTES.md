@@ -38,6 +38,8 @@
   two can't be told apart then.
 - A block of over 16 bytes also has a directory cell at its end, which points to its start and has
   no vote. Damage to that is logged as a repair of the directory record.
+- Every cell of a sealed span points to its start. The patrol checks them in each round, 8 KiB of the
+  span a step, and logs a repair of the directory record for each step that restores some.
 - A full log drops its oldest event, and counts it in `totals().missed`. `survey` still lists every
   sealed span.
 - The size in an event or a survey is all the room in the block, and not the size that was asked for.

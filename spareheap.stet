@@ -115,8 +115,8 @@ pub fn SpareHeap.bytes(edit self, block: Block) -> edit [u8] fails BadBlock {
 }
 
 // Checks the next few blocks in order of address, and rebuilds their part of the free lists. A lost
-// span takes a step for each 8 KiB. Returns true, perhaps early, when it has finished a round of
-// the heap, and then the next call starts another.
+// or sealed span takes a step for each 8 KiB. Returns true, perhaps early, when it has finished a
+// round of the heap, and then the next call starts another.
 pub fn SpareHeap.patrol(edit self, steps: Size = 8) -> Bool {
   claim never allocates
   claim terminates

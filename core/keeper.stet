@@ -5,13 +5,13 @@ import ./journal { Journal }
 import ./records { Description, Granule }
 import ./region { Record, Region }
 
-// The most granules that are searched at a time for the end of a lost span.
+// The most granules of a lost or sealed span that are looked at in one go.
 pub const search_limit = 256
 
 type Search = ends_at(Granule) | stopped_at(Granule)
 
 // Where the patrol is. `at` is always a boundary between blocks, which is what lets the patrol seal
-// there. If it's the start of a lost span, `searched_to` is how far that's known to reach.
+// there. If it's the start of a lost or sealed span, `searched_to` is how far into that it has got.
 type Cursor { at: Granule = 0, searched_to: Granule = 0 }
 
 pub type Keeper { pub region: Region, pub journal: Journal, cursor: Cursor = Cursor {} }
@@ -56,8 +56,8 @@ pub fn Keeper.examine_before(edit self, end: Granule) -> Description? {
   @repair(try @region.vote_before(end))
 }
 
-// Examines the block that the patrol is at, and moves past it. Returns none at the end of the heap,
-// and after a piece of the search through a long lost span.
+// Examines the block that the patrol is at, and moves past it, or past a piece of a long span
+// that's lost or sealed. Returns none at the end of the heap, and until a lost span's end is found.
 pub fn Keeper.examine_next(edit self) -> Description? {
   claim if result is some(block) { @region.holds(block) }
   claim is_agreed_or_sealed(old @region, @region, result)
@@ -70,7 +70,7 @@ pub fn Keeper.examine_next(edit self) -> Description? {
   start = @cursor.at
   if start >= @region.granules { return none }
   block = @region.intact_block(start) else try @recover_at_cursor()
-  @cursor = Cursor { at: block.end() }
+  if block.state is :sealed { @pass_sealed(block) } else { @cursor = Cursor { at: block.end() } }
   block
 }
 
@@ -112,6 +112,21 @@ fn Keeper.recover_at_cursor(edit self) -> Description? {
       none
     }
   }
+}
+
+// Moves the patrol past the next piece of a sealed span, and restores the signposts there.
+fn Keeper.pass_sealed(edit self, span: Description) {
+  require @region.holds(span)
+  claim @region.differs_only_in_directory(old @region)
+
+  from = max(span.start + 1, @cursor.searched_to)
+  to = min(from + search_limit, span.end())
+  if not @region.has_signposts(span.start, from, to) {
+    @region.write_signposts(span.start, from, to)
+    @journal.add(:repaired(@region.payload(span), :directory))
+  }
+
+  if to < span.end() { @cursor.searched_to = to } else { @cursor = Cursor { at: span.end() } }
 }
 
 // Looks for the end of a lost span, which is the next block that wins a vote, or the end of the

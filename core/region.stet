@@ -98,6 +98,21 @@ pub fn Region.write_signpost(edit self, granule: Granule, start: Granule) {
   @memory.store_le32(granule * cell_size, records.to_signpost(granule - start))
 }
 
+// Points the cells from `from` up to `to` at the start of their span.
+pub fn Region.write_signposts(edit self, start: Granule, from: Granule, to: Granule) {
+  require start < from, to <= @granules
+  claim @differs_only_in_directory(old self)
+
+  for granule in from..to { @write_signpost(granule, start) }
+}
+
+// Returns whether those cells are exactly as `write_signposts` leaves them.
+pub fn Region.has_signposts(self, start: Granule, from: Granule, to: Granule) -> Bool {
+  require start < from, to <= @granules
+
+  every granule in from..to { @cell(granule) == records.to_signpost(granule - start) }
+}
+
 // Wipes the records on both sides of a boundary, when the blocks there are joined. If they were
 // left, they could win a vote later, in the middle of someone's payload.
 pub fn Region.erase_boundary(edit self, boundary: Granule) {

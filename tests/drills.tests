@@ -25,6 +25,12 @@ pub fn damage(edit heap: SpareHeap, block: Block, records: [Record]) {
   }
 }
 
+// Overwrites the directory's cells for all of a span's granules but the first and the last.
+pub fn damage_inner_cells(edit heap: SpareHeap, span: Block, byte: u8) {
+  entry = heap.record_offset(span, :directory) else panic("the span is in the heap")
+  heap.memory()[entry + 4..entry + (span.size + 16) / 8 - 4].fill(byte)
+}
+
 // Each way to leave a block without two good records.
 pub const losses: List<List<Record>> = [
   [:header, :footer],

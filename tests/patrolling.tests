@@ -1,5 +1,5 @@
 import spareheap { Block, Event, Record, Span, SpareHeap }
-import ./drills { damage, events, exhaust, has_pattern, losses, packed }
+import ./drills { damage, damage_inner_cells, events, exhaust, has_pattern, losses, packed }
 
 fn calls_in_a_round(edit heap: SpareHeap, steps: Size) -> Int {
   var calls = 1
@@ -65,9 +65,24 @@ test "a long lost span is sealed a piece at a time, and logged once" {
   var (heap, blocks) = packed([16, 32 * 1000 - 16, 16])
   damage(edit heap, blocks[1], each(losses))
   expect calls_in_a_round(edit heap, 1) == 1 + 4 + 1
-  expect calls_in_a_round(edit heap, 1) == 3
+  expect calls_in_a_round(edit heap, 1) == 1 + 4 + 1  // This one checks its signposts.
   expect events(edit heap) == [:sealed(blocks[1])]
   expect blocks.all(block => has_pattern(heap, block))
+}
+
+test "a patrol restores a sealed span's signposts, and logs each 8 KiB that needed it" {
+  (granules, pieces) = each((3, 1), (257, 1), (258, 1), (259, 2), (1000, 4))
+  var (heap, blocks) = packed([32 * (granules - 2) - 16, 16, 16])
+  for block in blocks { damage(edit heap, block, [:header, :footer]) }
+  span = heap.survey()[0].block
+  expect events(edit heap) == [:sealed(span)]
+  sealed = copy heap.memory()
+
+  damage_inner_cells(edit heap, span, each(0, 0xff))
+  if each(false, true) { heap.patrol_all() } else { _ = calls_in_a_round(edit heap, 1) }
+  expect blocks.all(block => heap.free(block) fails :sealed)
+  expect heap.memory() == sealed
+  expect events(edit heap) == List.filled(pieces, Event.repaired(span, :directory))
 }
 
 test "a heap that's wiped out is one sealed span, and is full" {
