@@ -3,7 +3,13 @@
 ## Open questions about the spec
 - **What can a stray write hit?** Taken to be any byte of the heap's memory: payloads, headers,
   footers, the directory and the free lists' links. The small fixed state beside it (the first block
-  of each free list, the patrol's position and the log) is trusted.
+  of each free list, the patrol's position, the log and the seal list) is trusted.
+- **Does a seal have to outlast any damage, however many seals there are?** Memory alone can't always
+  tell a block whose damage has undone itself inside a sealed span from one with a single bad record.
+  So the seal list holds up to `seal_capacity` spans, 256 by default. A span that finds it full
+  relies on its own records and directory cells. Such a block in it is back in use if its cell is
+  damaged too, or if the span loses two records. A list that could never fill would be half as large
+  as the heap.
 - **What if damage is itself a valid record?** One such record is outvoted. Two that agree can't be
   told from the truth by any vote. Headers and footers carry a 32-bit check of their contents and
   position, so that doesn't happen by chance. It does if an old copy of the memory is written back,
@@ -27,6 +33,7 @@
   Otherwise the patrol seals it, 8 KiB a step, and it's logged when that's finished.
 - Until then, a lost block gives `:sealed` if the block before it can be read, and `:not_found` if
   it can't.
+- A lost block whose damage undoes itself is back in use, unless the heap has begun to seal it.
 - Lost blocks that lie side by side are sealed as one span. A sealed span that loses its own records
   is sealed and logged again.
 - Only the first block of each size class is tried. So `allocate` can give `:full` for a block of
@@ -43,3 +50,4 @@
 - A full log drops its oldest event, and counts it in `totals().missed`. `survey` still lists every
   sealed span.
 - The size in an event or a survey is all the room in the block, and not the size that was asked for.
+- A span that's sealed again takes no new place in the seal list.

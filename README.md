@@ -32,7 +32,7 @@ demo/main.stet goes on to a wiped directory and a sealed block. Build it with
 
 | Call | What it does |
 |-|-|
-| `SpareHeap(capacity, log_capacity = 256)` | Makes a heap of up to 32 GiB. The directory adds an eighth. |
+| `SpareHeap(capacity, log_capacity = 256, seal_capacity = 256)` | Makes a heap of up to 32 GiB. The directory adds an eighth. Up to `seal_capacity` sealed spans are also listed outside its memory. |
 | `allocate(size)` | Returns a `Block`, which is an offset and a size. It fails with `:full`, or with `:needs_patrol` if damage may be hiding some room. |
 | `bytes(block)` | Returns the payload, to read or change in place. It fails with `:not_found` or `:sealed`. |
 | `free(block)` | Gives a block back, and fails in the same ways. |

@@ -70,10 +70,15 @@ BadBlock is Shown {
 pub type SpareHeap { keeper: Keeper, lists: FreeLists }
 
 // Makes a heap, and takes all the memory that it will ever use. The capacity is rounded down to a
-// multiple of 32, and the directory adds an eighth to it.
-pub fn SpareHeap.new(capacity: Capacity, log_capacity: LogCapacity = 256) -> SpareHeap {
+// multiple of 32, and the directory adds an eighth to it. Up to `seal_capacity` sealed spans are
+// also listed outside the heap's memory, so that nothing that's written there can unseal them.
+pub fn SpareHeap.new(
+  capacity: Capacity,
+  log_capacity: LogCapacity = 256,
+  seal_capacity: Size = 256,
+) -> SpareHeap {
   granules = capacity / granule_size
-  var heap = SpareHeap { keeper: Keeper(granules, log_capacity), lists: FreeLists() }
+  var heap = SpareHeap { keeper: Keeper(granules, log_capacity, seal_capacity), lists: FreeLists() }
   heap.add_free(Description { start: 0, size: granules, state: :free })
   heap
 }
@@ -138,6 +143,13 @@ pub fn SpareHeap.patrol_all(edit self) {
   claim never allocates
   claim terminates
 
+  // Starting again would forget a seal that has been begun.
+  while @keeper.is_in_span() {
+    decreases (@keeper.left_to_pass(), @keeper.left_to_search())
+
+    @patrol_step()
+  }
+
   @keeper.rewind()
   while not @keeper.is_at_end() {
     decreases (@keeper.left_to_pass(), @keeper.left_to_search())
@@ -198,7 +210,7 @@ fn SpareHeap.find_live(edit self, block: Block) -> Description fails BadBlock {
   expected = @as_live(block) else fail :not_found
 
   // The caller has said where all three records are, so they can be fetched at the same time.
-  if @keeper.region.is_whole(expected) { return expected }
+  if @keeper.region.is_whole(expected) and @keeper.admits(expected) { return expected }
   if @keeper.examine(expected.start) == expected { return expected }
   fail if @keeper.is_lost(expected.start) { BadBlock.sealed } else { :not_found }
 }

@@ -4,6 +4,7 @@
 import ./journal { Journal }
 import ./records { Description, Granule }
 import ./region { Record, Region }
+import ./seal_list { SealList }
 
 // The most granules of a lost or sealed span that are looked at in one go.
 pub const search_limit = 256
@@ -14,10 +15,30 @@ type Search = ends_at(Granule) | stopped_at(Granule)
 // there. If it's the start of a lost or sealed span, `searched_to` is how far into that it has got.
 type Cursor { at: Granule = 0, searched_to: Granule = 0 }
 
-pub type Keeper { pub region: Region, pub journal: Journal, cursor: Cursor = Cursor {} }
+// Returns whether a block is clear of the span that the patrol is partway through, or is that span.
+fn Cursor.admits(self, block: Description) -> Bool {
+  block.start >= @searched_to
+    or block.end() <= @at
+    or (block.start == @at and block.state is :sealed)
+}
 
-pub fn Keeper.new(granules: Granule, log_capacity: journal.Capacity) -> Keeper {
-  Keeper { region: Region(granules), journal: Journal(log_capacity) }
+pub type Keeper {
+  pub region: Region,
+  pub journal: Journal,
+  seals: SealList,
+  cursor: Cursor = Cursor {},
+}
+
+pub fn Keeper.new(
+  granules: Granule,
+  log_capacity: journal.Capacity,
+  seal_capacity: Size,
+) -> Keeper {
+  Keeper {
+    region: Region(granules),
+    journal: Journal(log_capacity),
+    seals: SealList(seal_capacity),
+  }
 }
 
 // Writes a block's records. If it swallows the boundary that the patrol is at, that moves on.
@@ -35,12 +56,12 @@ pub inline fn Keeper.examine(edit self, start: Granule) -> Description? {
   claim is_agreed_or_sealed(old @region, @region, result)
   claim touches_only_records(old @region, @region, result)
   claim @is_not_behind(old self)
-  claim if start < @region.granules and not (old @region).is_sealed(start) {
-    if (old @region).vote(start) is some(block) { result == block }
+  claim if start < @region.granules and not (old self).is_inside_seal(start) {
+    if (old self).verdict(start) is some(block) { result == block }
   }
 
   if start >= @region.granules { return none }
-  @region.intact_block(start) else @recover(start)
+  @intact_block(start) else @recover(start)
 }
 
 // Returns the block that ends at this granule, after repairing it if it needs that.
@@ -52,8 +73,8 @@ pub fn Keeper.examine_before(edit self, end: Granule) -> Description? {
 
   if end == 0 { return none }
   start = @region.follow_signpost(end - 1)
-  if @region.intact_block(start) is some(block) and block.end() == end { return block }
-  @repair(try @region.vote_before(end))
+  if @intact_block(start) is some(block) and block.end() == end { return block }
+  @repair(try @if_admitted(@region.vote_before(end)))
 }
 
 // Examines the block that the patrol is at, and moves past it, or past a piece of a long span
@@ -63,18 +84,21 @@ pub fn Keeper.examine_next(edit self) -> Description? {
   claim is_agreed_or_sealed(old @region, @region, result)
   claim touches_only_records(old @region, @region, result)
   claim (old self).is_at_end() or @is_ahead_of(old self)
-  claim if not (old self).is_at_end() and (old @region).vote(old @cursor.at) is some(block) {
+  claim if not (old self).is_at_end() and (old self).verdict(old @cursor.at) is some(block) {
     result == block
   }
 
   start = @cursor.at
   if start >= @region.granules { return none }
-  block = @region.intact_block(start) else try @recover_at_cursor()
+  block = @intact_block(start) else try @recover_at_cursor()
   if block.state is :sealed { @pass_sealed(block) } else { @cursor = Cursor { at: block.end() } }
   block
 }
 
 pub fn Keeper.is_at_end(self) -> Bool { @cursor.at >= @region.granules }
+
+// Returns whether the patrol is partway through a span that's lost or sealed.
+pub fn Keeper.is_in_span(self) -> Bool { @cursor.at < min(@cursor.searched_to, @region.granules) }
 
 pub fn Keeper.rewind(edit self) { @cursor = Cursor {} }
 
@@ -82,7 +106,43 @@ pub fn Keeper.rewind(edit self) { @cursor = Cursor {} }
 pub fn Keeper.is_lost(self, granule: Granule) -> Bool {
   require granule < @region.granules
 
-  @region.is_sealed(granule) or (@region.vote(granule) is none and @region.is_boundary(granule))
+  @cursor.at <= granule < @cursor.searched_to
+    or @seals.start_of(granule) is not none
+    or @region.is_sealed(granule)
+    or (@verdict(granule) is none and @region.is_boundary(granule))
+}
+
+// Returns whether a block may be believed if its records agree. Damage can undo itself, so they may
+// agree again after the heap has given up on it.
+pub fn Keeper.admits(self, block: Description) -> Bool {
+  @cursor.admits(block) and @seals.admits(block)
+}
+
+fn Keeper.if_admitted(self, candidate: Description?) -> Description? {
+  block = try candidate
+  if @admits(block) { block } else { none }
+}
+
+inline fn Keeper.intact_block(self, start: Granule) -> Description? {
+  require start < @region.granules
+
+  @if_admitted(@region.intact_block(start))
+}
+
+// Returns the block that wins the vote at this granule, unless it has been given up on.
+fn Keeper.verdict(self, start: Granule) -> Description? {
+  require start < @region.granules
+
+  @if_admitted(@region.vote(start))
+}
+
+// Returns whether a granule lies past the start of a span that's sealed, or is being sealed.
+fn Keeper.is_inside_seal(self, granule: Granule) -> Bool {
+  require granule < @region.granules
+
+  @cursor.at < granule < @cursor.searched_to
+    or (@seals.start_of(granule) is some(start) and start < granule)
+    or (@region.follow_signpost(granule) != granule and @region.is_sealed(granule))
 }
 
 fn Keeper.recover(edit self, start: Granule) -> Description? {
@@ -90,12 +150,14 @@ fn Keeper.recover(edit self, start: Granule) -> Description? {
   claim if result is some(block) { block.start == start and @region.holds(block) }
   claim touches_only_records(old @region, @region, result)
 
-  if @region.follow_signpost(start) != start and @region.is_sealed(start) { return none }
-  if @region.vote(start) is some(block) { return @repair(block) }
+  if @is_inside_seal(start) { return none }
+  if @verdict(start) is some(block) { return @repair(block) }
 
   // A stale address or link gets no majority either, but it may point into someone's payload.
   if not @region.is_boundary(start) { return none }
-  if @search(start, start + 1) is :ends_at(end) { @seal(start, end) } else { none }
+  :ends_at(end) = @search(start + 1) else return none
+  @region.write_signposts(start, start + 1, end)
+  @seal(start, end)
 }
 
 fn Keeper.recover_at_cursor(edit self) -> Description? {
@@ -104,10 +166,15 @@ fn Keeper.recover_at_cursor(edit self) -> Description? {
   claim touches_only_records(old @region, @region, result)
 
   start = @cursor.at
-  if @region.vote(start) is some(block) { return @repair(block) }
-  match @search(start, max(start + 1, @cursor.searched_to)) {
-    :ends_at(end) => @seal(start, end)
+  if @verdict(start) is some(block) { return @repair(block) }
+  from = max(start + 1, @cursor.searched_to)
+  match @search(from) {
+    :ends_at(end) => {
+      @region.write_signposts(start, from, end)
+      @seal(start, end)
+    }
     :stopped_at(granule) => {
+      @region.write_signposts(start, from, granule)
       @cursor.searched_to = granule
       none
     }
@@ -130,16 +197,13 @@ fn Keeper.pass_sealed(edit self, span: Description) {
 }
 
 // Looks for the end of a lost span, which is the next block that wins a vote, or the end of the
-// heap. Each granule that it passes gets a signpost to the span's start.
-fn Keeper.search(edit self, start: Granule, from: Granule) -> Search {
-  require start < from, start < @region.granules
-  claim if result is :ends_at(end) { start < end <= @region.granules }
+// heap.
+fn Keeper.search(self, from: Granule) -> Search {
+  claim if result is :ends_at(end) { min(from, @region.granules) <= end <= @region.granules }
   claim if result is :stopped_at(granule) { from < granule < @region.granules }
-  claim @region.differs_only_in_directory(old @region)
 
   for granule in from..min(from + search_limit, @region.granules) {
-    if @region.vote(granule) is not none { return :ends_at(granule) }
-    @region.write_signpost(granule, start)
+    if @verdict(granule) is not none { return :ends_at(granule) }
   }
 
   reached = from + search_limit
@@ -153,6 +217,7 @@ fn Keeper.seal(edit self, start: Granule, end: Granule) -> Description {
 
   span = Description { start, size: end - start, state: :sealed }
   @write(span)
+  @seals.add(span)
   @journal.add(:sealed(@region.payload(span)))
   span
 }

@@ -91,7 +91,7 @@ pub fn Region.write(edit self, block: Description) {
 }
 
 // Points a granule's cell at the start of the span that it lies in.
-pub fn Region.write_signpost(edit self, granule: Granule, start: Granule) {
+fn Region.write_signpost(edit self, granule: Granule, start: Granule) {
   require start <= granule < @granules
   claim @differs_only_in_directory(old self)
 

@@ -3,8 +3,8 @@
 import spareheap { Block, Event, Record, SpareHeap }
 
 // Fills a heap with blocks of these sizes, each with its own pattern, and leaves no room over.
-pub fn packed(sizes: [Size]) -> (SpareHeap, List<Block>) {
-  var heap = SpareHeap(sizes.sum(size => (size + 16).round_up(32)))
+pub fn packed(sizes: [Size], seal_capacity: Size = 256) -> (SpareHeap, List<Block>) {
+  var heap = SpareHeap(sizes.sum(size => (size + 16).round_up(32)), seal_capacity: seal_capacity)
   blocks = sizes.map(size => heap.allocate(size))
   for block in blocks { heap.bytes(block).copy_from(pattern(block)) }
   (heap, blocks)
@@ -22,6 +22,14 @@ pub fn damage(edit heap: SpareHeap, block: Block, records: [Record]) {
   for record in records {
     offset = heap.record_offset(block, record) else panic("the block is in the heap")
     heap.memory()[offset..][..if record is :directory { 4 } else { 8 }].fill(0xa5)
+  }
+}
+
+// Flips a bit in each of these records. Doing it again undoes that, unless one has been rewritten.
+pub fn flip(edit heap: SpareHeap, block: Block, records: [Record]) {
+  for record in records {
+    offset = heap.record_offset(block, record) else panic("the block is in the heap")
+    heap.memory()[offset] ^= 0x40
   }
 }
 

@@ -1,0 +1,55 @@
+// The sealed spans, in order of address, kept beside the heap's memory.
+//
+// A seal can't wipe the records inside its span, since it can't tell them from payloads. If a
+// flipped bit there flips back, they agree again, and a second flip in the directory lands on the
+// very signpost that says to ignore them. Memory alone then shows a block with one bad record.
+//
+// The list has a fixed size, so that sealing never needs memory. A span that finds it full has only
+// its signposts.
+
+import ./records { Description, Granule }
+
+// The granules from `start` up to `end`.
+data Extent { start: Granule, end: Granule } where start < end
+
+pub type SealList { slots: List<Extent>, count: Size = 0 } where count <= slots.size
+
+pub fn SealList.new(capacity: Size) -> SealList {
+  SealList { slots: List.filled(capacity, Extent { start: 0, end: 1 }) }
+}
+
+// Returns whether a block is clear of every listed span, or is one of them.
+pub inline fn SealList.admits(self, block: Description) -> Bool {
+  span = @first_past(block.start) else return true
+  span.start >= block.end()
+    or (block.state is :sealed and span.start == block.start and span.end == block.end())
+}
+
+// Returns the start of the listed span that a granule lies in.
+pub fn SealList.start_of(self, granule: Granule) -> Granule? {
+  span = try @first_past(granule)
+  if span.start <= granule { span.start } else { none }
+}
+
+// Lists a span in place of any that it takes in, or else in a slot of its own if one is left.
+pub fn SealList.add(edit self, span: Description) {
+  first = @count_before(span.start)
+  past = first + @slots[first..@count].partition_point(each => each.start < span.end())
+  if first == past and @count == @slots.size { return }
+
+  start = if first < past { min(span.start, @slots[first].start) } else { span.start }
+  end = if first < past { max(span.end(), @slots[past - 1].end) } else { span.end() }
+  @slots.copy_items(past, first + 1, @count - past)
+  @slots[first] = Extent { start, end }
+  @count += first + 1 - past
+}
+
+// Returns the first listed span that ends after this granule starts.
+inline fn SealList.first_past(self, granule: Granule) -> Extent? {
+  index = @count_before(granule)
+  if index < @count { @slots[index] } else { none }
+}
+
+inline fn SealList.count_before(self, granule: Granule) -> Size {
+  @slots[..@count].partition_point(each => each.end <= granule)
+}
