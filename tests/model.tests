@@ -5,12 +5,43 @@ import random
 import spareheap { Block, Event, NoRoom, Record, Span, SpareHeap, State }
 import ./drills { events, has_pattern, pattern }
 
-// `start` and `end` are byte offsets, and take in the header and the footer.
-data Piece { start: Size, end: Size, state: State, damaged: List<Record> = [] }
+// Some bits that were flipped in a record.
+data Flip { record: Record, offset: Size, bits: u32 }
+
+fn Flip.apply(self, edit heap: SpareHeap) {
+  word = heap.memory().load_le32(@offset)
+  heap.memory().store_le32(@offset, word ^ @bits)
+}
+
+data Piece {
+  // These are byte offsets, and take in the header and the footer.
+  start: Size,
+  end: Size,
+  state: State,
+  damaged: List<Record> = [],
+  flips: List<Flip> = [],
+  // A sealed span has the flips of the blocks that it took in, wherever it has no record of its
+  // own.
+  buried: List<Flip> = [],
+  has_bad_signposts: Bool = false,
+}
 
 fn Piece.block(self) -> Block { Block { offset: @start + 8, size: @end - @start - 16 } }
 fn Piece.is_lost(self) -> Bool { @damaged.size >= 2 }
 fn Piece.is_usable(self) -> Bool { @state is :free and not @is_lost() }
+
+fn seal(lost: [Piece]) -> Piece {
+  var span = Piece { start: lost[0].start, end: lost[lost.size - 1].end, state: :sealed }
+  for piece in lost {
+    span.buried += piece.buried + piece.flips.filter(flip => match flip.record {
+      :header => piece.start > span.start
+      :footer => piece.end < span.end
+      :directory => span.start < piece.start < span.end - 32
+    })
+  }
+
+  span
+}
 
 type Model { pieces: List<Piece> }
 
@@ -22,15 +53,22 @@ fn Model.expect_event(edit self, event: Event) {
   match event {
     :repaired(block, record) => {
       edit piece = @pieces[@find(block) else panic("{event}, where no block starts")]
-      expect piece.block() == block and piece.damaged == [record]
-      piece.damaged = []
+      expect piece.block() == block
+      if piece.damaged == [] and piece.has_bad_signposts {
+        expect record is :directory
+        piece.has_bad_signposts = false
+      } else {
+        expect piece.damaged == [record]
+        piece.damaged = []
+        piece.flips = []
+      }
     }
     :sealed(span) => {
       first = @find(span) else panic("{event}, where no block starts")
       var past = first
       while past < @pieces.size and @pieces[past].is_lost() { past += 1 }
       expect past > first
-      sealed = Piece { start: @pieces[first].start, end: @pieces[past - 1].end, state: :sealed }
+      sealed = seal(@pieces[first..past])
       expect span == sealed.block()
       @pieces.remove_range(first, past)
       @pieces.insert(first, sealed)
@@ -55,7 +93,7 @@ fn Model.allocate(edit self, edit heap: SpareHeap, size: Size) -> Block? {
 
   @read_log(edit heap)
   i = @find(block) else panic("{block} was allocated, where no block starts")
-  Piece { start, end, state, damaged } = @pieces[i]
+  Piece { start, end, state, damaged, .. } = @pieces[i]
   expect state is :free and damaged == [] and start + needed <= end and block.size == size
   @pieces[i] = Piece { start, end: start + needed, state: :live }
   if start + needed < end {
@@ -74,20 +112,50 @@ fn Model.free(edit self, edit heap: SpareHeap, block: Block) -> Bool {
   i = @find(block) else panic("a sound block was sealed")
   @pieces[i].state = :free
   for piece in @pieces[max(i - 1, 0)..min(i + 2, @pieces.size)] { expect piece.damaged.size != 1 }
-  for right in [i + 1, i] {
-    if 0 < right < @pieces.size and @pieces[right - 1].is_usable() and @pieces[right].is_usable() {
-      joined = @pieces.remove(right)
-      @pieces[right - 1].end = joined.end
-    }
+  for right in [i + 1, i] { @join(right) }
+  true
+}
+
+fn Model.can_join(self, right: Size) -> Bool {
+  0 < right < @pieces.size and @pieces[right - 1].is_usable() and @pieces[right].is_usable()
+}
+
+// Joins a piece to the one before it, if both are free.
+fn Model.join(edit self, right: Size) {
+  if not @can_join(right) { return }
+  joined = @pieces.remove(right)
+  @pieces[right - 1].end = joined.end
+}
+
+// Flips the same bits again, in one of a piece's records and in those of that kind that it buried.
+fn Model.heal(edit self, edit heap: SpareHeap, i: Size, record: Record) {
+  edit piece = @pieces[i]
+  for flip in piece.flips + piece.buried {
+    if flip.record == record { flip.apply(edit heap) }
   }
 
-  true
+  if record is :directory and piece.buried.any(flip => flip.record == record) {
+    piece.has_bad_signposts = true
+  }
+
+  piece.damaged.retain(each => each != record)
+  piece.flips.retain(flip => flip.record != record)
+  piece.buried.retain(flip => flip.record != record)
+
+  // It was lost when its neighbor was freed, so it takes a patrol to join them.
+  if @can_join(i) or @can_join(i + 1) {
+    heap.patrol_all()
+    start = @pieces[i].start
+    @read_log(edit heap)
+    moved = @pieces.find_where(each => each.start == start) else panic("a sound block was sealed")
+    for right in [moved + 1, moved] { @join(right) }
+  }
 }
 
 fn Model.survey(edit self, edit heap: SpareHeap) {
   spans = heap.survey()
   @read_log(edit heap)
-  expect @pieces.all(piece => piece.damaged == [])
+  expect @pieces.all(piece => piece.damaged == [] and not piece.has_bad_signposts)
   expect spans == @pieces.map(piece => Span { block: piece.block(), state: piece.state })
 }
 
@@ -97,6 +165,7 @@ type Step =
   | free(u8)
   | damage(u8, Record)
   | lose(u8, Record)
+  | heal(u8, Record)
   | use_after_free(u8)
   | patrol(u8)
   | survey
@@ -121,9 +190,17 @@ fn run(steps: [Step], seed: u64) {
         edit piece = model.pieces[Int(pick) % model.pieces.size]
         for record in Record.all.filter(each => (each == chosen) == (step is :damage(_, _))) {
           offset = heap.record_offset(piece.block(), record) else panic("the piece is in the heap")
-          heap.memory()[offset..][..4].copy_from(rng.bytes(4))
+          flip = Flip { record, offset, bits: u32(1 + rng.below(0xffff_ffff)) }
+          flip.apply(edit heap)
+          piece.flips.push(flip)
           piece.damaged.push_unique(record)
         }
+      }
+      :heal(pick, record) => {
+        hurt = List
+          .filled_by(model.pieces.size, i => i)
+          .filter(i => model.pieces[i].flips + model.pieces[i].buried != [])
+        if not hurt.is_empty() { model.heal(edit heap, hurt[Int(pick) % hurt.size], record) }
       }
       :use_after_free(pick) => {
         piece = model.pieces[Int(pick) % model.pieces.size]
@@ -162,6 +239,24 @@ test "the heap agrees with a plain list over a long run with rare damage" (seed:
       87 => :lose(n, record)
       88..=90 => :use_after_free(n)
       else => :patrol(n)
+    })
+  }
+
+  run(steps, seed)
+}
+
+test "the heap agrees with a plain list when rows of blocks are lost, and then heal" (seed: u64) {
+  var rng = random.stream(seed, 1), steps = List<Step>()
+  for _ in 0..300 {
+    n = u8(rng.below(250))
+    record = Record.all[rng.below(3)]
+    steps.append(match rng.below(100) {
+      0..=44 => [:allocate(n)]
+      45..=69 => [:free(n)]
+      70..=72 if steps.size > 60 =>
+        List.filled_by(1 + rng.below(4), i => Step.lose(n + u8(i), record))
+      73..=87 => [:heal(n, record)]
+      else => [:patrol(n)]
     })
   }
 

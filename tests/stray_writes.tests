@@ -1,7 +1,7 @@
 // Scribbles anywhere in a busy heap, with no regard for where records lie, and looks only for harm.
 
 import random { Rng }
-import spareheap { Block, SpareHeap }
+import spareheap { Block, Record, SpareHeap }
 import ./drills { events }
 
 type Storm {
@@ -11,6 +11,8 @@ type Storm {
   shadow: List<u8>,
   owned: List<Block> = [],
   sealed: List<Block> = [],
+  // The offsets of the bytes that `flip_row` has flipped a bit in, and that bit.
+  flipped: List<(Size, u8)> = [],
 }
 
 fn overlap(a: Block, b: Block) -> Bool {
@@ -67,6 +69,30 @@ fn Storm.scribble(edit self) {
   })
 }
 
+fn Storm.flip(edit self, offset: Size, bit: u8) { @put(offset, [@heap.memory()[offset] ^ bit]) }
+
+// Flips a bit in most of the records of a few blocks in a row.
+fn Storm.flip_row(edit self) {
+  row = @owned.sorted_by(block => block.offset)
+  for block in row[@rng.below(row.size + 1)..].first_items(4) {
+    for record in Record.all {
+      if @rng.chance(0.2) { continue }
+      start = @heap.record_offset(block, record) else panic("the block is in the heap")
+      (offset, bit) = (start + @rng.below(4), u8(1) << @rng.below(8))
+      @flip(offset, bit)
+      @flipped.push((offset, bit))
+    }
+  }
+}
+
+// Flips some of those bits again, whatever the heap has put there since.
+fn Storm.flip_back(edit self) {
+  for _ in 0..@rng.below(@flipped.size + 1) {
+    (offset, bit) = @flipped.swap_remove(@rng.below(@flipped.size))
+    @flip(offset, bit)
+  }
+}
+
 fn Storm.expect_payloads_untouched(self) {
   for block in @owned {
     expect @heap.memory()[block.offset..][..block.size] == @shadow[block.offset..][..block.size]
@@ -95,7 +121,7 @@ fn Storm.expect_recovery(edit self, capacity: Size) {
   expect events(edit @heap) == [] and @heap.totals().missed == 0
 }
 
-test "stray writes never lead the heap to harm a payload or reuse a sealed span" (seed: u64) {
+fn weather(seed: u64, harm: fn(edit Storm)) {
   var rng = random.new(seed)
   capacity = [1024, 8192, 32_768][rng.below(3)]
   scribbles = [1, 4, 15][rng.below(3)]
@@ -103,7 +129,7 @@ test "stray writes never lead the heap to harm a payload or reuse a sealed span"
   var storm = Storm { shadow: copy heap.memory(), heap, rng }
   for _ in 0..300 {
     match storm.rng.below(100) {
-      n if n < scribbles => storm.scribble()
+      n if n < scribbles => harm(edit storm)
       0..=54 => storm.allocate()
       55..=84 => storm.free()
       else => _ = storm.heap.patrol(storm.rng.below(6))
@@ -115,4 +141,16 @@ test "stray writes never lead the heap to harm a payload or reuse a sealed span"
 
   storm.expect_recovery(capacity)
   storm.expect_payloads_untouched()
+}
+
+test "stray writes never lead the heap to harm a payload or reuse a sealed span" (seed: u64) {
+  weather(seed, (edit storm) => storm.scribble())
+}
+
+test "nor do bits that flip, and later flip back" (seed: u64) {
+  weather(seed, (edit storm) => match storm.rng.below(5) {
+    0 => storm.scribble()
+    1 | 2 => storm.flip_row()
+    else => storm.flip_back()
+  })
 }
