@@ -68,6 +68,8 @@ BadBlock is Shown {
 }
 
 pub type SpareHeap { keeper: Keeper, lists: FreeLists }
+  // No call takes a span off the seal list. `bytes` changes the heap only through `find_live`.
+  claim every method except [bytes, memory] { @keeper.seals.includes(old @keeper.seals) }
 
 // Makes a heap, and takes all the memory that it will ever use. The capacity is rounded down to a
 // multiple of 32, and the directory adds an eighth to it. Up to `seal_capacity` sealed spans are
@@ -86,6 +88,11 @@ pub fn SpareHeap.new(
 // Returns a block of `size` bytes, at an offset that's a multiple of 8. It isn't cleared. It uses
 // `size + 16` bytes of the capacity, rounded up to a multiple of 32.
 pub fn SpareHeap.allocate(edit self, size: Size) -> Block fails NoRoom {
+  // No part of a span on the seal list is allocated, whatever is in memory.
+  claim if succeeds {
+    @as_live(result) is some(block) and (old @keeper.seals).is_clear_of(block)
+  }
+
   claim never allocates
   claim terminates
 
@@ -204,6 +211,10 @@ fn SpareHeap.as_live(self, block: Block) -> Description? {
 
 fn SpareHeap.find_live(edit self, block: Block) -> Description fails BadBlock {
   claim if succeeds { block.offset + block.size <= @keeper.region.bytes().size }
+  claim if succeeds {
+    @as_live(block) == result and (old @keeper.seals).is_clear_of(result)
+  }
+
   claim never allocates
   claim terminates
 

@@ -41,6 +41,8 @@ pub fn FreeLists.find(edit self, edit keeper: Keeper, size: Granule) -> Descript
     block.state is :free and block.size >= size and keeper.region.holds(block)
   }
 
+  claim keeper.seals.includes(old keeper.seals) and (old keeper).has_not_sealed(result)
+
   // A block of the size's own class may be too small, but any of a higher class will do. The loop
   // goes on past that only if a list turns out to be lost.
   var class = class_of(size)

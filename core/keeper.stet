@@ -25,7 +25,7 @@ fn Cursor.admits(self, block: Description) -> Bool {
 pub type Keeper {
   pub region: Region,
   pub journal: Journal,
-  seals: SealList,
+  pub readonly seals: SealList,
   cursor: Cursor = Cursor {},
 }
 
@@ -56,6 +56,7 @@ pub inline fn Keeper.examine(edit self, start: Granule) -> Description? {
   claim is_agreed_or_sealed(old @region, @region, result)
   claim touches_only_records(old @region, @region, result)
   claim @is_not_behind(old self)
+  claim @seals.includes(old @seals) and (old self).has_not_sealed(result)
   claim if start < @region.granules and not (old self).is_inside_seal(start) {
     if (old self).verdict(start) is some(block) { result == block }
   }
@@ -185,6 +186,7 @@ fn Keeper.recover_at_cursor(edit self) -> Description? {
 fn Keeper.pass_sealed(edit self, span: Description) {
   require @region.holds(span)
   claim @region.differs_only_in_directory(old @region)
+  claim @region.votes_for(span) == (old @region).votes_for(span)
 
   from = max(span.start + 1, @cursor.searched_to)
   to = min(from + search_limit, span.end())
@@ -214,6 +216,8 @@ fn Keeper.search(self, from: Granule) -> Search {
 // any payloads in it are untouched.
 fn Keeper.seal(edit self, start: Granule, end: Granule) -> Description {
   require start < end <= @region.granules
+  claim @seals.includes(old @seals)
+  claim if (old @seals).room() > 0 { @seals.covers(result) }
 
   span = Description { start, size: end - start, state: :sealed }
   @write(span)
@@ -249,6 +253,12 @@ pub spec fn Keeper.is_ahead_of(self, before: Keeper) -> Bool {
 
 pub spec fn Keeper.is_not_behind(self, before: Keeper) -> Bool {
   @cursor.at > before.cursor.at or @cursor == before.cursor
+}
+
+// Whether a block that was found is clear of every listed span, unless it's sealed itself.
+pub spec fn Keeper.has_not_sealed(self, found: Description?) -> Bool {
+  block = found else return true
+  block.state is :sealed or @seals.is_clear_of(block)
 }
 
 // Whether a block that was found now has three good records, and had two unless it's sealed.

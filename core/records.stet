@@ -22,6 +22,10 @@ pub data Description { start: Granule, size: Granule, state: State }
 
 pub fn Description.end(self) -> Granule { @start + @size }
 
+pub spec fn Description.overlaps(self, other: Description) -> Bool {
+  @start < other.end() and other.start < @end()
+}
+
 // Returns the word for a block's header and footer.
 pub fn to_tag(block: Description) -> u64 {
   summary = to_summary(block)
