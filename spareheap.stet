@@ -70,6 +70,9 @@ BadBlock is Shown {
 pub type SpareHeap { keeper: Keeper, lists: FreeLists }
   // No call takes a span off the seal list. `bytes` changes the heap only through `find_live`.
   claim every method except [bytes, memory] { @keeper.seals.includes(old @keeper.seals) }
+  // No call changes the payload of an undisputed block that's live or sealed, or brings it into
+  // dispute. `free` claims that of all but the block that it's given.
+  claim every pub method except [free, bytes, memory] { @keeper.has_spared_all(old @keeper) }
 
 // Makes a heap, and takes all the memory that it will ever use. The capacity is rounded down to a
 // multiple of 32, and the directory adds an eighth to it. Up to `seal_capacity` sealed spans are
@@ -93,6 +96,16 @@ pub fn SpareHeap.allocate(edit self, size: Size) -> Block fails NoRoom {
     @as_live(result) is some(block) and (old @keeper.seals).is_clear_of(block)
   }
 
+  // Nor is any part of an undisputed block that's live or sealed. A block that's cut from an
+  // undisputed free one is undisputed itself.
+  claim if succeeds and @as_live(result) is some(block) {
+    every kept: Description {
+      if (old @keeper).is_undisputed(kept) and kept.overlaps(block) {
+        kept.state is :free and @keeper.is_undisputed(block)
+      }
+    }
+  }
+
   claim never allocates
   claim terminates
 
@@ -114,6 +127,12 @@ pub fn SpareHeap.allocate(edit self, size: Size) -> Block fails NoRoom {
 
 // Gives a block back.
 pub fn SpareHeap.free(edit self, block: Block) fails BadBlock {
+  claim every kept: Description {
+    kept.state is :free
+      or (succeeds and @as_live(block) == kept)
+      or @keeper.has_spared(old @keeper, kept)
+  }
+
   claim never allocates
   claim terminates
 
@@ -215,6 +234,11 @@ fn SpareHeap.find_live(edit self, block: Block) -> Description fails BadBlock {
     @as_live(block) == result and (old @keeper.seals).is_clear_of(result)
   }
 
+  claim @keeper.has_spared_all(old @keeper)
+  claim if succeeds {
+    every kept: Description { (old @keeper).may_find(result, kept) }
+  }
+
   claim never allocates
   claim terminates
 
@@ -228,6 +252,7 @@ fn SpareHeap.find_live(edit self, block: Block) -> Description fails BadBlock {
 
 fn SpareHeap.patrol_step(edit self) {
   claim (old @keeper).is_at_end() or @keeper.is_ahead_of(old @keeper)
+  claim @keeper.has_spared_all(old @keeper)
 
   block = @keeper.examine_next() else return
   match block.state {
@@ -247,6 +272,9 @@ fn SpareHeap.patrol_step(edit self) {
 fn SpareHeap.release(edit self, block: Description) {
   require @keeper.region.holds(block)
   claim @keeper.is_not_behind(old @keeper)
+  claim every kept: Description {
+    kept.state is :free or kept.overlaps(block) or @keeper.has_spared(old @keeper, kept)
+  }
 
   // The block before may be too damaged to find from here. If it's free, the patrol joins them.
   neighbor = @keeper.examine_before(block.start)
@@ -273,6 +301,9 @@ fn SpareHeap.unlist_if_free(edit self, neighbor: Description?) -> Description? {
 
 fn SpareHeap.add_free(edit self, block: Description) {
   require @keeper.region.holds(block), block.state is :free
+  claim every kept: Description {
+    if kept.fits_with(block) { @keeper.has_spared(old @keeper, kept) }
+  }
 
   @keeper.write(block)
   @lists.push(edit @keeper, block)

@@ -42,6 +42,9 @@ pub fn FreeLists.find(edit self, edit keeper: Keeper, size: Granule) -> Descript
   }
 
   claim keeper.seals.includes(old keeper.seals) and (old keeper).has_not_sealed(result)
+  claim every kept: Description {
+    keeper.has_spared(old keeper, kept) and (old keeper).may_find(result, kept)
+  }
 
   // A block of the size's own class may be too small, but any of a higher class will do. The loop
   // goes on past that only if a list turns out to be lost.
@@ -58,6 +61,9 @@ pub fn FreeLists.find(edit self, edit keeper: Keeper, size: Granule) -> Descript
 pub fn FreeLists.push(edit self, edit keeper: Keeper, block: Description) {
   require keeper.region.holds(block), block.state is :free
   claim keeper.is_not_behind(old keeper)
+  claim every kept: Description {
+    if kept.fits_with(block) { keeper.has_spared(old keeper, kept) }
+  }
 
   class = class_of(block.size)
   next = @first(edit keeper, class) else block
@@ -71,6 +77,9 @@ pub fn FreeLists.push(edit self, edit keeper: Keeper, block: Description) {
 pub fn FreeLists.remove(edit self, edit keeper: Keeper, block: Description) {
   require keeper.region.holds(block), block.state is :free
   claim keeper.is_not_behind(old keeper)
+  claim every kept: Description {
+    if kept.fits_with(block) { keeper.has_spared(old keeper, kept) }
+  }
 
   class = class_of(block.size)
   next = @follow(edit keeper, block, :next)
@@ -89,6 +98,7 @@ pub fn FreeLists.remove(edit self, edit keeper: Keeper, block: Description) {
 // Moves on any list whose first block has been lost in this sealed span.
 pub fn FreeLists.leave_out(edit self, edit keeper: Keeper, span: Description) {
   claim keeper.is_not_behind(old keeper)
+  claim every kept: Description { keeper.has_spared(old keeper, kept) }
 
   for class in 0..class_count {
     invariant keeper.is_not_behind(old keeper)
@@ -102,6 +112,9 @@ pub fn FreeLists.leave_out(edit self, edit keeper: Keeper, span: Description) {
 // Returns the first block of a list.
 fn FreeLists.first(edit self, edit keeper: Keeper, class: Class) -> Description? {
   claim if result is some(block) { block.state is :free and keeper.region.holds(block) }
+  claim every kept: Description {
+    keeper.has_spared(old keeper, kept) and (old keeper).may_find(result, kept)
+  }
 
   start = try @heads.get(class)
   member(edit keeper, start, class) else @skip_lost_head(edit keeper, start, class)
@@ -115,6 +128,9 @@ fn FreeLists.skip_lost_head(
   class: Class,
 ) -> Description? {
   claim if result is some(block) { block.state is :free and keeper.region.holds(block) }
+  claim every kept: Description {
+    keeper.has_spared(old keeper, kept) and (old keeper).may_find(result, kept)
+  }
 
   next = linked_member(edit keeper, start, :next, class)
   @start_list_at(edit keeper, class, next)
@@ -124,6 +140,9 @@ fn FreeLists.skip_lost_head(
 
 fn FreeLists.start_list_at(edit self, edit keeper: Keeper, class: Class, head: Description?) {
   require if head is some(block) { block.state is :free and keeper.region.holds(block) }
+  claim every kept: Description {
+    if (old keeper).may_find(head, kept) { keeper.has_spared(old keeper, kept) }
+  }
 
   if head is some(block) { keeper.region.write_link(block, :previous, block.start) }
   @heads.set(class, head?.start)
@@ -138,6 +157,9 @@ fn FreeLists.follow(
 ) -> Description? {
   require keeper.region.holds(block)
   claim if result is some(other) { other.state is :free and keeper.region.holds(other) }
+  claim every kept: Description {
+    keeper.has_spared(old keeper, kept) and (old keeper).may_find(result, kept)
+  }
 
   if keeper.region.read_link(block.start, link) == block.start { return none }
   neighbor = linked_member(edit keeper, block.start, link, class_of(block.size))
@@ -152,6 +174,9 @@ fn FreeLists.follow(
 // Returns the member of a list that a link leads to, if that links back.
 fn linked_member(edit keeper: Keeper, start: Granule, link: Link, class: Class) -> Description? {
   claim if result is some(block) { block.state is :free and keeper.region.holds(block) }
+  claim every kept: Description {
+    keeper.has_spared(old keeper, kept) and (old keeper).may_find(result, kept)
+  }
 
   // A list's head is a hint like any other, so this doesn't assume that it's inside the heap.
   if start >= keeper.region.granules { return none }

@@ -44,6 +44,15 @@ pub fn Keeper.new(
 // Writes a block's records. If it swallows the boundary that the patrol is at, that moves on.
 pub fn Keeper.write(edit self, block: Description) {
   require @region.holds(block)
+  claim every kept: Description {
+    if kept.fits_with(block) { @has_spared(old self, kept) }
+  }
+
+  claim every whole: Description {
+    if whole.state is :free and whole.start == block.start and whole.size >= block.size {
+      if (old self).is_undisputed(whole) { @is_undisputed(block) }
+    }
+  }
 
   @region.write(block)
   if block.start < @cursor.at < block.end() { @cursor = Cursor { at: block.end() } }
@@ -55,6 +64,10 @@ pub inline fn Keeper.examine(edit self, start: Granule) -> Description? {
   claim if result is some(block) { block.start == start and @region.holds(block) }
   claim is_agreed_or_sealed(old @region, @region, result)
   claim touches_only_records(old @region, @region, result)
+  claim every kept: Description {
+    @has_spared(old self, kept) and (old self).may_find(result, kept)
+  }
+
   claim @is_not_behind(old self)
   claim @seals.includes(old @seals) and (old self).has_not_sealed(result)
   claim if start < @region.granules and not (old self).is_inside_seal(start) {
@@ -71,6 +84,9 @@ pub fn Keeper.examine_before(edit self, end: Granule) -> Description? {
   claim if result is some(block) { block.end() == end }
   claim is_agreed_or_sealed(old @region, @region, result)
   claim touches_only_records(old @region, @region, result)
+  claim every kept: Description {
+    @has_spared(old self, kept) and (old self).may_find(result, kept)
+  }
 
   if end == 0 { return none }
   start = @region.follow_signpost(end - 1)
@@ -84,6 +100,10 @@ pub fn Keeper.examine_next(edit self) -> Description? {
   claim if result is some(block) { @region.holds(block) }
   claim is_agreed_or_sealed(old @region, @region, result)
   claim touches_only_records(old @region, @region, result)
+  claim every kept: Description {
+    @has_spared(old self, kept) and (old self).may_find(result, kept)
+  }
+
   claim (old self).is_at_end() or @is_ahead_of(old self)
   claim if not (old self).is_at_end() and (old self).verdict(old @cursor.at) is some(block) {
     result == block
@@ -150,6 +170,9 @@ fn Keeper.recover(edit self, start: Granule) -> Description? {
   require start < @region.granules
   claim if result is some(block) { block.start == start and @region.holds(block) }
   claim touches_only_records(old @region, @region, result)
+  claim every kept: Description {
+    @has_spared(old self, kept) and (old self).may_find(result, kept)
+  }
 
   if @is_inside_seal(start) { return none }
   if @verdict(start) is some(block) { return @repair(block) }
@@ -165,6 +188,9 @@ fn Keeper.recover_at_cursor(edit self) -> Description? {
   require @cursor.at < @region.granules
   claim if result is some(block) { block.start == old @cursor.at and @region.holds(block) }
   claim touches_only_records(old @region, @region, result)
+  claim every kept: Description {
+    @has_spared(old self, kept) and (old self).may_find(result, kept)
+  }
 
   start = @cursor.at
   if @verdict(start) is some(block) { return @repair(block) }
@@ -187,6 +213,9 @@ fn Keeper.pass_sealed(edit self, span: Description) {
   require @region.holds(span)
   claim @region.differs_only_in_directory(old @region)
   claim @region.votes_for(span) == (old @region).votes_for(span)
+  claim every kept: Description {
+    if kept.fits_with(span) { @has_spared(old self, kept) }
+  }
 
   from = max(span.start + 1, @cursor.searched_to)
   to = min(from + search_limit, span.end())
@@ -202,6 +231,7 @@ fn Keeper.pass_sealed(edit self, span: Description) {
 // heap.
 fn Keeper.search(self, from: Granule) -> Search {
   claim if result is :ends_at(end) { min(from, @region.granules) <= end <= @region.granules }
+  claim if result is :ends_at(end) and end < @region.granules { @verdict(end) is not none }
   claim if result is :stopped_at(granule) { from < granule < @region.granules }
 
   for granule in from..min(from + search_limit, @region.granules) {
@@ -218,6 +248,9 @@ fn Keeper.seal(edit self, start: Granule, end: Granule) -> Description {
   require start < end <= @region.granules
   claim @seals.includes(old @seals)
   claim if (old @seals).room() > 0 { @seals.covers(result) }
+  claim every kept: Description {
+    if kept.fits_with(result) { @has_spared(old self, kept) }
+  }
 
   span = Description { start, size: end - start, state: :sealed }
   @write(span)
@@ -229,6 +262,11 @@ fn Keeper.seal(edit self, start: Granule, end: Granule) -> Description {
 // Rewrites the records of a block that has won a vote, and returns it.
 fn Keeper.repair(edit self, block: Description) -> Description {
   require @region.holds(block)
+  claim result == block and @region.votes_for(block) == 3
+  claim @region.differs_only_in_records(old @region, block)
+  claim every kept: Description {
+    if kept.fits_with(block) { @has_spared(old self, kept) }
+  }
 
   for record in Record.all {
     if not @region.is_intact(block, record) {
@@ -255,6 +293,31 @@ pub spec fn Keeper.is_not_behind(self, before: Keeper) -> Bool {
   @cursor.at > before.cursor.at or @cursor == before.cursor
 }
 
+// Whether nothing that the heap believes is at odds with this block: no two records agree on a
+// block that doesn't fit with it, and the patrol isn't inside it. Its own records may all be gone.
+pub spec fn Keeper.is_undisputed(self, kept: Description) -> Bool {
+  @region.holds(kept) and not (kept.start < @cursor.at < kept.end()) and every other: Description {
+    if @region.is_agreed(other) { kept.fits_with(other) }
+  }
+}
+
+// Whether a block that was undisputed still is, and has the same payload unless it's free.
+pub spec fn Keeper.has_spared(self, before: Keeper, kept: Description) -> Bool {
+  if not before.is_undisputed(kept) { return true }
+  @is_undisputed(kept) and (kept.state is :free or @region.has_same_payload(before.region, kept))
+}
+
+// The same, of every block that's live or sealed.
+pub spec fn Keeper.has_spared_all(self, before: Keeper) -> Bool {
+  every kept: Description { kept.state is :free or @has_spared(before, kept) }
+}
+
+// Whether a block that was found fits with one that's undisputed.
+pub spec fn Keeper.may_find(self, found: Description?, kept: Description) -> Bool {
+  block = found else return true
+  kept.fits_with(block) or not @is_undisputed(kept)
+}
+
 // Whether a block that was found is clear of every listed span, unless it's sealed itself.
 pub spec fn Keeper.has_not_sealed(self, found: Description?) -> Bool {
   block = found else return true
@@ -264,7 +327,7 @@ pub spec fn Keeper.has_not_sealed(self, found: Description?) -> Bool {
 // Whether a block that was found now has three good records, and had two unless it's sealed.
 spec fn is_agreed_or_sealed(before: Region, after: Region, found: Description?) -> Bool {
   block = found else return true
-  after.votes_for(block) == 3 and (block.state is :sealed or before.votes_for(block) >= 2)
+  after.votes_for(block) == 3 and (block.state is :sealed or before.is_agreed(block))
 }
 
 // Whether examining left every payload alone, and every header and footer but the block's own.

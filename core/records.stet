@@ -26,6 +26,14 @@ pub spec fn Description.overlaps(self, other: Description) -> Bool {
   @start < other.end() and other.start < @end()
 }
 
+// Whether another block leaves room for this one: it's the same, lies elsewhere, or seals all of
+// it.
+pub spec fn Description.fits_with(self, other: Description) -> Bool {
+  other == self
+    or not @overlaps(other)
+    or (other.state is :sealed and other.start <= @start and @end() <= other.end())
+}
+
 // Returns the word for a block's header and footer.
 pub fn to_tag(block: Description) -> u64 {
   summary = to_summary(block)
@@ -101,4 +109,17 @@ pub proof fn records_read_back(block: Description, distance: Granule) {
 // A directory cell can't be read both as an entry and as a signpost.
 pub proof fn cells_are_unambiguous(cell: u32, start: Granule) {
   claim from_entry(cell, start) is none or from_signpost(cell) is none
+}
+
+// A record in one place speaks for only one block.
+pub proof fn records_are_distinct(a: Description, b: Description) {
+  claim if to_tag(a) == to_tag(b) and (a.start == b.start or a.end() == b.end()) { a == b }
+  claim if to_entry(a) == to_entry(b) and a.start == b.start { a == b }
+
+  records_read_back(a, 0)
+  records_read_back(b, 0)
+}
+
+pub proof fn signposts_have_no_vote(block: Description, distance: Granule) {
+  claim to_signpost(distance) != to_entry(block)
 }

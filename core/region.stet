@@ -80,6 +80,11 @@ pub fn Region.write(edit self, block: Description) {
   require @holds(block)
   claim @votes_for(block) == 3
   claim @differs_only_in_records(old self, block)
+  claim every other: Description {
+    if @is_agreed(other) and other != block {
+      (old self).is_agreed(other) and other.start != block.start
+    }
+  }
 
   tag = records.to_tag(block)
   @memory.store_le64(@record_offset(block, :header), tag)
@@ -88,20 +93,37 @@ pub fn Region.write(edit self, block: Description) {
   // In a block of one granule, the entry takes the signpost's place.
   @write_signpost(block.end() - 1, block.start)
   @memory.store_le32(@record_offset(block, :directory), records.to_entry(block))
+
+  prove every other: Description { other == block or @has_no_new_vote(old self, other) } by {
+    records.records_are_distinct(block, other)
+    records.signposts_have_no_vote(other, block.size - 1)
+  }
+
+  prove every other: Description {
+    other == block or other.start != block.start or @votes_for(other) < 2
+  } by {
+    records.records_are_distinct(block, other)
+  }
 }
 
 // Points a granule's cell at the start of the span that it lies in.
 fn Region.write_signpost(edit self, granule: Granule, start: Granule) {
   require start <= granule < @granules
   claim @differs_only_in_directory(old self)
+  claim @agrees_on_nothing_new(old self)
 
   @memory.store_le32(granule * cell_size, records.to_signpost(granule - start))
+  prove every block: Description { @has_no_new_vote(old self, block) } by {
+    records.signposts_have_no_vote(block, granule - start)
+  }
 }
 
 // Points the cells from `from` up to `to` at the start of their span.
 pub fn Region.write_signposts(edit self, start: Granule, from: Granule, to: Granule) {
   require start < from, to <= @granules
   claim @differs_only_in_directory(old self)
+  claim @agrees_on_nothing_new(old self)
+  claim @has_signposts(start, from, to)
 
   for granule in from..to { @write_signpost(granule, start) }
 }
@@ -117,6 +139,10 @@ pub fn Region.has_signposts(self, start: Granule, from: Granule, to: Granule) ->
 // left, they could win a vote later, in the middle of someone's payload.
 pub fn Region.erase_boundary(edit self, boundary: Granule) {
   require 0 < boundary < @granules
+  claim @agrees_on_nothing_new(old self)
+  claim every kept: Description {
+    kept.start < boundary < kept.end() or @has_same_payload(old self, kept)
+  }
 
   @memory[@offset_of(boundary) - tag_size..][..2 * tag_size].fill(0)
   @memory[(boundary - 1) * cell_size..][..2 * cell_size].fill(0)
@@ -132,6 +158,8 @@ pub fn Region.read_link(self, start: Granule, link: Link) -> u32 {
 // This is the only write that the heap makes to a payload, and so it insists on a free block.
 pub fn Region.write_link(edit self, block: Description, link: Link, target: Granule) {
   require @holds(block), block.state is :free
+  claim @agrees_on_nothing_new(old self)
+  claim every kept: Description { kept.overlaps(block) or @has_same_payload(old self, kept) }
 
   @memory.store_le32(@offset_of(block.start) + tag_size + link.offset, u32(target) ^ link_mask)
 }
@@ -171,7 +199,7 @@ pub fn Region.intact_block(self, start: Granule) -> Description? {
 pub fn Region.vote(self, start: Granule) -> Description? {
   require start < @granules
   claim if result is some(block) { block.start == start and @holds(block) }
-  claim if result is some(block) { @votes_for(block) >= 2 }
+  claim if result is some(block) { @is_agreed(block) }
 
   by_header = @read_header(start)
   by_entry = @read_entry(start)
@@ -188,7 +216,7 @@ pub fn Region.vote(self, start: Granule) -> Description? {
 // Returns the block that ends here. Either its signpost or its footer is enough to find it.
 pub fn Region.vote_before(self, end: Granule) -> Description? {
   require 0 < end <= @granules
-  claim if result is some(block) { block.end() == end }
+  claim if result is some(block) { block.end() == end and @is_agreed(block) }
 
   footer = @memory.load_le64(@offset_of(end) - tag_size)
   for start in [@follow_signpost(end - 1), end - records.size_in_tag(footer)] {
@@ -278,6 +306,32 @@ spec fn Region.entry_says(self, block: Description) -> Bool {
 
 pub spec fn Region.votes_for(self, block: Description) -> Int {
   Int(@header_says(block)) + Int(@footer_says(block)) + Int(@entry_says(block))
+}
+
+pub spec fn Region.is_agreed(self, block: Description) -> Bool {
+  opaque
+  @votes_for(block) >= 2
+}
+
+spec fn Region.has_no_new_vote(self, before: Region, block: Description) -> Bool {
+  (before.header_says(block) or not @header_says(block))
+    and (before.footer_says(block) or not @footer_says(block))
+    and (before.entry_says(block) or not @entry_says(block))
+}
+
+pub spec fn Region.agrees_on_nothing_new(self, before: Region) -> Bool {
+  every block: Description {
+    if @is_agreed(block) { before.is_agreed(block) }
+  }
+}
+
+pub spec fn Region.has_same_payload(self, before: Region, block: Description) -> Bool {
+  first = @first_header + 32 * block.start
+  @first_header == before.first_header
+    and @memory.size == before.memory.size
+    and every i in first + 8..min(first + 32 * block.size - 8, @memory.size) {
+      @memory[i] == before.memory[i]
+    }
 }
 
 // Whether no block of another size from the same start has a valid footer, as it would if one were
