@@ -15,6 +15,18 @@ import ./core/keeper { Keeper }
 import ./core/records { Description, Granule }
 import ./core/region { granule_size, tag_size }
 
+// Each of these claims what it logs, and the last can only log a cut link.
+claim never uses journal.Journal.add except [
+  Keeper.repair,
+  Keeper.seal,
+  Keeper.pass_sealed,
+  Keeper.log_cut_link,
+]
+
+// Records are only rewritten by those, or for a block that's being allocated or freed.
+claim never uses region.Region.write except [Keeper.repair, Keeper.write]
+claim never uses Keeper.write except [Keeper.seal, SpareHeap.allocate, SpareHeap.add_free]
+
 // A block's address and size in the heap's memory. It's plain data, so it can be kept anywhere,
 // even in another block.
 pub type Block = region.Block
@@ -204,7 +216,7 @@ pub fn SpareHeap.survey(edit self) -> List<Span> {
 }
 
 // Removes and returns the oldest event in the log.
-pub fn SpareHeap.next_event(edit self) -> Event? { @keeper.journal.next() }
+pub fn SpareHeap.next_event(edit self) -> Event? { @keeper.next_event() }
 
 pub fn SpareHeap.totals(self) -> Totals { @keeper.journal.totals }
 

@@ -60,7 +60,7 @@ pub fn FreeLists.find(edit self, edit keeper: Keeper, size: Granule) -> Descript
 // Puts a free block at the front of its list.
 pub fn FreeLists.push(edit self, edit keeper: Keeper, block: Description) {
   require keeper.region.holds(block), block.state is :free
-  claim keeper.is_not_behind(old keeper)
+  claim keeper.is_not_behind(old keeper) and keeper.seals.includes(old keeper.seals)
   claim every kept: Description {
     if kept.fits_with(block) { keeper.has_spared(old keeper, kept) }
   }
@@ -76,7 +76,7 @@ pub fn FreeLists.push(edit self, edit keeper: Keeper, block: Description) {
 // Takes a free block out of its list. It needn't be within reach of the list's head.
 pub fn FreeLists.remove(edit self, edit keeper: Keeper, block: Description) {
   require keeper.region.holds(block), block.state is :free
-  claim keeper.is_not_behind(old keeper)
+  claim keeper.is_not_behind(old keeper) and keeper.seals.includes(old keeper.seals)
   claim every kept: Description {
     if kept.fits_with(block) { keeper.has_spared(old keeper, kept) }
   }
@@ -97,7 +97,7 @@ pub fn FreeLists.remove(edit self, edit keeper: Keeper, block: Description) {
 
 // Moves on any list whose first block has been lost in this sealed span.
 pub fn FreeLists.leave_out(edit self, edit keeper: Keeper, span: Description) {
-  claim keeper.is_not_behind(old keeper)
+  claim keeper.is_not_behind(old keeper) and keeper.seals.includes(old keeper.seals)
   claim every kept: Description { keeper.has_spared(old keeper, kept) }
 
   for class in 0..class_count {
@@ -164,7 +164,7 @@ fn FreeLists.follow(
   if keeper.region.read_link(block.start, link) == block.start { return none }
   neighbor = linked_member(edit keeper, block.start, link, class_of(block.size))
   if neighbor is none {
-    keeper.journal.add(:cut_link(keeper.region.payload(block)))
+    keeper.log_cut_link(block)
     @mark_incomplete()
   }
 

@@ -31,7 +31,7 @@ test "removing any block leaves the others in order" {
   lists.remove(edit keeper, free_at(removed))
   expect lists.find(edit keeper, 3) is none
   expect lists.drain(edit keeper) == [0, 2, 4, 6].filter(start => start != removed)
-  expect lists.is_complete() and keeper.journal.next() is none
+  expect lists.is_complete() and keeper.next_event() is none
 }
 
 test "a link that leads anywhere but to the next block is cut and logged" {
@@ -39,7 +39,7 @@ test "a link that leads anywhere but to the next block is cut and logged" {
   keeper.region.write_link(free_at(2), :next, each(0, 3, 6, 8, 10, records.max_granules))
   expect lists.drain(edit keeper) == [0, 2]
   expect not lists.is_complete()
-  expect keeper.journal.next() == :cut_link(keeper.region.payload(free_at(2)))
+  expect keeper.next_event() == :cut_link(keeper.region.payload(free_at(2)))
 }
 
 test "a live block isn't linked to, even if its payload links back" {
@@ -70,5 +70,5 @@ test "a free block of another class isn't linked to, even if it links back" {
   keeper.region.write_link(other, :previous, 0)
   lists.remove(edit keeper, free_at(0))
   expect lists.heads.get(class_of(2)) is none
-  expect keeper.journal.next() == :cut_link(keeper.region.payload(free_at(0)))
+  expect keeper.next_event() == :cut_link(keeper.region.payload(free_at(0)))
 }

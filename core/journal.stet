@@ -31,18 +31,43 @@ pub type Journal {
   oldest: Size = 0,
   unread: Size = 0,
   pub readonly totals: Totals = Totals {},
+  // Every event that has ever been added.
+  pub readonly history: ProofOnly<List<Event>> = proof_only([]),
 } where oldest < slots.size, unread <= slots.size
+  // The unread events are the newest ones, in order.
+  claim @unread <= @history.size
+  claim every slot, event in @slots {
+    turn = if slot >= @oldest { slot - @oldest } else { slot + @slots.size - @oldest }
+    turn >= @unread or event == @history[@history.size - @unread + turn]
+  }
+  // Each total counts the events of its own kind.
+  claim @totals.repairs == capped(@history.count(event => event is :repaired(_, _)))
+  claim @totals.seals == capped(@history.count(event => event is :sealed(_)))
+  claim @totals.cut_links == capped(@history.count(event => event is :cut_link(_)))
+
+spec fn capped(count: Int) -> Int {
+  if count < 1 << 64 { count } else { (1 << 64) - 1 }
+}
 
 pub fn Journal.new(capacity: Capacity) -> Journal { Journal { slots: List.filled(capacity, none) } }
 
 // Adds an event, in place of the oldest if the log is full.
 pub fn Journal.add(edit self, event: Event) {
+  claim @history == old @history + [event]
+
+  // An event is only missed when the log is full, and then it's counted.
+  claim @unread == min(old @unread + 1, @slots.size)
+  claim @totals.missed == capped(old @totals.missed + Int(old @unread == @slots.size))
+
   match event {
     :repaired(_, _) => @totals.repairs = @totals.repairs.saturating_add(1)
     :sealed(_) => @totals.seals = @totals.seals.saturating_add(1)
     :cut_link(_) => @totals.cut_links = @totals.cut_links.saturating_add(1)
   }
 
+  proof wraps_once(@oldest + @unread, @slots.size)
+  proof wraps_once(@oldest + 1, @slots.size)
+  @history = proof_only(@history + [event])
   @slots[(@oldest + @unread) % @slots.size] = event
   if @unread < @slots.size {
     @unread += 1
@@ -54,9 +79,19 @@ pub fn Journal.add(edit self, event: Event) {
 
 // Removes and returns the oldest event.
 pub fn Journal.next(edit self) -> Event? {
+  claim @history == old @history and @totals == old @totals
+  claim result == @history.get(@history.size - old @unread)
+  claim @unread == max(old @unread - 1, 0)
+
   if @unread == 0 { return none }
+  proof wraps_once(@oldest + 1, @slots.size)
   event = @slots[@oldest]
   @oldest = (@oldest + 1) % @slots.size
   @unread -= 1
   event
+}
+
+proof fn wraps_once(index: Int, size: Int) {
+  require 0 <= index < 2 * size
+  claim index % size == if index < size { index } else { index - size }
 }

@@ -1,7 +1,7 @@
 // Examines blocks, repairs the records that lose a vote, seals the spans where there's no majority,
 // and logs it all.
 
-import ./journal { Journal }
+import ./journal { Event, Journal }
 import ./records { Description, Granule }
 import ./region { Record, Region }
 import ./seal_list { SealList }
@@ -24,7 +24,8 @@ fn Cursor.admits(self, block: Description) -> Bool {
 
 pub type Keeper {
   pub region: Region,
-  pub journal: Journal,
+  // Only this module can add to the log.
+  pub readonly journal: Journal,
   pub readonly seals: SealList,
   cursor: Cursor = Cursor {},
 }
@@ -64,6 +65,7 @@ pub inline fn Keeper.examine(edit self, start: Granule) -> Description? {
   claim if result is some(block) { block.start == start and @region.holds(block) }
   claim is_agreed_or_sealed(old @region, @region, result)
   claim touches_only_records(old @region, @region, result)
+  claim @has_logged(old self, result)
   claim every kept: Description {
     @has_spared(old self, kept) and (old self).may_find(result, kept)
   }
@@ -84,9 +86,12 @@ pub fn Keeper.examine_before(edit self, end: Granule) -> Description? {
   claim if result is some(block) { block.end() == end }
   claim is_agreed_or_sealed(old @region, @region, result)
   claim touches_only_records(old @region, @region, result)
+  claim @has_logged(old self, result)
   claim every kept: Description {
     @has_spared(old self, kept) and (old self).may_find(result, kept)
   }
+
+  claim identical(@seals, old @seals)
 
   if end == 0 { return none }
   start = @region.follow_signpost(end - 1)
@@ -100,10 +105,16 @@ pub fn Keeper.examine_next(edit self) -> Description? {
   claim if result is some(block) { @region.holds(block) }
   claim is_agreed_or_sealed(old @region, @region, result)
   claim touches_only_records(old @region, @region, result)
+  claim @journal.history
+    == old @journal.history + (old self).events_for(result) + signpost_repairs(@region, result)
+
+  claim @has_sealed_if_lost(old self, result)
+
   claim every kept: Description {
     @has_spared(old self, kept) and (old self).may_find(result, kept)
   }
 
+  claim @seals.includes(old @seals)
   claim (old self).is_at_end() or @is_ahead_of(old self)
   claim if not (old self).is_at_end() and (old self).verdict(old @cursor.at) is some(block) {
     result == block
@@ -114,6 +125,12 @@ pub fn Keeper.examine_next(edit self) -> Description? {
   block = @intact_block(start) else try @recover_at_cursor()
   if block.state is :sealed { @pass_sealed(block) } else { @cursor = Cursor { at: block.end() } }
   block
+}
+
+pub fn Keeper.next_event(edit self) -> Event? { @journal.next() }
+
+pub fn Keeper.log_cut_link(edit self, block: Description) {
+  @journal.add(:cut_link(@region.payload(block)))
 }
 
 pub fn Keeper.is_at_end(self) -> Bool { @cursor.at >= @region.granules }
@@ -170,6 +187,7 @@ fn Keeper.recover(edit self, start: Granule) -> Description? {
   require start < @region.granules
   claim if result is some(block) { block.start == start and @region.holds(block) }
   claim touches_only_records(old @region, @region, result)
+  claim @has_logged(old self, result)
   claim every kept: Description {
     @has_spared(old self, kept) and (old self).may_find(result, kept)
   }
@@ -188,6 +206,7 @@ fn Keeper.recover_at_cursor(edit self) -> Description? {
   require @cursor.at < @region.granules
   claim if result is some(block) { block.start == old @cursor.at and @region.holds(block) }
   claim touches_only_records(old @region, @region, result)
+  claim @journal.history == old @journal.history + (old self).events_for(result)
   claim every kept: Description {
     @has_spared(old self, kept) and (old self).may_find(result, kept)
   }
@@ -210,12 +229,19 @@ fn Keeper.recover_at_cursor(edit self) -> Description? {
 
 // Moves the patrol past the next piece of a sealed span, and restores the signposts there.
 fn Keeper.pass_sealed(edit self, span: Description) {
-  require @region.holds(span)
+  require @region.holds(span), span.start == @cursor.at
   claim @region.differs_only_in_directory(old @region)
   claim @region.votes_for(span) == (old @region).votes_for(span)
   claim every kept: Description {
     if kept.fits_with(span) { @has_spared(old self, kept) }
   }
+
+  claim @journal.history == old @journal.history + signpost_repairs(@region, span)
+
+  // All that it moves past has its signposts, and nothing is written unless that's logged.
+  spec first = max(span.start + 1, old @cursor.searched_to)
+  claim @region.has_signposts(span.start, first, max(@cursor.at, @cursor.searched_to))
+  claim signpost_repairs(@region, span) != [] or identical(@region, old @region)
 
   from = max(span.start + 1, @cursor.searched_to)
   to = min(from + search_limit, span.end())
@@ -252,6 +278,8 @@ fn Keeper.seal(edit self, start: Granule, end: Granule) -> Description {
     if kept.fits_with(result) { @has_spared(old self, kept) }
   }
 
+  claim @journal.history == old @journal.history + [:sealed(@region.payload(result))]
+
   span = Description { start, size: end - start, state: :sealed }
   @write(span)
   @seals.add(span)
@@ -267,6 +295,9 @@ fn Keeper.repair(edit self, block: Description) -> Description {
   claim every kept: Description {
     if kept.fits_with(block) { @has_spared(old self, kept) }
   }
+
+  claim @journal.history == old @journal.history + repairs_for(old @region, block)
+  claim repairs_for(old @region, block) != [] or identical(@region, old @region)
 
   for record in Record.all {
     if not @region.is_intact(block, record) {
@@ -322,6 +353,47 @@ pub spec fn Keeper.may_find(self, found: Description?, kept: Description) -> Boo
 pub spec fn Keeper.has_not_sealed(self, found: Description?) -> Bool {
   block = found else return true
   block.state is :sealed or @seals.is_clear_of(block)
+}
+
+// Whether the log has gained just the events for this block, and memory is unchanged if that's
+// none.
+spec fn Keeper.has_logged(self, before: Keeper, found: Description?) -> Bool {
+  events = before.events_for(found)
+  @journal.history == before.journal.history + events
+    and (events != [] or identical(@region, before.region))
+    and @has_sealed_if_lost(before, found)
+}
+
+// Whether a block that was found without winning the vote is sealed, and listed if there was room.
+spec fn Keeper.has_sealed_if_lost(self, before: Keeper, found: Description?) -> Bool {
+  span = found else return true
+  before.believes(span)
+    or (span.state is :sealed and (before.seals.room() == 0 or @seals.covers(span)))
+}
+
+spec fn Keeper.believes(self, block: Description) -> Bool {
+  block.start < @region.granules and @verdict(block.start) == block
+}
+
+// What has to be logged on finding a block: its repairs if it wins the vote, and otherwise a seal.
+spec fn Keeper.events_for(self, found: Description?) -> [Event] {
+  block = found else return []
+  if @believes(block) { repairs_for(@region, block) } else { [:sealed(@region.payload(block))] }
+}
+
+spec fn repairs_for(damaged: Region, block: Description) -> [Event] {
+  Record.all
+    .filter(record => not damaged.is_exact(block, record))
+    .map(record => Event.repaired(damaged.payload(block), record))
+}
+
+// What has to be logged if this call has found a bad signpost in a sealed span.
+spec fn signpost_repairs(layout: Region, found: Description?) -> [Event] {
+  if found is some(span) and Region.has_signposts returned false {
+    [:repaired(layout.payload(span), :directory)]
+  } else {
+    []
+  }
 }
 
 // Whether a block that was found now has three good records, and had two unless it's sealed.

@@ -23,7 +23,7 @@ fn Keeper.flip(edit self, block: Description, record: Record, bit: Size = 5) {
 
 fn Keeper.events(edit self) -> List<Event> {
   var events = List<Event>()
-  while @journal.next() is some(event) { events.push(event) }
+  while @next_event() is some(event) { events.push(event) }
   events
 }
 

@@ -80,6 +80,7 @@ pub fn Region.write(edit self, block: Description) {
   require @holds(block)
   claim @votes_for(block) == 3
   claim @differs_only_in_records(old self, block)
+  claim if (old self).is_whole(block) { @memory == old @memory }
   claim every other: Description {
     if @is_agreed(other) and other != block {
       (old self).is_agreed(other) and other.start != block.start
@@ -167,6 +168,7 @@ pub fn Region.write_link(edit self, block: Description, link: Link, target: Gran
 // Returns whether one of a block's records is exactly as `write` leaves it.
 pub inline fn Region.is_intact(self, block: Description, record: Record) -> Bool {
   require @holds(block)
+  claim result == @is_exact(block, record)
 
   offset = @record_offset(block, record)
   match record {
@@ -216,7 +218,7 @@ pub fn Region.vote(self, start: Granule) -> Description? {
 // Returns the block that ends here. Either its signpost or its footer is enough to find it.
 pub fn Region.vote_before(self, end: Granule) -> Description? {
   require 0 < end <= @granules
-  claim if result is some(block) { block.end() == end and @is_agreed(block) }
+  claim if result is some(block) { block.end() == end and @vote(block.start) == block }
 
   footer = @memory.load_le64(@offset_of(end) - tag_size)
   for start in [@follow_signpost(end - 1), end - records.size_in_tag(footer)] {
@@ -302,6 +304,16 @@ spec fn Region.footer_says(self, block: Description) -> Bool {
 
 spec fn Region.entry_says(self, block: Description) -> Bool {
   @holds(block) and @memory.load_le32(4 * block.start) == records.to_entry(block)
+}
+
+// The directory's record takes in the signpost at the block's end.
+pub spec fn Region.is_exact(self, block: Description, record: Record) -> Bool {
+  match record {
+    :header => @header_says(block)
+    :footer => @footer_says(block)
+    :directory => @entry_says(block)
+      and (block.size == 1 or @memory.load_le32(4 * block.end() - 4) == 4 * (block.size - 1))
+  }
 }
 
 pub spec fn Region.votes_for(self, block: Description) -> Int {
