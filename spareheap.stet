@@ -9,11 +9,11 @@ pub module
 // No contents of memory, and no block that a caller makes up, may crash the program.
 must not panic
 
-import ./core/free_lists { FreeLists }
+import ./core/free_lists { FreeLists, met_damage }
 import ./core/journal
 import ./core/keeper { Keeper }
 import ./core/records { Description, Granule }
-import ./core/region { granule_size, tag_size }
+import ./core/region { accesses, granule_size, tag_size }
 
 // Each of these claims what it logs, and the last can only log a cut link.
 claim never uses journal.Journal.add except [
@@ -120,6 +120,9 @@ pub fn SpareHeap.allocate(edit self, size: Size) -> Block fails NoRoom {
 
   claim never allocates
   claim terminates
+  claim met_damage() or accesses() <= 50
+  claim accesses() <= 1_000_000
+  claim FreeLists.skip_lost_head called or accesses() <= 12_000
 
   wanted = granules_for(size)
   if wanted > @keeper.region.granules { fail :full }
@@ -147,6 +150,8 @@ pub fn SpareHeap.free(edit self, block: Block) fails BadBlock {
 
   claim never allocates
   claim terminates
+  claim met_damage() or accesses() <= 125
+  claim accesses() <= 16_000
 
   @release(@find_live(block))
 }
@@ -163,6 +168,8 @@ pub fn SpareHeap.bytes(edit self, block: Block) -> edit [u8] fails BadBlock {
 pub fn SpareHeap.patrol(edit self, steps: Size = 8) -> Bool {
   claim never allocates
   claim terminates
+  claim accesses() <= 500_000 * steps
+  claim SpareHeap.patrol_step.calls.size <= steps
 
   for _ in 0..steps {
     @patrol_step()
@@ -253,6 +260,8 @@ fn SpareHeap.find_live(edit self, block: Block) -> Description fails BadBlock {
 
   claim never allocates
   claim terminates
+  claim met_damage() or accesses() <= 36
+  claim accesses() <= 2000
 
   expected = @as_live(block) else fail :not_found
 
@@ -265,6 +274,10 @@ fn SpareHeap.find_live(edit self, block: Block) -> Description fails BadBlock {
 fn SpareHeap.patrol_step(edit self) {
   claim (old @keeper).is_at_end() or @keeper.is_ahead_of(old @keeper)
   claim @keeper.has_spared_all(old @keeper)
+  claim met_damage() or accesses() <= 520
+  claim accesses() <= 500_000
+  claim FreeLists.skip_lost_head called or accesses() <= 20_000
+  claim met_damage() or Keeper.pass_sealed called or accesses() <= 125
 
   block = @keeper.examine_next() else return
   match block.state {
@@ -287,6 +300,9 @@ fn SpareHeap.release(edit self, block: Description) {
   claim every kept: Description {
     kept.state is :free or kept.overlaps(block) or @keeper.has_spared(old @keeper, kept)
   }
+
+  claim met_damage() or accesses() <= 89
+  claim accesses() <= 13_700
 
   // The block before may be too damaged to find from here. If it's free, the patrol joins them.
   neighbor = @keeper.examine_before(block.start)

@@ -7,7 +7,7 @@
 
 import ./keeper { Keeper }
 import ./records { Description, Granule }
-import ./region { Link }
+import ./region { Link, accesses }
 import ./size_classes { Class, Heads, class_count, class_of }
 
 // What damage puts out of reach is back after the first round of the patrol that starts later.
@@ -46,10 +46,22 @@ pub fn FreeLists.find(edit self, edit keeper: Keeper, size: Granule) -> Descript
     keeper.has_spared(old keeper, kept) and (old keeper).may_find(result, kept)
   }
 
+  claim met_damage() or accesses() <= 10
+  claim accesses() <= 4000 * class_count
+  claim FreeLists.skip_lost_head called or accesses() <= 4000
+
   // A block of the size's own class may be too small, but any of a higher class will do. The loop
   // goes on past that only if a list turns out to be lost.
   var class = class_of(size)
-  for _ in 0..class_count {
+  prove every other: Granule { class_of(other) <= class or other > size } by {
+    size_classes.higher_classes_fit(size, other)
+  }
+
+  for tried in 0..class_count {
+    invariant class >= class_of(size) + tried and accesses() <= 4000 * tried
+    invariant FreeLists.skip_lost_head called or accesses() <= 2000
+    invariant met_damage() or accesses() <= 5
+
     if @first(edit keeper, class) is some(block) and block.size >= size { return block }
     class = try @heads.next_occupied(class)
   }
@@ -64,6 +76,9 @@ pub fn FreeLists.push(edit self, edit keeper: Keeper, block: Description) {
   claim every kept: Description {
     if kept.fits_with(block) { keeper.has_spared(old keeper, kept) }
   }
+
+  claim met_damage() or accesses() <= 8
+  claim accesses() <= 3900
 
   class = class_of(block.size)
   next = @first(edit keeper, class) else block
@@ -80,6 +95,9 @@ pub fn FreeLists.remove(edit self, edit keeper: Keeper, block: Description) {
   claim every kept: Description {
     if kept.fits_with(block) { keeper.has_spared(old keeper, kept) }
   }
+
+  claim met_damage() or accesses() <= 18
+  claim accesses() <= 3900
 
   class = class_of(block.size)
   next = @follow(edit keeper, block, :next)
@@ -99,9 +117,11 @@ pub fn FreeLists.remove(edit self, edit keeper: Keeper, block: Description) {
 pub fn FreeLists.leave_out(edit self, edit keeper: Keeper, span: Description) {
   claim keeper.is_not_behind(old keeper) and keeper.seals.includes(old keeper.seals)
   claim every kept: Description { keeper.has_spared(old keeper, kept) }
+  claim accesses() <= 2000 * class_count
+  claim FreeLists.skip_lost_head called or accesses() == 0
 
   for class in 0..class_count {
-    invariant keeper.is_not_behind(old keeper)
+    invariant keeper.is_not_behind(old keeper) and accesses() <= 2000 * class
 
     if @heads.get(class) is some(start) and span.start <= start < span.end() {
       _ = @skip_lost_head(edit keeper, start, class)
@@ -115,6 +135,15 @@ fn FreeLists.first(edit self, edit keeper: Keeper, class: Class) -> Description?
   claim every kept: Description {
     keeper.has_spared(old keeper, kept) and (old keeper).may_find(result, kept)
   }
+
+  claim accesses() <= 3850
+  claim met_damage() or accesses() <= 5
+  claim FreeLists.skip_lost_head called
+    or if result is some(block) {
+      class_of(block.size) == class and accesses() <= 1900
+    } else {
+      accesses() == 0
+    }
 
   start = try @heads.get(class)
   member(edit keeper, start, class) else @skip_lost_head(edit keeper, start, class)
@@ -190,4 +219,10 @@ fn linked_member(edit keeper: Keeper, start: Granule, link: Link, class: Class) 
 inline fn member(edit keeper: Keeper, start: Granule, class: Class) -> Description? {
   block = try keeper.examine(start)
   if block.state is :free and class_of(block.size) == class { block } else { none }
+}
+
+// Whether the current call has looked for a block and found no intact one, or has lost a list's
+// head.
+pub spec fn met_damage() -> Bool {
+  Keeper.recover called or Keeper.recover_at_cursor called or FreeLists.skip_lost_head called
 }

@@ -3,7 +3,7 @@
 
 import ./journal { Event, Journal }
 import ./records { Description, Granule }
-import ./region { Record, Region }
+import ./region { Record, Region, accesses }
 import ./seal_list { SealList }
 
 // The most granules of a lost or sealed span that are looked at in one go.
@@ -76,6 +76,14 @@ pub inline fn Keeper.examine(edit self, start: Granule) -> Description? {
     if (old self).verdict(start) is some(block) { result == block }
   }
 
+  claim accesses() <= 1900
+  claim Keeper.recover called or accesses() <= 5
+  claim every block: Description {
+    if block.start == start and @region.holds(block) and (old @region).is_whole(block) {
+      if (old self).admits(block) { Keeper.recover never called }
+    }
+  }
+
   if start >= @region.granules { return none }
   @intact_block(start) else @recover(start)
 }
@@ -92,6 +100,7 @@ pub fn Keeper.examine_before(edit self, end: Granule) -> Description? {
   }
 
   claim identical(@seals, old @seals)
+  claim accesses() <= 28
 
   if end == 0 { return none }
   start = @region.follow_signpost(end - 1)
@@ -119,6 +128,9 @@ pub fn Keeper.examine_next(edit self) -> Description? {
   claim if not (old self).is_at_end() and (old self).verdict(old @cursor.at) is some(block) {
     result == block
   }
+
+  claim accesses() <= 2400
+  claim Keeper.recover_at_cursor called or Keeper.pass_sealed called or accesses() <= 5
 
   start = @cursor.at
   if start >= @region.granules { return none }
@@ -192,6 +204,8 @@ fn Keeper.recover(edit self, start: Granule) -> Description? {
     @has_spared(old self, kept) and (old self).may_find(result, kept)
   }
 
+  claim accesses() <= 1850
+
   if @is_inside_seal(start) { return none }
   if @verdict(start) is some(block) { return @repair(block) }
 
@@ -210,6 +224,8 @@ fn Keeper.recover_at_cursor(edit self) -> Description? {
   claim every kept: Description {
     @has_spared(old self, kept) and (old self).may_find(result, kept)
   }
+
+  claim accesses() <= 1850
 
   start = @cursor.at
   if @verdict(start) is some(block) { return @repair(block) }
@@ -242,6 +258,7 @@ fn Keeper.pass_sealed(edit self, span: Description) {
   spec first = max(span.start + 1, old @cursor.searched_to)
   claim @region.has_signposts(span.start, first, max(@cursor.at, @cursor.searched_to))
   claim signpost_repairs(@region, span) != [] or identical(@region, old @region)
+  claim accesses() <= 2 * 256
 
   from = max(span.start + 1, @cursor.searched_to)
   to = min(from + search_limit, span.end())
@@ -259,8 +276,11 @@ fn Keeper.search(self, from: Granule) -> Search {
   claim if result is :ends_at(end) { min(from, @region.granules) <= end <= @region.granules }
   claim if result is :ends_at(end) and end < @region.granules { @verdict(end) is not none }
   claim if result is :stopped_at(granule) { from < granule < @region.granules }
+  claim accesses() <= 6 * 256
 
   for granule in from..min(from + search_limit, @region.granules) {
+    invariant accesses() <= 6 * (granule - from)
+
     if @verdict(granule) is not none { return :ends_at(granule) }
   }
 
@@ -298,6 +318,7 @@ fn Keeper.repair(edit self, block: Description) -> Description {
 
   claim @journal.history == old @journal.history + repairs_for(old @region, block)
   claim repairs_for(old @region, block) != [] or identical(@region, old @region)
+  claim accesses() <= 8
 
   for record in Record.all {
     if not @region.is_intact(block, record) {

@@ -123,3 +123,7 @@ pub proof fn records_are_distinct(a: Description, b: Description) {
 pub proof fn signposts_have_no_vote(block: Description, distance: Granule) {
   claim to_signpost(distance) != to_entry(block)
 }
+
+pub proof fn zeros_have_no_vote(block: Description) {
+  claim to_tag(block) != 0 and to_entry(block) != 0
+}

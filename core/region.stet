@@ -88,12 +88,12 @@ pub fn Region.write(edit self, block: Description) {
   }
 
   tag = records.to_tag(block)
-  @memory.store_le64(@record_offset(block, :header), tag)
-  @memory.store_le64(@record_offset(block, :footer), tag)
+  @store_tag(@record_offset(block, :header), tag)
+  @store_tag(@record_offset(block, :footer), tag)
 
   // In a block of one granule, the entry takes the signpost's place.
   @write_signpost(block.end() - 1, block.start)
-  @memory.store_le32(@record_offset(block, :directory), records.to_entry(block))
+  @store_word(@record_offset(block, :directory), records.to_entry(block))
 
   prove every other: Description { other == block or @has_no_new_vote(old self, other) } by {
     records.records_are_distinct(block, other)
@@ -113,7 +113,7 @@ fn Region.write_signpost(edit self, granule: Granule, start: Granule) {
   claim @differs_only_in_directory(old self)
   claim @agrees_on_nothing_new(old self)
 
-  @memory.store_le32(granule * cell_size, records.to_signpost(granule - start))
+  @store_word(granule * cell_size, records.to_signpost(granule - start))
   prove every block: Description { @has_no_new_vote(old self, block) } by {
     records.signposts_have_no_vote(block, granule - start)
   }
@@ -125,6 +125,7 @@ pub fn Region.write_signposts(edit self, start: Granule, from: Granule, to: Gran
   claim @differs_only_in_directory(old self)
   claim @agrees_on_nothing_new(old self)
   claim @has_signposts(start, from, to)
+  claim accesses() <= max(to - from, 0)
 
   for granule in from..to { @write_signpost(granule, start) }
 }
@@ -132,6 +133,7 @@ pub fn Region.write_signposts(edit self, start: Granule, from: Granule, to: Gran
 // Returns whether those cells are exactly as `write_signposts` leaves them.
 pub fn Region.has_signposts(self, start: Granule, from: Granule, to: Granule) -> Bool {
   require start < from, to <= @granules
+  claim accesses() <= max(to - from, 0)
 
   every granule in from..to { @cell(granule) == records.to_signpost(granule - start) }
 }
@@ -145,15 +147,20 @@ pub fn Region.erase_boundary(edit self, boundary: Granule) {
     kept.start < boundary < kept.end() or @has_same_payload(old self, kept)
   }
 
-  @memory[@offset_of(boundary) - tag_size..][..2 * tag_size].fill(0)
-  @memory[(boundary - 1) * cell_size..][..2 * cell_size].fill(0)
+  @store_tag(@offset_of(boundary) - tag_size, 0)
+  @store_tag(@offset_of(boundary), 0)
+  @store_word((boundary - 1) * cell_size, 0)
+  @store_word(boundary * cell_size, 0)
+  prove every block: Description { @has_no_new_vote(old self, block) } by {
+    records.zeros_have_no_vote(block)
+  }
 }
 
 // Returns the granule that a link names, which may be any number if it's damaged.
 pub fn Region.read_link(self, start: Granule, link: Link) -> u32 {
   require start < @granules
 
-  @memory.load_le32(@offset_of(start) + tag_size + link.offset) ^ link_mask
+  @load_word(@offset_of(start) + tag_size + link.offset) ^ link_mask
 }
 
 // This is the only write that the heap makes to a payload, and so it insists on a free block.
@@ -162,7 +169,7 @@ pub fn Region.write_link(edit self, block: Description, link: Link, target: Gran
   claim @agrees_on_nothing_new(old self)
   claim every kept: Description { kept.overlaps(block) or @has_same_payload(old self, kept) }
 
-  @memory.store_le32(@offset_of(block.start) + tag_size + link.offset, u32(target) ^ link_mask)
+  @store_word(@offset_of(block.start) + tag_size + link.offset, u32(target) ^ link_mask)
 }
 
 // Returns whether one of a block's records is exactly as `write` leaves it.
@@ -172,7 +179,7 @@ pub inline fn Region.is_intact(self, block: Description, record: Record) -> Bool
 
   offset = @record_offset(block, record)
   match record {
-    :header | :footer => @memory.load_le64(offset) == records.to_tag(block)
+    :header | :footer => @load_tag(offset) == records.to_tag(block)
     :directory => (@cell(block.start) == records.to_entry(block))
       & ((block.size == 1) | (@cell(block.end() - 1) == records.to_signpost(block.size - 1)))
   }
@@ -191,6 +198,11 @@ pub fn Region.intact_block(self, start: Granule) -> Description? {
   require start < @granules
   claim if result is some(block) { block.start == start and @holds(block) }
   claim if result is some(block) { @vote(start) == block }
+  claim every block: Description {
+    if block.start == start and @holds(block) and @is_whole(block) { result == block }
+  } by {
+    records.records_read_back(block, 0)
+  }
 
   block = try @read_entry(start)
   proof records.records_read_back(block, 0)
@@ -202,6 +214,7 @@ pub fn Region.vote(self, start: Granule) -> Description? {
   require start < @granules
   claim if result is some(block) { block.start == start and @holds(block) }
   claim if result is some(block) { @is_agreed(block) }
+  claim accesses() <= 6
 
   by_header = @read_header(start)
   by_entry = @read_entry(start)
@@ -219,8 +232,9 @@ pub fn Region.vote(self, start: Granule) -> Description? {
 pub fn Region.vote_before(self, end: Granule) -> Description? {
   require 0 < end <= @granules
   claim if result is some(block) { block.end() == end and @vote(block.start) == block }
+  claim accesses() <= 14
 
-  footer = @memory.load_le64(@offset_of(end) - tag_size)
+  footer = @load_tag(@offset_of(end) - tag_size)
   for start in [@follow_signpost(end - 1), end - records.size_in_tag(footer)] {
     if 0 <= start < end and @vote(start) is some(block) and block.end() == end { return block }
   }
@@ -275,7 +289,7 @@ fn Region.read_header(self, start: Granule) -> Description? {
   require start < @granules
   claim if result is some(block) { block.start == start and @header_says(block) }
 
-  block = try records.from_tag(@memory.load_le64(@offset_of(start)), start)
+  block = try records.from_tag(@load_tag(@offset_of(start)), start)
   if @holds(block) { block } else { none }
 }
 
@@ -290,8 +304,41 @@ fn Region.read_entry(self, start: Granule) -> Description? {
 fn Region.cell(self, granule: Granule) -> u32 {
   require granule < @granules
 
-  @memory.load_le32(granule * cell_size)
+  @load_word(granule * cell_size)
 }
+
+// All of the heap's own reads and writes go through these four, so that `accesses` counts them.
+inline fn Region.load_word(self, offset: Int) -> u32 {
+  require 0 <= offset <= @memory.size - cell_size
+
+  count_access()
+  @memory.load_le32(offset)
+}
+
+inline fn Region.load_tag(self, offset: Int) -> u64 {
+  require 0 <= offset <= @memory.size - tag_size
+
+  count_access()
+  @memory.load_le64(offset)
+}
+
+inline fn Region.store_word(edit self, offset: Int, word: u32) {
+  require 0 <= offset <= @memory.size - cell_size
+
+  count_access()
+  @memory.store_le32(offset, word)
+}
+
+inline fn Region.store_tag(edit self, offset: Int, tag: u64) {
+  require 0 <= offset <= @memory.size - tag_size
+
+  count_access()
+  @memory.store_le64(offset, tag)
+}
+
+// This does nothing when it runs. A claim can count its calls, and can't count those of std's
+// loads.
+inline fn count_access() {}
 
 // These say whether a record is, bit for bit, what would be written for a block.
 spec fn Region.header_says(self, block: Description) -> Bool {
@@ -389,3 +436,7 @@ proof fn only_footer(region: Region, block: Description, other: Description) {
   records.records_read_back(block, 0)
   records.records_read_back(other, 0)
 }
+
+// How many words of the heap's memory the current call has read or written. It's the measure of a
+// call's work.
+pub spec fn accesses() -> Int { count_access.calls.size }

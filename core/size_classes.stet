@@ -47,6 +47,8 @@ pub fn Heads.set(edit self, class: Class, start: Granule?) {
 
 // Returns the lowest class above this one whose list isn't empty.
 pub fn Heads.next_occupied(self, class: Class) -> Class? {
+  claim if result is some(next) { next > class }
+
   var wanted = u64.max_value() <<% ((class + 1) % 64)
   for word in (class + 1) / 64..4 {
     found = @occupied[word] & wanted
