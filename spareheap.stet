@@ -248,6 +248,10 @@ fn SpareHeap.as_live(self, block: Block) -> Description? {
 }
 
 fn SpareHeap.find_live(edit self, block: Block) -> Description fails BadBlock {
+  // A block that wins the vote is accepted, and one that starts in a listed span gives `:sealed`.
+  claim if @as_live(block) is some(live) and (old @keeper).is_sound(live) { succeeds }
+  claim if @as_live(block) is some(live) and (old @keeper.seals).has(live.start) { fails :sealed }
+  claim if succeeds { @keeper.region.votes_for(result) == 3 }
   claim if succeeds { block.offset + block.size <= @keeper.region.bytes().size }
   claim if succeeds {
     @as_live(block) == result and (old @keeper.seals).is_clear_of(result)

@@ -72,6 +72,7 @@ pub inline fn Keeper.examine(edit self, start: Granule) -> Description? {
 
   claim @is_not_behind(old self)
   claim @seals.includes(old @seals) and (old self).has_not_sealed(result)
+  claim if start < @region.granules and (old self).is_inside_seal(start) { result is none }
   claim if start < @region.granules and not (old self).is_inside_seal(start) {
     if (old self).verdict(start) is some(block) { result == block }
   }
@@ -204,6 +205,14 @@ fn Keeper.recover(edit self, start: Granule) -> Description? {
     @has_spared(old self, kept) and (old self).may_find(result, kept)
   }
 
+  claim is_agreed_or_sealed(old @region, @region, result)
+  claim @is_not_behind(old self) and @seals.includes(old @seals)
+  claim if (old self).is_inside_seal(start) {
+    result is none
+  } else if (old self).verdict(start) is some(block) {
+    result == block
+  }
+
   claim accesses() <= 1850
 
   if @is_inside_seal(start) { return none }
@@ -225,6 +234,10 @@ fn Keeper.recover_at_cursor(edit self) -> Description? {
     @has_spared(old self, kept) and (old self).may_find(result, kept)
   }
 
+  claim is_agreed_or_sealed(old @region, @region, result)
+  claim @has_sealed_if_lost(old self, result) and @seals.includes(old @seals)
+  claim if (old self).verdict(old @cursor.at) is some(block) { result == block }
+  claim if result is none { @is_ahead_of(old self) } else { @cursor == old @cursor }
   claim accesses() <= 1850
 
   start = @cursor.at
@@ -275,6 +288,12 @@ fn Keeper.pass_sealed(edit self, span: Description) {
 fn Keeper.search(self, from: Granule) -> Search {
   claim if result is :ends_at(end) { min(from, @region.granules) <= end <= @region.granules }
   claim if result is :ends_at(end) and end < @region.granules { @verdict(end) is not none }
+  claim every granule in from..match result {
+    :ends_at(end) | :stopped_at(end) => end
+  } {
+    @verdict(granule) is none
+  }
+
   claim if result is :stopped_at(granule) { from < granule < @region.granules }
   claim accesses() <= 6 * 256
 
@@ -394,6 +413,11 @@ spec fn Keeper.has_sealed_if_lost(self, before: Keeper, found: Description?) -> 
 
 spec fn Keeper.believes(self, block: Description) -> Bool {
   block.start < @region.granules and @verdict(block.start) == block
+}
+
+// Whether a block wins the vote, and nothing places it in a sealed span.
+pub spec fn Keeper.is_sound(self, block: Description) -> Bool {
+  @believes(block) and not @is_inside_seal(block.start)
 }
 
 // What has to be logged on finding a block: its repairs if it wins the vote, and otherwise a seal.

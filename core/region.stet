@@ -197,7 +197,7 @@ pub inline fn Region.is_whole(self, block: Description) -> Bool {
 pub fn Region.intact_block(self, start: Granule) -> Description? {
   require start < @granules
   claim if result is some(block) { block.start == start and @holds(block) }
-  claim if result is some(block) { @vote(start) == block }
+  claim if result is some(block) { @vote(start) == block and @follow_signpost(start) == start }
   claim every block: Description {
     if block.start == start and @holds(block) and @is_whole(block) { result == block }
   } by {

@@ -27,6 +27,7 @@ pub fn SealList.new(capacity: Size) -> SealList {
 pub inline fn SealList.admits(self, block: Description) -> Bool {
   claim if result and block.state is not :sealed { @is_clear_of(block) }
   claim if @is_clear_of(block) { result }
+  claim if result and @start_of(block.start) is some(start) { start == block.start }
 
   span = @first_past(block.start) else return true
   prove span.start >= block.end() or @has(max(span.start, block.start))
@@ -36,6 +37,8 @@ pub inline fn SealList.admits(self, block: Description) -> Bool {
 
 // Returns the start of the listed span that a granule lies in.
 pub fn SealList.start_of(self, granule: Granule) -> Granule? {
+  claim (result is not none) == @has(granule)
+
   span = try @first_past(granule)
   if span.start <= granule { span.start } else { none }
 }
