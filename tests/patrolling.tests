@@ -72,7 +72,7 @@ test "a long lost span is sealed a piece at a time, and logged once" {
 
 test "a patrol restores a sealed span's signposts, and logs each 8 KiB that needed it" {
   (granules, pieces) = each((3, 1), (257, 1), (258, 1), (259, 2), (1000, 4))
-  var (heap, blocks) = packed([32 * (granules - 2) - 16, 16, 16])
+  var (heap, blocks) = packed([32 * (granules - 2) - 16, 16, 16], seal_capacity: each(0, 256))
   for block in blocks { damage(edit heap, block, [:header, :footer]) }
   span = heap.survey()[0].block
   expect events(edit heap) == [:sealed(span)]
@@ -83,6 +83,27 @@ test "a patrol restores a sealed span's signposts, and logs each 8 KiB that need
   expect blocks.all(block => heap.free(block) fails :sealed)
   expect heap.memory() == sealed
   expect events(edit heap) == List.filled(pieces, Event.repaired(span, :directory))
+}
+
+test "a sealed span that's lost while the patrol is partway through it is sealed again, whole" {
+  var (heap, blocks) = packed([32 * 1000 - 16, 16], seal_capacity: each(0, 256))
+  damage(edit heap, blocks[0], [:header, :footer])
+  heap.patrol_all()
+  sealed = copy heap.memory()
+  expect not heap.patrol(each(1..4))
+  damage(edit heap, blocks[0], each(losses))
+  _ = calls_in_a_round(edit heap, 1)
+  expect heap.memory() == sealed
+  expect events(edit heap) == [:sealed(blocks[0]), :sealed(blocks[0])]
+}
+
+test "a sealed span is still a sound neighbor while the patrol is partway through it" {
+  var (heap, blocks) = packed([32 * 1000 - 16, 16])
+  damage(edit heap, blocks[0], [:header, :footer])
+  heap.patrol_all()
+  expect not heap.patrol(1)
+  heap.free(blocks[1])
+  expect heap.allocate(48) fails :full
 }
 
 test "a heap that's wiped out is one sealed span, and is full" {
