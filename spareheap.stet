@@ -94,6 +94,8 @@ pub fn SpareHeap.new(
   log_capacity: LogCapacity = 256,
   seal_capacity: Size = 256,
 ) -> SpareHeap {
+  claim result.keeper.is_undisputed(Description { start: 0, size: capacity / 32, state: :free })
+
   granules = capacity / granule_size
   var heap = SpareHeap { keeper: Keeper(granules, log_capacity, seal_capacity), lists: FreeLists() }
   heap.add_free(Description { start: 0, size: granules, state: :free })
