@@ -52,6 +52,16 @@ test "a free block that heals while it's being sealed isn't joined to its neighb
   expect exhaust(edit heap) == [blocks[1]]
 }
 
+test "a call doesn't seal the tail of a span that the patrol has begun to seal" {
+  var (heap, blocks) = packed([32 * 200 - 16, 16, 32 * 100 - 16])
+  for block in blocks { flip(edit heap, block, [:header, :footer]) }
+  expect not heap.patrol(1)
+  flip(edit heap, blocks[0], [:header, :footer])
+  expect blocks.all(block => heap.free(block) fails :sealed)
+  finish_round(edit heap)
+  expect events(edit heap) == [:sealed(spanning(blocks[0], blocks[2]))]
+}
+
 test "a call that can't find the end of a lost span leaves it as it was" {
   var (heap, blocks) = packed([48, 48, long])
   loss = each(losses)
@@ -106,6 +116,17 @@ test "a span stays sealed if all of memory goes back to how it was" {
   heap.patrol_all()
   heap.memory().copy_from(before)
   expect_sealed_for_good(edit heap, blocks)
+}
+
+test "a heap lists 256 spans unless it's told otherwise" {
+  var heap = SpareHeap(512 * 32)
+  lost = exhaust(edit heap).filter(block => block.offset / 32 % 2 == 0)
+  before = copy heap.memory()
+  for block in lost { flip(edit heap, block, [:header, :footer]) }
+  heap.patrol_all()
+  heap.memory().copy_from(before)
+  expect heap.totals().seals == 256
+  expect lost.all(block => heap.free(block) fails :sealed)
 }
 
 test "a span that the seal list has no room for is kept sealed by its restored signposts" {

@@ -70,6 +70,13 @@ test "a long lost span is sealed a piece at a time, and logged once" {
   expect blocks.all(block => has_pattern(heap, block))
 }
 
+test "a lost span that ends where a step does isn't sealed with its neighbor" {
+  var (heap, blocks) = packed([32 * each(256, 257, 258, 513) - 16, 16])
+  damage(edit heap, blocks[0], each(losses))
+  heap.patrol_all()
+  expect events(edit heap) == [:sealed(blocks[0])]
+}
+
 test "a patrol restores a sealed span's signposts, and logs each 8 KiB that needed it" {
   (granules, pieces) = each((3, 1), (257, 1), (258, 1), (259, 2), (1000, 4))
   var (heap, blocks) = packed([32 * (granules - 2) - 16, 16, 16], seal_capacity: each(0, 256))
