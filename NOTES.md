@@ -7,13 +7,14 @@
 - **Does a seal have to outlast any damage, however many seals there are?** Memory alone can't always
   tell a block whose damage has undone itself inside a sealed span from one with a single bad record.
   So the seal list holds up to `seal_capacity` spans, 256 by default. A span that finds it full
-  relies on its own records and directory cells. Such a block in it is back in use if its cell is
-  damaged too, or if the span loses two records. A list that could never fill would be half as large
-  as the heap.
+  relies on its own records and directory cells. A block that heals in it can come back into use if
+  its cell is damaged too, or if the span loses two records, which breaks rule 4. A list that could
+  never fill, with a `seal_capacity` of `capacity / 32`, is half as large as the heap.
 - **What if damage is itself a valid record?** One such record is outvoted. Two that agree can't be
   told from the truth by any vote. Headers and footers carry a 32-bit check of their contents and
   position, so that doesn't happen by chance. It does if an old copy of the memory is written back,
-  or if someone forges records on purpose, and the rules below don't cover that.
+  or if someone forges records on purpose. The rules below don't cover that, except that a span on
+  the seal list stays sealed.
 - **Does sealing have to take constant work too?** Taken to be yes. Finding where a lost span ends
   means searching it, so the search is done a piece at a time. Nothing is allocated from the span
   in the meantime.
@@ -31,11 +32,11 @@
 ## Other rules that a user would notice
 - A call seals a lost span at once if it's at most 8 KiB and the block before it can be read.
   Otherwise the patrol seals it, 8 KiB a step, and it's logged when that's finished.
-- Until then, a lost block gives `:sealed` if the block before it can be read, and `:not_found` if
-  it can't.
+- Until then, a lost block gives `:sealed` if the block before it can be read or the patrol has
+  searched past its start, and otherwise `:not_found`.
 - A lost block whose damage undoes itself is back in use, unless the heap has begun to seal it.
 - Lost blocks that lie side by side are sealed as one span. A sealed span that loses its own records
-  is sealed and logged again.
+  is sealed and logged again, and keeps its place in the seal list.
 - Only the first block of each size class is tried. So `allocate` can give `:full` for a block of
   over 496 bytes while a free one that's up to an eighth larger would have done.
 - `:needs_patrol` lasts until `patrol_all`, or until a whole round of `patrol` has passed that began
@@ -50,4 +51,3 @@
 - A full log drops its oldest event, and counts it in `totals().missed`. `survey` still lists every
   sealed span.
 - The size in an event or a survey is all the room in the block, and not the size that was asked for.
-- A span that's sealed again takes no new place in the seal list.

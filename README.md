@@ -47,34 +47,75 @@ and footer are close together, so one long write can take both and get it sealed
 finer rules, and the damage that no vote can detect.
 
 ## What's proved
-These hold whatever is in the heap's memory.
+These hold whatever is in the heap's memory, unless they say otherwise. The fixed state beside it is
+trusted: the free lists' heads, the patrol's position, the log and the seal list. What's said of
+`bytes` is proved of its check of the block, which is all that it does before it lends the payload.
+
+**Calls**
 - No call panics, even on a block that the caller made up. A size or a capacity that's outside its
   type's range, such as a negative one, is the caller's to check.
 - `allocate`, `free`, `bytes`, `patrol`, `patrol_all` and `survey` always come to an end. All but
   `survey` take no memory from the system.
+
+**Repairs**
 - Two good records win the vote, whatever the third has become, as long as no footer has been forged
-  for a block of another size from the same start. When a call looks up that block by its address,
-  or the patrol reaches it, it's the block that they find, unless the directory places it inside a
-  sealed span.
+  for a block of another size from the same start. `free` and `bytes` accept that block if it's live,
+  and the patrol finds it on reaching it, unless it lies in a span that's sealed or being sealed.
 - A block that's found by examining it had two agreeing records, or else is sealed. Afterward all
   three are exact.
 - Examining a block, whether that repairs or seals it, writes only to the directory and to the
   header and footer of the block that's found.
 
+**Seals**
+- A span that's sealed goes on the seal list if there's room, and no call takes it off.
+- Once a span is listed, no later call allocates any part of it. `free` and `bytes` refuse any block
+  that overlaps it, with `:sealed` if the block starts there and fits in the heap.
+- The search for a lost span's end stops at the first block that wins a vote and isn't in a span
+  that's sealed or being sealed.
+- The patrol restores a sealed span's inner directory cells as it passes them.
+
+**Payloads.** A block is *undisputed* if the patrol isn't inside it, and no two records agree on
+another block that overlaps it, apart from a sealed span that takes in all of it. Its own records may
+all be gone. So a stray write can only bring it into dispute by making two such records agree.
+- No call changes the payload of an undisputed block that's live or sealed, allocates any part of it,
+  or brings it into dispute, until it's freed. That covers splitting, joining, linking and sealing.
+- A new heap's one free block is undisputed, and so is a block that's allocated from an undisputed one.
+
+**The log**
+- Examining a block logs a repair for just those records that were wrong, if it won the vote, and
+  otherwise one seal, of the span that's then sealed. If a call's examination logs nothing, it has
+  written nothing. The patrol also logs a repair when it restores a sealed span's cells. Nothing else
+  logs a repair or a seal.
+- Events come out in the order that they went in. One is only dropped when the log is full, and then
+  it's counted. Each total counts the events of its own kind.
+
+**Work.** A call reads and writes at most this many words of the heap's memory, whatever the size of
+the heap or the block. The last column allows for the first block of all 224 lists being lost at once.
+
+| Call | If all that it looks for is intact | If no list has lost its first block | Always |
+|-|-|-|-|
+| `bytes` | 36 | 2,000 | 2,000 |
+| `free` | 125 | 16,000 | 16,000 |
+| `allocate` | 50 | 12,000 | 1,000,000 |
+| A step of `patrol` | 125, or 520 in a sealed span | 20,000 | 500,000 |
+
+That counts what goes through the four loads and stores in core/region.stet, and nothing checks that
+new code uses those. It leaves out work on the fixed state, such as a search of the seal list.
+
 ## What's only tested
-The proofs are about one block at a time. These depend on the whole heap:
-- No byte has two owners, and no sealed span is allocated.
-- A seal covers just the lost blocks, so its header and footer never land in a payload. Nor do the
-  writes that split, join and link free blocks.
+- The free blocks that splitting and joining leave are undisputed, so that every live block is. "No
+  byte has two owners" rests on that, as well as on the proofs above.
+- A span that found the seal list full stays sealed when a block in it heals. That has limits, which
+  are at the top of NOTES.md.
+- A span that the patrol has begun to seal stays out of use, and a seal covers just the lost blocks.
 - A forged footer doesn't stop one bad record from being repaired.
-- A full patrol brings all free memory back within reach.
-- `allocate`, `free`, `bytes` and each step of `patrol` examine only a few sound blocks, however
-  large the heap is, and search at most 8 KiB of a lost span at a time.
-- The log is right and complete, until it overflows.
+- `allocate` succeeds when there's room, and a full patrol reaches every block and brings all free
+  memory back within reach.
+- Cut links are logged, and a call's log as a whole matches the damage that was done.
 
 tests/model.tests runs the heap beside a plain list that knows what was damaged, and
-tests/stray_writes.tests scribbles anywhere in a busy heap. test/large_heap.stet damages a million
-blocks at once.
+tests/stray_writes.tests scribbles anywhere in a busy heap. Both also undo their damage, as
+tests/healing.tests does case by case. test/large_heap.stet damages a million blocks at once.
 
 ## Speed
 These are rough times from bench/main.stet, for random blocks of up to 256 bytes in a half-full
@@ -86,3 +127,7 @@ but wait for cache misses.
 | 1 MiB | 70 ns | 8 ns | 8 ns |
 | 64 MiB | 280 ns | 45 ns | 14 ns |
 | 1 GiB | 670 ns | 150 ns | 45 ns |
+
+Each block that's examined is looked up in the seal list. At 1 MiB, `free` and `allocate` took about
+1.4 times as long with 4 spans in it, and twice as long with 256. `bytes` and `patrol` took up to four
+times as long with 256.
