@@ -84,7 +84,6 @@ pub fn Journal.next(edit self) -> Event? {
   claim @unread == max(old @unread - 1, 0)
 
   if @unread == 0 { return none }
-  proof wraps_once(@oldest + 1, @slots.size)
   event = @slots[@oldest]
   @oldest = (@oldest + 1) % @slots.size
   @unread -= 1

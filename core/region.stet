@@ -41,9 +41,7 @@ pub type Region { memory: List<u8>, pub readonly granules: Granule, first_header
   where first_header >= granules * cell_size, memory.size == first_header + granules * granule_size
 
 pub fn Region.new(granules: Granule) -> Region {
-  claim every block: Description { not result.is_agreed(block) } by {
-    records.zeros_have_no_vote(block)
-  }
+  claim every block: Description { not result.is_agreed(block) }
 
   first_header = (granules * cell_size).round_up(granule_size)
   memory = List.filled(first_header + granules * granule_size, u8(0))
