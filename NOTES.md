@@ -9,7 +9,7 @@
   So the seal list holds up to `seal_capacity` spans, 256 by default. A span that finds it full
   relies on its own records and directory cells. A block that heals in it can come back into use if
   its cell is damaged too, or if the span loses two records, which breaks rule 4. A list that could
-  never fill, with a `seal_capacity` of `capacity / 32`, is half as large as the heap.
+  never fill, with a `seal_capacity` of `capacity / 32`, is up to half as large as the heap.
 - **What if damage is itself a valid record?** One such record is outvoted. Two that agree can't be
   told from the truth by any vote. Headers and footers carry a 32-bit check of their contents and
   position, so that doesn't happen by chance. It does if an old copy of the memory is written back,

@@ -60,7 +60,8 @@ trusted: the free lists' heads, the patrol's position, the log and the seal list
 **Repairs**
 - Two good records win the vote, whatever the third has become, as long as no footer has been forged
   for a block of another size from the same start. `free` and `bytes` accept that block if it's live,
-  and the patrol finds it on reaching it, unless it lies in a span that's sealed or being sealed.
+  and the patrol finds it on reaching it, unless the heap places it in a span that's sealed or being
+  sealed.
 - A block that's found by examining it had two agreeing records, or else is sealed. Afterward all
   three are exact.
 - Examining a block, whether that repairs or seals it, writes only to the directory and to the
@@ -107,7 +108,8 @@ new code uses those. It leaves out work on the fixed state, such as a search of 
   byte has two owners" rests on that, as well as on the proofs above.
 - A span that found the seal list full stays sealed when a block in it heals. That has limits, which
   are at the top of NOTES.md.
-- A span that the patrol has begun to seal stays out of use, and a seal covers just the lost blocks.
+- A span that the patrol has begun to seal stays out of use. A seal covers just the lost blocks, and
+  no other block is taken to be inside it.
 - A forged footer doesn't stop one bad record from being repaired.
 - `allocate` succeeds when there's room, and a full patrol reaches every block and brings all free
   memory back within reach.

@@ -119,6 +119,7 @@ pub fn Keeper.examine_next(edit self) -> Description? {
     == old @journal.history + (old self).events_for(result) + signpost_repairs(@region, result)
 
   claim @has_sealed_if_lost(old self, result)
+  claim if result is some(span) and span.state is :sealed { Keeper.pass_sealed called }
 
   claim every kept: Description {
     @has_spared(old self, kept) and (old self).may_find(result, kept)
@@ -143,6 +144,8 @@ pub fn Keeper.examine_next(edit self) -> Description? {
 pub fn Keeper.next_event(edit self) -> Event? { @journal.next() }
 
 pub fn Keeper.log_cut_link(edit self, block: Description) {
+  claim @journal.history == old @journal.history + [:cut_link(@region.payload(block))]
+
   @journal.add(:cut_link(@region.payload(block)))
 }
 

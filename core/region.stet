@@ -127,14 +127,20 @@ pub fn Region.write_signposts(edit self, start: Granule, from: Granule, to: Gran
   claim @differs_only_in_directory(old self)
   claim @agrees_on_nothing_new(old self)
   claim @has_signposts(start, from, to)
+  claim every i in 0..4 * min(from, to) { @memory[i] == (old @memory)[i] }
   claim accesses() <= max(to - from, 0)
 
-  for granule in from..to { @write_signpost(granule, start) }
+  for granule in from..to {
+    invariant every i in from..granule { @memory.load_le32(4 * i) == 4 * (i - start) }
+
+    @write_signpost(granule, start)
+  }
 }
 
 // Returns whether those cells are exactly as `write_signposts` leaves them.
 pub fn Region.has_signposts(self, start: Granule, from: Granule, to: Granule) -> Bool {
   require start < from, to <= @granules
+  claim result == every i in from..to { @memory.load_le32(4 * i) == 4 * (i - start) }
   claim accesses() <= max(to - from, 0)
 
   every granule in from..to { @cell(granule) == records.to_signpost(granule - start) }
