@@ -65,8 +65,6 @@ pub fn Journal.add(edit self, event: Event) {
     :cut_link(_) => @totals.cut_links = @totals.cut_links.saturating_add(1)
   }
 
-  proof wraps_once(@oldest + @unread, @slots.size)
-  proof wraps_once(@oldest + 1, @slots.size)
   @history = proof_only(@history + [event])
   @slots[(@oldest + @unread) % @slots.size] = event
   if @unread < @slots.size {
@@ -88,9 +86,4 @@ pub fn Journal.next(edit self) -> Event? {
   @oldest = (@oldest + 1) % @slots.size
   @unread -= 1
   event
-}
-
-proof fn wraps_once(index: Int, size: Int) {
-  require 0 <= index < 2 * size
-  claim index % size == if index < size { index } else { index - size }
 }
