@@ -1,4 +1,4 @@
-import spareheap { Block, Record }
+import spareheap { Block, Record, SpareHeap }
 import ./drills { damage, events, exhaust, has_pattern, losses, packed }
 
 test "a live block without two good records is sealed, alone and with its payload untouched" {
@@ -70,4 +70,17 @@ test "a span that's too long for one call to seal is out of use all the same" {
   heap.free(blocks[1])
   expect exhaust(edit heap) == [blocks[1]]
   expect events(edit heap) == [] and has_pattern(heap, blocks[0])
+}
+
+// This number, twice over, is a valid header for a free block that would start 25,167 granules in.
+test "a lost buffer that's filled with one number is sealed whole" {
+  var heap = SpareHeap(2 << 20)
+  buffer = heap.allocate((2 << 20) - 16)
+  for at in 0..buffer.size by 4 { heap.bytes(buffer).store_le32(at, 44_777) }
+  readings = copy heap.bytes(buffer)
+  damage(edit heap, buffer, each(losses))
+  heap.patrol_all()
+  expect events(edit heap) == [:sealed(buffer)]
+  expect heap.allocate(0) fails :full
+  expect heap.memory()[buffer.offset..][..buffer.size] == readings
 }
