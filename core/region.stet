@@ -437,6 +437,14 @@ pub proof fn one_bad_record_is_outvoted(region: Region, block: Description) {
   if by_entry is some(other) { only_footer(region, block, other) }
 }
 
+// One word can't be both a header and a footer, so a payload or a stray write that repeats a value
+// never makes up a block, whatever the value is.
+pub proof fn repeated_word_is_no_block(region: Region, block: Description) {
+  require region.header_says(block), region.footer_says(block)
+  claim region.memory.load_le64(region.record_offset(block, :header))
+    != region.memory.load_le64(region.record_offset(block, :footer))
+}
+
 proof fn only_footer(region: Region, block: Description, other: Description) {
   require region.has_no_rival_footer(block), other.start == block.start
   claim if region.footer_says(block) and region.footer_says(other) { other == block }
