@@ -11,10 +11,10 @@
   its cell is damaged too, or if the span loses two records, which breaks rule 4. A list that could
   never fill, with a `seal_capacity` of `capacity / 32`, is up to half as large as the heap.
 - **What if damage is itself a valid record?** One such record is outvoted. Two that agree can't be
-  told from the truth by any vote. Headers and footers carry a 32-bit check of their contents and
-  position, so that doesn't happen by chance. It does if an old copy of the memory is written back,
-  or if someone forges records on purpose. The rules below don't cover that, except that a span on
-  the seal list stays sealed.
+  told from the truth by any vote. Headers and footers carry different 32-bit checks of their
+  contents and position, so that doesn't happen by chance. It does if an old copy of the memory is
+  written back, or if someone forges records on purpose. The rules below don't cover that, except
+  that a span on the seal list stays sealed.
 - **Does sealing have to take constant work too?** Taken to be yes. Finding where a lost span ends
   means searching it, so the search is done a piece at a time. Nothing is allocated from the span
   in the meantime.

@@ -4,9 +4,10 @@
 // the upper 30 bits and the state in the lower two. The start isn't stored, since a record's
 // position gives it, but it's mixed in so that a record means nothing anywhere else.
 //
-//   a header or a footer   64 bits: a check of the start and the summary, and then the summary
-//   a directory entry      32 bits: the summary, with its size scrambled by the start
-//   a signpost             32 bits: the number of granules back to the block's start, and two zeros
+//   a header            64 bits: a check of the start and the summary, and then the summary
+//   a footer            64 bits: the header, with its check under a mask
+//   a directory entry   32 bits: the summary, with its size scrambled by the start
+//   a signpost          32 bits: the number of granules back to the block's start, and two zeros
 //
 // A directory cell holds an entry or a signpost, or else zero.
 
@@ -34,15 +35,19 @@ pub spec fn Description.fits_with(self, other: Description) -> Bool {
     or (other.state is :sealed and other.start <= @start and @end() <= other.end())
 }
 
-// Returns the word for a block's header and footer.
-pub fn to_tag(block: Description) -> u64 {
+// A payload often repeats one value, which is a valid header at one place in 2^32. This keeps it
+// from being that block's footer too.
+const footer_mask: u64 = 0x6a09_e667 << 32
+
+pub fn to_header(block: Description) -> u64 {
   summary = to_summary(block)
   (u64(mix(block.start, summary)) << 32) | u64(summary)
 }
 
-// Reads the header of the block at `start`, or a footer that's expected to be that block's.
-pub fn from_tag(tag: u64, start: Granule) -> Description? {
-  claim if result is some(block) { block.start == start and to_tag(block) == tag }
+pub fn to_footer(block: Description) -> u64 { to_header(block) ^ footer_mask }
+
+pub fn from_header(tag: u64, start: Granule) -> Description? {
+  claim if result is some(block) { block.start == start and to_header(block) == tag }
 
   summary = u32.wrap(tag)
   if tag >> 32 != mix(start, summary) { return none }
@@ -50,7 +55,7 @@ pub fn from_tag(tag: u64, start: Granule) -> Description? {
 }
 
 // Returns the size that a footer gives, unchecked, since checking it needs the block's start.
-pub fn size_in_tag(tag: u64) -> Granule { Int(u32.wrap(tag) >> 2) }
+pub fn size_in_footer(tag: u64) -> Granule { Int(u32.wrap(tag) >> 2) }
 
 pub fn to_entry(block: Description) -> u32 { to_summary(block) ^ scramble(block.start) }
 
@@ -100,8 +105,8 @@ fn scramble(start: Granule) -> u32 { mix(start, 0) & 0xffff_fffc }
 
 // What's written can be read back.
 pub proof fn records_read_back(block: Description, distance: Granule) {
-  claim from_tag(to_tag(block), block.start) == block
-  claim size_in_tag(to_tag(block)) == block.size
+  claim from_header(to_header(block), block.start) == block
+  claim size_in_footer(to_footer(block)) == block.size
   claim from_entry(to_entry(block), block.start) == block
   claim from_signpost(to_signpost(distance)) == distance
 }
@@ -113,7 +118,8 @@ pub proof fn cells_are_unambiguous(cell: u32, start: Granule) {
 
 // A record in one place speaks for only one block.
 pub proof fn records_are_distinct(a: Description, b: Description) {
-  claim if to_tag(a) == to_tag(b) and (a.start == b.start or a.end() == b.end()) { a == b }
+  claim if to_header(a) == to_header(b) and a.start == b.start { a == b }
+  claim if to_footer(a) == to_footer(b) and (a.start == b.start or a.end() == b.end()) { a == b }
   claim if to_entry(a) == to_entry(b) and a.start == b.start { a == b }
 
   records_read_back(a, 0)
@@ -125,5 +131,5 @@ pub proof fn signposts_have_no_vote(block: Description, distance: Granule) {
 }
 
 pub proof fn zeros_have_no_vote(block: Description) {
-  claim to_tag(block) != 0 and to_entry(block) != 0
+  claim to_header(block) != 0 and to_footer(block) != 0 and to_entry(block) != 0
 }

@@ -10,7 +10,7 @@ test "a tag with one or two flipped bits is no record at all" {
     for first in 0..64 {
       for second in 0..=first {
         flips = (u64(1) << first) | (u64(1) << second)
-        expect from_tag(to_tag(block) ^ flips, block.start) is none
+        expect from_header(to_header(block) ^ flips, block.start) is none
       }
     }
   }
@@ -19,7 +19,7 @@ test "a tag with one or two flipped bits is no record at all" {
 test "a record that's copied to another place doesn't describe a block there" {
   block = Description { start: 500, size: 3, state: :free }
   for start in 0..500 {
-    expect from_tag(to_tag(block), start) is none
+    expect from_header(to_header(block), start) is none
     expect from_entry(to_entry(block), start) != Description { ..block, start }
   }
 }
@@ -27,7 +27,7 @@ test "a record that's copied to another place doesn't describe a block there" {
 test "memory that's filled with one byte has no tags" {
   for byte in 0..256 {
     for start in 0..64 {
-      expect from_tag(u64(byte) * 0x0101_0101_0101_0101, start) is none
+      expect from_header(u64(byte) * 0x0101_0101_0101_0101, start) is none
     }
   }
 }

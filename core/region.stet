@@ -89,9 +89,8 @@ pub fn Region.write(edit self, block: Description) {
     }
   }
 
-  tag = records.to_tag(block)
-  @store_tag(@record_offset(block, :header), tag)
-  @store_tag(@record_offset(block, :footer), tag)
+  @store_tag(@record_offset(block, :header), records.to_header(block))
+  @store_tag(@record_offset(block, :footer), records.to_footer(block))
 
   // In a block of one granule, the entry takes the signpost's place.
   @write_signpost(block.end() - 1, block.start)
@@ -187,7 +186,8 @@ pub inline fn Region.is_intact(self, block: Description, record: Record) -> Bool
 
   offset = @record_offset(block, record)
   match record {
-    :header | :footer => @load_tag(offset) == records.to_tag(block)
+    :header => @load_tag(offset) == records.to_header(block)
+    :footer => @load_tag(offset) == records.to_footer(block)
     :directory => (@cell(block.start) == records.to_entry(block))
       & ((block.size == 1) | (@cell(block.end() - 1) == records.to_signpost(block.size - 1)))
   }
@@ -243,7 +243,7 @@ pub fn Region.vote_before(self, end: Granule) -> Description? {
   claim accesses() <= 14
 
   footer = @load_tag(@offset_of(end) - tag_size)
-  for start in [@follow_signpost(end - 1), end - records.size_in_tag(footer)] {
+  for start in [@follow_signpost(end - 1), end - records.size_in_footer(footer)] {
     if 0 <= start < end and @vote(start) is some(block) and block.end() == end { return block }
   }
 
@@ -297,7 +297,7 @@ fn Region.read_header(self, start: Granule) -> Description? {
   require start < @granules
   claim if result is some(block) { block.start == start and @header_says(block) }
 
-  block = try records.from_tag(@load_tag(@offset_of(start)), start)
+  block = try records.from_header(@load_tag(@offset_of(start)), start)
   if @holds(block) { block } else { none }
 }
 
@@ -350,11 +350,12 @@ inline fn count_access() {}
 
 // These say whether a record is, bit for bit, what would be written for a block.
 spec fn Region.header_says(self, block: Description) -> Bool {
-  @holds(block) and @memory.load_le64(@first_header + 32 * block.start) == records.to_tag(block)
+  @holds(block) and @memory.load_le64(@first_header + 32 * block.start) == records.to_header(block)
 }
 
 spec fn Region.footer_says(self, block: Description) -> Bool {
-  @holds(block) and @memory.load_le64(@first_header + 32 * block.end() - 8) == records.to_tag(block)
+  @holds(block)
+    and @memory.load_le64(@first_header + 32 * block.end() - 8) == records.to_footer(block)
 }
 
 spec fn Region.entry_says(self, block: Description) -> Bool {

@@ -20,7 +20,11 @@ fn Region.overwrite(edit self, block: Description, record: Record, word: u64) {
 }
 
 fn encoded(block: Description, record: Record) -> u64 {
-  if record is :directory { records.to_entry(block) } else { records.to_tag(block) }
+  match record {
+    :header => records.to_header(block)
+    :footer => records.to_footer(block)
+    :directory => records.to_entry(block)
+  }
 }
 
 test "a vote finds each block at its start, and nothing in between" {
