@@ -1,6 +1,7 @@
 // `:full` tells a caller that no patrol will help, so damage mustn't hide room behind it.
 
-import spareheap { Block }
+import random
+import spareheap { SpareHeap }
 import ./drills { events, exhaust, packed }
 
 // The link leads from granule 2 to granule 0, which differ in one bit.
@@ -13,4 +14,26 @@ test "a link that's flipped to lead to its own block is cut and logged" {
   expect events(edit heap) == [:cut_link(blocks[2])]
   heap.patrol_all()
   expect exhaust(edit heap) == [blocks[0]]
+}
+
+// Makes a heap of blocks with these sizes in granules, and frees about half, in any order. Returns
+// it with the number of granules that are free.
+fn fragmented(sizes: [Size], edit rng: random.Rng) -> (SpareHeap, Int) {
+  var (heap, blocks) = packed(sizes.map(size => 32 * size - 16), seal_capacity: 16)
+  rng.shuffle(edit blocks)
+  freed = blocks[..blocks.size / 2]
+  for block in freed { heap.free(block) }
+  (heap, freed.sum(block => (block.size + 16) / 32))
+}
+
+test "no flipped bit hides room without a word in the log and in the failure" (seed: u64) {
+  var rng = random.new(seed)
+  (healthy, room) = fragmented(List.filled_by(8, _ => 1 + rng.below(2)), edit rng)
+  for bit in 0..8 * healthy.memory().size {
+    var heap = copy healthy
+    heap.memory()[bit / 8] ^= u8(1) << (bit % 8)
+    if exhaust(edit heap).size == room { continue }
+    expect heap.allocate(16) fails :needs_patrol
+    expect heap.totals().cut_links > 0
+  }
 }
