@@ -1,5 +1,4 @@
-// A doubly linked list of free blocks for each size class. A block with no neighbor on one side
-// links to itself.
+// A doubly linked list of free blocks for each size class.
 //
 // The links lie in the heap's memory and have no spares, so they're only hints. One is followed
 // only if it leads to a block that's voted free, is of the same class and links back. Otherwise the
@@ -81,10 +80,10 @@ pub fn FreeLists.push(edit self, edit keeper: Keeper, block: Description) {
   claim accesses() <= 3900
 
   class = class_of(block.size)
-  next = @first(edit keeper, class) else block
-  keeper.region.write_link(next, :previous, block.start)
-  keeper.region.write_link(block, :next, next.start)
-  keeper.region.write_link(block, :previous, block.start)
+  next = @first(edit keeper, class)
+  if next is some(after) { keeper.region.write_link(after, :previous, block.start) }
+  keeper.region.write_link(block, :next, next?.start)
+  keeper.region.write_link(block, :previous, none)
   @heads.set(class, block.start)
 }
 
@@ -104,13 +103,8 @@ pub fn FreeLists.remove(edit self, edit keeper: Keeper, block: Description) {
   if @heads.get(class) == block.start { return @start_list_at(edit keeper, class, next) }
 
   previous = @follow(edit keeper, block, :previous)
-  if previous is some(before) {
-    keeper.region.write_link(before, :next, (next else before).start)
-  }
-
-  if next is some(after) {
-    keeper.region.write_link(after, :previous, (previous else after).start)
-  }
+  if previous is some(before) { keeper.region.write_link(before, :next, next?.start) }
+  if next is some(after) { keeper.region.write_link(after, :previous, previous?.start) }
 }
 
 // Moves on any list whose first block has been lost in this sealed span.
@@ -173,7 +167,7 @@ fn FreeLists.start_list_at(edit self, edit keeper: Keeper, class: Class, head: D
     if (old keeper).may_find(head, kept) { keeper.has_spared(old keeper, kept) }
   }
 
-  if head is some(block) { keeper.region.write_link(block, :previous, block.start) }
+  if head is some(block) { keeper.region.write_link(block, :previous, none) }
   @heads.set(class, head?.start)
 }
 
@@ -190,7 +184,7 @@ fn FreeLists.follow(
     keeper.has_spared(old keeper, kept) and (old keeper).may_find(result, kept)
   }
 
-  if keeper.region.read_link(block.start, link) == block.start { return none }
+  if keeper.region.ends_list(block.start, link) { return none }
   neighbor = linked_member(edit keeper, block.start, link, class_of(block.size))
   if neighbor is none {
     keeper.log_cut_link(block)
@@ -210,6 +204,7 @@ fn linked_member(edit keeper: Keeper, start: Granule, link: Link, class: Class) 
   // A list's head is a hint like any other, so this doesn't assume that it's inside the heap.
   if start >= keeper.region.granules { return none }
   target = try Granule.of(keeper.region.read_link(start, link))
+  if target == start { return none }
   block = try member(edit keeper, target, class)
   back: Link = if link is :next { :previous } else { :next }
   if keeper.region.read_link(target, back) == start { block } else { none }

@@ -36,7 +36,7 @@ test "removing any block leaves the others in order" {
 
 test "a link that leads anywhere but to the next block is cut and logged" {
   var (lists, keeper) = four_in_a_list()
-  keeper.region.write_link(free_at(2), :next, each(0, 3, 6, 8, 10, records.max_granules))
+  keeper.region.write_link(free_at(2), :next, each(0, 2, 3, 6, 8, 10, records.max_granules))
   expect lists.drain(edit keeper) == [0, 2]
   expect not lists.is_complete()
   expect keeper.next_event() == :cut_link(keeper.region.payload(free_at(2)))
@@ -70,5 +70,12 @@ test "a free block of another class isn't linked to, even if it links back" {
   keeper.region.write_link(other, :previous, 0)
   lists.remove(edit keeper, free_at(0))
   expect lists.heads.get(class_of(2)) is none
+  expect keeper.next_event() == :cut_link(keeper.region.payload(free_at(0)))
+}
+
+test "a block isn't its own neighbor, even if it links back" {
+  var (lists, keeper) = four_in_a_list()
+  for link in Link.all { keeper.region.write_link(free_at(0), link, 0) }
+  expect lists.drain(edit keeper) == [0]
   expect keeper.next_event() == :cut_link(keeper.region.payload(free_at(0)))
 }

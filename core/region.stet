@@ -29,6 +29,11 @@ pub table Link | offset: Size {
 // Links are stored under this mask, so that zeros and small numbers lead out of the heap.
 const link_mask: u32 = 0x9d5c_a63b
 
+// What a block's link says if it has no neighbor on that side. A link that's damaged into this
+// would cut its list unnoticed, so it's far from every granule's number, and differs for each
+// block.
+fn end_of_list(start: Granule) -> u32 { ~u32(start) }
+
 // The part of the heap's memory that lies between a header and a footer, in bytes.
 pub data Block { offset: Size, size: Size }
 
@@ -170,13 +175,21 @@ pub fn Region.read_link(self, start: Granule, link: Link) -> u32 {
   @load_word(@offset_of(start) + tag_size + link.offset) ^ link_mask
 }
 
+// Returns whether a link says that its block has no neighbor on that side.
+pub fn Region.ends_list(self, start: Granule, link: Link) -> Bool {
+  require start < @granules
+
+  @read_link(start, link) == end_of_list(start)
+}
+
 // This is the only write that the heap makes to a payload, and so it insists on a free block.
-pub fn Region.write_link(edit self, block: Description, link: Link, target: Granule) {
+pub fn Region.write_link(edit self, block: Description, link: Link, target: Granule?) {
   require @holds(block), block.state is :free
   claim @agrees_on_nothing_new(old self)
   claim every kept: Description { kept.overlaps(block) or @has_same_payload(old self, kept) }
 
-  @store_word(@offset_of(block.start) + tag_size + link.offset, u32(target) ^ link_mask)
+  word = if target is some(granule) { u32(granule) } else { end_of_list(block.start) }
+  @store_word(@offset_of(block.start) + tag_size + link.offset, word ^ link_mask)
 }
 
 // Returns whether one of a block's records is exactly as `write` leaves it.
