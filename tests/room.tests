@@ -2,7 +2,7 @@
 
 import random
 import spareheap { SpareHeap }
-import ./drills { events, exhaust, packed }
+import ./drills { events, exhaust, flip, losses, packed }
 
 // The link leads from granule 2 to granule 0, which differ in one bit.
 test "a link that's flipped to lead to its own block is cut and logged" {
@@ -36,4 +36,16 @@ test "no flipped bit hides room without a word in the log and in the failure" (s
     expect heap.allocate(16) fails :needs_patrol
     expect heap.totals().cut_links > 0
   }
+}
+
+test "a block that's freed before a long lost one needs a patrol to join it, once that heals" {
+  var (heap, blocks) = packed([16, 32 * 600 - 16])
+  heap.free(blocks[1])
+  loss = each(losses)
+  flip(edit heap, blocks[1], loss)
+  heap.free(blocks[0])
+  flip(edit heap, blocks[1], loss)
+  expect heap.allocate(32 * 601 - 16) fails :needs_patrol
+  heap.patrol_all()
+  expect heap.allocate(32 * 601 - 16) succeeds
 }
