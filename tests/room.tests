@@ -49,3 +49,29 @@ test "a block that's freed before a long lost one needs a patrol to join it, onc
   heap.patrol_all()
   expect heap.allocate(32 * 601 - 16) succeeds
 }
+
+test "whatever is lost and heals, a patrol finds no room after `:full`" (seed: u64) {
+  var rng = random.new(seed)
+  for _ in 0..20 {
+    var (heap, blocks) = packed(List.filled_by(5, _ => 32 * [1, 2, 200, 300][rng.below(4)] - 16))
+    for block in blocks.filter(_ => rng.chance(0.5)) { heap.free(block) }
+
+    lost = blocks.filter(_ => rng.chance(0.3))
+    loss = losses[rng.below(losses.size)]
+    for block in lost { flip(edit heap, block, loss) }
+    for block in blocks.filter(_ => rng.chance(0.5)) {
+      heap.free(block) catch _ {}
+    }
+
+    _ = heap.patrol(rng.below(4))
+    for block in lost { flip(edit heap, block, loss) }
+    _ = heap.patrol(rng.below(4))
+
+    // A free block that's less than an eighth larger than what's asked for may be passed over.
+    var patrolled = copy heap
+    for span in patrolled.survey().filter(each => each.state is :free) {
+      var untried = copy heap
+      expect not (untried.allocate(span.block.size * 7 / 8) fails :full)
+    }
+  }
+}
