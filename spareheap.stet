@@ -310,12 +310,16 @@ fn SpareHeap.release(edit self, block: Description) {
   claim met_damage() or accesses() <= 89
   claim accesses() <= 13_700
 
-  // The block before may be too damaged to find from here. If it's free, the patrol joins them.
-  neighbor = @keeper.examine_before(block.start)
-  if neighbor is none and block.start > 0 { @lists.mark_incomplete() }
+  // A neighbor may be too damaged to find from here. If it turns out to be free, the patrol joins
+  // them.
+  left = @keeper.examine_before(block.start)
+  if left is none and block.start > 0 { @lists.mark_incomplete() }
+  before = @unlist_if_free(left)
 
-  before = @unlist_if_free(neighbor)
-  after = @unlist_if_free(@keeper.examine(block.end()))
+  right = @keeper.examine(block.end())
+  if right is none and block.end() < @keeper.region.granules { @lists.mark_incomplete() }
+  after = @unlist_if_free(right)
+
   if before is not none { @keeper.region.erase_boundary(block.start) }
   if after is not none { @keeper.region.erase_boundary(block.end()) }
 
