@@ -39,6 +39,22 @@ test "a span that the patrol has begun to seal stays out of use, even if its blo
   expect exhaust(edit heap) == [] and has_pattern(heap, blocks[3])
 }
 
+test "nor does it come back into use if it starts with an older sealed span, which heals" {
+  var (heap, blocks) = packed([16, 48, long, 16], seal_capacity: each(0, 256))
+  heap.free(blocks[1])
+  flip(edit heap, blocks[0], [:header, :footer])
+  heap.patrol_all()
+  expect events(edit heap) == [:sealed(blocks[0])]
+
+  for lost in 0..3 { flip(edit heap, blocks[lost], [:header, :footer]) }
+  expect not heap.patrol(1)
+  expect heap.bytes(blocks[2]) fails :sealed
+  for healed in 0..2 { flip(edit heap, blocks[healed], [:header, :footer]) }
+  heap.patrol_all()
+  expect exhaust(edit heap) == []
+  expect events(edit heap) == [:sealed(spanning(blocks[0], blocks[2]))]
+}
+
 test "a free block that heals while it's being sealed isn't joined to its neighbor" {
   var (heap, blocks) = packed([long, 16])
   heap.free(blocks[0])
