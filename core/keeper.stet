@@ -121,6 +121,13 @@ pub fn Keeper.examine_next(edit self) -> Description? {
   claim @has_sealed_if_lost(old self, result)
   claim if result is some(span) and span.state is :sealed { Keeper.pass_sealed called }
 
+  // All that the patrol has searched of a span ends up sealed, whatever heals in the meantime.
+  claim if (old self).is_in_span() and result is some(span) {
+    span.state is :sealed
+      and span.start == old @cursor.at
+      and span.end() >= min(old @cursor.searched_to, @region.granules)
+  }
+
   claim every kept: Description {
     @has_spared(old self, kept) and (old self).may_find(result, kept)
   }
