@@ -15,11 +15,12 @@ type Search = ends_at(Granule) | stopped_at(Granule)
 // there. If it's the start of a lost or sealed span, `searched_to` is how far into that it has got.
 type Cursor { at: Granule = 0, searched_to: Granule = 0 }
 
-// Returns whether a block is clear of the span that the patrol is partway through, or is that span.
+// Returns whether a block is clear of the span that the patrol is partway through, or seals all
+// that it has searched of it.
 fn Cursor.admits(self, block: Description) -> Bool {
   block.start >= @searched_to
     or block.end() <= @at
-    or (block.start == @at and block.state is :sealed)
+    or (block.start == @at and block.state is :sealed and block.end() >= @searched_to)
 }
 
 pub type Keeper {
