@@ -105,6 +105,8 @@ pub fn SpareHeap.new(
 // Returns a block of `size` bytes, at an offset that's a multiple of 8. It isn't cleared. It uses
 // `size + 16` bytes of the capacity, rounded up to a multiple of 32.
 pub fn SpareHeap.allocate(edit self, size: Size) -> Block fails NoRoom {
+  claim if succeeds { result.size == size }
+
   // No part of a span on the seal list is allocated, whatever is in memory.
   claim if succeeds {
     @as_live(result) is some(block) and (old @keeper.seals).is_clear_of(block)
@@ -144,6 +146,13 @@ pub fn SpareHeap.allocate(edit self, size: Size) -> Block fails NoRoom {
 
 // Gives a block back.
 pub fn SpareHeap.free(edit self, block: Block) fails BadBlock {
+  // A block that wins the vote is accepted, and none that overlaps a listed span is.
+  claim if @as_live(block) is some(live) and (old @keeper).is_sound(live) { succeeds }
+  claim if @as_live(block) is some(live) and (old @keeper.seals).has(live.start) { fails :sealed }
+  claim if succeeds {
+    @as_live(block) is some(live) and (old @keeper.seals).is_clear_of(live)
+  }
+
   claim every kept: Description {
     kept.state is :free
       or (succeeds and @as_live(block) == kept)
