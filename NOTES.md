@@ -9,12 +9,22 @@
   So the seal list holds up to `seal_capacity` spans, 256 by default. A span that finds it full
   relies on its own records and directory cells. A block that heals in it can come back into use if
   its cell is damaged too, or if the span loses two records, which breaks rule 4. A list that could
-  never fill, with a `seal_capacity` of `capacity / 32`, is up to half as large as the heap.
+  never fill, with a `seal_capacity` of `capacity / 32`, is up to half as large as the heap. A
+  trusted bit for each 32 bytes would never fill, and would add 0.4%, but isn't built.
 - **What if damage is itself a valid record?** One such record is outvoted. Two that agree can't be
   told from the truth by any vote. Headers and footers carry different 32-bit checks of their
   contents and position, so that doesn't happen by chance. It does if an old copy of the memory is
-  written back, or if someone forges records on purpose. The rules below don't cover that, except
-  that a span on the seal list stays sealed.
+  written back: 32 bytes of one are enough to have a small live block allocated again, with only a
+  repair in the log. The rules below don't cover that, except that a span on the seal list stays
+  sealed. An old copy of a link can also end a free list early, unlogged, until the next patrol.
+- **Can a payload hold forged records, or another heap's?** Taken to be no. The checks are the same
+  in every heap, and have no secret. If a payload has a valid header and footer at the right places,
+  and its own block is then lost, the heap believes them: it writes in that payload, and may
+  allocate part of it. Copying another heap's memory to the same offset is enough. A key for each
+  heap, given by the caller, would stop that.
+- **Should a new heap touch all of its memory?** Taken to be no. It's reserved at once, but the
+  system may supply each page only when it's first written, so a machine that's short of memory can
+  still end the program later. Touching it all would make a large heap slow to create.
 - **Does sealing have to take constant work too?** Taken to be yes. Finding where a lost span ends
   means searching it, so the search is done a piece at a time. Nothing is allocated from the span
   in the meantime.
@@ -35,8 +45,9 @@
 - Until then, a lost block gives `:sealed` if the block before it can be read or the patrol has
   searched past its start, and otherwise `:not_found`.
 - A lost block whose damage undoes itself is back in use, unless the heap has begun to seal it.
-- Lost blocks that lie side by side are sealed as one span. A sealed span that loses its own records
-  is sealed and logged again, and keeps its place in the seal list.
+- Lost blocks that lie side by side are sealed as one span, or two if the patrol is between them. A
+  sealed span that loses its own records is sealed and logged again, and keeps its place in the seal
+  list.
 - Only the first block of each size class is tried. So `allocate` can give `:full` for a block of
   over 496 bytes while a free one that's up to an eighth larger would have done.
 - `:needs_patrol` lasts until `patrol_all`, or until a whole round of `patrol` has passed that began

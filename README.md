@@ -55,13 +55,15 @@ trusted: the free lists' heads, the patrol's position, the log and the seal list
 - No call panics, even on a block that the caller made up. A size or a capacity that's outside its
   type's range, such as a negative one, is the caller's to check.
 - `allocate`, `free`, `bytes`, `patrol`, `patrol_all` and `survey` always come to an end. All but
-  `survey` take no memory from the system.
+  `survey` ask the system for no memory, though it may supply the heap's pages as they're first used.
+- `allocate` gives a block of the size that was asked for, or fails.
 
 **Repairs**
 - Two good records win the vote, whatever the third has become, as long as no footer has been forged
   for a block of another size from the same start. `free` and `bytes` accept that block if it's live,
   and the patrol finds it on reaching it, unless the heap places it in a span that's sealed or being
   sealed.
+- One value that's repeated, in a payload or by a stray write, is never both a header and a footer.
 - A block that's found by examining it had two agreeing records, or else is sealed. Afterward all
   three are exact.
 - Examining a block, whether that repairs or seals it, writes only to the directory and to the
@@ -73,11 +75,13 @@ trusted: the free lists' heads, the patrol's position, the log and the seal list
   that overlaps it, with `:sealed` if the block starts there and fits in the heap.
 - The search for a lost span's end stops at the first block that wins a vote and isn't in a span
   that's sealed or being sealed.
+- When the patrol finishes a span that it has searched part of, all of that part is sealed.
 - The patrol restores a sealed span's inner directory cells as it passes them.
 
 **Payloads.** A block is *undisputed* if the patrol isn't inside it, and no two records agree on
 another block that overlaps it, apart from a sealed span that takes in all of it. Its own records may
-all be gone. So a stray write can only bring it into dispute by making two such records agree.
+all be gone. So it only comes into dispute if two such records are written, by a stray write or as
+part of a payload. NOTES.md says how that can happen.
 - No call changes the payload of an undisputed block that's live or sealed, allocates any part of it,
   or brings it into dispute, until it's freed. That covers splitting, joining, linking and sealing.
 - A new heap's one free block is undisputed, and so is a block that's allocated from an undisputed one.
@@ -108,16 +112,18 @@ new code uses those. It leaves out work on the fixed state, such as a search of 
   byte has two owners" rests on that, as well as on the proofs above.
 - A span that found the seal list full stays sealed when a block in it heals. That has limits, which
   are at the top of NOTES.md.
-- A span that the patrol has begun to seal stays out of use. A seal covers just the lost blocks, and
-  no other block is taken to be inside it.
+- A span that the patrol has begun to seal stays out of use until that's finished. A seal covers just
+  the lost blocks, and no other block is taken to be inside it.
 - A forged footer doesn't stop one bad record from being repaired.
-- `allocate` succeeds when there's room, and a full patrol reaches every block and brings all free
-  memory back within reach.
+- `free` makes its block available again. `allocate` succeeds when there's room, and gives
+  `:needs_patrol` and not `:full` when damage hides it. A full patrol reaches every block and brings
+  all free memory back within reach.
 - Cut links are logged, and a call's log as a whole matches the damage that was done.
 
 tests/model.tests runs the heap beside a plain list that knows what was damaged, and
 tests/stray_writes.tests scribbles anywhere in a busy heap. Both also undo their damage, as
-tests/healing.tests does case by case. test/large_heap.stet damages a million blocks at once.
+tests/healing.tests does case by case. tests/room.tests looks for room that damage has hidden, and
+test/large_heap.stet damages a million blocks at once.
 
 ## Speed
 These are rough times from bench/main.stet, for random blocks of up to 256 bytes in a half-full

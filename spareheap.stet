@@ -86,8 +86,8 @@ pub type SpareHeap { keeper: Keeper, lists: FreeLists }
   // dispute. `free` claims that of all but the block that it's given.
   claim every pub method except [free, bytes, memory] { @keeper.has_spared_all(old @keeper) }
 
-// Makes a heap, and takes all the memory that it will ever use. The capacity is rounded down to a
-// multiple of 32, and the directory adds an eighth to it. Up to `seal_capacity` sealed spans are
+// Makes a heap, and reserves all the memory that it will ever use. The capacity is rounded down to
+// a multiple of 32, and the directory adds an eighth to it. Up to `seal_capacity` sealed spans are
 // also listed outside the heap's memory, so that nothing that's written there can unseal them.
 pub fn SpareHeap.new(
   capacity: Capacity,
