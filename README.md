@@ -63,7 +63,7 @@ trusted: the free lists' heads, the patrol's position, the log and the seal list
   for a block of another size from the same start. `free` and `bytes` accept that block if it's live,
   and the patrol finds it on reaching it, unless the heap places it in a span that's sealed or being
   sealed.
-- One value that's repeated, in a payload or by a stray write, is never both a header and a footer.
+- No 8 bytes are both a block's header and its footer, so a payload that repeats them isn't a block.
 - A block that's found by examining it had two agreeing records, or else is sealed. Afterward all
   three are exact.
 - Examining a block, whether that repairs or seals it, writes only to the directory and to the
