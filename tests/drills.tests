@@ -33,6 +33,14 @@ pub fn flip(edit heap: SpareHeap, block: Block, records: [Record]) {
   }
 }
 
+// Flips a bit in a block's header and in its directory entry, so that no two records agree.
+pub fn lose(edit heap: SpareHeap, block: Block) {
+  for (record, byte) in [(Record.header, 7), (:directory, 1)] {
+    offset = heap.record_offset(block, record) else panic("the block is in the heap")
+    heap.memory()[offset + byte] ^= 0x40
+  }
+}
+
 // Overwrites the directory's cells for all of a span's granules but the first and the last.
 pub fn damage_inner_cells(edit heap: SpareHeap, span: Block, byte: u8) {
   entry = heap.record_offset(span, :directory) else panic("the span is in the heap")

@@ -1,0 +1,55 @@
+// A seal lasts for the life of the heap, however many there are and whatever is written later.
+
+import spareheap { Block, Span, SpareHeap }
+import ./drills { events, lose }
+
+const row = Block { offset: 1_179_400, size: 176 }
+const middle = Block { offset: 1_179_464, size: 48 }
+
+fn full_heap() -> (SpareHeap, List<Block>) {
+  var heap = SpareHeap(1_048_576)
+  blocks = List.filled_by(16_384, _ => heap.allocate(48))
+  (heap, blocks)
+}
+
+// Seals every other block, up to this count, and then the three in `row`. Returns them all.
+fn seal_many(edit heap: SpareHeap, blocks: [Block], count: Size) -> List<Block> {
+  singles = List.filled_by(count, i => blocks[2 * i])
+  in_row = List.filled_by(3, i => Block { offset: row.offset + 64 * i, size: 48 })
+  for lost in [singles, in_row] {
+    for block in lost { lose(edit heap, block) }
+    heap.patrol_all()
+  }
+
+  singles + in_row
+}
+
+test "a block that heals in a sealed span is refused, after any number of earlier seals" {
+  earlier = each(255, 256, 8000)
+  var (heap, blocks) = full_heap()
+  _ = seal_many(edit heap, blocks, earlier)
+  expect events(edit heap).last() == :sealed(row) and heap.totals().seals == earlier + 1
+
+  heap.memory()[middle.offset - 1] ^= 0x40
+  entry = heap.record_offset(middle, :directory) else panic("the block is in the heap")
+  heap.memory()[entry..][..4].fill(0)
+  expect heap.free(middle) fails :sealed
+  expect heap.bytes(middle) fails :sealed
+  expect heap.allocate(48) fails :full
+  expect heap.survey().has(Span { block: row, state: :sealed })
+}
+
+test "thousands of seals outlast an old copy of all of memory" {
+  var (heap, blocks) = full_heap()
+  before = copy heap.memory()
+  sealed = Set.of(seal_many(edit heap, blocks, 8000))
+  heap.memory().copy_from(before)
+  for block in blocks {
+    if sealed.has(block) { expect heap.free(block) fails :sealed } else { heap.free(block) }
+  }
+
+  heap.patrol_all()
+  given = List.filled_by(8381, _ => heap.allocate(48))
+  expect Set.of(given) == Set.of(blocks).difference(sealed)
+  expect heap.allocate(48) fails :full
+}
