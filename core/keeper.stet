@@ -323,7 +323,7 @@ fn Keeper.search(self, from: Granule) -> Search {
 fn Keeper.seal(edit self, start: Granule, end: Granule) -> Description {
   require start < end <= @region.granules
   claim @seals.includes(old @seals)
-  claim if (old @seals).room() > 0 { @seals.covers(result) }
+  claim @seals.covers(result)
   claim every kept: Description {
     if kept.fits_with(result) { @has_spared(old self, kept) }
   }
@@ -415,11 +415,10 @@ spec fn Keeper.has_logged(self, before: Keeper, found: Description?) -> Bool {
     and @has_sealed_if_lost(before, found)
 }
 
-// Whether a block that was found without winning the vote is sealed, and listed if there was room.
+// Whether a block that was found without winning the vote is sealed for good.
 spec fn Keeper.has_sealed_if_lost(self, before: Keeper, found: Description?) -> Bool {
   span = found else return true
-  before.believes(span)
-    or (span.state is :sealed and (before.seals.room() == 0 or @seals.covers(span)))
+  before.believes(span) or (span.state is :sealed and @seals.covers(span))
 }
 
 spec fn Keeper.believes(self, block: Description) -> Bool {

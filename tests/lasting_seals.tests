@@ -1,7 +1,8 @@
 // A seal lasts for the life of the heap, however many there are and whatever is written later.
 
+import random
 import spareheap { Block, Span, SpareHeap }
-import ./drills { events, lose }
+import ./drills { events, exhaust, lose }
 
 const row = Block { offset: 1_179_400, size: 176 }
 const middle = Block { offset: 1_179_464, size: 48 }
@@ -52,4 +53,41 @@ test "thousands of seals outlast an old copy of all of memory" {
   given = List.filled_by(8381, _ => heap.allocate(48))
   expect Set.of(given) == Set.of(blocks).difference(sealed)
   expect heap.allocate(48) fails :full
+}
+
+// Returns the granules that a block lies in, counted from the start of memory.
+fn granules_of(block: Block) -> List<Int> {
+  List.filled_by((block.size + 16).ceil_div(32), i => block.offset / 32 + i)
+}
+
+test "nothing that the log calls sealed is used again, whatever is written back" (seed: u64) {
+  var rng = random.new(seed)
+  sizes = List.filled_by(1 + rng.below(1500), _ => if rng.chance(0.002) { 600 } else { 1 })
+  var heap = SpareHeap(32 * sizes.sum(), log_capacity: 8192)
+  var copies: List<List<u8>> = [copy heap.memory()], sealed = Set<Int>()
+  blocks = sizes.map(size => heap.allocate(32 * size - 16))
+  for _ in 0..3 {
+    copies.push(copy heap.memory())
+    for block in blocks.filter(_ => rng.chance(0.4)) { lose(edit heap, block) }
+    if rng.chance(0.7) { heap.patrol_all() } else { _ = heap.patrol(rng.below(blocks.size)) }
+    for event in events(edit heap) {
+      if event is :sealed(span) { sealed.extend(granules_of(span)) }
+    }
+
+    past = copies[rng.below(copies.size)]
+    to = if rng.chance(0.5) { past.size } else { rng.below(past.size) }
+    heap.memory()[..to].copy_from(past[..to])
+    for block in blocks {
+      if sealed.has(block.offset / 32) {
+        expect heap.bytes(block) fails :sealed
+        expect heap.free(block) fails :sealed
+      } else {
+        heap.free(block) catch _ {}
+      }
+    }
+
+    copies.push(copy heap.memory())
+    heap.patrol_all()
+    expect exhaust(edit heap).all(block => not sealed.has(block.offset / 32))
+  }
 }
