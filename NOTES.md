@@ -1,21 +1,11 @@
 # Notes
 
 ## Open questions about the spec
-- **What can a stray write hit?** Taken to be any byte of the heap's memory: payloads, headers,
-  footers, the directory and the free lists' links. The small fixed state beside it (the first block
-  of each free list, the patrol's position, the log and the seal list) is trusted.
-- **Does a seal have to outlast any damage, however many seals there are?** Memory alone can't always
-  tell a block whose damage has undone itself inside a sealed span from one with a single bad record.
-  So the seal list holds up to `seal_capacity` spans, 256 by default. A span that finds it full
-  relies on its own records and directory cells. A block that heals in it can come back into use if
-  its cell is damaged too, or if the span loses two records, which breaks rule 4. A list that could
-  never fill, with a `seal_capacity` of `capacity / 32`, is up to half as large as the heap. A
-  trusted bit for each 32 bytes would never fill, and would add 0.4%, but isn't built.
 - **What if damage is itself a valid record?** One such record is outvoted. Two that agree can't be
   told from the truth by any vote. Headers and footers carry different 32-bit checks of their
   contents and position, so that doesn't happen by chance. It does if an old copy of the memory is
   written back: 32 bytes of one are enough to have a small live block allocated again, with only a
-  repair in the log. The rules below don't cover that, except that a span on the seal list stays
+  repair in the log. The rules below don't cover that, except that a sealed span stays
   sealed. An old copy of a link can also end a free list early, unlogged, until the next patrol.
 - **Can a payload hold forged records, or another heap's?** Taken to be no. The checks are the same
   in every heap, and have no secret. If a payload has a valid header and footer at the right places,
@@ -33,9 +23,11 @@
 1. No byte is ever given to two owners at once.
 2. The heap never changes a live block's payload, whatever it's repairing or sealing.
 3. Damage to any one of a block's three records is repaired exactly when the block is next examined.
-4. A span without two agreeing records is sealed, and is never allocated again. Its healthy
-   neighbors aren't sealed with it.
-5. No damage makes a call crash or hang, and the work for each block doesn't grow with the heap.
+4. A span without two agreeing records is sealed, and its healthy neighbors aren't sealed with it.
+   No byte of it is ever allocated again, and `free` and `bytes` refuse every block in it, however
+   many seals there are and whatever is later written to the heap's memory.
+5. No damage makes a call crash or hang, and the work for each block has a bound that doesn't depend
+   on the size of the heap or the block, or on the number of seals.
 6. A full patrol makes all free memory that isn't sealed available again.
 7. The log says what was repaired and what was sealed, and never passes one off as the other.
 
@@ -46,8 +38,9 @@
   searched past its start, and otherwise `:not_found`.
 - A lost block whose damage undoes itself is back in use, unless the heap has begun to seal it.
 - Lost blocks that lie side by side are sealed as one span, or two if the patrol is between them. A
-  sealed span that loses its own records is sealed and logged again, and keeps its place in the seal
-  list.
+  sealed span that loses its own records is sealed and logged again.
+- Records that call a span sealed, when this heap never sealed it, count as lost. So it's sealed and
+  logged then.
 - Only the first block of each size class is tried. So `allocate` can give `:full` for a block of
   over 496 bytes while a free one that's up to an eighth larger would have done.
 - `:needs_patrol` lasts until `patrol_all`, or until a whole round of `patrol` has passed that began

@@ -32,7 +32,7 @@ demo/main.stet goes on to a wiped directory and a sealed block. Build it with
 
 | Call | What it does |
 |-|-|
-| `SpareHeap(capacity, log_capacity = 256, seal_capacity = 256)` | Makes a heap of up to 32 GiB. The directory adds an eighth. Up to `seal_capacity` sealed spans are also listed outside its memory. |
+| `SpareHeap(capacity, log_capacity = 256)` | Makes a heap of up to 32 GiB. The directory adds an eighth, and the seal map 0.8%. |
 | `allocate(size)` | Returns a `Block`, which is an offset and a size. It fails with `:full`, or with `:needs_patrol` if damage may be hiding some room. |
 | `bytes(block)` | Returns the payload, to read or change in place. It fails with `:not_found` or `:sealed`. |
 | `free(block)` | Gives a block back, and fails in the same ways. |
@@ -46,10 +46,18 @@ heap never changes a live one, but nor does it notice if a stray write does. A s
 and footer are close together, so one long write can take both and get it sealed. NOTES.md has the
 finer rules, and the damage that no vote can detect.
 
+## What's kept beside the heap
+Some state lies outside `memory()`, and is trusted: the free lists' heads, the patrol's position, the
+log and the seal map. All of it is reserved when the heap is made, and it never grows.
+
+The seal map is why a seal lasts for the life of the heap, however many there are and whatever is
+written to its memory. It has two bits for each 32 bytes, and an index over them. That's 0.8% of the
+capacity, or 8 KiB for each MiB, and up to 80 bytes for rounding. The rest doesn't depend on the
+capacity.
+
 ## What's proved
-These hold whatever is in the heap's memory, unless they say otherwise. The fixed state beside it is
-trusted: the free lists' heads, the patrol's position, the log and the seal list. What's said of
-`bytes` is proved of its check of the block, which is all that it does before it lends the payload.
+These hold whatever is in the heap's memory, unless they say otherwise. What's said of `bytes` is
+proved of its check of the block, which is all that it does before it lends the payload.
 
 **Calls**
 - No call panics, even on a block that the caller made up. A size or a capacity that's outside its
@@ -61,8 +69,7 @@ trusted: the free lists' heads, the patrol's position, the log and the seal list
 **Repairs**
 - Two good records win the vote, whatever the third has become, as long as no footer has been forged
   for a block of another size from the same start. `free` and `bytes` accept that block if it's live,
-  and the patrol finds it on reaching it, unless the heap places it in a span that's sealed or being
-  sealed.
+  and the patrol finds it on reaching it, unless it overlaps a span that's sealed or being sealed.
 - No 8 bytes are both a block's header and its footer, so a payload that repeats them isn't a block.
 - A block that's found by examining it had two agreeing records, or else is sealed. Afterward all
   three are exact.
@@ -70,9 +77,10 @@ trusted: the free lists' heads, the patrol's position, the log and the seal list
   header and footer of the block that's found.
 
 **Seals**
-- A span that's sealed goes on the seal list if there's room, and no call takes it off.
-- Once a span is listed, no later call allocates any part of it. `free` and `bytes` refuse any block
-  that overlaps it, with `:sealed` if the block starts there and fits in the heap.
+- Every span that's logged as sealed is in the seal map, and so is all that the patrol has searched of
+  one that it's still sealing. No call takes anything out of the map.
+- No later call allocates any part of such a span. `free` and `bytes` refuse any block that overlaps
+  it, with `:sealed` if the block starts there and fits in the heap.
 - The search for a lost span's end stops at the first block that wins a vote and isn't in a span
   that's sealed or being sealed.
 - When the patrol finishes a span that it has searched part of, all of that part is sealed.
@@ -105,15 +113,12 @@ the heap or the block. The last column allows for the first block of all 224 lis
 | A step of `patrol` | 125, or 520 in a sealed span | 20,000 | 500,000 |
 
 That counts what goes through the four loads and stores in core/region.stet, and nothing checks that
-new code uses those. It leaves out work on the fixed state, such as a search of the seal list.
+new code uses those. It leaves out work on the state beside the heap.
 
 ## What's only tested
 - The free blocks that splitting and joining leave are undisputed, so that every live block is. "No
   byte has two owners" rests on that, as well as on the proofs above.
-- A span that found the seal list full stays sealed when a block in it heals. That has limits, which
-  are at the top of NOTES.md.
-- A span that the patrol has begun to seal stays out of use until that's finished. A seal covers just
-  the lost blocks, and no other block is taken to be inside it.
+- A seal covers just the lost blocks, and no other block is taken to be inside it.
 - A forged footer doesn't stop one bad record from being repaired.
 - `free` makes its block available again. `allocate` succeeds when there's room, and gives
   `:needs_patrol` and not `:full` when damage hides it. A full patrol reaches every block and brings
@@ -135,7 +140,3 @@ but wait for cache misses.
 | 1 MiB | 70 ns | 8 ns | 8 ns |
 | 64 MiB | 280 ns | 45 ns | 14 ns |
 | 1 GiB | 670 ns | 150 ns | 45 ns |
-
-Each block that's examined is looked up in the seal list. At 1 MiB, `free` and `allocate` took about
-1.4 times as long with 4 spans in it, and twice as long with 256. `bytes` and `patrol` took up to four
-times as long with 256.

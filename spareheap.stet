@@ -80,24 +80,20 @@ BadBlock is Shown {
 }
 
 pub type SpareHeap { keeper: Keeper, lists: FreeLists }
-  // No call takes a span off the seal list. `bytes` changes the heap only through `find_live`.
+  // No call unseals anything. `bytes` changes the heap only through `find_live`.
   claim every method except [bytes, memory] { @keeper.seals.includes(old @keeper.seals) }
   // No call changes the payload of an undisputed block that's live or sealed, or brings it into
   // dispute. `free` claims that of all but the block that it's given.
   claim every pub method except [free, bytes, memory] { @keeper.has_spared_all(old @keeper) }
 
 // Makes a heap, and reserves all the memory that it will ever use. The capacity is rounded down to
-// a multiple of 32, and the directory adds an eighth to it. Up to `seal_capacity` sealed spans are
-// also listed outside the heap's memory, so that nothing that's written there can unseal them.
-pub fn SpareHeap.new(
-  capacity: Capacity,
-  log_capacity: LogCapacity = 256,
-  seal_capacity: Size = 256,
-) -> SpareHeap {
+// a multiple of 32, and the directory adds an eighth to it. Seals are also mapped outside the
+// heap's memory, in another 0.8%, so that nothing that's written there can undo them.
+pub fn SpareHeap.new(capacity: Capacity, log_capacity: LogCapacity = 256) -> SpareHeap {
   claim result.keeper.is_undisputed(Description { start: 0, size: capacity / 32, state: :free })
 
   granules = capacity / granule_size
-  var heap = SpareHeap { keeper: Keeper(granules, log_capacity, seal_capacity), lists: FreeLists() }
+  var heap = SpareHeap { keeper: Keeper(granules, log_capacity), lists: FreeLists() }
   heap.add_free(Description { start: 0, size: granules, state: :free })
   heap
 }
@@ -107,7 +103,7 @@ pub fn SpareHeap.new(
 pub fn SpareHeap.allocate(edit self, size: Size) -> Block fails NoRoom {
   claim if succeeds { result.size == size }
 
-  // No part of a span on the seal list is allocated, whatever is in memory.
+  // No part of a sealed span is allocated, whatever is in memory.
   claim if succeeds {
     @as_live(result) is some(block) and (old @keeper.seals).is_clear_of(block)
   }
@@ -146,8 +142,8 @@ pub fn SpareHeap.allocate(edit self, size: Size) -> Block fails NoRoom {
 
 // Gives a block back.
 pub fn SpareHeap.free(edit self, block: Block) fails BadBlock {
-  // A block that wins the vote is accepted, and none that overlaps a listed span is.
-  claim if @as_live(block) is some(live) and (old @keeper).is_sound(live) { succeeds }
+  // A block that wins the vote is accepted, and none that overlaps a sealed span is.
+  claim if @as_live(block) is some(live) and (old @keeper).believes(live) { succeeds }
   claim if @as_live(block) is some(live) and (old @keeper.seals).has(live.start) { fails :sealed }
   claim if succeeds {
     @as_live(block) is some(live) and (old @keeper.seals).is_clear_of(live)
@@ -170,7 +166,7 @@ pub fn SpareHeap.free(edit self, block: Block) fails BadBlock {
 // Checks a block's records, and returns its payload, to read or to change in place.
 pub fn SpareHeap.bytes(edit self, block: Block) -> edit [u8] fails BadBlock {
   _ = @find_live(block)
-  @keeper.region.bytes()[block.offset..block.offset + block.size]
+  @keeper.memory()[block.offset..block.offset + block.size]
 }
 
 // Checks the next few blocks in order of address, and rebuilds their part of the free lists. A lost
@@ -240,7 +236,7 @@ pub fn SpareHeap.totals(self) -> Totals { @keeper.journal.totals }
 
 // Returns all of the heap's memory, unchecked: the directory, the records and the payloads. A write
 // here that's outside your own blocks is a stray write, so this is also how to rehearse one.
-pub fn SpareHeap.memory(self) -> edit [u8] { @keeper.region.bytes() }
+pub fn SpareHeap.memory(self) -> edit [u8] { @keeper.memory() }
 
 // Returns where in `memory` a block keeps one of its records, or none if no block could lie there.
 // A header or a footer has 8 bytes, and a directory entry has 4.
@@ -259,11 +255,11 @@ fn SpareHeap.as_live(self, block: Block) -> Description? {
 }
 
 fn SpareHeap.find_live(edit self, block: Block) -> Description fails BadBlock {
-  // A block that wins the vote is accepted, and one that starts in a listed span gives `:sealed`.
-  claim if @as_live(block) is some(live) and (old @keeper).is_sound(live) { succeeds }
+  // A block that wins the vote is accepted, and one that starts in a sealed span gives `:sealed`.
+  claim if @as_live(block) is some(live) and (old @keeper).believes(live) { succeeds }
   claim if @as_live(block) is some(live) and (old @keeper.seals).has(live.start) { fails :sealed }
   claim if succeeds { @keeper.region.votes_for(result) == 3 }
-  claim if succeeds { block.offset + block.size <= @keeper.region.bytes().size }
+  claim if succeeds { block.offset + block.size <= @keeper.memory().size }
   claim if succeeds {
     @as_live(block) == result and (old @keeper.seals).is_clear_of(result)
   }
@@ -329,8 +325,8 @@ fn SpareHeap.release(edit self, block: Description) {
   if right is none and block.end() < @keeper.region.granules { @lists.mark_incomplete() }
   after = @unlist_if_free(right)
 
-  if before is not none { @keeper.region.erase_boundary(block.start) }
-  if after is not none { @keeper.region.erase_boundary(block.end()) }
+  if before is not none { @keeper.erase_boundary(block.start) }
+  if after is not none { @keeper.erase_boundary(block.end()) }
 
   start = (before else block).start
   end = (after else block).end()
@@ -351,6 +347,9 @@ fn SpareHeap.add_free(edit self, block: Description) {
   claim every kept: Description {
     if kept.fits_with(block) { @keeper.has_spared(old @keeper, kept) }
   }
+
+  claim met_damage() or accesses() <= 12
+  claim accesses() <= 3904
 
   @keeper.write(block)
   @lists.push(edit @keeper, block)

@@ -81,9 +81,9 @@ pub fn FreeLists.push(edit self, edit keeper: Keeper, block: Description) {
 
   class = class_of(block.size)
   next = @first(edit keeper, class)
-  if next is some(after) { keeper.region.write_link(after, :previous, block.start) }
-  keeper.region.write_link(block, :next, next?.start)
-  keeper.region.write_link(block, :previous, none)
+  if next is some(after) { keeper.write_link(after, :previous, block.start) }
+  keeper.write_link(block, :next, next?.start)
+  keeper.write_link(block, :previous, none)
   @heads.set(class, block.start)
 }
 
@@ -103,8 +103,8 @@ pub fn FreeLists.remove(edit self, edit keeper: Keeper, block: Description) {
   if @heads.get(class) == block.start { return @start_list_at(edit keeper, class, next) }
 
   previous = @follow(edit keeper, block, :previous)
-  if previous is some(before) { keeper.region.write_link(before, :next, next?.start) }
-  if next is some(after) { keeper.region.write_link(after, :previous, previous?.start) }
+  if previous is some(before) { keeper.write_link(before, :next, next?.start) }
+  if next is some(after) { keeper.write_link(after, :previous, previous?.start) }
 }
 
 // Moves on any list whose first block has been lost in this sealed span.
@@ -167,7 +167,7 @@ fn FreeLists.start_list_at(edit self, edit keeper: Keeper, class: Class, head: D
     if (old keeper).may_find(head, kept) { keeper.has_spared(old keeper, kept) }
   }
 
-  if head is some(block) { keeper.region.write_link(block, :previous, none) }
+  if head is some(block) { keeper.write_link(block, :previous, none) }
   @heads.set(class, head?.start)
 }
 

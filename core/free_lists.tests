@@ -4,10 +4,10 @@ fn free_at(start: Granule) -> Description { Description { start, size: 2, state:
 
 // Makes a list of the blocks at 0, 2, 4 and 6, in that order, with a live block after them.
 fn four_in_a_list() -> (FreeLists, Keeper) {
-  var lists = FreeLists(), keeper = Keeper(10, 16, 16)
-  keeper.region.write(live)
+  var lists = FreeLists(), keeper = Keeper(10, 16)
+  keeper.write(live)
   for start in [6, 4, 2, 0] {
-    keeper.region.write(free_at(start))
+    keeper.write(free_at(start))
     lists.push(edit keeper, free_at(start))
   }
 
@@ -36,7 +36,7 @@ test "removing any block leaves the others in order" {
 
 test "a link that leads anywhere but to the next block is cut and logged" {
   var (lists, keeper) = four_in_a_list()
-  keeper.region.write_link(free_at(2), :next, each(0, 2, 3, 6, 8, 10, records.max_granules))
+  keeper.write_link(free_at(2), :next, each(0, 2, 3, 6, 8, 10, records.max_granules))
   expect lists.drain(edit keeper) == [0, 2]
   expect not lists.is_complete()
   expect keeper.next_event() == :cut_link(keeper.region.payload(free_at(2)))
@@ -44,19 +44,19 @@ test "a link that leads anywhere but to the next block is cut and logged" {
 
 test "a live block isn't linked to, even if its payload links back" {
   var (lists, keeper) = four_in_a_list()
-  keeper.region.write_link(free_at(0), :next, live.start)
-  keeper.region.write_link(Description { ..live, state: :free }, :previous, 0)
+  keeper.write_link(free_at(0), :next, live.start)
+  keeper.write_link(Description { ..live, state: :free }, :previous, 0)
   offset = keeper.region.offset_of(live.start)
-  before = copy keeper.region.bytes()[offset..]
+  before = copy keeper.memory()[offset..]
   expect lists.drain(edit keeper) == [0]
-  expect keeper.region.bytes()[offset..] == before
+  expect keeper.memory()[offset..] == before
 }
 
 test "a list outlives the loss of its first block" {
   var (lists, keeper) = four_in_a_list()
   for record in [region.Record.header, :footer] {
     offset = keeper.region.record_offset(free_at(0), record)
-    keeper.region.bytes()[offset] ^= 1
+    keeper.memory()[offset] ^= 1
   }
 
   expect lists.drain(edit keeper) == [2, 4, 6]
@@ -66,8 +66,8 @@ test "a free block of another class isn't linked to, even if it links back" {
   var (lists, keeper) = four_in_a_list()
   other = Description { start: 8, size: 1, state: :free }
   for block in [other, Description { start: 9, size: 1, state: :live }] { keeper.write(block) }
-  keeper.region.write_link(free_at(0), :next, other.start)
-  keeper.region.write_link(other, :previous, 0)
+  keeper.write_link(free_at(0), :next, other.start)
+  keeper.write_link(other, :previous, 0)
   lists.remove(edit keeper, free_at(0))
   expect lists.heads.get(class_of(2)) is none
   expect keeper.next_event() == :cut_link(keeper.region.payload(free_at(0)))
@@ -75,7 +75,7 @@ test "a free block of another class isn't linked to, even if it links back" {
 
 test "a block isn't its own neighbor, even if it links back" {
   var (lists, keeper) = four_in_a_list()
-  for link in Link.all { keeper.region.write_link(free_at(0), link, 0) }
+  for link in Link.all { keeper.write_link(free_at(0), link, 0) }
   expect lists.drain(edit keeper) == [0]
   expect keeper.next_event() == :cut_link(keeper.region.payload(free_at(0)))
 }

@@ -3,8 +3,8 @@
 
 import ./journal { Event, Journal }
 import ./records { Description, Granule }
-import ./region { Record, Region, accesses }
-import ./seal_list { SealList }
+import ./region { Link, Record, Region, accesses }
+import ./seal_map { SealMap }
 
 // The most granules of a lost or sealed span that are looked at in one go.
 pub const search_limit = 256
@@ -15,32 +15,19 @@ type Search = ends_at(Granule) | stopped_at(Granule)
 // there. If it's the start of a lost or sealed span, `searched_to` is how far into that it has got.
 type Cursor { at: Granule = 0, searched_to: Granule = 0 }
 
-// Returns whether a block is clear of the span that the patrol is partway through, or seals all
-// that it has searched of it.
-fn Cursor.admits(self, block: Description) -> Bool {
-  block.start >= @searched_to
-    or block.end() <= @at
-    or (block.start == @at and block.state is :sealed and block.end() >= @searched_to)
-}
-
 pub type Keeper {
-  pub region: Region,
+  pub readonly region: Region,
   // Only this module can add to the log.
   pub readonly journal: Journal,
-  pub readonly seals: SealList,
+  pub readonly seals: SealMap,
   cursor: Cursor = Cursor {},
 }
+  claim @seals.granules() == @region.granules and @cursor.searched_to <= @region.granules
+  // What the patrol has searched of a span is out of use already.
+  claim @seals.covers(@cursor.at, @cursor.searched_to)
 
-pub fn Keeper.new(
-  granules: Granule,
-  log_capacity: journal.Capacity,
-  seal_capacity: Size,
-) -> Keeper {
-  Keeper {
-    region: Region(granules),
-    journal: Journal(log_capacity),
-    seals: SealList(seal_capacity),
-  }
+pub fn Keeper.new(granules: Granule, log_capacity: journal.Capacity) -> Keeper {
+  Keeper { region: Region(granules), journal: Journal(log_capacity), seals: SealMap(granules) }
 }
 
 // Writes a block's records. If it swallows the boundary that the patrol is at, that moves on.
@@ -55,6 +42,8 @@ pub fn Keeper.write(edit self, block: Description) {
       if (old self).is_undisputed(whole) { @is_undisputed(block) }
     }
   }
+
+  claim accesses() <= 4
 
   @region.write(block)
   if block.start < @cursor.at < block.end() { @cursor = Cursor { at: block.end() } }
@@ -73,10 +62,8 @@ pub inline fn Keeper.examine(edit self, start: Granule) -> Description? {
 
   claim @is_not_behind(old self)
   claim @seals.includes(old @seals) and (old self).has_not_sealed(result)
-  claim if start < @region.granules and (old self).is_inside_seal(start) { result is none }
-  claim if start < @region.granules and not (old self).is_inside_seal(start) {
-    if (old self).verdict(start) is some(block) { result == block }
-  }
+  claim if start < @region.granules and (old @seals).is_inside(start) { result is none }
+  claim if start < @region.granules and (old self).verdict(start) is some(block) { result == block }
 
   claim accesses() <= 1900
   claim Keeper.recover called or accesses() <= 5
@@ -124,9 +111,7 @@ pub fn Keeper.examine_next(edit self) -> Description? {
 
   // All that the patrol has searched of a span ends up sealed, whatever heals in the meantime.
   claim if (old self).is_in_span() and result is some(span) {
-    span.state is :sealed
-      and span.start == old @cursor.at
-      and span.end() >= min(old @cursor.searched_to, @region.granules)
+    span.state is :sealed and span.start == old @cursor.at and span.end() >= old @cursor.searched_to
   }
 
   claim every kept: Description {
@@ -149,6 +134,21 @@ pub fn Keeper.examine_next(edit self) -> Description? {
   block
 }
 
+pub fn Keeper.memory(self) -> edit [u8] { @region.bytes() }
+
+pub fn Keeper.write_link(edit self, block: Description, link: Link, target: Granule?) {
+  require @region.holds(block), block.state is :free
+
+  @region.write_link(block, link, target)
+}
+
+pub fn Keeper.erase_boundary(edit self, boundary: Granule) {
+  require 0 < boundary < @region.granules
+  claim accesses() <= 4
+
+  @region.erase_boundary(boundary)
+}
+
 pub fn Keeper.next_event(edit self) -> Event? { @journal.next() }
 
 pub fn Keeper.log_cut_link(edit self, block: Description) {
@@ -160,7 +160,7 @@ pub fn Keeper.log_cut_link(edit self, block: Description) {
 pub fn Keeper.is_at_end(self) -> Bool { @cursor.at >= @region.granules }
 
 // Returns whether the patrol is partway through a span that's lost or sealed.
-pub fn Keeper.is_in_span(self) -> Bool { @cursor.at < min(@cursor.searched_to, @region.granules) }
+pub fn Keeper.is_in_span(self) -> Bool { @cursor.at < @cursor.searched_to }
 
 pub fn Keeper.rewind(edit self) { @cursor = Cursor {} }
 
@@ -168,19 +168,20 @@ pub fn Keeper.rewind(edit self) { @cursor = Cursor {} }
 pub fn Keeper.is_lost(self, granule: Granule) -> Bool {
   require granule < @region.granules
 
-  @cursor.at <= granule < @cursor.searched_to
-    or @seals.start_of(granule) is not none
-    or @region.is_sealed(granule)
-    or (@verdict(granule) is none and @region.is_boundary(granule))
+  @seals.has(granule) or (@verdict(granule) is none and @region.is_boundary(granule))
 }
 
 // Returns whether a block may be believed if its records agree. Damage can undo itself, so they may
 // agree again after the heap has given up on it.
 pub fn Keeper.admits(self, block: Description) -> Bool {
-  @cursor.admits(block) and @seals.admits(block)
+  require @region.holds(block)
+
+  @seals.admits(block)
 }
 
 fn Keeper.if_admitted(self, candidate: Description?) -> Description? {
+  require if candidate is some(block) { @region.holds(block) }
+
   block = try candidate
   if @admits(block) { block } else { none }
 }
@@ -198,15 +199,6 @@ fn Keeper.verdict(self, start: Granule) -> Description? {
   @if_admitted(@region.vote(start))
 }
 
-// Returns whether a granule lies past the start of a span that's sealed, or is being sealed.
-fn Keeper.is_inside_seal(self, granule: Granule) -> Bool {
-  require granule < @region.granules
-
-  @cursor.at < granule < @cursor.searched_to
-    or (@seals.start_of(granule) is some(start) and start < granule)
-    or (@region.follow_signpost(granule) != granule and @region.is_sealed(granule))
-}
-
 fn Keeper.recover(edit self, start: Granule) -> Description? {
   require start < @region.granules
   claim if result is some(block) { block.start == start and @region.holds(block) }
@@ -218,7 +210,7 @@ fn Keeper.recover(edit self, start: Granule) -> Description? {
 
   claim is_agreed_or_sealed(old @region, @region, result)
   claim @is_not_behind(old self) and @seals.includes(old @seals)
-  claim if (old self).is_inside_seal(start) {
+  claim if (old @seals).is_inside(start) {
     result is none
   } else if (old self).verdict(start) is some(block) {
     result == block
@@ -226,13 +218,13 @@ fn Keeper.recover(edit self, start: Granule) -> Description? {
 
   claim accesses() <= 1850
 
-  if @is_inside_seal(start) { return none }
+  if @seals.is_inside(start) { return none }
   if @verdict(start) is some(block) { return @repair(block) }
 
   // A stale address or link gets no majority either, but it may point into someone's payload.
   if not @region.is_boundary(start) { return none }
   :ends_at(end) = @search(start + 1) else return none
-  @region.write_signposts(start, start + 1, end)
+  @give_up(start, start + 1, end)
   @seal(start, end)
 }
 
@@ -256,11 +248,11 @@ fn Keeper.recover_at_cursor(edit self) -> Description? {
   from = max(start + 1, @cursor.searched_to)
   match @search(from) {
     :ends_at(end) => {
-      @region.write_signposts(start, from, end)
+      @give_up(start, from, end)
       @seal(start, end)
     }
     :stopped_at(granule) => {
-      @region.write_signposts(start, from, granule)
+      @give_up(start, from, granule)
       @cursor.searched_to = granule
       none
     }
@@ -270,6 +262,7 @@ fn Keeper.recover_at_cursor(edit self) -> Description? {
 // Moves the patrol past the next piece of a sealed span, and restores the signposts there.
 fn Keeper.pass_sealed(edit self, span: Description) {
   require @region.holds(span), span.start == @cursor.at
+  proved require @seals.covers(span.start, span.end())
   claim @region.differs_only_in_directory(old @region)
   claim @region.votes_for(span) == (old @region).votes_for(span)
   claim every kept: Description {
@@ -306,6 +299,7 @@ fn Keeper.search(self, from: Granule) -> Search {
   }
 
   claim if result is :stopped_at(granule) { from < granule < @region.granules }
+  claim if result is :ends_at(end) | :stopped_at(end) { end <= from + search_limit }
   claim accesses() <= 6 * 256
 
   for granule in from..min(from + search_limit, @region.granules) {
@@ -318,12 +312,20 @@ fn Keeper.search(self, from: Granule) -> Search {
   if reached < @region.granules { :stopped_at(reached) } else { :ends_at(@region.granules) }
 }
 
+// Takes the next piece of a lost span out of use for good. A piece overlaps the one before it by a
+// granule, which joins them in the map.
+fn Keeper.give_up(edit self, start: Granule, from: Granule, to: Granule) {
+  require start < from <= to <= @region.granules, to - from <= search_limit
+
+  @region.write_signposts(start, from, to)
+  @seals.add(from - 1, to)
+}
+
 // Both ends must be boundaries. The span's header and footer then take the places of lost ones, so
 // any payloads in it are untouched.
 fn Keeper.seal(edit self, start: Granule, end: Granule) -> Description {
   require start < end <= @region.granules
-  claim @seals.includes(old @seals)
-  claim @seals.covers(result)
+  proved require @seals.covers(start, end)
   claim every kept: Description {
     if kept.fits_with(result) { @has_spared(old self, kept) }
   }
@@ -332,7 +334,6 @@ fn Keeper.seal(edit self, start: Granule, end: Granule) -> Description {
 
   span = Description { start, size: end - start, state: :sealed }
   @write(span)
-  @seals.add(span)
   @journal.add(:sealed(@region.payload(span)))
   span
 }
@@ -400,7 +401,7 @@ pub spec fn Keeper.may_find(self, found: Description?, kept: Description) -> Boo
   kept.fits_with(block) or not @is_undisputed(kept)
 }
 
-// Whether a block that was found is clear of every listed span, unless it's sealed itself.
+// Whether a block that was found is clear of every sealed span, unless it's sealed itself.
 pub spec fn Keeper.has_not_sealed(self, found: Description?) -> Bool {
   block = found else return true
   block.state is :sealed or @seals.is_clear_of(block)
@@ -415,19 +416,15 @@ spec fn Keeper.has_logged(self, before: Keeper, found: Description?) -> Bool {
     and @has_sealed_if_lost(before, found)
 }
 
-// Whether a block that was found without winning the vote is sealed for good.
+// Whether a block that was found is sealed for good, or else won the vote and isn't sealed.
 spec fn Keeper.has_sealed_if_lost(self, before: Keeper, found: Description?) -> Bool {
   span = found else return true
-  before.believes(span) or (span.state is :sealed and @seals.covers(span))
+  if span.state is :sealed { @seals.covers(span.start, span.end()) } else { before.believes(span) }
 }
 
-spec fn Keeper.believes(self, block: Description) -> Bool {
+// Whether a block wins the vote, and the seal map has nothing against it.
+pub spec fn Keeper.believes(self, block: Description) -> Bool {
   block.start < @region.granules and @verdict(block.start) == block
-}
-
-// Whether a block wins the vote, and nothing places it in a sealed span.
-pub spec fn Keeper.is_sound(self, block: Description) -> Bool {
-  @believes(block) and not @is_inside_seal(block.start)
 }
 
 // What has to be logged on finding a block: its repairs if it wins the vote, and otherwise a seal.

@@ -270,13 +270,6 @@ pub fn Region.is_boundary(self, granule: Granule) -> Bool {
   granule == 0 or @vote_before(granule) is not none
 }
 
-// Returns whether a granule is in a sealed span. Each cell of one has a signpost to its start.
-pub fn Region.is_sealed(self, granule: Granule) -> Bool {
-  require granule < @granules
-
-  @vote(@follow_signpost(granule)) is some(span) and span.state is :sealed and granule < span.end()
-}
-
 // Returns where a granule's cell says that its block starts, or the granule itself if the cell has
 // no usable signpost.
 pub fn Region.follow_signpost(self, granule: Granule) -> Granule {

@@ -3,8 +3,8 @@
 import spareheap { Block, Event, Record, SpareHeap }
 
 // Fills a heap with blocks of these sizes, each with its own pattern, and leaves no room over.
-pub fn packed(sizes: [Size], seal_capacity: Size = 256) -> (SpareHeap, List<Block>) {
-  var heap = SpareHeap(sizes.sum(size => (size + 16).round_up(32)), seal_capacity: seal_capacity)
+pub fn packed(sizes: [Size]) -> (SpareHeap, List<Block>) {
+  var heap = SpareHeap(sizes.sum(size => (size + 16).round_up(32)))
   blocks = sizes.map(size => heap.allocate(size))
   for block in blocks { heap.bytes(block).copy_from(pattern(block)) }
   (heap, blocks)

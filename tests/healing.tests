@@ -40,7 +40,7 @@ test "a span that the patrol has begun to seal stays out of use, even if its blo
 }
 
 test "nor does it come back into use if it starts with an older sealed span, which heals" {
-  var (heap, blocks) = packed([16, 48, long, 16], seal_capacity: each(0, 256))
+  var (heap, blocks) = packed([16, 48, long, 16])
   heap.free(blocks[1])
   flip(edit heap, blocks[0], [:header, :footer])
   heap.patrol_all()
@@ -131,27 +131,5 @@ test "a span stays sealed if all of memory goes back to how it was" {
   for lost in 0..3 { flip(edit heap, blocks[lost], [:header, :footer]) }
   heap.patrol_all()
   heap.memory().copy_from(before)
-  expect_sealed_for_good(edit heap, blocks)
-}
-
-test "a heap lists 256 spans unless it's told otherwise" {
-  var heap = SpareHeap(512 * 32)
-  lost = exhaust(edit heap).filter(block => block.offset / 32 % 2 == 0)
-  before = copy heap.memory()
-  for block in lost { flip(edit heap, block, [:header, :footer]) }
-  heap.patrol_all()
-  heap.memory().copy_from(before)
-  expect heap.totals().seals == 256
-  expect lost.all(block => heap.free(block) fails :sealed)
-}
-
-test "a span that the seal list has no room for is kept sealed by its restored signposts" {
-  var (heap, blocks) = packed([each(16, long), 48, 48, 16], seal_capacity: 0)
-  if each(false, true) { heap.free(blocks[1]) }
-  for lost in 0..3 { flip(edit heap, blocks[lost], [:header, :footer]) }
-  heap.patrol_all()
-  damage_inner_cells(edit heap, spanning(blocks[0], blocks[2]), 0)
-  heap.patrol_all()
-  flip(edit heap, blocks[1], [:header, :footer])
   expect_sealed_for_good(edit heap, blocks)
 }

@@ -2,7 +2,7 @@
 
 import random
 import spareheap { Block, Span, SpareHeap }
-import ./drills { events, exhaust, lose }
+import ./drills { events, exhaust, lose, packed }
 
 const row = Block { offset: 1_179_400, size: 176 }
 const middle = Block { offset: 1_179_464, size: 48 }
@@ -53,6 +53,22 @@ test "thousands of seals outlast an old copy of all of memory" {
   given = List.filled_by(8381, _ => heap.allocate(48))
   expect Set.of(given) == Set.of(blocks).difference(sealed)
   expect heap.allocate(48) fails :full
+}
+
+test "a span whose records say that it's sealed is sealed for good, if it wasn't already" {
+  var (heap, blocks) = packed([48, 48])
+  heap.free(blocks[0])
+  before = copy heap.memory()
+  var twin = copy heap
+  lose(edit twin, blocks[0])
+  twin.patrol_all()
+
+  heap.memory().copy_from(twin.memory())
+  expect heap.survey()[0] == Span { block: blocks[0], state: :sealed }
+  expect events(edit heap) == [:sealed(blocks[0])]
+  heap.memory().copy_from(before)
+  heap.patrol_all()
+  expect heap.allocate(0) fails :full
 }
 
 // Returns the granules that a block lies in, counted from the start of memory.

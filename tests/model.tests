@@ -170,8 +170,8 @@ type Step =
   | patrol(u8)
   | survey
 
-fn run(steps: [Step], seed: u64, seal_capacity: Size = 256) {
-  var heap = SpareHeap(4096, seal_capacity: seal_capacity)
+fn run(steps: [Step], seed: u64) {
+  var heap = SpareHeap(4096)
   var rng = random.new(seed), owned = List<Block>()
   first = heap.survey()[0].block.offset - 8
   var model = Model { pieces: [Piece { start: first, end: first + 4096, state: :free }] }
@@ -243,7 +243,7 @@ test "the heap agrees with a plain list over a long run with rare damage" (seed:
     })
   }
 
-  for seal_capacity in [0, 256] { run(steps, seed, seal_capacity) }
+  run(steps, seed)
 }
 
 test "the heap agrees with a plain list when rows of blocks are lost, and then heal" (seed: u64) {

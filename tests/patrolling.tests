@@ -79,7 +79,7 @@ test "a lost span that ends where a step does isn't sealed with its neighbor" {
 
 test "a patrol restores a sealed span's signposts, and logs each 8 KiB that needed it" {
   (granules, pieces) = each((3, 1), (257, 1), (258, 1), (259, 2), (1000, 4))
-  var (heap, blocks) = packed([32 * (granules - 2) - 16, 16, 16], seal_capacity: each(0, 256))
+  var (heap, blocks) = packed([32 * (granules - 2) - 16, 16, 16])
   for block in blocks { damage(edit heap, block, [:header, :footer]) }
   span = heap.survey()[0].block
   expect events(edit heap) == [:sealed(span)]
@@ -93,7 +93,7 @@ test "a patrol restores a sealed span's signposts, and logs each 8 KiB that need
 }
 
 test "a sealed span that's lost while the patrol is partway through it is sealed again, whole" {
-  var (heap, blocks) = packed([32 * 1000 - 16, 16], seal_capacity: each(0, 256))
+  var (heap, blocks) = packed([32 * 1000 - 16, 16])
   damage(edit heap, blocks[0], [:header, :footer])
   heap.patrol_all()
   sealed = copy heap.memory()

@@ -19,7 +19,7 @@ test "a link that's flipped to lead to its own block is cut and logged" {
 // Makes a heap of blocks with these sizes in granules, and frees about half, in any order. Returns
 // it with the number of granules that are free.
 fn fragmented(sizes: [Size], edit rng: random.Rng) -> (SpareHeap, Int) {
-  var (heap, blocks) = packed(sizes.map(size => 32 * size - 16), seal_capacity: 16)
+  var (heap, blocks) = packed(sizes.map(size => 32 * size - 16))
   rng.shuffle(edit blocks)
   freed = blocks[..blocks.size / 2]
   for block in freed { heap.free(block) }

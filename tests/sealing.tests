@@ -2,7 +2,7 @@ import spareheap { Block, Record, SpareHeap }
 import ./drills { damage, events, exhaust, has_pattern, losses, packed }
 
 test "a live block without two good records is sealed, alone and with its payload untouched" {
-  var (heap, blocks) = packed([48, each(16, 400), 48], seal_capacity: each(0, 256))
+  var (heap, blocks) = packed([48, each(16, 400), 48])
   lost = blocks.remove(each(0..3))
   damage(edit heap, lost, each(losses))
   expect heap.free(lost) fails :sealed
@@ -14,7 +14,7 @@ test "a live block without two good records is sealed, alone and with its payloa
 }
 
 test "a free block without two good records is sealed, and another is allocated" {
-  var (heap, blocks) = packed([48, 16, 48, 16], seal_capacity: each(0, 256))
+  var (heap, blocks) = packed([48, 16, 48, 16])
   heap.free(blocks[0])
   heap.free(blocks[2])
   damage(edit heap, blocks[2], each(losses))
@@ -24,7 +24,7 @@ test "a free block without two good records is sealed, and another is allocated"
 }
 
 test "lost neighbors are sealed as one span, which ends at a block that can be repaired" {
-  var (heap, blocks) = packed([16, 48, 48, 16], seal_capacity: each(0, 256))
+  var (heap, blocks) = packed([16, 48, 48, 16])
   for lost in [1, 2] { damage(edit heap, blocks[lost], each(losses)) }
   record = each(Record.all)
   damage(edit heap, blocks[3], [record])
@@ -40,7 +40,7 @@ test "lost neighbors are sealed as one span, which ends at a block that can be r
 }
 
 test "a sealed span's own records are repaired, or it's sealed again" {
-  var (heap, blocks) = packed([48, 16], seal_capacity: each(0, 256))
+  var (heap, blocks) = packed([48, 16])
   damage(edit heap, blocks[0], [:header, :footer])
   expect heap.free(blocks[0]) fails :sealed
   sealed = copy heap.memory()
@@ -50,7 +50,7 @@ test "a sealed span's own records are repaired, or it's sealed again" {
 }
 
 test "a block in a sealed span stays there, even if its flipped bits flip back" {
-  var (heap, blocks) = packed([16, 48, 16], seal_capacity: each(0, 256))
+  var (heap, blocks) = packed([16, 48, 16])
   before = copy heap.memory()
   for block in blocks { damage(edit heap, block, [:header, :directory]) }
   expect heap.free(blocks[0]) fails :sealed
@@ -61,7 +61,7 @@ test "a block in a sealed span stays there, even if its flipped bits flip back" 
 }
 
 test "a span that's too long for one call to seal is out of use all the same" {
-  var (heap, blocks) = packed([32 * 300 - 16, 16, 32 * 300 - 16], seal_capacity: each(0, 256))
+  var (heap, blocks) = packed([32 * 300 - 16, 16, 32 * 300 - 16])
   heap.free(blocks[2])
   loss = each(losses)
   for lost in [0, 2] { damage(edit heap, blocks[lost], loss) }

@@ -121,11 +121,11 @@ fn Storm.expect_recovery(edit self, capacity: Size) {
   expect events(edit @heap) == [] and @heap.totals().missed == 0
 }
 
-fn weather(seed: u64, seal_capacity: Size, harm: fn(edit Storm)) {
+fn weather(seed: u64, harm: fn(edit Storm)) {
   var rng = random.new(seed)
   capacity = [1024, 8192, 32_768][rng.below(3)]
   scribbles = [1, 4, 15][rng.below(3)]
-  heap = SpareHeap(capacity, log_capacity: 2048, seal_capacity: seal_capacity)
+  heap = SpareHeap(capacity, log_capacity: 2048)
   var storm = Storm { shadow: copy heap.memory(), heap, rng }
   for _ in 0..300 {
     match storm.rng.below(100) {
@@ -144,13 +144,11 @@ fn weather(seed: u64, seal_capacity: Size, harm: fn(edit Storm)) {
 }
 
 test "stray writes never lead the heap to harm a payload or reuse a sealed span" (seed: u64) {
-  for seal_capacity in [0, 2, 256] {
-    weather(seed, seal_capacity, (edit storm) => storm.scribble())
-  }
+  weather(seed, (edit storm) => storm.scribble())
 }
 
 test "nor do bits that flip, and later flip back" (seed: u64) {
-  weather(seed, 256, (edit storm) => match storm.rng.below(5) {
+  weather(seed, (edit storm) => match storm.rng.below(5) {
     0 => storm.scribble()
     1 | 2 => storm.flip_row()
     else => storm.flip_back()
