@@ -115,6 +115,11 @@ the heap or the block. The last column allows for the first block of all 224 lis
 That counts what goes through the four loads and stores in core/region.stet, and nothing checks that
 new code uses those. It leaves out work on the state beside the heap.
 
+All of a call's work, on that state too, is limited to this many of Stet's steps, which are roughly
+passes through a loop: 6,000 for `bytes`, 45,000 for `free`, 2,500,000 for `allocate`, and 1,250,000
+for a step of `patrol`. Those are for the worst damage, in any heap and with any number of seals.
+Looking a block up in the seal map takes at most 5, whatever its size.
+
 ## What's only tested
 - The free blocks that splitting and joining leave are undisputed, so that every live block is. "No
   byte has two owners" rests on that, as well as on the proofs above.
@@ -128,7 +133,7 @@ new code uses those. It leaves out work on the state beside the heap.
 tests/model.tests runs the heap beside a plain list that knows what was damaged, and
 tests/stray_writes.tests scribbles anywhere in a busy heap. Both also undo their damage, as
 tests/healing.tests does case by case. tests/room.tests looks for room that damage has hidden, and
-test/large_heap.stet damages a million blocks at once.
+test/large_heap.stet damages a million blocks at once, and keeps half a million seals.
 
 ## Speed
 These are rough times from bench/main.stet, for random blocks of up to 256 bytes in a half-full

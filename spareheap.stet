@@ -9,6 +9,7 @@ pub module
 // No contents of memory, and no block that a caller makes up, may crash the program.
 must not panic
 
+import cost
 import ./core/free_lists { FreeLists, met_damage }
 import ./core/journal
 import ./core/keeper { Keeper }
@@ -122,6 +123,7 @@ pub fn SpareHeap.allocate(edit self, size: Size) -> Block fails NoRoom {
   claim terminates
   claim met_damage() or accesses() <= 50
   claim accesses() <= 1_000_000
+  claim cost.steps() <= 2_500_000
   claim FreeLists.skip_lost_head called or accesses() <= 12_000
 
   wanted = granules_for(size)
@@ -159,6 +161,7 @@ pub fn SpareHeap.free(edit self, block: Block) fails BadBlock {
   claim terminates
   claim met_damage() or accesses() <= 125
   claim accesses() <= 16_000
+  claim cost.steps() <= 45_000
 
   @release(@find_live(block))
 }
@@ -176,6 +179,7 @@ pub fn SpareHeap.patrol(edit self, steps: Size = 8) -> Bool {
   claim never allocates
   claim terminates
   claim accesses() <= 500_000 * steps
+  claim cost.steps() <= 1_250_000 * steps
   claim SpareHeap.patrol_step.calls.size <= steps
 
   for _ in 0..steps {
@@ -273,6 +277,7 @@ fn SpareHeap.find_live(edit self, block: Block) -> Description fails BadBlock {
   claim terminates
   claim met_damage() or accesses() <= 36
   claim accesses() <= 2000
+  claim cost.steps() <= 6000
 
   expected = @as_live(block) else fail :not_found
 
@@ -287,6 +292,7 @@ fn SpareHeap.patrol_step(edit self) {
   claim @keeper.has_spared_all(old @keeper)
   claim met_damage() or accesses() <= 520
   claim accesses() <= 500_000
+  claim cost.steps() <= 1_200_000
   claim FreeLists.skip_lost_head called or accesses() <= 20_000
   claim met_damage() or Keeper.pass_sealed called or accesses() <= 125
 

@@ -1,6 +1,7 @@
 // Examines blocks, repairs the records that lose a vote, seals the spans where there's no majority,
 // and logs it all.
 
+import cost
 import ./journal { Event, Journal }
 import ./records { Description, Granule }
 import ./region { Link, Record, Region, accesses }
@@ -66,6 +67,7 @@ pub inline fn Keeper.examine(edit self, start: Granule) -> Description? {
   claim if start < @region.granules and (old self).verdict(start) is some(block) { result == block }
 
   claim accesses() <= 1900
+  claim cost.steps() <= 5000
   claim Keeper.recover called or accesses() <= 5
   claim every block: Description {
     if block.start == start and @region.holds(block) and (old @region).is_whole(block) {
@@ -125,6 +127,7 @@ pub fn Keeper.examine_next(edit self) -> Description? {
   }
 
   claim accesses() <= 2400
+  claim cost.steps() <= 6000
   claim Keeper.recover_at_cursor called or Keeper.pass_sealed called or accesses() <= 5
 
   start = @cursor.at

@@ -1,5 +1,4 @@
-// Damages a record of every block in a heap of a million, loses a span of 128 MiB, and checks that
-// a patrol puts it right in the number of steps that's promised.
+// Damages heaps of a million blocks.
 
 import spareheap { Record, SpareHeap }
 
@@ -17,7 +16,9 @@ fn flip(edit heap: SpareHeap, block: spareheap.Block, record: Record) {
   heap.memory()[offset] ^= 0x40
 }
 
-fn main() {
+// Damages a record of every block, loses a span of 128 MiB, and checks that a patrol puts it right
+// in the number of steps that's promised.
+fn repair_every_block() {
   var heap = SpareHeap(long_span + block_count * 128)
   lost = heap.allocate(long_span - 16)
   blocks = List.filled_by(block_count, _ => heap.allocate(112))
@@ -41,4 +42,34 @@ fn main() {
 
   rest = heap.allocate(block_count * 128 - 16)
   check(rest.offset == lost.offset + long_span, "the sealed span was allocated")
+}
+
+// Seals every other block, and then writes back old copies of the memory.
+fn keep_every_seal() {
+  var heap = SpareHeap(block_count * 32)
+  when_empty = copy heap.memory()
+  blocks = List.filled_by(block_count, _ => heap.allocate(16))
+  when_full = copy heap.memory()
+  for i in 0..block_count by 2 {
+    for record in [Record.header, :directory] { flip(edit heap, blocks[i], record) }
+  }
+
+  heap.patrol_all()
+  check(heap.totals().seals == block_count / 2, "there were {heap.totals().seals} seals")
+
+  heap.memory().copy_from(when_full)
+  for i, block in blocks {
+    var is_refused = false
+    heap.free(block) catch :sealed { is_refused = true }
+    check(is_refused == (i % 2 == 0), "{block} was wrongly refused or accepted")
+  }
+
+  // This copy has one free block, with all of the seals inside it.
+  heap.memory().copy_from(when_empty)
+  check(heap.survey().map(span => span.state) == [:sealed], "a sealed span is free again")
+}
+
+fn main() {
+  repair_every_block()
+  keep_every_seal()
 }
