@@ -90,9 +90,14 @@ pub type SpareHeap { keeper: Keeper, lists: FreeLists }
 // Makes a heap, and reserves all the memory that it will ever use. The capacity is rounded down to
 // a multiple of 32, and the directory adds an eighth to it. Seals are also mapped outside the
 // heap's memory, in another 0.8%, so that nothing that's written there can undo them.
-pub fn SpareHeap.new(capacity: Capacity, log_capacity: LogCapacity = 256) -> SpareHeap {
+pub fn SpareHeap.new(
+  capacity: Capacity,
+  log_capacity: LogCapacity = 256,
+  key: u64 = 0,
+) -> SpareHeap {
   claim result.keeper.is_undisputed(Description { start: 0, size: capacity / 32, state: :free })
 
+  _ = key
   granules = capacity / granule_size
   var heap = SpareHeap { keeper: Keeper(granules, log_capacity), lists: FreeLists() }
   heap.add_free(Description { start: 0, size: granules, state: :free })
