@@ -1,7 +1,8 @@
 // A payload may hold a dump of another heap, whose records were made under another key.
 
+import random
 import spareheap { Block, Span, SpareHeap }
-import ./drills { events, lose }
+import ./drills { damage, events, lose, losses }
 
 const buffer = Block { offset: 520, size: 496 }
 const rest = Block { offset: 1032, size: 3568 }
@@ -55,4 +56,42 @@ test "the first example in README.md gives the same with any key" {
     == ["repaired the header record of 16 bytes at 520"]
   expect heap.bytes(reading).utf8_lossy() == "pressure 212 bar"
   heap.free(reading)
+}
+
+// Returns the memory of a heap with live, free and sealed blocks.
+fn busy_memory(key: u64, edit rng: random.Rng) -> List<u8> {
+  var heap = SpareHeap(2048, key: key)
+  for block in List.filled_by(16, _ => heap.allocate(rng.below(100))) {
+    match rng.below(4) {
+      0 => heap.free(block)
+      1 => lose(edit heap, block)
+      else => {}
+    }
+  }
+
+  heap.patrol_all()
+  copy heap.memory()
+}
+
+test "records made under any other key are like any other payload" (key: u64, seed: u64) {
+  var rng = random.new(seed)
+
+  // The keys differ in each single bit, and in ways that cancel if a key's halves are folded.
+  others = List.filled_by(64, bit => key ^ (u64(1) << bit))
+    + [key ^ 0x1_0000_0001, key +% 0xffff_ffff, key.rotate_left(32), ~key, seed]
+  for other in others.filter(each => each != key) {
+    var heap = SpareHeap(2048, key: key)
+    whole = heap.allocate(2048 - 16)
+    from = whole.offset - if rng.chance(0.7) { 0 } else { 32 * rng.below(8) }
+    dump = copy busy_memory(other, edit rng)[from..][..whole.size]
+    heap.bytes(whole).copy_from(dump)
+    for at in 32..whole.size by 32 {
+      inner = Block { offset: whole.offset + at, size: rng.below(100) }
+      expect heap.free(inner) fails :not_found
+    }
+
+    damage(edit heap, whole, losses[rng.below(losses.size)])
+    expect heap.survey() == [Span { block: whole, state: :sealed }]
+    expect events(edit heap) == [:sealed(whole)] and contents(heap, whole) == dump
+  }
 }

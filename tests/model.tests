@@ -2,7 +2,7 @@
 // heap may choose where to allocate and when to notice damage, and the model checks each choice.
 
 import random
-import spareheap { Block, Event, NoRoom, Record, Span, SpareHeap, State }
+import spareheap { Block, Event, NoRoom, Record, Span, SpareHeap, State, Totals }
 import ./drills { events, has_pattern, pattern }
 
 // Some bits that were flipped in a record.
@@ -170,8 +170,9 @@ type Step =
   | patrol(u8)
   | survey
 
-fn run(steps: [Step], seed: u64) {
-  var heap = SpareHeap(4096)
+// Returns the blocks that are left, and the log's totals.
+fn run(steps: [Step], seed: u64, key: u64) -> (List<Span>, Totals) {
+  var heap = SpareHeap(4096, key: key)
   var rng = random.new(seed), owned = List<Block>()
   first = heap.survey()[0].block.offset - 8
   var model = Model { pieces: [Piece { start: first, end: first + 4096, state: :free }] }
@@ -221,13 +222,22 @@ fn run(steps: [Step], seed: u64) {
 
   model.survey(edit heap)
   usable = model.pieces.filter(piece => piece.is_usable()).sum(piece => piece.end - piece.start)
+  outcome = (heap.survey(), heap.totals())
   expect drills.exhaust(edit heap).size * 32 == usable
+  outcome
 }
 
-test "the heap agrees with a plain list" (steps: List<Step>, seed: u64) { run(steps, seed) }
+// The model leaves the heap some choices, and the key mustn't sway them.
+fn expect_agreement(steps: [Step], seed: u64, key: u64) {
+  expect run(steps, seed, key) == run(steps, seed, 0)
+}
+
+test "the heap agrees with a plain list" (steps: List<Step>, seed: u64, key: u64) {
+  expect_agreement(steps, seed, key)
+}
 
 // Generated lists are short and full of damage, so they never get to a busy, fragmented heap.
-test "the heap agrees with a plain list over a long run with rare damage" (seed: u64) {
+test "the heap agrees with a plain list over a long run with rare damage" (seed: u64, key: u64) {
   var rng = random.stream(seed, 1), steps = List<Step>()
   for _ in 0..300 {
     n = u8(rng.below(256))
@@ -243,10 +253,13 @@ test "the heap agrees with a plain list over a long run with rare damage" (seed:
     })
   }
 
-  run(steps, seed)
+  expect_agreement(steps, seed, key)
 }
 
-test "the heap agrees with a plain list when rows of blocks are lost, and then heal" (seed: u64) {
+test "the heap agrees with a plain list when rows of blocks are lost, and then heal" (
+  seed: u64,
+  key: u64,
+) {
   var rng = random.stream(seed, 1), steps = List<Step>()
   for _ in 0..300 {
     n = u8(rng.below(250))
@@ -261,5 +274,5 @@ test "the heap agrees with a plain list when rows of blocks are lost, and then h
     })
   }
 
-  run(steps, seed)
+  expect_agreement(steps, seed, key)
 }

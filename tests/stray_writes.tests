@@ -121,11 +121,11 @@ fn Storm.expect_recovery(edit self, capacity: Size) {
   expect events(edit @heap) == [] and @heap.totals().missed == 0
 }
 
-fn weather(seed: u64, harm: fn(edit Storm)) {
+fn weather(seed: u64, key: u64, harm: fn(edit Storm)) {
   var rng = random.new(seed)
   capacity = [1024, 8192, 32_768][rng.below(3)]
   scribbles = [1, 4, 15][rng.below(3)]
-  heap = SpareHeap(capacity, log_capacity: 2048)
+  heap = SpareHeap(capacity, log_capacity: 2048, key: key)
   var storm = Storm { shadow: copy heap.memory(), heap, rng }
   for _ in 0..300 {
     match storm.rng.below(100) {
@@ -143,12 +143,15 @@ fn weather(seed: u64, harm: fn(edit Storm)) {
   storm.expect_payloads_untouched()
 }
 
-test "stray writes never lead the heap to harm a payload or reuse a sealed span" (seed: u64) {
-  weather(seed, (edit storm) => storm.scribble())
+test "stray writes never lead the heap to harm a payload or reuse a sealed span" (
+  seed: u64,
+  key: u64,
+) {
+  weather(seed, key, (edit storm) => storm.scribble())
 }
 
-test "nor do bits that flip, and later flip back" (seed: u64) {
-  weather(seed, (edit storm) => match storm.rng.below(5) {
+test "nor do bits that flip, and later flip back" (seed: u64, key: u64) {
+  weather(seed, key, (edit storm) => match storm.rng.below(5) {
     0 => storm.scribble()
     1 | 2 => storm.flip_row()
     else => storm.flip_back()
