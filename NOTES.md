@@ -1,28 +1,13 @@
 # Notes
 
 ## Open questions about the spec
-- **What if damage is itself a valid record?** One such record is outvoted. Two that agree can't be
-  told from the truth by any vote. Headers and footers carry different 32-bit checks of their
-  contents and position, so that doesn't happen by chance. It does if an old copy of the memory is
-  written back: 32 bytes of one are enough to have a small live block allocated again, with only a
-  repair in the log. The rules below don't cover that, except that a sealed span stays
-  sealed. An old copy of a link can also end a free list early, unlogged, until the next patrol.
-- **Can a payload hold forged records, or another heap's?** Taken to be no. The checks are the same
-  in every heap, and have no secret. If a payload has a valid header and footer at the right places,
-  and its own block is then lost, the heap believes them: it writes in that payload, and may
-  allocate part of it. Copying another heap's memory to the same offset is enough. A key for each
-  heap, given by the caller, would stop that.
-- **Should a new heap touch all of its memory?** Taken to be no. It's reserved at once, but the
-  system may supply each page only when it's first written, so a machine that's short of memory can
-  still end the program later. Touching it all would make a large heap slow to create.
-- **Does sealing have to take constant work too?** Taken to be yes. Finding where a lost span ends
-  means searching it, so the search is done a piece at a time. Nothing is allocated from the span
-  in the meantime.
+None.
 
 ## Rules that must always hold
 1. No byte is ever given to two owners at once.
 2. The heap never changes a live block's payload, whatever it's repairing or sealing.
-3. Damage to any one of a block's three records is repaired exactly when the block is next examined.
+3. Damage to any one of a block's three records is repaired exactly when the block is next examined,
+   under any key and after any number of seals.
 4. A span without two agreeing records is sealed, and its healthy neighbors aren't sealed with it.
    No byte of it is ever allocated again, and `free` and `bytes` refuse every block in it, however
    many seals there are and whatever is later written to the heap's memory.
@@ -30,8 +15,21 @@
    on the size of the heap or the block, or on the number of seals.
 6. A full patrol makes all free memory that isn't sealed available again.
 7. The log says what was repaired and what was sealed, and never passes one off as the other.
+8. A payload that holds records made under another key is treated like any other payload. Otherwise
+   a heap answers the same whatever its key, and all 64 bits of the key matter.
+
+Those rules have these limits.
+- A stray write may hit any byte of the heap's memory. The state beside it is trusted, and README.md
+  says what's there.
+- Two false records that agree under the heap's own key are beyond any vote, though seals outlast
+  even that. If 32 bytes of an old copy are written back, a small live block can be allocated again,
+  with only a repair in the log. If a payload has such a header and footer, `free` accepts them as a
+  block, and so does the patrol once the payload's own block is lost.
+- An old copy of a link can end a free list early, unlogged, until the next patrol.
 
 ## Other rules that a user would notice
+- A new heap reserves its memory, and doesn't touch it. The system may supply each page only when
+  it's first written, so a machine that's short of memory can still end the program later.
 - A call seals a lost span at once if it's at most 8 KiB and the block before it can be read.
   Otherwise the patrol seals it, 8 KiB a step, and it's logged when that's finished.
 - Until then, a lost block gives `:sealed` if the block before it can be read or the patrol has

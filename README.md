@@ -32,7 +32,7 @@ demo/main.stet goes on to a wiped directory and a sealed block. Build it with
 
 | Call | What it does |
 |-|-|
-| `SpareHeap(capacity, log_capacity = 256)` | Makes a heap of up to 32 GiB. The directory adds an eighth, and the seal map 0.8%. |
+| `SpareHeap(capacity, log_capacity = 256, key = 0)` | Makes a heap of up to 32 GiB. The directory adds an eighth, and the seal map 0.8%. |
 | `allocate(size)` | Returns a `Block`, which is an offset and a size. It fails with `:full`, or with `:needs_patrol` if damage may be hiding some room. |
 | `bytes(block)` | Returns the payload, to read or change in place. It fails with `:not_found` or `:sealed`. |
 | `free(block)` | Gives a block back, and fails in the same ways. |
@@ -46,9 +46,27 @@ heap never changes a live one, but nor does it notice if a stray write does. A s
 and footer are close together, so one long write can take both and get it sealed. NOTES.md has the
 finer rules, and the damage that no vote can detect.
 
+## Give each heap its own key
+If a payload may hold outside data, such as a memory dump from another unit, give each heap a key.
+It's any `u64`, and the package draws none itself.
+
+```stet
+var heap = SpareHeap(4096, key: Random.bytes(8).load_le64(0))
+```
+A unit's serial number will do too, if no other heap has it, including one from an earlier run.
+Headers and footers that were made under another key then count for nothing, so a dump is like any
+other payload. Nothing else depends on the key. It has these limits:
+- A header or a footer from another key matches by chance about once in 2^32. A block needs both,
+  which is about once in 2^63.
+- Heaps with one key still believe each other's records. That includes all that have the default,
+  and a copy of a heap. If a buffer holds such a heap's bytes at the same offset and is then lost,
+  the heap may write in it and allocate part of it.
+- It doesn't withstand a forger who can read the heap's memory. The checks aren't cryptographic, and
+  the key can be worked out from them.
+
 ## What's kept beside the heap
-Some state lies outside `memory()`, and is trusted: the free lists' heads, the patrol's position, the
-log and the seal map. All of it is reserved when the heap is made, and it never grows.
+Some state lies outside `memory()`, and is trusted: the key, the free lists' heads, the patrol's
+position, the log and the seal map. All of it is reserved when the heap is made, and it never grows.
 
 The seal map is why a seal lasts for the life of the heap, however many there are and whatever is
 written to its memory. It has two bits for each 32 bytes, and an index over them. That's 0.8% of the
@@ -56,7 +74,7 @@ capacity, or 8 KiB for each MiB, and up to 80 bytes for rounding. The rest doesn
 capacity.
 
 ## What's proved
-These hold whatever is in the heap's memory, unless they say otherwise. What's said of `bytes` is
+These hold for any key and whatever is in the heap's memory, unless they say otherwise. What's said of `bytes` is
 proved of its check of the block, which is all that it does before it lends the payload.
 
 **Calls**
@@ -124,6 +142,8 @@ Looking a block up in the seal map takes at most 5, whatever its size.
 - The free blocks that splitting and joining leave are undisputed, so that every live block is. "No
   byte has two owners" rests on that, as well as on the proofs above.
 - A seal covers just the lost blocks, and no other block is taken to be inside it.
+- Records made under another key count for nothing, and a heap's answers don't otherwise depend on
+  its key. The chances above are worked out, and only their rough size is tested, a byte at a time.
 - A forged footer doesn't stop one bad record from being repaired.
 - `free` makes its block available again. `allocate` succeeds when there's room, and gives
   `:needs_patrol` and not `:full` when damage hides it. A full patrol reaches every block and brings
@@ -132,7 +152,8 @@ Looking a block up in the seal map takes at most 5, whatever its size.
 
 tests/model.tests runs the heap beside a plain list that knows what was damaged, and
 tests/stray_writes.tests scribbles anywhere in a busy heap. Both also undo their damage, as
-tests/healing.tests does case by case. tests/room.tests looks for room that damage has hidden, and
+tests/healing.tests does case by case. tests/lasting_seals.tests writes old copies back over many
+seals, and tests/keys.tests puts one heap's memory in another's payload. tests/room.tests looks for room that damage has hidden, and
 test/large_heap.stet damages a million blocks at once, and keeps half a million seals.
 
 ## Speed

@@ -90,6 +90,9 @@ pub type SpareHeap { keeper: Keeper, lists: FreeLists }
 // Makes a heap, and reserves all the memory that it will ever use. The capacity is rounded down to
 // a multiple of 32, and the directory adds an eighth to it. Seals are also mapped outside the
 // heap's memory, in another 0.8%, so that nothing that's written there can undo them.
+//
+// Headers and footers that were made under another key count for nothing. So give each heap its own
+// if a payload may hold another heap's memory.
 pub fn SpareHeap.new(
   capacity: Capacity,
   log_capacity: LogCapacity = 256,
@@ -97,9 +100,8 @@ pub fn SpareHeap.new(
 ) -> SpareHeap {
   claim result.keeper.is_undisputed(Description { start: 0, size: capacity / 32, state: :free })
 
-  _ = key
   granules = capacity / granule_size
-  var heap = SpareHeap { keeper: Keeper(granules, log_capacity), lists: FreeLists() }
+  var heap = SpareHeap { keeper: Keeper(granules, log_capacity, key), lists: FreeLists() }
   heap.add_free(Description { start: 0, size: granules, state: :free })
   heap
 }

@@ -4,7 +4,7 @@ fn free_at(start: Granule) -> Description { Description { start, size: 2, state:
 
 // Makes a list of the blocks at 0, 2, 4 and 6, in that order, with a live block after them.
 fn four_in_a_list() -> (FreeLists, Keeper) {
-  var lists = FreeLists(), keeper = Keeper(10, 16)
+  var lists = FreeLists(), keeper = Keeper(10, 16, 0)
   keeper.write(live)
   for start in [6, 4, 2, 0] {
     keeper.write(free_at(start))

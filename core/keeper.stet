@@ -27,8 +27,8 @@ pub type Keeper {
   // What the patrol has searched of a span is out of use already.
   claim @seals.covers(@cursor.at, @cursor.searched_to)
 
-pub fn Keeper.new(granules: Granule, log_capacity: journal.Capacity) -> Keeper {
-  Keeper { region: Region(granules), journal: Journal(log_capacity), seals: SealMap(granules) }
+pub fn Keeper.new(granules: Granule, log_capacity: journal.Capacity, key: u64) -> Keeper {
+  Keeper { region: Region(granules, key), journal: Journal(log_capacity), seals: SealMap(granules) }
 }
 
 // Writes a block's records. If it swallows the boundary that the patrol is at, that moves on.
@@ -176,13 +176,13 @@ pub fn Keeper.is_lost(self, granule: Granule) -> Bool {
 
 // Returns whether a block may be believed if its records agree. Damage can undo itself, so they may
 // agree again after the heap has given up on it.
-pub fn Keeper.admits(self, block: Description) -> Bool {
+pub inline fn Keeper.admits(self, block: Description) -> Bool {
   require @region.holds(block)
 
   @seals.admits(block)
 }
 
-fn Keeper.if_admitted(self, candidate: Description?) -> Description? {
+inline fn Keeper.if_admitted(self, candidate: Description?) -> Description? {
   require if candidate is some(block) { @region.holds(block) }
 
   block = try candidate

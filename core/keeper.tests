@@ -3,7 +3,7 @@ import ./journal { Event }
 
 // Makes live blocks of these sizes, with noise in their payloads.
 fn keeper_of(sizes: [Granule]) -> (Keeper, List<Description>) {
-  var keeper = Keeper(sizes.sum(), 16)
+  var keeper = Keeper(sizes.sum(), 16, 0)
   var blocks = List<Description>(), rng = random.new(1)
   for i, size in sizes {
     block = Description { start: sizes[..i].sum(), size, state: :live }

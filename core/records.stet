@@ -4,7 +4,7 @@
 // the upper 30 bits and the state in the lower two. The start isn't stored, since a record's
 // position gives it, but it's mixed in so that a record means nothing anywhere else.
 //
-//   a header            64 bits: a check of the start and the summary, and then the summary
+//   a header            64 bits: a check of the start, the summary and the heap's key, then the summary
 //   a footer            64 bits: the header, with its check under a mask
 //   a directory entry   32 bits: the summary, with its size scrambled by the start
 //   a signpost          32 bits: the number of granules back to the block's start, and two zeros
@@ -37,20 +37,30 @@ pub spec fn Description.fits_with(self, other: Description) -> Bool {
 
 // A payload often repeats one value, which is a valid header at one place in 2^32. This keeps it
 // from being that block's footer too.
-const footer_mask: u64 = 0x6a09_e667 << 32
+const footer_mask: u32 = 0x6a09_e667
 
-pub fn to_header(block: Description) -> u64 {
+pub fn to_header(block: Description, key: u64) -> u64 {
+  claim u32.wrap(result) == to_summary(block)
+
   summary = to_summary(block)
-  (u64(mix(block.start, summary)) << 32) | u64(summary)
+  (u64(check(block.start, summary, key)) << 32) | u64(summary)
 }
 
-pub fn to_footer(block: Description) -> u64 { to_header(block) ^ footer_mask }
+// The footer takes the other half of the pad, so that a chance match of the header doesn't bring
+// one of the footer with it. One bit of the mask is kept, so that the two always differ.
+pub fn to_footer(block: Description, key: u64) -> u64 {
+  claim u32.wrap(result) == to_summary(block) by bits
+  claim result != to_header(block, key) by bits
 
-pub fn from_header(tag: u64, start: Granule) -> Description? {
-  claim if result is some(block) { block.start == start and to_header(block) == tag }
+  mask = (footer_mask ^ u32.wrap(pad(block.start, key))) | 1
+  to_header(block, key) ^ (u64(mask) << 32)
+}
+
+pub fn from_header(tag: u64, start: Granule, key: u64) -> Description? {
+  claim if result is some(block) { block.start == start and to_header(block, key) == tag }
 
   summary = u32.wrap(tag)
-  if tag >> 32 != mix(start, summary) { return none }
+  if tag >> 32 != check(start, summary, key) { return none }
   from_summary(summary, start)
 }
 
@@ -94,6 +104,21 @@ fn from_summary(summary: u32, start: Granule) -> Description? {
   Description { start, size, state }
 }
 
+fn check(start: Granule, summary: u32, key: u64) -> u32 {
+  mix(start, summary) ^ u32(pad(start, key) >> 32)
+}
+
+// What a key does to the checks of a block that starts here. It leaves out the summary, so the same
+// flipped bits are caught under every key. Each step can be undone, so no two keys have one pad at
+// any place, and key 0's is 0. The steps after the first are MurmurHash3's finalizer.
+fn pad(start: Granule, key: u64) -> u64 {
+  if key == 0 { return 0 }  // The steps would give that too, but take time.
+  var bits = key *% u64(2 * start + 1)
+  bits = (bits ^ (bits >> 33)) *% 0xff51_afd7_ed55_8ccd
+  bits = (bits ^ (bits >> 33)) *% 0xc4ce_b9fe_1a85_ec53
+  bits ^ (bits >> 33)
+}
+
 // Multiplying spreads any change over the result, so the same bit flipped in a header and in its
 // footer doesn't make two valid records.
 fn mix(start: Granule, summary: u32) -> u32 {
@@ -104,9 +129,9 @@ fn mix(start: Granule, summary: u32) -> u32 {
 fn scramble(start: Granule) -> u32 { mix(start, 0) & 0xffff_fffc }
 
 // What's written can be read back.
-pub proof fn records_read_back(block: Description, distance: Granule) {
-  claim from_header(to_header(block), block.start) == block
-  claim size_in_footer(to_footer(block)) == block.size
+pub proof fn records_read_back(block: Description, distance: Granule, key: u64) {
+  claim from_header(to_header(block, key), block.start, key) == block
+  claim size_in_footer(to_footer(block, key)) == block.size
   claim from_entry(to_entry(block), block.start) == block
   claim from_signpost(to_signpost(distance)) == distance
 }
@@ -117,19 +142,22 @@ pub proof fn cells_are_unambiguous(cell: u32, start: Granule) {
 }
 
 // A record in one place speaks for only one block.
-pub proof fn records_are_distinct(a: Description, b: Description) {
-  claim if to_header(a) == to_header(b) and a.start == b.start { a == b }
-  claim if to_footer(a) == to_footer(b) and (a.start == b.start or a.end() == b.end()) { a == b }
+pub proof fn records_are_distinct(a: Description, b: Description, key: u64) {
+  claim if to_header(a, key) == to_header(b, key) and a.start == b.start { a == b }
+  claim if to_footer(a, key) == to_footer(b, key) and (a.start == b.start or a.end() == b.end()) {
+    a == b
+  }
+
   claim if to_entry(a) == to_entry(b) and a.start == b.start { a == b }
 
-  records_read_back(a, 0)
-  records_read_back(b, 0)
+  records_read_back(a, 0, key)
+  records_read_back(b, 0, key)
 }
 
 pub proof fn signposts_have_no_vote(block: Description, distance: Granule) {
   claim to_signpost(distance) != to_entry(block)
 }
 
-pub proof fn zeros_have_no_vote(block: Description) {
-  claim to_header(block) != 0 and to_footer(block) != 0 and to_entry(block) != 0
+pub proof fn zeros_have_no_vote(block: Description, key: u64) {
+  claim to_header(block, key) != 0 and to_footer(block, key) != 0 and to_entry(block) != 0
 }

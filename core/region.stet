@@ -42,15 +42,15 @@ Block is Shown {
 }
 
 // Any of the bytes may change between two calls, so nothing that's read from them is trusted.
-pub type Region { memory: List<u8>, pub readonly granules: Granule, first_header: Size }
+pub type Region { memory: List<u8>, pub readonly granules: Granule, first_header: Size, key: u64 }
   where first_header >= granules * cell_size, memory.size == first_header + granules * granule_size
 
-pub fn Region.new(granules: Granule) -> Region {
+pub fn Region.new(granules: Granule, key: u64) -> Region {
   claim every block: Description { not result.is_agreed(block) }
 
   first_header = (granules * cell_size).round_up(granule_size)
   memory = List.filled(first_header + granules * granule_size, u8(0))
-  Region { memory, granules, first_header }
+  Region { memory, granules, first_header, key }
 }
 
 pub fn Region.bytes(self) -> edit [u8] { @memory[..] }
@@ -94,22 +94,22 @@ pub fn Region.write(edit self, block: Description) {
     }
   }
 
-  @store_tag(@record_offset(block, :header), records.to_header(block))
-  @store_tag(@record_offset(block, :footer), records.to_footer(block))
+  @store_tag(@record_offset(block, :header), records.to_header(block, @key))
+  @store_tag(@record_offset(block, :footer), records.to_footer(block, @key))
 
   // In a block of one granule, the entry takes the signpost's place.
   @write_signpost(block.end() - 1, block.start)
   @store_word(@record_offset(block, :directory), records.to_entry(block))
 
   prove every other: Description { other == block or @has_no_new_vote(old self, other) } by {
-    records.records_are_distinct(block, other)
+    records.records_are_distinct(block, other, @key)
     records.signposts_have_no_vote(other, block.size - 1)
   }
 
   prove every other: Description {
     other == block or other.start != block.start or @votes_for(other) < 2
   } by {
-    records.records_are_distinct(block, other)
+    records.records_are_distinct(block, other, @key)
   }
 }
 
@@ -164,7 +164,7 @@ pub fn Region.erase_boundary(edit self, boundary: Granule) {
   @store_word((boundary - 1) * cell_size, 0)
   @store_word(boundary * cell_size, 0)
   prove every block: Description { @has_no_new_vote(old self, block) } by {
-    records.zeros_have_no_vote(block)
+    records.zeros_have_no_vote(block, @key)
   }
 }
 
@@ -199,8 +199,8 @@ pub inline fn Region.is_intact(self, block: Description, record: Record) -> Bool
 
   offset = @record_offset(block, record)
   match record {
-    :header => @load_tag(offset) == records.to_header(block)
-    :footer => @load_tag(offset) == records.to_footer(block)
+    :header => @load_tag(offset) == records.to_header(block, @key)
+    :footer => @load_tag(offset) == records.to_footer(block, @key)
     :directory => (@cell(block.start) == records.to_entry(block))
       & ((block.size == 1) | (@cell(block.end() - 1) == records.to_signpost(block.size - 1)))
   }
@@ -222,11 +222,11 @@ pub fn Region.intact_block(self, start: Granule) -> Description? {
   claim every block: Description {
     if block.start == start and @holds(block) and @is_whole(block) { result == block }
   } by {
-    records.records_read_back(block, 0)
+    records.records_read_back(block, 0, @key)
   }
 
   block = try @read_entry(start)
-  proof records.records_read_back(block, 0)
+  proof records.records_read_back(block, 0, @key)
   if @is_whole(block) { block } else { none }
 }
 
@@ -303,7 +303,7 @@ fn Region.read_header(self, start: Granule) -> Description? {
   require start < @granules
   claim if result is some(block) { block.start == start and @header_says(block) }
 
-  block = try records.from_header(@load_tag(@offset_of(start)), start)
+  block = try records.from_header(@load_tag(@offset_of(start)), start, @key)
   if @holds(block) { block } else { none }
 }
 
@@ -356,12 +356,13 @@ inline fn count_access() {}
 
 // These say whether a record is, bit for bit, what would be written for a block.
 spec fn Region.header_says(self, block: Description) -> Bool {
-  @holds(block) and @memory.load_le64(@first_header + 32 * block.start) == records.to_header(block)
+  @holds(block)
+    and @memory.load_le64(@first_header + 32 * block.start) == records.to_header(block, @key)
 }
 
 spec fn Region.footer_says(self, block: Description) -> Bool {
   @holds(block)
-    and @memory.load_le64(@first_header + 32 * block.end() - 8) == records.to_footer(block)
+    and @memory.load_le64(@first_header + 32 * block.end() - 8) == records.to_footer(block, @key)
 }
 
 spec fn Region.entry_says(self, block: Description) -> Bool {
@@ -435,7 +436,7 @@ pub proof fn one_bad_record_is_outvoted(region: Region, block: Description) {
   require region.votes_for(block) >= 2, region.has_no_rival_footer(block)
   claim region.vote(block.start) == block
 
-  records.records_read_back(block, 0)
+  records.records_read_back(block, 0, region.key)
   by_header = region.read_header(block.start)
   by_entry = region.read_entry(block.start)
   prove if region.header_says(block) { by_header == block }
@@ -456,8 +457,8 @@ proof fn only_footer(region: Region, block: Description, other: Description) {
   require region.has_no_rival_footer(block), other.start == block.start
   claim if region.footer_says(block) and region.footer_says(other) { other == block }
 
-  records.records_read_back(block, 0)
-  records.records_read_back(other, 0)
+  records.records_read_back(block, 0, region.key)
+  records.records_read_back(other, 0, region.key)
 }
 
 // How many words of the heap's memory the current call has read or written. It's the measure of a

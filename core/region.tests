@@ -1,11 +1,12 @@
 import ./records { State }
 
+const key: u64 = 0x1234_5678_9abc_def0
 const left = Description { start: 0, size: 1, state: :live }
 const middle = Description { start: 1, size: 4, state: :live }
 const right = Description { start: 5, size: 3, state: :free }
 
 fn three_blocks() -> Region {
-  var region = Region(8)
+  var region = Region(8, key)
   for block in [left, middle, right] { region.write(block) }
   region
 }
@@ -21,8 +22,8 @@ fn Region.overwrite(edit self, block: Description, record: Record, word: u64) {
 
 fn encoded(block: Description, record: Record) -> u64 {
   match record {
-    :header => records.to_header(block)
-    :footer => records.to_footer(block)
+    :header => records.to_header(block, key)
+    :footer => records.to_footer(block, key)
     :directory => records.to_entry(block)
   }
 }
