@@ -220,6 +220,7 @@ fn Keeper.recover(edit self, start: Granule) -> Description? {
   }
 
   claim accesses() <= 1850
+  claim cost.steps() <= 4900
 
   if @seals.is_inside(start) { return none }
   if @verdict(start) is some(block) { return @repair(block) }
@@ -245,6 +246,7 @@ fn Keeper.recover_at_cursor(edit self) -> Description? {
   claim if (old self).verdict(old @cursor.at) is some(block) { result == block }
   claim if result is none { @is_ahead_of(old self) } else { @cursor == old @cursor }
   claim accesses() <= 1850
+  claim cost.steps() <= 4900
 
   start = @cursor.at
   if @verdict(start) is some(block) { return @repair(block) }
@@ -279,6 +281,7 @@ fn Keeper.pass_sealed(edit self, span: Description) {
   claim @region.has_signposts(span.start, first, max(@cursor.at, @cursor.searched_to))
   claim signpost_repairs(@region, span) != [] or identical(@region, old @region)
   claim accesses() <= 2 * 256
+  claim cost.steps() <= 4 * 256
 
   from = max(span.start + 1, @cursor.searched_to)
   to = min(from + search_limit, span.end())
@@ -304,9 +307,11 @@ fn Keeper.search(self, from: Granule) -> Search {
   claim if result is :stopped_at(granule) { from < granule < @region.granules }
   claim if result is :ends_at(end) | :stopped_at(end) { end <= from + search_limit }
   claim accesses() <= 6 * 256
+  claim cost.steps() <= 6 * 256
 
   for granule in from..min(from + search_limit, @region.granules) {
     invariant accesses() <= 6 * (granule - from)
+    invariant cost.steps() <= 6 * (granule - from)
 
     if @verdict(granule) is not none { return :ends_at(granule) }
   }
@@ -319,6 +324,7 @@ fn Keeper.search(self, from: Granule) -> Search {
 // granule, which joins them in the map.
 fn Keeper.give_up(edit self, start: Granule, from: Granule, to: Granule) {
   require start < from <= to <= @region.granules, to - from <= search_limit
+  claim cost.steps() <= 3100
 
   @region.write_signposts(start, from, to)
   @seals.add(from - 1, to)
