@@ -121,6 +121,7 @@ proof fn middle_is_above(row: Row, above: Row, from: Int, to: Int) {
   claim above.is_clear(from / 64 + 1, (to - 1) / 64)
     == row.is_clear(from / 64 * 64 + 64, (to - 1) / 64 * 64)
 
+  // A word that isn't zero has a member, at its lowest set bit.
   prove every word in 0..row.words.size {
     row.words[word] == 0 or row.has(64 * word + row.words[word].trailing_zeros())
   }

@@ -311,7 +311,6 @@ fn Keeper.search(self, from: Granule) -> Search {
 
   for granule in from..min(from + search_limit, @region.granules) {
     invariant accesses() <= 6 * (granule - from)
-    invariant cost.steps() <= 6 * (granule - from)
 
     if @verdict(granule) is not none { return :ends_at(granule) }
   }

@@ -441,7 +441,11 @@ pub proof fn one_bad_record_is_outvoted(region: Region, block: Description) {
   by_entry = region.read_entry(block.start)
   prove if region.header_says(block) { by_header == block }
   prove if region.entry_says(block) { by_entry == block }
+
+  // A bad header can't get the footer's vote.
   if by_header is some(other) { only_footer(region, block, other) }
+
+  // Nor can a bad directory entry.
   if by_entry is some(other) { only_footer(region, block, other) }
 }
 
@@ -458,7 +462,7 @@ proof fn only_footer(region: Region, block: Description, other: Description) {
   claim if region.footer_says(block) and region.footer_says(other) { other == block }
 
   records.records_read_back(block, 0, region.key)
-  records.records_read_back(other, 0, region.key)
+  records.records_read_back(other, 0, region.key)  // So each footer gives its own block's size.
 }
 
 // How many words of the heap's memory the current call has read or written. It's the measure of a
