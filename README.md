@@ -74,8 +74,9 @@ capacity, or 8 KiB for each MiB, and up to 80 bytes for rounding. The rest doesn
 capacity.
 
 ## What's proved
-These hold for any key and whatever is in the heap's memory, unless they say otherwise. What's said of `bytes` is
-proved of its check of the block, which is all that it does before it lends the payload.
+These hold for any key and whatever is in the heap's memory, unless they say otherwise. What's said
+of `bytes` is proved of its check of the block, which is all that it does before it lends the
+payload.
 
 **Calls**
 - No call panics, even on a block that the caller made up. A size or a capacity that's outside its
@@ -153,8 +154,9 @@ Looking a block up in the seal map takes at most 5, whatever its size.
 tests/model.tests runs the heap beside a plain list that knows what was damaged, and
 tests/stray_writes.tests scribbles anywhere in a busy heap. Both also undo their damage, as
 tests/healing.tests does case by case. tests/lasting_seals.tests writes old copies back over many
-seals, and tests/keys.tests puts one heap's memory in another's payload. tests/room.tests looks for room that damage has hidden, and
-test/large_heap.stet damages a million blocks at once, and keeps half a million seals.
+seals, and tests/keys.tests puts one heap's memory in another's payload. tests/room.tests looks for
+room that damage has hidden, and test/large_heap.stet damages a million blocks at once, and keeps
+half a million seals.
 
 ## Speed
 These are rough times from bench/main.stet, for random blocks of up to 256 bytes in a half-full
@@ -166,3 +168,6 @@ but wait for cache misses.
 | 1 MiB | 70 ns | 8 ns | 8 ns |
 | 64 MiB | 280 ns | 45 ns | 14 ns |
 | 1 GiB | 670 ns | 150 ns | 45 ns |
+
+At 1 MiB, a key other than 0 adds about a tenth to `free` and `allocate`. Having any seals adds about
+two fifths, however many there are.

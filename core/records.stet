@@ -4,7 +4,7 @@
 // the upper 30 bits and the state in the lower two. The start isn't stored, since a record's
 // position gives it, but it's mixed in so that a record means nothing anywhere else.
 //
-//   a header            64 bits: a check of the start, the summary and the heap's key, then the summary
+//   a header            64 bits: a check of the start, the summary and the key, and then the summary
 //   a footer            64 bits: the header, with its check under a mask
 //   a directory entry   32 bits: the summary, with its size scrambled by the start
 //   a signpost          32 bits: the number of granules back to the block's start, and two zeros
