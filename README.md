@@ -132,12 +132,13 @@ the heap or the block. The last column allows for the first block of all 224 lis
 | A step of `patrol` | 125, or 520 in a sealed span | 20,000 | 500,000 |
 
 That counts what goes through the four loads and stores in core/region.stet, and nothing checks that
-new code uses those. It leaves out work on the state beside the heap.
+new code uses those.
 
-All of a call's work, on that state too, is limited to this many of Stet's steps, which are roughly
-passes through a loop: 6,000 for `bytes`, 45,000 for `free`, 2,500,000 for `allocate`, and 1,250,000
-for a step of `patrol`. Those are for the worst damage, in any heap and with any number of seals.
-Looking a block up in the seal map takes at most 5, whatever its size.
+Work on the seal map is counted in the rows of it that a call changes or looks up a range in, at a
+word or two each. Looking a block up takes at most 5, whatever its size. With the worst damage, in
+any heap and with any number of seals, the limits are 4,000 for `bytes`, 33,000 for `free`,
+2,000,000 for `allocate`, and 1,000,000 for a step of `patrol`. That leaves out reads of a single
+word of the map, and work on the log and the lists' heads.
 
 ## What's only tested
 - The free blocks that splitting and joining leave are undisputed, so that every live block is. "No

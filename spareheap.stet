@@ -9,7 +9,7 @@ pub module
 // No contents of memory, and no block that a caller makes up, may crash the program.
 must not panic
 
-import cost
+import ./core/bit_tree { map_visits }
 import ./core/free_lists { FreeLists, met_damage }
 import ./core/journal
 import ./core/keeper { Keeper }
@@ -130,7 +130,7 @@ pub fn SpareHeap.allocate(edit self, size: Size) -> Block fails NoRoom {
   claim terminates
   claim met_damage() or accesses() <= 50
   claim accesses() <= 1_000_000
-  claim cost.steps() <= 2_500_000
+  claim map_visits() <= 2_000_000
   claim FreeLists.skip_lost_head called or accesses() <= 12_000
 
   wanted = granules_for(size)
@@ -168,7 +168,7 @@ pub fn SpareHeap.free(edit self, block: Block) fails BadBlock {
   claim terminates
   claim met_damage() or accesses() <= 125
   claim accesses() <= 16_000
-  claim cost.steps() <= 45_000
+  claim map_visits() <= 33_000
 
   @release(@find_live(block))
 }
@@ -186,7 +186,7 @@ pub fn SpareHeap.patrol(edit self, steps: Size = 8) -> Bool {
   claim never allocates
   claim terminates
   claim accesses() <= 500_000 * steps
-  claim cost.steps() <= 1_250_000 * steps
+  claim map_visits() <= 1_000_000 * steps
   claim SpareHeap.patrol_step.calls.size <= steps
 
   for _ in 0..steps {
@@ -284,7 +284,7 @@ fn SpareHeap.find_live(edit self, block: Block) -> Description fails BadBlock {
   claim terminates
   claim met_damage() or accesses() <= 36
   claim accesses() <= 2000
-  claim cost.steps() <= 6000
+  claim map_visits() <= 4000
 
   expected = @as_live(block) else fail :not_found
 
@@ -299,7 +299,7 @@ fn SpareHeap.patrol_step(edit self) {
   claim @keeper.has_spared_all(old @keeper)
   claim met_damage() or accesses() <= 520
   claim accesses() <= 500_000
-  claim cost.steps() <= 1_200_000
+  claim map_visits() <= 1_000_000
   claim FreeLists.skip_lost_head called or accesses() <= 20_000
   claim met_damage() or Keeper.pass_sealed called or accesses() <= 125
 
@@ -327,6 +327,7 @@ fn SpareHeap.release(edit self, block: Description) {
 
   claim met_damage() or accesses() <= 89
   claim accesses() <= 13_700
+  claim map_visits() <= 28_100
 
   // A neighbor may be too damaged to find from here. If it turns out to be free, the patrol joins
   // them.

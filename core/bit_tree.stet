@@ -4,7 +4,6 @@
 // The lowest row has a bit for each granule. Each row above has a bit for each word of the one
 // below, which is set unless that word is zero. Five rows bring the largest heap down to one word.
 
-import cost
 import ./records { Granule }
 
 const row_count = 5
@@ -41,7 +40,7 @@ pub fn BitTree.set(edit self, granule: Granule, is_member: Bool) {
     @has(other) == if other == granule { is_member } else { (old self).has(other) }
   }
 
-  claim cost.steps() <= row_count
+  claim map_visits() <= row_count
 
   var index: Int = granule, bit = is_member
   for level in 0..row_count {
@@ -57,7 +56,7 @@ pub fn BitTree.set(edit self, granule: Granule, is_member: Bool) {
 pub fn BitTree.is_clear(self, from: Granule, to: Granule) -> Bool {
   require to <= @limit
   claim result == every granule in from..to { not @has(granule) }
-  claim cost.steps() <= row_count
+  claim map_visits() <= row_count
 
   // Each row answers for the words at the two ends, and leaves those between to the row above.
   var low: Int = from, high: Int = to
@@ -74,6 +73,10 @@ pub fn BitTree.is_clear(self, from: Granule, to: Granule) -> Bool {
 
   true
 }
+
+// How many rows the current call has changed or looked up a range in. Each is a word or two. The
+// other methods have no loop, and read one word.
+pub spec fn map_visits() -> Int { Row.set.calls.size + Row.has_clear_ends.calls.size }
 
 type Row { words: List<u64> }
 

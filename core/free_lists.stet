@@ -4,6 +4,7 @@
 // only if it leads to a block that's voted free, is of the same class and links back. Otherwise the
 // list is cut there, and what lay beyond is out of reach until the patrol puts it back.
 
+import ./bit_tree { map_visits }
 import ./keeper { Keeper }
 import ./records { Description, Granule }
 import ./region { Link, accesses }
@@ -47,6 +48,7 @@ pub fn FreeLists.find(edit self, edit keeper: Keeper, size: Granule) -> Descript
 
   claim met_damage() or accesses() <= 10
   claim accesses() <= 4000 * class_count
+  claim map_visits() <= 8000 * class_count
   claim FreeLists.skip_lost_head called or accesses() <= 4000
 
   // A block of the size's own class may be too small, but any of a higher class will do. The loop
@@ -60,6 +62,7 @@ pub fn FreeLists.find(edit self, edit keeper: Keeper, size: Granule) -> Descript
     invariant class >= class_of(size) + tried and accesses() <= 4000 * tried
     invariant FreeLists.skip_lost_head called or accesses() <= 2000
     invariant met_damage() or accesses() <= 5
+    invariant map_visits() <= 8000 * tried
 
     if @first(edit keeper, class) is some(block) and block.size >= size { return block }
     class = try @heads.next_occupied(class)
@@ -78,6 +81,7 @@ pub fn FreeLists.push(edit self, edit keeper: Keeper, block: Description) {
 
   claim met_damage() or accesses() <= 8
   claim accesses() <= 3900
+  claim map_visits() <= 8000
 
   class = class_of(block.size)
   next = @first(edit keeper, class)
@@ -97,6 +101,7 @@ pub fn FreeLists.remove(edit self, edit keeper: Keeper, block: Description) {
 
   claim met_damage() or accesses() <= 18
   claim accesses() <= 3900
+  claim map_visits() <= 8000
 
   class = class_of(block.size)
   next = @follow(edit keeper, block, :next)
@@ -112,10 +117,12 @@ pub fn FreeLists.leave_out(edit self, edit keeper: Keeper, span: Description) {
   claim keeper.is_not_behind(old keeper) and keeper.seals.includes(old keeper.seals)
   claim every kept: Description { keeper.has_spared(old keeper, kept) }
   claim accesses() <= 2000 * class_count
+  claim map_visits() <= 4000 * class_count
   claim FreeLists.skip_lost_head called or accesses() == 0
 
   for class in 0..class_count {
     invariant keeper.is_not_behind(old keeper) and accesses() <= 2000 * class
+    invariant map_visits() <= 4000 * class
 
     if @heads.get(class) is some(start) and span.start <= start < span.end() {
       _ = @skip_lost_head(edit keeper, start, class)
@@ -131,6 +138,7 @@ fn FreeLists.first(edit self, edit keeper: Keeper, class: Class) -> Description?
   }
 
   claim accesses() <= 3850
+  claim map_visits() <= 8000
   claim met_damage() or accesses() <= 5
   claim FreeLists.skip_lost_head called
     or if result is some(block) {

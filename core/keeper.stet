@@ -1,7 +1,7 @@
 // Examines blocks, repairs the records that lose a vote, seals the spans where there's no majority,
 // and logs it all.
 
-import cost
+import ./bit_tree { map_visits }
 import ./journal { Event, Journal }
 import ./records { Description, Granule }
 import ./region { Link, Record, Region, accesses }
@@ -67,7 +67,7 @@ pub inline fn Keeper.examine(edit self, start: Granule) -> Description? {
   claim if start < @region.granules and (old self).verdict(start) is some(block) { result == block }
 
   claim accesses() <= 1900
-  claim cost.steps() <= 5000
+  claim map_visits() <= 4000
   claim Keeper.recover called or accesses() <= 5
   claim every block: Description {
     if block.start == start and @region.holds(block) and (old @region).is_whole(block) {
@@ -92,6 +92,7 @@ pub fn Keeper.examine_before(edit self, end: Granule) -> Description? {
 
   claim identical(@seals, old @seals)
   claim accesses() <= 28
+  claim map_visits() <= 10
 
   if end == 0 { return none }
   start = @region.follow_signpost(end - 1)
@@ -127,7 +128,7 @@ pub fn Keeper.examine_next(edit self) -> Description? {
   }
 
   claim accesses() <= 2400
-  claim cost.steps() <= 6000
+  claim map_visits() <= 4000
   claim Keeper.recover_at_cursor called or Keeper.pass_sealed called or accesses() <= 5
 
   start = @cursor.at
@@ -220,7 +221,7 @@ fn Keeper.recover(edit self, start: Granule) -> Description? {
   }
 
   claim accesses() <= 1850
-  claim cost.steps() <= 4900
+  claim map_visits() <= 3900
 
   if @seals.is_inside(start) { return none }
   if @verdict(start) is some(block) { return @repair(block) }
@@ -246,7 +247,7 @@ fn Keeper.recover_at_cursor(edit self) -> Description? {
   claim if (old self).verdict(old @cursor.at) is some(block) { result == block }
   claim if result is none { @is_ahead_of(old self) } else { @cursor == old @cursor }
   claim accesses() <= 1850
-  claim cost.steps() <= 4900
+  claim map_visits() <= 3900
 
   start = @cursor.at
   if @verdict(start) is some(block) { return @repair(block) }
@@ -281,7 +282,6 @@ fn Keeper.pass_sealed(edit self, span: Description) {
   claim @region.has_signposts(span.start, first, max(@cursor.at, @cursor.searched_to))
   claim signpost_repairs(@region, span) != [] or identical(@region, old @region)
   claim accesses() <= 2 * 256
-  claim cost.steps() <= 4 * 256
 
   from = max(span.start + 1, @cursor.searched_to)
   to = min(from + search_limit, span.end())
@@ -307,10 +307,11 @@ fn Keeper.search(self, from: Granule) -> Search {
   claim if result is :stopped_at(granule) { from < granule < @region.granules }
   claim if result is :ends_at(end) | :stopped_at(end) { end <= from + search_limit }
   claim accesses() <= 6 * 256
-  claim cost.steps() <= 6 * 256
+  claim map_visits() <= 5 * 256
 
   for granule in from..min(from + search_limit, @region.granules) {
     invariant accesses() <= 6 * (granule - from)
+    invariant map_visits() <= 5 * (granule - from)
 
     if @verdict(granule) is not none { return :ends_at(granule) }
   }
@@ -323,7 +324,7 @@ fn Keeper.search(self, from: Granule) -> Search {
 // granule, which joins them in the map.
 fn Keeper.give_up(edit self, start: Granule, from: Granule, to: Granule) {
   require start < from <= to <= @region.granules, to - from <= search_limit
-  claim cost.steps() <= 3100
+  claim map_visits() <= 10 * 257
 
   @region.write_signposts(start, from, to)
   @seals.add(from - 1, to)

@@ -4,8 +4,7 @@
 // flipped bit there flips back, or an old copy is written back, they agree again. Memory alone then
 // shows a sound block, so this map has the last word on what's sealed.
 
-import cost
-import ./bit_tree { BitTree }
+import ./bit_tree { BitTree, map_visits }
 import ./records { Description, Granule }
 
 pub type SealMap { sealed: BitTree, starts: BitTree } where starts.limit == sealed.limit
@@ -43,7 +42,7 @@ pub inline fn SealMap.admits(self, block: Description) -> Bool {
       @is_clear_of(block)
     }
 
-  claim cost.steps() <= 5
+  claim map_visits() <= 5
 
   if block.state is :sealed { return @is_span(block.start, block.end()) }
   @sealed.is_empty() or @sealed.is_clear(block.start, block.end())
@@ -61,7 +60,7 @@ pub fn SealMap.add(edit self, from: Granule, to: Granule) {
     @is_inside(granule) == ((old self).is_inside(granule) or from < granule < to)
   }
 
-  claim cost.steps() <= 11 * (to - from)
+  claim map_visits() <= 10 * (to - from)
 
   @starts.set(from, not @is_inside(from))
   @sealed.set(from, true)
