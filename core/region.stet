@@ -461,8 +461,8 @@ proof fn only_footer(region: Region, block: Description, other: Description) {
   require region.has_no_rival_footer(block), other.start == block.start
   claim if region.footer_says(block) and region.footer_says(other) { other == block }
 
-  records.records_read_back(block, 0, region.key)
-  records.records_read_back(other, 0, region.key)  // So each footer gives its own block's size.
+  records.records_read_back(block, 0, region.key)  // With no rival, the two share one footer,
+  records.records_read_back(other, 0, region.key)  // which reads back as only one block.
 }
 
 // How many words of the heap's memory the current call has read or written. It's the measure of a
