@@ -5,18 +5,25 @@ None.
 
 ## Rules that must always hold
 1. No byte is ever given to two owners at once.
-2. The heap never changes a live block's payload, whatever it's repairing or sealing.
+2. The heap never changes a live block's payload, whatever it's repairing or sealing. It changes a
+   checked payload only in `write`, and a `write` that fails changes none of it.
 3. Damage to any one of a block's three records is repaired exactly when the block is next examined,
    under any key and after any number of seals.
 4. A span without two agreeing records is sealed, and its healthy neighbors aren't sealed with it.
    No byte of it is ever allocated again, and `free` and `bytes` refuse every block in it, however
    many seals there are and whatever is later written to the heap's memory.
 5. No damage makes a call crash or hang, and the work for each block has a bound that doesn't depend
-   on the size of the heap or the block, or on the number of seals.
+   on the size of the heap or the block, or on the number of seals. `allocate_checked`, `read` and
+   `write` also work on the bytes that they're asked for, and not on the rest of the block.
 6. A full patrol makes all free memory that isn't sealed available again.
-7. The log says what was repaired and what was sealed, and never passes one off as the other.
+7. The log says what was repaired, what was sealed and what was found damaged, and never passes one
+   off as another.
 8. A payload that holds records made under another key is treated like any other payload. Otherwise
    a heap answers the same whatever its key, and all 64 bits of the key matter.
+9. `read` gives only what was last written there, or the first zeros. A piece that has been found
+   damaged stays so until it's replaced, and the block's other pieces stay usable.
+10. Without a stray write, nothing is ever called damaged, however calls and patrol steps are
+    interleaved.
 
 Those rules have these limits.
 - A stray write may hit any byte of the heap's memory. The state beside it is trusted, and README.md
@@ -26,6 +33,8 @@ Those rules have these limits.
   with only a repair in the log. If a payload has such a header and footer, `free` accepts them as a
   block, and so does the patrol once the payload's own block is lost.
 - An old copy of a link can end a free list early, unlogged, until the next patrol.
+- A change to one byte of a piece is always caught, and others are missed about once in 2^32. An old
+  copy of a piece and its check may pass in the same place, unless it was found damaged first.
 
 ## Other rules that a user would notice
 - A new heap reserves its memory, and doesn't touch it. The system may supply each page only when
@@ -53,3 +62,15 @@ Those rules have these limits.
 - A full log drops its oldest event, and counts it in `totals().missed`. `survey` still lists every
   sealed span.
 - The size in an event or a survey is all the room in the block, and not the size that was asked for.
+- For a checked block, that room takes in its checks. `free` and `record_offset` accept such a
+  `Block`. So do `read` and `write`, for which it ends where the last piece's spare room does.
+- A checked block's exact size isn't recorded, so a `Block` with another size that rounds the same is
+  taken at its word. A `write` up to that size replaces the last piece.
+- A hit on a piece's check counts as damage to that piece, and one on the last piece's spare room as
+  damage to that. An empty checked block has only spare room, where the patrol may log damage.
+- A damaged piece isn't logged again if it's hit again. It has to be replaced first.
+- `read` checks every piece in its range, and `write` both of the pieces at its ends, even after one
+  has turned out to be damaged.
+- `patrol` and `patrol_all` log a run of damaged pieces once for each step of 8 KiB that it's in.
+- A checked block counts as sealed for `read` whenever `free` would give `:sealed`. Damage that's found
+  then is remembered, and is never logged, even if the block comes back into use.
