@@ -9,6 +9,9 @@ pub type Event =
   | sealed(Block)
   // A free block's link led nowhere, and was cut. The patrol rebuilds the list.
   | cut_link(Block)
+  // These pieces of a checked block don't match their checks, and are refused until they're
+  // replaced.
+  | damaged(Block)
 
 Event is Shown {
   fn text(self) -> Text {
@@ -16,13 +19,20 @@ Event is Shown {
       :repaired(block, record) => "repaired the {record.name} record of {block}"
       :sealed(span) => "sealed {span}"
       :cut_link(block) => "cut a broken free-list link of {block}"
+      :damaged(pieces) => "found damage in {pieces}"
     }
   }
 }
 
 // How many events there have ever been. `missed` counts those that were pushed out of the log
 // before they were read. Each count stops at the largest u64.
-pub data Totals { repairs: u64 = 0, seals: u64 = 0, cut_links: u64 = 0, missed: u64 = 0 }
+pub data Totals {
+  repairs: u64 = 0,
+  seals: u64 = 0,
+  cut_links: u64 = 0,
+  damaged: u64 = 0,
+  missed: u64 = 0,
+}
 
 pub type Capacity = Size where it >= 1
 
@@ -44,6 +54,7 @@ pub type Journal {
   claim @totals.repairs == capped(@history.count(event => event is :repaired(_, _)))
   claim @totals.seals == capped(@history.count(event => event is :sealed(_)))
   claim @totals.cut_links == capped(@history.count(event => event is :cut_link(_)))
+  claim @totals.damaged == capped(@history.count(event => event is :damaged(_)))
 
 spec fn capped(count: Int) -> Int {
   if count < 1 << 64 { count } else { (1 << 64) - 1 }
@@ -63,6 +74,7 @@ pub fn Journal.add(edit self, event: Event) {
     :repaired(_, _) => @totals.repairs = @totals.repairs.saturating_add(1)
     :sealed(_) => @totals.seals = @totals.seals.saturating_add(1)
     :cut_link(_) => @totals.cut_links = @totals.cut_links.saturating_add(1)
+    :damaged(_) => @totals.damaged = @totals.damaged.saturating_add(1)
   }
 
   @history = proof_only(@history + [event])

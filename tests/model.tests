@@ -74,6 +74,7 @@ fn Model.expect_event(edit self, event: Event) {
       @pieces.insert(first, sealed)
     }
     :cut_link(block) => expect @find(block) is some(i) and @pieces[i].state is :free
+    :damaged(_) => panic("{event}, though no payload was hit")
   }
 }
 
