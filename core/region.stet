@@ -42,8 +42,12 @@ Block is Shown {
 }
 
 // Any of the bytes may change between two calls, so nothing that's read from them is trusted.
-pub type Region { memory: List<u8>, pub readonly granules: Granule, first_header: Size, key: u64 }
-  where first_header >= granules * cell_size, memory.size == first_header + granules * granule_size
+pub type Region {
+  memory: List<u8>,
+  pub readonly granules: Granule,
+  first_header: Size,
+  pub readonly key: u64,
+} where first_header >= granules * cell_size, memory.size == first_header + granules * granule_size
 
 pub fn Region.new(granules: Granule, key: u64) -> Region {
   claim every block: Description { not result.is_agreed(block) }
