@@ -78,15 +78,16 @@ pub fn BitTree.is_clear(self, from: Granule, to: Granule) -> Bool {
 // other methods have no loop, and read one word.
 pub spec fn map_visits() -> Int { Row.set.calls.size + Row.has_clear_ends.calls.size }
 
-type Row { words: List<u64> }
+// A plain row of bits, which is also a set if it needn't answer for a range.
+pub type Row { words: List<u64> }
 
-fn Row.new(last: Granule) -> Row { Row { words: List.filled(last / 64 + 1, u64(0)) } }
+pub fn Row.new(last: Granule) -> Row { Row { words: List.filled(last / 64 + 1, u64(0)) } }
 
-fn Row.has(self, index: Int) -> Bool {
+pub fn Row.has(self, index: Int) -> Bool {
   0 <= index < 64 * @words.size and (@words[index / 64] >> (index % 64)) & 1 == 1
 }
 
-fn Row.set(edit self, index: Int, bit: Bool) {
+pub fn Row.set(edit self, index: Int, bit: Bool) {
   require 0 <= index < 64 * @words.size
 
   mask = u64(1) << (index % 64)
@@ -107,7 +108,7 @@ fn Row.has_clear_ends(self, from: Int, to: Int) -> Bool {
   (@words[first] & head) | (@words[last] & tail) == 0
 }
 
-spec fn Row.fits(self, last: Int) -> Bool { @words.size == last / 64 + 1 }
+pub spec fn Row.fits(self, last: Int) -> Bool { @words.size == last / 64 + 1 }
 
 spec fn Row.sums_up(self, below: Row) -> Bool {
   @fits(below.words.size - 1) and every index in 0..64 * @words.size {

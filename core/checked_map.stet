@@ -1,0 +1,68 @@
+// Where the checked blocks are, and which of their pieces have been found damaged.
+//
+// It's kept beside the heap's memory, so that a block keeps its kind when its records are lost, and
+// so that damage can't be undone. It has two and a half bits for each granule, which is all that
+// fits in 1% of the capacity.
+//
+// A block's first granule is in `starts`, and its last is in `ends`. Each piece has a bit in
+// `damaged`, which has one for every two granules. A block of one granule can't have one of those
+// to itself, so it's known by its end alone, and loses its start when it's damaged.
+
+import ./bit_tree { BitTree, Row }
+import ./records { Description, Granule }
+
+pub type CheckedMap { starts: Row, ends: BitTree, damaged: Row }
+  claim @starts.fits(@ends.limit) and @damaged.fits(@ends.limit / 2)
+
+pub fn CheckedMap.new(granules: Granule) -> CheckedMap {
+  CheckedMap { starts: Row(granules), ends: BitTree(granules), damaged: Row(granules / 2) }
+}
+
+pub fn CheckedMap.granules(self) -> Granule { @ends.limit }
+
+pub fn CheckedMap.is_empty(self) -> Bool { @ends.is_empty() }
+
+// Returns whether a checked block has just this extent. The last granule of a longer one also
+// passes for a block, whose piece is damaged.
+pub inline fn CheckedMap.has(self, block: Description) -> Bool {
+  require block.end() <= @granules()
+
+  last = block.end() - 1
+  if @is_empty() or not @ends.has(last) { return false }
+  block.size == 1 or (@starts.has(block.start) and @ends.is_clear(block.start, last))
+}
+
+// Adds a block with no damage, in place of whatever was there.
+pub fn CheckedMap.add(edit self, block: Description) {
+  require block.end() <= @granules()
+
+  for granule in block.start..block.end() {
+    @starts.set(granule, granule == block.start)
+    @ends.set(granule, granule == block.end() - 1)
+  }
+
+  for piece in 0..block.size / 2 { @damaged.set(block.start / 2 + piece, false) }
+}
+
+// Makes a block plain. Its pieces' bits are left for `add` to clear, since they may be many.
+pub inline fn CheckedMap.remove(edit self, block: Description) {
+  require block.end() <= @granules()
+
+  if @is_empty() { return }
+  @starts.set(block.start, false)
+  @ends.set(block.end() - 1, false)
+}
+
+pub fn CheckedMap.is_damaged(self, block: Description, piece: Size) -> Bool {
+  if block.size == 1 { not @starts.has(block.start) } else { @damaged.has(block.start / 2 + piece) }
+}
+
+pub fn CheckedMap.set_damaged(edit self, block: Description, piece: Size, is_damaged: Bool) {
+  require block.end() <= @granules(), piece < max(block.size / 2, 1)
+
+  if block.size == 1 {
+    @starts.set(block.start, not is_damaged)
+  } else {
+    @damaged.set(block.start / 2 + piece, is_damaged)
+  }
+}
