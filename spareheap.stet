@@ -10,9 +10,11 @@ pub module
 must not panic
 
 import ./core/bit_tree { map_visits }
+import ./core/checker { Checker }
 import ./core/free_lists { FreeLists, met_damage }
 import ./core/journal
 import ./core/keeper { Keeper }
+import ./core/pieces
 import ./core/records { Description, Granule }
 import ./core/region { accesses, granule_size, tag_size }
 
@@ -26,7 +28,7 @@ claim never uses journal.Journal.add except [
 
 // Records are only rewritten by those, or for a block that's being allocated or freed.
 claim never uses region.Region.write except [Keeper.repair, Keeper.write]
-claim never uses Keeper.write except [Keeper.seal, SpareHeap.allocate, SpareHeap.add_free]
+claim never uses Keeper.write except [Keeper.seal, SpareHeap.reserve, SpareHeap.add_free]
 
 // A block's address and size in the heap's memory. It's plain data, so it can be kept anywhere,
 // even in another block.
@@ -70,17 +72,21 @@ pub type BadBlock =
   | not_found
   // Its records were lost. Its payload is still in `memory`, where the heap will never touch it.
   | sealed
+  // A checked block was given to `bytes`.
+  | wrong_kind
 
 BadBlock is Shown {
   fn text(self) -> Text {
     match self {
       :not_found => "no live block of that size is known at that offset"
       :sealed => "the block's records were lost, and its span is sealed"
+      :wrong_kind => "a plain block is only for `bytes`, and a checked one for `read` and `write`"
     }
   }
 }
 
-pub type SpareHeap { keeper: Keeper, lists: FreeLists }
+pub type SpareHeap { keeper: Keeper, lists: FreeLists, checker: Checker }
+  claim @checker.map.granules() == @keeper.region.granules
   // No call unseals anything. `bytes` changes the heap only through `find_live`.
   claim every method except [bytes, memory] { @keeper.seals.includes(old @keeper.seals) }
   // No call changes the payload of an undisputed block that's live or sealed, or brings it into
@@ -101,7 +107,8 @@ pub fn SpareHeap.new(
   claim result.keeper.is_undisputed(Description { start: 0, size: capacity / 32, state: :free })
 
   granules = capacity / granule_size
-  var heap = SpareHeap { keeper: Keeper(granules, log_capacity, key), lists: FreeLists() }
+  keeper = Keeper(granules, log_capacity, key)
+  var heap = SpareHeap { keeper, lists: FreeLists(), checker: Checker(granules) }
   heap.add_free(Description { start: 0, size: granules, state: :free })
   heap
 }
@@ -133,19 +140,18 @@ pub fn SpareHeap.allocate(edit self, size: Size) -> Block fails NoRoom {
   claim map_visits() <= 2_000_000
   claim FreeLists.skip_lost_head called or accesses() <= 12_000
 
-  wanted = granules_for(size)
-  if wanted > @keeper.region.granules { fail :full }
-  found = @lists.find(edit @keeper, wanted) else {
-    fail if @lists.is_complete() { NoRoom.full } else { :needs_patrol }
-  }
+  block = @reserve(granules_for(size))
 
-  @lists.remove(edit @keeper, found)
-  block = Description { start: found.start, size: wanted, state: :live }
-  @keeper.write(block)
-  if found.size > wanted {
-    @add_free(Description { start: block.end(), size: found.size - wanted, state: :free })
-  }
+  // An old copy of memory can bring back a free block where the map still has a checked one.
+  @checker.remove(block)
+  Block { offset: @keeper.region.payload(block).offset, size }
+}
 
+// Returns a block of `size` zeros, whose payload is checked in pieces of 64 bytes. Each piece adds
+// 4 bytes to the capacity that it uses, and rounding never makes that more than 8.
+pub fn SpareHeap.allocate_checked(edit self, size: Size) -> Block fails NoRoom {
+  block = @reserve(pieces.granules_for(size))
+  @checker.add(edit @keeper, block)
   Block { offset: @keeper.region.payload(block).offset, size }
 }
 
@@ -170,12 +176,15 @@ pub fn SpareHeap.free(edit self, block: Block) fails BadBlock {
   claim accesses() <= 16_000
   claim map_visits() <= 33_000
 
-  @release(@find_live(block))
+  live = @find_live(block)
+  @checker.remove(live)
+  @release(live)
 }
 
-// Checks a block's records, and returns its payload, to read or to change in place.
+// Checks a plain block's records, and returns its payload, to read or to change in place.
 pub fn SpareHeap.bytes(edit self, block: Block) -> edit [u8] fails BadBlock {
-  _ = @find_live(block)
+  live = @find_live(block)
+  if @checker.map.has(live) { fail :wrong_kind }
   @keeper.memory()[block.offset..block.offset + block.size]
 }
 
@@ -257,10 +266,41 @@ pub fn SpareHeap.record_offset(self, block: Block, record: Record) -> Size? {
 
 fn granules_for(size: Size) -> Int { (size + 2 * tag_size).ceil_div(granule_size) }
 
-// Returns what a caller's block would have in its records.
+// Cuts a live block from a free one.
+fn SpareHeap.reserve(edit self, wanted: Int) -> Description fails NoRoom {
+  require wanted >= 1
+
+  if wanted > @keeper.region.granules { fail :full }
+  found = @lists.find(edit @keeper, wanted) else {
+    fail if @lists.is_complete() { NoRoom.full } else { :needs_patrol }
+  }
+
+  @lists.remove(edit @keeper, found)
+  block = Description { start: found.start, size: wanted, state: :live }
+  @keeper.write(block)
+  if found.size > wanted {
+    @add_free(Description { start: block.end(), size: found.size - wanted, state: :free })
+  }
+
+  block
+}
+
+// Returns what a caller's block would have in its records. A checked block is longer than its size
+// says, unless that came from a survey or an event.
 fn SpareHeap.as_live(self, block: Block) -> Description? {
   start = try @keeper.region.granule_of_payload(block.offset)
-  size = granules_for(block.size)
+  if not @checker.map.is_empty()
+      and @extent(start, pieces.granules_for(block.size)) is some(checked)
+      and @checker.map.has(checked) {
+    return checked
+  }
+
+  @extent(start, granules_for(block.size))
+}
+
+fn SpareHeap.extent(self, start: Granule, size: Int) -> Description? {
+  require size >= 1
+
   if start + size > @keeper.region.granules { return none }
   Description { start, size, state: :live }
 }
