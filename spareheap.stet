@@ -14,16 +14,17 @@ import ./core/checker { Checker }
 import ./core/free_lists { FreeLists, met_damage }
 import ./core/journal
 import ./core/keeper { Keeper }
-import ./core/pieces
+import ./core/pieces { Pieces }
 import ./core/records { Description, Granule }
 import ./core/region { accesses, granule_size, tag_size }
 
-// Each of these claims what it logs, and the last can only log a cut link.
+// Each of these claims what it logs, and the last two can only log a cut link or damaged pieces.
 claim never uses journal.Journal.add except [
   Keeper.repair,
   Keeper.seal,
   Keeper.pass_sealed,
   Keeper.log_cut_link,
+  Keeper.log_damage,
 ]
 
 // Records are only rewritten by those, or for a block that's being allocated or freed.
@@ -72,8 +73,12 @@ pub type BadBlock =
   | not_found
   // Its records were lost. Its payload is still in `memory`, where the heap will never touch it.
   | sealed
-  // A checked block was given to `bytes`.
+  // A checked block was given to `bytes`, or a plain one to `read` or `write`.
   | wrong_kind
+  // The range runs past the block's size.
+  | out_of_range
+  // Something other than `write` has changed a piece that the call needs.
+  | damaged
 
 BadBlock is Shown {
   fn text(self) -> Text {
@@ -81,17 +86,23 @@ BadBlock is Shown {
       :not_found => "no live block of that size is known at that offset"
       :sealed => "the block's records were lost, and its span is sealed"
       :wrong_kind => "a plain block is only for `bytes`, and a checked one for `read` and `write`"
+      :out_of_range => "the range runs past the end of the block"
+      :damaged => "a piece of the block's payload is damaged"
     }
   }
 }
 
 pub type SpareHeap { keeper: Keeper, lists: FreeLists, checker: Checker }
   claim @checker.map.granules() == @keeper.region.granules
-  // No call unseals anything. `bytes` changes the heap only through `find_live`.
-  claim every method except [bytes, memory] { @keeper.seals.includes(old @keeper.seals) }
+  // No call unseals anything. `bytes` changes the heap only through `find_live`, and `read` through
+  // `check_readable`.
+  claim every method except [bytes, read, memory] { @keeper.seals.includes(old @keeper.seals) }
   // No call changes the payload of an undisputed block that's live or sealed, or brings it into
-  // dispute. `free` claims that of all but the block that it's given.
-  claim every pub method except [free, bytes, memory] { @keeper.has_spared_all(old @keeper) }
+  // dispute. `free` claims that of all but the block that it's given. The two calls that fill a
+  // checked payload have their own claims.
+  claim every pub method except [free, allocate_checked, write, bytes, read, memory] {
+    @keeper.has_spared_all(old @keeper)
+  }
 
 // Makes a heap, and reserves all the memory that it will ever use. The capacity is rounded down to
 // a multiple of 32, and the directory adds an eighth to it. Seals are also mapped outside the
@@ -150,6 +161,8 @@ pub fn SpareHeap.allocate(edit self, size: Size) -> Block fails NoRoom {
 // Returns a block of `size` zeros, whose payload is checked in pieces of 64 bytes. Each piece adds
 // 4 bytes to the capacity that it uses, and rounding never makes that more than 8.
 pub fn SpareHeap.allocate_checked(edit self, size: Size) -> Block fails NoRoom {
+  claim every kept: Description { @keeper.has_kept_payload(old @keeper, kept) }
+
   block = @reserve(pieces.granules_for(size))
   @checker.add(edit @keeper, block)
   Block { offset: @keeper.region.payload(block).offset, size }
@@ -186,6 +199,28 @@ pub fn SpareHeap.bytes(edit self, block: Block) -> edit [u8] fails BadBlock {
   live = @find_live(block)
   if @checker.map.has(live) { fail :wrong_kind }
   @keeper.memory()[block.offset..block.offset + block.size]
+}
+
+// Returns a range of a checked block's payload, unless it touches a damaged piece. The bytes are
+// lent where they lie, and Stet can't make that read-only. A change to them is a stray write.
+pub fn SpareHeap.read(edit self, block: Block, at: Size, size: Size) -> edit [u8] fails BadBlock {
+  @check_readable(block, at, size)
+  @keeper.memory()[block.offset + at..block.offset + at + size]
+}
+
+// Changes a range of a checked block's payload, unless it covers only part of a damaged piece. A
+// piece that it covers whole is good again. If it fails, the payload is as it was.
+pub fn SpareHeap.write(edit self, block: Block, at: Size, data: [u8]) fails BadBlock {
+  // It changes no other block's payload, and none at all if it fails.
+  claim if fails { @keeper.has_spared_all(old @keeper) }
+  claim every kept: Description {
+    (old self).as_live(block) == kept or @keeper.has_kept_payload(old @keeper, kept)
+  }
+
+  checked = @pieces_of(@find_live(block))
+  size = usable_size(block, checked)
+  if at + data.size > size { fail :out_of_range }
+  if not @checker.write(edit @keeper, checked, size, at, data) { fail :damaged }
 }
 
 // Checks the next few blocks in order of address, and rebuilds their part of the free lists. A lost
@@ -266,6 +301,9 @@ pub fn SpareHeap.record_offset(self, block: Block, record: Record) -> Size? {
 
 fn granules_for(size: Size) -> Int { (size + 2 * tag_size).ceil_div(granule_size) }
 
+// The size in a survey or an event takes in a block's checks too.
+fn usable_size(block: Block, checked: Pieces) -> Size { min(block.size, checked.size()) }
+
 // Cuts a live block from a free one.
 fn SpareHeap.reserve(edit self, wanted: Int) -> Description fails NoRoom {
   require wanted >= 1
@@ -332,6 +370,21 @@ fn SpareHeap.find_live(edit self, block: Block) -> Description fails BadBlock {
   if @keeper.region.is_whole(expected) and @keeper.admits(expected) { return expected }
   if @keeper.examine(expected.start) == expected { return expected }
   fail if @keeper.is_lost(expected.start) { BadBlock.sealed } else { :not_found }
+}
+
+fn SpareHeap.check_readable(edit self, block: Block, at: Size, size: Size) fails BadBlock {
+  claim @keeper.has_spared_all(old @keeper)
+
+  checked = @pieces_of(@find_live(block))
+  if at + size > usable_size(block, checked) { fail :out_of_range }
+  if not @checker.may_read(edit @keeper, checked, at, size) { fail :damaged }
+}
+
+fn SpareHeap.pieces_of(self, block: Description) -> Pieces fails BadBlock {
+  require @keeper.region.holds(block)
+
+  if not @checker.map.has(block) { fail :wrong_kind }
+  Pieces(@keeper.region, block)
 }
 
 fn SpareHeap.patrol_step(edit self) {

@@ -1,8 +1,8 @@
-// Keeps track of the checked blocks and their pieces.
+// Checks the pieces of checked blocks, remembers those that are damaged, and logs each once.
 
 import ./checked_map { CheckedMap }
 import ./keeper { Keeper }
-import ./pieces { Pieces }
+import ./pieces { Pieces, piece_size, touched_by }
 import ./records { Description, Granule }
 
 pub type Checker { pub readonly map: CheckedMap }
@@ -21,4 +21,79 @@ pub inline fn Checker.remove(edit self, block: Description) {
   require block.end() <= @map.granules()
 
   @map.remove(block)
+}
+
+// Returns whether all the pieces that a range touches are good.
+pub fn Checker.may_read(
+  edit self,
+  edit keeper: Keeper,
+  pieces: Pieces,
+  at: Size,
+  size: Size,
+) -> Bool {
+  require @can_reach(keeper, pieces), at + size <= pieces.size()
+
+  (first, past) = touched_by(at, size)
+  @inspect(edit keeper, pieces, first, past)
+}
+
+// Writes a range of a payload that has `size` bytes. Returns false, and writes nothing, if that
+// would keep any part of a damaged piece.
+pub fn Checker.write(
+  edit self,
+  edit keeper: Keeper,
+  pieces: Pieces,
+  size: Size,
+  at: Size,
+  data: [u8],
+) -> Bool {
+  require @can_reach(keeper, pieces), at + data.size <= size <= pieces.size()
+
+  (first, past) = touched_by(at, data.size)
+  first_whole = at.ceil_div(piece_size)
+  past_whole = if at + data.size == size { past } else { (at + data.size) / piece_size }
+  is_allowed = if first_whole < past_whole {
+    @inspect(edit keeper, pieces, first, first_whole)
+      & @inspect(edit keeper, pieces, past_whole, past)
+  } else {
+    @inspect(edit keeper, pieces, first, past)
+  }
+
+  if not is_allowed { return false }
+  pieces.write(edit keeper.memory(), at, data)
+  for piece in first..past { @map.set_damaged(pieces.block, piece, false) }
+  true
+}
+
+// Checks the pieces from `first` up to `past`, and returns whether they're all good. Each run of
+// newly found damage makes one event.
+fn Checker.inspect(
+  edit self,
+  edit keeper: Keeper,
+  pieces: Pieces,
+  first: Size,
+  past: Size,
+) -> Bool {
+  require @can_reach(keeper, pieces), past <= pieces.count()
+
+  var all_good = true, run_start = first
+  for piece in first..past {
+    if @map.is_damaged(pieces.block, piece) {
+      all_good = false
+    } else if not pieces.is_sound(keeper.memory(), piece) {
+      all_good = false
+      @map.set_damaged(pieces.block, piece, true)
+      continue
+    }
+
+    if run_start < piece { keeper.log_damage(pieces.span(run_start, piece)) }
+    run_start = piece + 1
+  }
+
+  if run_start < past { keeper.log_damage(pieces.span(run_start, past)) }
+  all_good
+}
+
+fn Checker.can_reach(self, keeper: Keeper, pieces: Pieces) -> Bool {
+  pieces.block.end() <= @map.granules() and pieces.lie_in(keeper.memory())
 }

@@ -4,7 +4,7 @@
 import ./bit_tree { map_visits }
 import ./journal { Event, Journal }
 import ./records { Description, Granule }
-import ./region { Link, Record, Region, accesses }
+import ./region { Block, Link, Record, Region, accesses }
 import ./seal_map { SealMap }
 
 // The most granules of a lost or sealed span that are looked at in one go.
@@ -159,6 +159,12 @@ pub fn Keeper.log_cut_link(edit self, block: Description) {
   claim @journal.history == old @journal.history + [:cut_link(@region.payload(block))]
 
   @journal.add(:cut_link(@region.payload(block)))
+}
+
+pub fn Keeper.log_damage(edit self, pieces: Block) {
+  claim @journal.history == old @journal.history + [:damaged(pieces)]
+
+  @journal.add(:damaged(pieces))
 }
 
 pub fn Keeper.is_at_end(self) -> Bool { @cursor.at >= @region.granules }
@@ -402,6 +408,14 @@ pub spec fn Keeper.has_spared(self, before: Keeper, kept: Description) -> Bool {
 // The same, of every block that's live or sealed.
 pub spec fn Keeper.has_spared_all(self, before: Keeper) -> Bool {
   every kept: Description { kept.state is :free or @has_spared(before, kept) }
+}
+
+// Whether a block has the same payload, if it was undisputed and live or sealed. That's all that
+// can be said after a payload is filled, since its new bytes may look like records.
+pub spec fn Keeper.has_kept_payload(self, before: Keeper, kept: Description) -> Bool {
+  kept.state is :free
+    or not before.is_undisputed(kept)
+    or @region.has_same_payload(before.region, kept)
 }
 
 // Whether a block that was found fits with one that's undisputed.

@@ -68,3 +68,21 @@ pub fn events(edit heap: SpareHeap) -> List<Event> {
   while heap.next_event() is some(event) { found.push(event) }
   found
 }
+
+pub fn logged(edit heap: SpareHeap) -> List<Text> { events(edit heap).map(event => "{event}") }
+
+pub fn flip_bytes(edit heap: SpareHeap, offsets: [Size]) {
+  for offset in offsets { heap.memory()[offset] ^= 0x04 }
+}
+
+pub fn counting(from: Size, to: Size) -> List<u8> { List.filled_by(to - from, i => u8(from + i)) }
+
+// Makes a heap whose first block is a checked one, with the bytes 0 to 199. Its pieces are at 520,
+// 584, 648 and 712.
+pub fn with_table(key: u64 = 0) -> (SpareHeap, Block) {
+  var heap = SpareHeap(4096, key: key)
+  block = heap.allocate_checked(200)
+  expect block == Block { offset: 520, size: 200 }
+  heap.write(block, 0, counting(0, 200))
+  (heap, block)
+}
