@@ -201,8 +201,11 @@ pub fn SpareHeap.bytes(edit self, block: Block) -> edit [u8] fails BadBlock {
   @keeper.memory()[block.offset..block.offset + block.size]
 }
 
-// Returns a range of a checked block's payload, unless it touches a damaged piece. The bytes are
-// lent where they lie, and Stet can't make that read-only. A change to them is a stray write.
+// Returns a range of a checked block's payload, unless it touches a damaged piece. It works on a
+// sealed block too, so that its good pieces can be rescued, though damage there isn't logged.
+//
+// The bytes are lent where they lie, and Stet can't make that read-only. A change to them is a
+// stray write.
 pub fn SpareHeap.read(edit self, block: Block, at: Size, size: Size) -> edit [u8] fails BadBlock {
   @check_readable(block, at, size)
   @keeper.memory()[block.offset + at..block.offset + at + size]
@@ -375,9 +378,15 @@ fn SpareHeap.find_live(edit self, block: Block) -> Description fails BadBlock {
 fn SpareHeap.check_readable(edit self, block: Block, at: Size, size: Size) fails BadBlock {
   claim @keeper.has_spared_all(old @keeper)
 
-  checked = @pieces_of(@find_live(block))
+  var is_sealed = false
+  found = @find_live(block) catch :sealed {
+    is_sealed = true
+    if @as_live(block) is some(lost) and @checker.map.has(lost) { lost } else { fail :sealed }
+  }
+
+  checked = @pieces_of(found)
   if at + size > usable_size(block, checked) { fail :out_of_range }
-  if not @checker.may_read(edit @keeper, checked, at, size) { fail :damaged }
+  if not @checker.may_read(edit @keeper, checked, at, size, is_sealed) { fail :damaged }
 }
 
 fn SpareHeap.pieces_of(self, block: Description) -> Pieces fails BadBlock {

@@ -30,11 +30,12 @@ pub fn Checker.may_read(
   pieces: Pieces,
   at: Size,
   size: Size,
+  is_sealed: Bool,
 ) -> Bool {
   require @can_reach(keeper, pieces), at + size <= pieces.size()
 
   (first, past) = touched_by(at, size)
-  @inspect(edit keeper, pieces, first, past)
+  @inspect(edit keeper, pieces, first, past, is_logged: not is_sealed)
 }
 
 // Writes a range of a payload that has `size` bytes. Returns false, and writes nothing, if that
@@ -73,6 +74,7 @@ fn Checker.inspect(
   pieces: Pieces,
   first: Size,
   past: Size,
+  is_logged: Bool = true,
 ) -> Bool {
   require @can_reach(keeper, pieces), past <= pieces.count()
 
@@ -86,11 +88,11 @@ fn Checker.inspect(
       continue
     }
 
-    if run_start < piece { keeper.log_damage(pieces.span(run_start, piece)) }
+    if is_logged and run_start < piece { keeper.log_damage(pieces.span(run_start, piece)) }
     run_start = piece + 1
   }
 
-  if run_start < past { keeper.log_damage(pieces.span(run_start, past)) }
+  if is_logged and run_start < past { keeper.log_damage(pieces.span(run_start, past)) }
   all_good
 }
 
