@@ -227,8 +227,8 @@ pub fn SpareHeap.write(edit self, block: Block, at: Size, data: [u8]) fails BadB
 }
 
 // Checks the next few blocks in order of address, and rebuilds their part of the free lists. A lost
-// or sealed span takes a step for each 8 KiB. Returns true, perhaps early, when it has finished a
-// round of the heap, and then the next call starts another.
+// or sealed span, or a checked payload, takes a step for each 8 KiB. Returns true, perhaps early,
+// when it has finished a round of the heap, and then the next call starts another.
 pub fn SpareHeap.patrol(edit self, steps: Size = 8) -> Bool {
   claim never allocates
   claim terminates
@@ -238,7 +238,7 @@ pub fn SpareHeap.patrol(edit self, steps: Size = 8) -> Bool {
 
   for _ in 0..steps {
     @patrol_step()
-    if @keeper.is_at_end() {
+    if @is_round_over() {
       @keeper.rewind()
       @lists.finish_round()
       return true
@@ -248,21 +248,23 @@ pub fn SpareHeap.patrol(edit self, steps: Size = 8) -> Bool {
   false
 }
 
-// Patrols the whole heap at once. Afterward all records are sound, and all free blocks in reach.
+// Patrols the whole heap at once. Afterward all records are sound, all free blocks are in reach,
+// and every checked payload that isn't sealed has been checked.
 pub fn SpareHeap.patrol_all(edit self) {
   claim never allocates
   claim terminates
 
   // Starting again would forget a seal that has been begun.
   while @keeper.is_in_span() {
-    decreases (@keeper.left_to_pass(), @keeper.left_to_search())
+    decreases (@keeper.left_to_pass(), @keeper.left_to_search(), @checker.left_to_check())
 
     @patrol_step()
   }
 
   @keeper.rewind()
-  while not @keeper.is_at_end() {
-    decreases (@keeper.left_to_pass(), @keeper.left_to_search())
+  @checker.rewind()
+  while not @is_round_over() {
+    decreases (@keeper.left_to_pass(), @keeper.left_to_search(), @checker.left_to_check())
 
     @patrol_step()
   }
@@ -396,8 +398,15 @@ fn SpareHeap.pieces_of(self, block: Description) -> Pieces fails BadBlock {
   Pieces(@keeper.region, block)
 }
 
+fn SpareHeap.is_round_over(self) -> Bool { @keeper.is_at_end() and not @checker.is_in_block() }
+
 fn SpareHeap.patrol_step(edit self) {
-  claim (old @keeper).is_at_end() or @keeper.is_ahead_of(old @keeper)
+  claim if (old @checker).is_in_block() {
+    @keeper.is_level_with(old @keeper) and @checker.left_to_check() < (old @checker).left_to_check()
+  } else {
+    (old @keeper).is_at_end() or @keeper.is_ahead_of(old @keeper)
+  }
+
   claim @keeper.has_spared_all(old @keeper)
   claim met_damage() or accesses() <= 520
   claim accesses() <= 500_000
@@ -405,9 +414,10 @@ fn SpareHeap.patrol_step(edit self) {
   claim FreeLists.skip_lost_head called or accesses() <= 20_000
   claim met_damage() or Keeper.pass_sealed called or accesses() <= 125
 
+  if @checker.is_in_block() { return @checker.resume_patrol(edit @keeper) }
   block = @keeper.examine_next() else return
   match block.state {
-    :live => {}
+    :live => @checker.begin_patrol(edit @keeper, block)
     :sealed => @lists.leave_out(edit @keeper, block)
 
     // Sound links don't show that a block can be reached, since its part of the list may have been

@@ -5,7 +5,14 @@ import ./keeper { Keeper }
 import ./pieces { Pieces, piece_size, touched_by }
 import ./records { Description, Granule }
 
-pub type Checker { pub readonly map: CheckedMap }
+// The most pieces that a step of the patrol checks, which is 8 KiB of them.
+pub const pieces_per_step = 128
+
+// A block that the patrol has moved past, and how many of its pieces it has checked so far.
+type Progress { block: Description, checked: Size }
+
+pub type Checker { pub readonly map: CheckedMap, unfinished: Progress? = none }
+  claim if @unfinished is some(progress) { progress.block.end() <= @map.granules() }
 
 pub fn Checker.new(granules: Granule) -> Checker { Checker { map: CheckedMap(granules) } }
 
@@ -66,6 +73,37 @@ pub fn Checker.write(
   true
 }
 
+// Checks the first pieces of a live block that the patrol has just examined, if it has any.
+pub inline fn Checker.begin_patrol(edit self, edit keeper: Keeper, block: Description) {
+  require keeper.region.holds(block), keeper.region.granules == @map.granules()
+
+  if @map.has(block) { @patrol_from(edit keeper, block, 0) }
+}
+
+// Checks the next pieces of that block, unless it has been freed, lost or sealed in the meantime.
+pub fn Checker.resume_patrol(edit self, edit keeper: Keeper) {
+  require keeper.region.granules == @map.granules()
+
+  Progress { block, checked } = @unfinished.take() else return
+  if @map.has(block) and keeper.verdict(block.start) == block {
+    @patrol_from(edit keeper, block, checked)
+  }
+}
+
+// Returns whether the patrol is partway through a block's pieces.
+pub fn Checker.is_in_block(self) -> Bool { @unfinished is not none }
+
+pub fn Checker.rewind(edit self) { @unfinished = none }
+
+fn Checker.patrol_from(edit self, edit keeper: Keeper, block: Description, first: Size) {
+  require keeper.region.holds(block), block.end() <= @map.granules()
+
+  pieces = Pieces(keeper.region, block)
+  past = min(first + pieces_per_step, pieces.count())
+  _ = @inspect(edit keeper, pieces, first, past)
+  if past < pieces.count() { @unfinished = Progress { block, checked: past } }
+}
+
 // Checks the pieces from `first` up to `past`, and returns whether they're all good. Each run of
 // newly found damage makes one event.
 fn Checker.inspect(
@@ -98,4 +136,10 @@ fn Checker.inspect(
 
 fn Checker.can_reach(self, keeper: Keeper, pieces: Pieces) -> Bool {
   pieces.block.end() <= @map.granules() and pieces.lie_in(keeper.memory())
+}
+
+// A limit on the pieces that the patrol has left to check in its block, or 0 if it isn't in one.
+pub spec fn Checker.left_to_check(self) -> Int {
+  progress = @unfinished else return 0
+  max(progress.block.size - progress.checked, 0) + 1
 }

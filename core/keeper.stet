@@ -203,7 +203,7 @@ inline fn Keeper.intact_block(self, start: Granule) -> Description? {
 }
 
 // Returns the block that wins the vote at this granule, unless it has been given up on.
-fn Keeper.verdict(self, start: Granule) -> Description? {
+pub fn Keeper.verdict(self, start: Granule) -> Description? {
   require start < @region.granules
 
   @if_admitted(@region.vote(start))
@@ -386,6 +386,8 @@ pub spec fn Keeper.is_ahead_of(self, before: Keeper) -> Bool {
     or (@cursor.at == before.cursor.at
       and before.cursor.searched_to < @cursor.searched_to <= @region.granules)
 }
+
+pub spec fn Keeper.is_level_with(self, before: Keeper) -> Bool { @cursor == before.cursor }
 
 pub spec fn Keeper.is_not_behind(self, before: Keeper) -> Bool {
   @cursor.at > before.cursor.at or @cursor == before.cursor
