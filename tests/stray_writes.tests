@@ -11,6 +11,9 @@ type Storm {
   shadow: List<u8>,
   owned: List<Block> = [],
   sealed: List<Block> = [],
+  // The share of new blocks that are checked, and what was last written to each that's owned.
+  checked_share: F64,
+  written: Map<Block, List<u8>> = Map(),
   // The offsets of the bytes that `flip_row` has flipped a bit in, and that bit.
   flipped: List<(Size, u8)> = [],
 }
@@ -36,18 +39,41 @@ fn Storm.read_log(edit self) {
 
 fn Storm.allocate(edit self) {
   size = @rng.below(if @rng.chance(0.05) { 12_000 } else { 150 })
-  block = @heap.allocate(size) catch _ { return }
+  is_checked = @checked_share > 0.0 and @rng.chance(@checked_share)
+  block = (if is_checked { @heap.allocate_checked(size) } else { @heap.allocate(size) }) catch _ {
+    return
+  }
+
   @read_log()
   expect not (@owned + @sealed).any(other => overlap(block, other))
-  @put(block.offset, @rng.bytes(size))
   @owned.push(block)
+  if not is_checked { return @put(block.offset, @rng.bytes(size)) }
+  @written[block] = List.filled(size, u8(0))
+  @shadow[block.offset..][..size].fill(0)
+}
+
+// Writes part of a checked block, and reads each piece of it. Anything may be refused.
+fn Storm.use_checked(edit self) {
+  block = @rng.choice(@written.keys()) else return
+  at = @rng.below(block.size + 1)
+  data = @rng.bytes(@rng.below(block.size - at + 1))
+  if @heap.write(block, at, data) succeeds {
+    @written[block][at..][..data.size].copy_from(data)
+    @shadow[block.offset + at..][..data.size].copy_from(data)
+  }
+
+  for from in 0..block.size by 64 {
+    size = min(64, block.size - from)
+    bytes = @heap.read(block, from, size) catch :damaged | :not_found { continue }
+    expect bytes == @written[block][from..][..size]
+  }
 }
 
 fn Storm.free(edit self) {
   if @owned.is_empty() { return }
   i = @rng.below(@owned.size)
   @heap.free(@owned[i]) catch _ { return }
-  _ = @owned.remove(i)
+  _ = @written.swap_remove(@owned.remove(i))
 }
 
 fn Storm.scribble(edit self) {
@@ -121,12 +147,12 @@ fn Storm.expect_recovery(edit self, capacity: Size) {
   expect events(edit @heap) == [] and @heap.totals().missed == 0
 }
 
-fn weather(seed: u64, key: u64, harm: fn(edit Storm)) {
+fn weather(seed: u64, key: u64, checked_share: F64, harm: fn(edit Storm)) {
   var rng = random.new(seed)
   capacity = [1024, 8192, 32_768][rng.below(3)]
   scribbles = [1, 4, 15][rng.below(3)]
   heap = SpareHeap(capacity, log_capacity: 2048, key: key)
-  var storm = Storm { shadow: copy heap.memory(), heap, rng }
+  var storm = Storm { shadow: copy heap.memory(), heap, rng, checked_share }
   for _ in 0..300 {
     match storm.rng.below(100) {
       n if n < scribbles => harm(edit storm)
@@ -135,6 +161,7 @@ fn weather(seed: u64, key: u64, harm: fn(edit Storm)) {
       else => _ = storm.heap.patrol(storm.rng.below(6))
     }
 
+    storm.use_checked()
     storm.read_log()
     storm.expect_payloads_untouched()
   }
@@ -147,13 +174,21 @@ test "stray writes never lead the heap to harm a payload or reuse a sealed span"
   seed: u64,
   key: u64,
 ) {
-  weather(seed, key, (edit storm) => storm.scribble())
+  weather(seed, key, 0.0, (edit storm) => storm.scribble())
 }
 
 test "nor do bits that flip, and later flip back" (seed: u64, key: u64) {
-  weather(seed, key, (edit storm) => match storm.rng.below(5) {
+  weather(seed, key, 0.0, (edit storm) => match storm.rng.below(5) {
     0 => storm.scribble()
     1 | 2 => storm.flip_row()
+    else => storm.flip_back()
+  })
+}
+
+test "nor do they make `read` give anything but what was written" (seed: u64, key: u64) {
+  weather(seed, key, 0.7, (edit storm) => match storm.rng.below(5) {
+    0..=2 => storm.scribble()
+    3 => storm.flip_row()
     else => storm.flip_back()
   })
 }
