@@ -33,7 +33,56 @@ fn measure(capacity: spareheap.Capacity) -> Text {
   row + per_item(started, calls)
 }
 
+// The same with checked blocks. `read` and `write` are of a whole block.
+fn measure_checked(capacity: spareheap.Capacity) -> Text {
+  var heap = SpareHeap(capacity), rng = random.new(1)
+  var blocks = List.filled_by(capacity / 320, _ => heap.allocate_checked(rng.between(1, 256)))
+  var row = "{capacity >> 10} KiB".pad_start(12)
+
+  var started = Clock.monotonic()
+  for _ in 0..calls {
+    i = rng.below(blocks.size)
+    heap.free(blocks[i])
+    blocks[i] = heap.allocate_checked(rng.between(1, 256))
+  }
+
+  row += per_item(started, calls)
+
+  started = Clock.monotonic()
+  for _ in 0..calls {
+    block = blocks[rng.below(blocks.size)]
+    _ = heap.read(block, 0, block.size)
+  }
+
+  row += per_item(started, calls)
+
+  data = rng.bytes(256)
+  started = Clock.monotonic()
+  for _ in 0..calls {
+    block = blocks[rng.below(blocks.size)]
+    heap.write(block, 0, data[..block.size])
+  }
+
+  row += per_item(started, calls)
+
+  started = Clock.monotonic()
+  for _ in 0..calls { _ = heap.patrol(1) }
+  row + per_item(started, calls)
+}
+
+fn measure_longest_step() -> Text {
+  var heap = SpareHeap(2 << 20)
+  _ = heap.allocate_checked(1 << 20)
+  started = Clock.monotonic()
+  for _ in 0..1000 { heap.patrol_all() }
+  per_item(started, 1000 * 128)
+}
+
 fn main() {
   Console.print("    capacity  free+alloc       bytes patrol step")
   for power in [16, 20, 26, 30] { Console.print(measure(1 << power)) }
+
+  Console.print("     checked  free+alloc        read       write patrol step")
+  for power in [16, 20, 26, 30] { Console.print(measure_checked(1 << power)) }
+  Console.print("A step over 8 KiB of payload: {measure_longest_step().trim()}")
 }

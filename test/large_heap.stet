@@ -1,4 +1,4 @@
-// Damages heaps of a million blocks.
+// Damages heaps of a million blocks, and a checked block of two million pieces.
 
 import spareheap { Record, SpareHeap }
 
@@ -69,7 +69,32 @@ fn keep_every_seal() {
   check(heap.survey().map(span => span.state) == [:sealed], "a sealed span is free again")
 }
 
+// Damages every other piece of a block of 128 MiB, has the patrol find them, and replaces them.
+fn check_every_piece() {
+  var heap = SpareHeap(long_span + long_span / 8)
+  block = heap.allocate_checked(long_span)
+  contents = List.filled_by(long_span, i => u8.wrap(i / 64))
+  heap.write(block, 0, contents)
+  for at in 0..long_span by 128 { heap.memory()[block.offset + at + at / 128 % 64] ^= 0x04 }
+
+  var steps = 1
+  while not heap.patrol(1) { steps += 1 }
+  check(steps == long_span / 8192 + 1, "a round took {steps} steps")
+  check(heap.totals().damaged == long_span / 128, "{heap.totals().damaged} pieces were damaged")
+
+  for at in 0..long_span by 64 {
+    var is_refused = false
+    _ = heap.read(block, at, 64) catch :damaged { is_refused = true }
+    check(is_refused == (at % 128 == 0), "the piece at {at} was wrongly refused or accepted")
+    if is_refused { heap.write(block, at, contents[at..at + 64]) }
+  }
+
+  check(heap.read(block, 0, long_span) == contents, "the payload isn't what was written")
+  check(heap.totals().damaged == long_span / 128, "a piece was logged twice")
+}
+
 fn main() {
   repair_every_block()
   keep_every_seal()
+  check_every_piece()
 }
