@@ -10,11 +10,11 @@ pub module
 must not panic
 
 import ./core/bit_tree { map_visits }
-import ./core/checker { Checker }
+import ./core/checker { Checker, keeps_part_of }
 import ./core/free_lists { FreeLists, met_damage }
 import ./core/journal
 import ./core/keeper { Keeper }
-import ./core/pieces { Pieces }
+import ./core/pieces { Pieces, checksums, touches }
 import ./core/records { Description, Granule }
 import ./core/region { accesses, granule_size, tag_size }
 
@@ -72,6 +72,7 @@ pub type BadBlock =
   // No live block of that size is known at that offset. It may have been freed already.
   | not_found
   // Its records were lost. Its payload is still in `memory`, where the heap will never touch it.
+  // `read` doesn't give this for a checked block.
   | sealed
   // A checked block was given to `bytes`, or a plain one to `read` or `write`.
   | wrong_kind
@@ -94,8 +95,8 @@ BadBlock is Shown {
 
 pub type SpareHeap { keeper: Keeper, lists: FreeLists, checker: Checker }
   claim @checker.map.granules() == @keeper.region.granules
-  // No call unseals anything. `bytes` changes the heap only through `find_live`, and `read` through
-  // `check_readable`.
+  // No call unseals anything. `bytes` changes the heap only through `check_lendable`, and `read`
+  // through `check_readable`.
   claim every method except [bytes, read, memory] { @keeper.seals.includes(old @keeper.seals) }
   // No call changes the payload of an undisputed block that's live or sealed, or brings it into
   // dispute. `free` claims that of all but the block that it's given. The two calls that fill a
@@ -106,7 +107,8 @@ pub type SpareHeap { keeper: Keeper, lists: FreeLists, checker: Checker }
 
 // Makes a heap, and reserves all the memory that it will ever use. The capacity is rounded down to
 // a multiple of 32, and the directory adds an eighth to it. Seals are also mapped outside the
-// heap's memory, in another 0.8%, so that nothing that's written there can undo them.
+// heap's memory, in another 0.8%, so that nothing that's written there can undo them. So are
+// checked blocks and their damaged pieces, in just under 1%.
 //
 // Headers and footers that were made under another key count for nothing. So give each heap its own
 // if a payload may hold another heap's memory.
@@ -128,6 +130,9 @@ pub fn SpareHeap.new(
 // `size + 16` bytes of the capacity, rounded up to a multiple of 32.
 pub fn SpareHeap.allocate(edit self, size: Size) -> Block fails NoRoom {
   claim if succeeds { result.size == size }
+  claim if succeeds {
+    @as_live(result) is some(block) and not @checker.map.has(block)
+  }
 
   // No part of a sealed span is allocated, whatever is in memory.
   claim if succeeds {
@@ -161,9 +166,37 @@ pub fn SpareHeap.allocate(edit self, size: Size) -> Block fails NoRoom {
 // Returns a block of `size` zeros, whose payload is checked in pieces of 64 bytes. Each piece adds
 // 4 bytes to the capacity that it uses, and rounding never makes that more than 8.
 pub fn SpareHeap.allocate_checked(edit self, size: Size) -> Block fails NoRoom {
+  claim if succeeds {
+    result.size == size
+      and every i in result.offset..result.offset + size { @keeper.memory()[i] == 0 }
+  }
+
+  claim if succeeds {
+    every piece in 0..size.ceil_div(64) { @is_good(result, piece) }
+  }
+
+  // It takes nothing that's sealed or has an owner, and changes no one else's payload.
+  claim if succeeds {
+    @as_live(result) is some(block) and (old @keeper.seals).is_clear_of(block)
+  }
+
+  claim if succeeds and @as_live(result) is some(block) {
+    every kept: Description {
+      if (old @keeper).is_undisputed(kept) and kept.overlaps(block) { kept.state is :free }
+    }
+  }
+
   claim every kept: Description { @keeper.has_kept_payload(old @keeper, kept) }
 
+  claim never allocates
+  claim terminates
+  claim met_damage() or accesses() <= 50
+  claim accesses() <= 1_000_000
+  claim FreeLists.skip_lost_head called or accesses() <= 12_000
+  claim checksums() <= size / 64 + 1
+
   block = @reserve(pieces.granules_for(size))
+  proof pieces.layout_fits(Pieces(@keeper.region, block), size)
   @checker.add(edit @keeper, block)
   Block { offset: @keeper.region.payload(block).offset, size }
 }
@@ -171,16 +204,15 @@ pub fn SpareHeap.allocate_checked(edit self, size: Size) -> Block fails NoRoom {
 // Gives a block back.
 pub fn SpareHeap.free(edit self, block: Block) fails BadBlock {
   // A block that wins the vote is accepted, and none that overlaps a sealed span is.
-  claim if @as_live(block) is some(live) and (old @keeper).believes(live) { succeeds }
-  claim if @as_live(block) is some(live) and (old @keeper.seals).has(live.start) { fails :sealed }
+  spec given = (old self).as_live(block)
+  claim if given is some(live) and (old @keeper).believes(live) { succeeds }
+  claim if given is some(live) and (old @keeper.seals).has(live.start) { fails :sealed }
   claim if succeeds {
-    @as_live(block) is some(live) and (old @keeper.seals).is_clear_of(live)
+    given is some(live) and (old @keeper.seals).is_clear_of(live) and not @checker.map.has(live)
   }
 
   claim every kept: Description {
-    kept.state is :free
-      or (succeeds and @as_live(block) == kept)
-      or @keeper.has_spared(old @keeper, kept)
+    kept.state is :free or (succeeds and given == kept) or @keeper.has_spared(old @keeper, kept)
   }
 
   claim never allocates
@@ -196,8 +228,7 @@ pub fn SpareHeap.free(edit self, block: Block) fails BadBlock {
 
 // Checks a plain block's records, and returns its payload, to read or to change in place.
 pub fn SpareHeap.bytes(edit self, block: Block) -> edit [u8] fails BadBlock {
-  live = @find_live(block)
-  if @checker.map.has(live) { fail :wrong_kind }
+  @check_lendable(block)
   @keeper.memory()[block.offset..block.offset + block.size]
 }
 
@@ -214,13 +245,53 @@ pub fn SpareHeap.read(edit self, block: Block, at: Size, size: Size) -> edit [u8
 // Changes a range of a checked block's payload, unless it covers only part of a damaged piece. A
 // piece that it covers whole is good again. If it fails, the payload is as it was.
 pub fn SpareHeap.write(edit self, block: Block, at: Size, data: [u8]) fails BadBlock {
+  claim if succeeds {
+    at + data.size <= block.size and @keeper.memory()[block.offset + at..][..data.size] == data
+  }
+
+  claim if succeeds {
+    every piece: Size {
+      if touches(at, data.size, piece) { @is_good(block, piece) }
+    }
+  }
+
+  // In an undisputed block, it keeps no part of a bad piece, and leaves the rest as it was.
+  claim if (old self).is_usable(block, at, data.size) and (old self).is_live(block) {
+    succeeds == every piece: Size {
+      not keeps_part_of((old self).limit_of(block), at, data.size, piece)
+        or (old self).is_good(block, piece)
+    }
+  }
+
+  claim if succeeds and (old self).is_usable(block, at, data.size) {
+    every i in block.offset..block.offset + (old self).limit_of(block) {
+      at <= i - block.offset < at + data.size or @keeper.memory()[i] == (old @keeper).memory()[i]
+    }
+  }
+
+  claim if succeeds and (old self).is_usable(block, at, data.size) {
+    every piece: Size {
+      touches(at, data.size, piece) or @is_good(block, piece) == (old self).is_good(block, piece)
+    }
+  }
+
   // It changes no other block's payload, and none at all if it fails.
   claim if fails { @keeper.has_spared_all(old @keeper) }
   claim every kept: Description {
     (old self).as_live(block) == kept or @keeper.has_kept_payload(old @keeper, kept)
   }
 
+  claim never allocates
+  claim terminates
+  claim met_damage() or accesses() <= 36
+  claim accesses() <= 2000
+  claim checksums() <= data.size / 64 + 4
+
   checked = @pieces_of(@find_live(block))
+  proof if (old @keeper).is_undisputed(checked.block) {
+    pieces.same_room_same_pieces(checked, @keeper.memory(), (old @keeper).memory())
+  }
+
   size = usable_size(block, checked)
   if at + data.size > size { fail :out_of_range }
   if not @checker.write(edit @keeper, checked, size, at, data) { fail :damaged }
@@ -344,7 +415,7 @@ fn SpareHeap.as_live(self, block: Block) -> Description? {
 fn SpareHeap.extent(self, start: Granule, size: Int) -> Description? {
   require size >= 1
 
-  if start + size > @keeper.region.granules { return none }
+  if size > @keeper.region.granules - start { return none }
   Description { start, size, state: :live }
 }
 
@@ -367,7 +438,7 @@ fn SpareHeap.find_live(edit self, block: Block) -> Description fails BadBlock {
   claim terminates
   claim met_damage() or accesses() <= 36
   claim accesses() <= 2000
-  claim map_visits() <= 4000
+  claim map_visits() <= 3990
 
   expected = @as_live(block) else fail :not_found
 
@@ -377,8 +448,54 @@ fn SpareHeap.find_live(edit self, block: Block) -> Description fails BadBlock {
   fail if @keeper.is_lost(expected.start) { BadBlock.sealed } else { :not_found }
 }
 
-fn SpareHeap.check_readable(edit self, block: Block, at: Size, size: Size) fails BadBlock {
+fn SpareHeap.check_lendable(edit self, block: Block) fails BadBlock {
+  claim if succeeds { block.offset + block.size <= @keeper.memory().size }
+
+  // It accepts and refuses what `free` does, but no checked block.
+  spec given = (old self).as_live(block)
+  claim if given is some(live) and (old @keeper).believes(live) {
+    if (old @checker).map.has(live) { fails :wrong_kind } else { succeeds }
+  }
+
+  claim if given is some(live) and (old @keeper.seals).has(live.start) { fails :sealed }
+  claim if succeeds {
+    given is some(live) and (old @keeper.seals).is_clear_of(live) and not @checker.map.has(live)
+  }
+
   claim @keeper.has_spared_all(old @keeper)
+  claim never allocates
+  claim terminates
+  claim met_damage() or accesses() <= 36
+  claim accesses() <= 2000
+  claim map_visits() <= 4000
+
+  live = @find_live(block)
+  if @checker.map.has(live) { fail :wrong_kind }
+}
+
+fn SpareHeap.check_readable(edit self, block: Block, at: Size, size: Size) fails BadBlock {
+  claim if succeeds { block.offset + at + size <= @keeper.memory().size }
+
+  // What's lent is in the block, and matches its checks.
+  claim if succeeds {
+    at + size <= block.size and every piece: Size {
+      if touches(at, size, piece) { @is_good(block, piece) }
+    }
+  }
+
+  // In an undisputed block that's live or sealed, a range is refused only for a bad piece in it.
+  claim if (old self).is_usable(block, at, size) {
+    succeeds == every piece: Size {
+      not touches(at, size, piece) or (old self).is_good(block, piece)
+    }
+  }
+
+  claim @keeper.has_spared_all(old @keeper)
+  claim never allocates
+  claim terminates
+  claim met_damage() or accesses() <= 36
+  claim accesses() <= 2000
+  claim checksums() <= size / 64 + 2
 
   var is_sealed = false
   found = @find_live(block) catch :sealed {
@@ -387,6 +504,10 @@ fn SpareHeap.check_readable(edit self, block: Block, at: Size, size: Size) fails
   }
 
   checked = @pieces_of(found)
+  proof if (old @keeper).is_undisputed(found) {
+    pieces.same_room_same_pieces(checked, @keeper.memory(), (old @keeper).memory())
+  }
+
   if at + size > usable_size(block, checked) { fail :out_of_range }
   if not @checker.may_read(edit @keeper, checked, at, size, is_sealed) { fail :damaged }
 }
@@ -408,6 +529,7 @@ fn SpareHeap.patrol_step(edit self) {
   }
 
   claim @keeper.has_spared_all(old @keeper)
+  claim checksums() <= 128
   claim met_damage() or accesses() <= 520
   claim accesses() <= 500_000
   claim map_visits() <= 1_000_000
@@ -479,4 +601,30 @@ fn SpareHeap.add_free(edit self, block: Description) {
 
   @keeper.write(block)
   @lists.push(edit @keeper, block)
+}
+
+// Whether a block is a checked one, and this piece of it matches its check and isn't known to be
+// damaged.
+spec fn SpareHeap.is_good(self, block: Block, piece: Size) -> Bool {
+  found = @as_live(block) else return false
+  @checker.map.has(found) and @checker.is_good(@keeper, Pieces(@keeper.region, found), piece)
+}
+
+spec fn SpareHeap.is_live(self, block: Block) -> Bool {
+  @as_live(block) is some(found) and @keeper.believes(found)
+}
+
+// How far a checked block may be read or written.
+spec fn SpareHeap.limit_of(self, block: Block) -> Int {
+  found = @as_live(block) else return 0
+  usable_size(block, Pieces(@keeper.region, found))
+}
+
+// Whether a range lies in a checked block that's undisputed, and is live or sealed.
+spec fn SpareHeap.is_usable(self, block: Block, at: Int, size: Int) -> Bool {
+  found = @as_live(block) else return false
+  @checker.map.has(found)
+    and @keeper.is_undisputed(found)
+    and (@keeper.believes(found) or @keeper.seals.has(found.start))
+    and at + size <= @limit_of(block)
 }

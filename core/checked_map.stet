@@ -35,13 +35,22 @@ pub inline fn CheckedMap.has(self, block: Description) -> Bool {
 // Adds a block with no damage, in place of whatever was there.
 pub fn CheckedMap.add(edit self, block: Description) {
   require block.end() <= @granules()
+  claim @granules() == (old self).granules() and @has(block)
+  claim every piece in 0..max(block.size / 2, 1) { not @is_damaged(block, piece) }
 
   for granule in block.start..block.end() {
+    invariant granule == block.start or @starts.has(block.start)
+    invariant every done in block.start..granule { @ends.has(done) == (done == block.end() - 1) }
+
     @starts.set(granule, granule == block.start)
     @ends.set(granule, granule == block.end() - 1)
   }
 
-  for piece in 0..block.size / 2 { @damaged.set(block.start / 2 + piece, false) }
+  for pair in block.start / 2..block.start / 2 + block.size / 2 {
+    invariant every done in block.start / 2..pair { not @damaged.has(done) }
+
+    @damaged.set(pair, false)
+  }
 }
 
 // Makes a block plain. Its pieces' bits are left for `add` to clear, since they may be many.
@@ -59,10 +68,22 @@ pub fn CheckedMap.is_damaged(self, block: Description, piece: Size) -> Bool {
 
 pub fn CheckedMap.set_damaged(edit self, block: Description, piece: Size, is_damaged: Bool) {
   require block.end() <= @granules(), piece < max(block.size / 2, 1)
+  claim @granules() == (old self).granules()
+  claim if (old self).has(block) { @has_same_blocks(old self) }
+  claim every other in 0..max(block.size / 2, 1) {
+    @is_damaged(block, other)
+      == if other == piece { is_damaged } else { (old self).is_damaged(block, other) }
+  }
 
   if block.size == 1 {
     @starts.set(block.start, not is_damaged)
   } else {
     @damaged.set(block.start / 2 + piece, is_damaged)
+  }
+}
+
+pub spec fn CheckedMap.has_same_blocks(self, before: CheckedMap) -> Bool {
+  identical(@ends, before.ends) and every granule: Granule {
+    @ends.has(granule) or @starts.has(granule) == before.starts.has(granule)
   }
 }

@@ -1,12 +1,14 @@
 // Checks the pieces of checked blocks, remembers those that are damaged, and logs each once.
 
+import ./bit_tree { map_visits }
 import ./checked_map { CheckedMap }
 import ./keeper { Keeper }
-import ./pieces { Pieces, piece_size, touched_by }
+import ./pieces { Pieces, checksums, piece_size, touched_by, touches }
 import ./records { Description, Granule }
+import ./region { accesses }
 
 // The most pieces that a step of the patrol checks, which is 8 KiB of them.
-pub const pieces_per_step = 128
+const pieces_per_step = 128
 
 // A block that the patrol has moved past, and how many of its pieces it has checked so far.
 type Progress { block: Description, checked: Size }
@@ -56,6 +58,27 @@ pub fn Checker.write(
   data: [u8],
 ) -> Bool {
   require @can_reach(keeper, pieces), at + data.size <= size <= pieces.size()
+  claim result == every piece in 0..pieces.count() {
+    not keeps_part_of(size, at, data.size, piece) or (old self).is_good(old keeper, pieces, piece)
+  }
+
+  claim if result {
+    keeper.memory()[pieces.offset + at..pieces.offset + at + data.size] == data
+      and pieces.differ_only_in(keeper.memory(), (old keeper).memory(), at, data.size)
+  } else {
+    keeper.has_only_logged(old keeper)
+  }
+
+  claim if result {
+    every piece in 0..pieces.count() {
+      @is_good(keeper, pieces, piece)
+        == (touches(at, data.size, piece) or (old self).is_good(old keeper, pieces, piece))
+    }
+  }
+
+  claim @map.granules() == (old @map).granules()
+  claim if (old @map).has(pieces.block) { @map.has_same_blocks(old @map) }
+  claim checksums() <= data.size / piece_size + 4
 
   (first, past) = touched_by(at, data.size)
   first_whole = at.ceil_div(piece_size)
@@ -69,7 +92,17 @@ pub fn Checker.write(
 
   if not is_allowed { return false }
   pieces.write(edit keeper.memory(), at, data)
-  for piece in first..past { @map.set_damaged(pieces.block, piece, false) }
+  spec marked = @map
+  for piece in first..past {
+    invariant if (old @map).has(pieces.block) { @map.has_same_blocks(old @map) }
+    invariant every other in 0..pieces.count() {
+      @map.is_damaged(pieces.block, other)
+        == (marked.is_damaged(pieces.block, other) and not first <= other < piece)
+    }
+
+    @map.set_damaged(pieces.block, piece, false)
+  }
+
   true
 }
 
@@ -97,6 +130,7 @@ pub fn Checker.rewind(edit self) { @unfinished = none }
 
 fn Checker.patrol_from(edit self, edit keeper: Keeper, block: Description, first: Size) {
   require keeper.region.holds(block), block.end() <= @map.granules()
+  claim accesses() == 0
 
   pieces = Pieces(keeper.region, block)
   past = min(first + pieces_per_step, pieces.count())
@@ -115,9 +149,37 @@ fn Checker.inspect(
   is_logged: Bool = true,
 ) -> Bool {
   require @can_reach(keeper, pieces), past <= pieces.count()
+  claim result == every piece in first..past { (old self).is_good(old keeper, pieces, piece) }
+
+  // It marks just the pieces that don't match their checks, and logs nothing if they're all good.
+  claim every piece in 0..pieces.count() {
+    @map.is_damaged(pieces.block, piece)
+      == ((old @map).is_damaged(pieces.block, piece)
+        or (first <= piece < past and not pieces.is_sound(keeper.memory(), piece)))
+  }
+
+  claim before Keeper.log_damage(_, _) { is_logged }
+  claim if result { Keeper.log_damage never called }
+  claim @map.granules() == (old @map).granules() and @unfinished == old @unfinished
+  claim if (old @map).has(pieces.block) { @map.has_same_blocks(old @map) }
+  claim keeper.has_only_logged(old keeper)
+  claim checksums() <= max(past - first, 0) and map_visits() <= max(past - first, 0)
 
   var all_good = true, run_start = first
   for piece in first..past {
+    invariant first <= run_start and keeper.has_only_logged(old keeper)
+    invariant all_good
+      == every done in first..piece { (old self).is_good(old keeper, pieces, done) }
+    invariant if all_good { run_start == piece and Keeper.log_damage never called }
+    invariant every other in 0..pieces.count() {
+      @map.is_damaged(pieces.block, other)
+        == ((old @map).is_damaged(pieces.block, other)
+          or (first <= other < piece and not pieces.is_sound((old keeper).memory(), other)))
+    }
+
+    invariant if (old @map).has(pieces.block) { @map.has_same_blocks(old @map) }
+    invariant checksums() <= piece - first and map_visits() <= piece - first
+
     if @map.is_damaged(pieces.block, piece) {
       all_good = false
     } else if not pieces.is_sound(keeper.memory(), piece) {
@@ -142,4 +204,17 @@ fn Checker.can_reach(self, keeper: Keeper, pieces: Pieces) -> Bool {
 pub spec fn Checker.left_to_check(self) -> Int {
   progress = @unfinished else return 0
   max(progress.block.size - progress.checked, 0) + 1
+}
+
+// Whether a piece matches its check, and hasn't been found damaged since it was last replaced.
+pub spec fn Checker.is_good(self, keeper: Keeper, pieces: Pieces, piece: Size) -> Bool {
+  pieces.lie_in(keeper.memory())
+    and piece < pieces.count()
+    and not @map.is_damaged(pieces.block, piece)
+    and pieces.is_sound(keeper.memory(), piece)
+}
+
+// Whether a write to a payload of `limit` bytes touches a piece, and doesn't cover all of it.
+pub spec fn keeps_part_of(limit: Int, at: Int, size: Int, piece: Int) -> Bool {
+  touches(at, size, piece) and (64 * piece < at or at + size < min(64 * piece + 64, limit))
 }

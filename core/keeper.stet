@@ -67,7 +67,7 @@ pub inline fn Keeper.examine(edit self, start: Granule) -> Description? {
   claim if start < @region.granules and (old self).verdict(start) is some(block) { result == block }
 
   claim accesses() <= 1900
-  claim map_visits() <= 4000
+  claim map_visits() <= 3950
   claim Keeper.recover called or accesses() <= 5
   claim every block: Description {
     if block.start == start and @region.holds(block) and (old @region).is_whole(block) {
@@ -130,6 +130,8 @@ pub fn Keeper.examine_next(edit self) -> Description? {
   claim accesses() <= 2400
   claim map_visits() <= 4000
   claim Keeper.recover_at_cursor called or Keeper.pass_sealed called or accesses() <= 5
+  claim Keeper.recover_at_cursor called
+    or accesses() <= if result?.state == :sealed { 520 } else { 5 }
 
   start = @cursor.at
   if start >= @region.granules { return none }
@@ -388,6 +390,10 @@ pub spec fn Keeper.is_ahead_of(self, before: Keeper) -> Bool {
 }
 
 pub spec fn Keeper.is_level_with(self, before: Keeper) -> Bool { @cursor == before.cursor }
+
+pub spec fn Keeper.has_only_logged(self, before: Keeper) -> Bool {
+  identical(@region, before.region) and identical(@seals, before.seals) and @cursor == before.cursor
+}
 
 pub spec fn Keeper.is_not_behind(self, before: Keeper) -> Bool {
   @cursor.at > before.cursor.at or @cursor == before.cursor

@@ -25,8 +25,11 @@ pub fn granules_for(size: Size) -> Int {
 
 // One checked block's pieces. `offset` is where the first starts in the heap's memory.
 pub type Pieces { pub readonly block: Description, pub readonly offset: Size, key: u64 }
+  where offset + block.size * granule_size <= 1 << 56
 
 pub fn Pieces.new(region: Region, block: Description) -> Pieces {
+  require region.holds(block)
+
   Pieces { block, offset: region.payload(block).offset, key: region.key }
 }
 
@@ -58,6 +61,10 @@ pub fn Pieces.is_sound(self, memory: [u8], piece: Size) -> Bool {
 // Fills the pieces with zeros, and makes them all sound.
 pub fn Pieces.clear(self, edit memory: [u8]) {
   require @lie_in(memory)
+  claim every i in @offset..@offset + @size() { memory[i] == 0 }
+  claim every piece in 0..@count() { @is_sound(memory, piece) }
+  claim @differ_only_in(memory, old memory, 0, @size())
+  claim checksums() <= @count()
 
   memory[@offset..@offset + @size()].fill(0)
   @renew_checks(edit memory, 0, @count())
@@ -66,22 +73,60 @@ pub fn Pieces.clear(self, edit memory: [u8]) {
 // Writes a range, and makes each piece that it touches sound, whatever else is in that piece.
 pub fn Pieces.write(self, edit memory: [u8], at: Size, data: [u8]) {
   require @lie_in(memory), at + data.size <= @size()
+  claim memory[@offset + at..@offset + at + data.size] == data
+  claim @differ_only_in(memory, old memory, at, data.size)
+  claim every piece in 0..@count() {
+    @is_sound(memory, piece) == (touches(at, data.size, piece) or @is_sound(old memory, piece))
+  }
+
+  claim checksums() <= data.size / piece_size + 2
 
   memory[@offset + at..@offset + at + data.size].copy_from(data)
   (first, past) = touched_by(at, data.size)
   @renew_checks(edit memory, first, past)
+  prove every piece in 0..@count() {
+    if not touches(at, data.size, piece) {
+      @is_sound(memory, piece) == @is_sound(old memory, piece)
+    }
+  } by {
+    if not touches(at, data.size, piece) {
+      same_bytes_same_checksum(self, memory, old memory, piece)
+    }
+  }
 }
 
 // Returns the first piece that a range touches, and the one after the last.
 pub fn touched_by(at: Size, size: Size) -> (Size, Size) {
+  claim every piece: Size { (result.0 <= piece < result.1) == touches(at, size, piece) }
+
   if size == 0 { (0, 0) } else { (at / piece_size, (at + size).ceil_div(piece_size)) }
 }
 
 fn Pieces.renew_checks(self, edit memory: [u8], first: Size, past: Size) {
   require @lie_in(memory), past <= @count()
+  claim memory.size == (old memory).size
+  claim every i in 0..memory.size {
+    @check_offset(first) <= i < @check_offset(past) or memory[i] == (old memory)[i]
+  }
+
+  claim every piece in first..past { @is_sound(memory, piece) }
+  claim checksums() <= max(past - first, 0)
 
   for piece in first..past {
+    invariant every i in 0..memory.size {
+      @check_offset(first) <= i < @check_offset(piece) or memory[i] == (old memory)[i]
+    }
+
+    invariant every done in first..piece {
+      memory.load_le32(@check_offset(done)) == @checksum(old memory, done)
+    }
+
+    proof same_bytes_same_checksum(self, memory, old memory, piece)
     memory.store_le32(@check_offset(piece), @checksum(memory, piece))
+  }
+
+  prove every piece in first..past { @is_sound(memory, piece) } by {
+    same_bytes_same_checksum(self, memory, old memory, piece)
   }
 }
 
@@ -96,3 +141,73 @@ fn Pieces.checksum(self, memory: [u8], piece: Size) -> u32 {
 fn Pieces.check_offset(self, piece: Size) -> Int { @offset + @size() + piece * check_size }
 
 fn Pieces.room(self) -> Size { @block.size * granule_size - 2 * tag_size }
+
+// Whether a range of a payload shares a byte with a piece.
+pub spec fn touches(at: Int, size: Int, piece: Int) -> Bool {
+  max(at, 64 * piece) < min(at + size, 64 * piece + 64)
+}
+
+// Whether all is as it was, apart from a range of the payload and the block's checks.
+pub spec fn Pieces.differ_only_in(self, after: [u8], before: [u8], at: Int, size: Int) -> Bool {
+  after.size == before.size and every i in 0..after.size {
+    @offset + at <= i < @offset + at + size
+      or @offset + @size() <= i < @offset + @room()
+      or after[i] == before[i]
+  }
+}
+
+// How many pieces the current call has worked out a check for.
+pub spec fn checksums() -> Int { Pieces.checksum.calls.size }
+
+// A block has the pieces that were asked for, and is no longer than a plain one with 8 more bytes
+// for each.
+pub proof fn layout_fits(pieces: Pieces, size: Size) {
+  require pieces.block.size == granules_for(size)
+  claim pieces.count() == max((size + 63) / 64, 1) and size <= pieces.size()
+  claim 32 * pieces.block.size < size + 8 * ((size + 63) / 64) + 16 + 32
+}
+
+// A change to one byte of a sound piece is always caught.
+pub proof fn one_changed_byte_is_caught(pieces: Pieces, memory: [u8], at: Size, byte: u8) {
+  require pieces.lie_in(memory), at < pieces.size(), pieces.is_sound(memory, at / 64)
+  require byte != memory[pieces.offset + at]
+  claim not pieces.is_sound(memory.with_item_at(pieces.offset + at, byte), at / 64)
+
+  Block { offset, size } = pieces.span(at / 64, at / 64 + 1)
+  bytes = memory[offset..offset + size]
+  changed = memory.with_item_at(pieces.offset + at, byte)
+  prove changed[offset..offset + size] == bytes.with_item_at(at % 64, byte)
+  crc.crc32c_shows_change(0, bytes, at % 64, byte)
+  mask = records.piece_mask(pieces.block.start + at / 64 * 2, pieces.key)
+  masks_keep_differences(crc.crc32c(0, changed[offset..offset + size]), crc.crc32c(0, bytes), mask)
+  check = pieces.check_offset(at / 64)
+  prove changed.load_le32(check) == memory.load_le32(check)
+}
+
+// Whether a piece is sound depends only on its block's room.
+pub proof fn same_room_same_pieces(pieces: Pieces, a: [u8], b: [u8]) {
+  require pieces.lie_in(a), pieces.lie_in(b)
+  require every i in pieces.offset..pieces.offset + 32 * pieces.block.size - 16 { a[i] == b[i] }
+  claim every piece in 0..pieces.count() {
+    pieces.is_sound(a, piece) == pieces.is_sound(b, piece)
+  } by {
+    same_bytes_same_checksum(pieces, a, b, piece)
+  }
+}
+
+proof fn masks_keep_differences(a: u32, b: u32, mask: u32) {
+  claim (a ^ mask == b ^ mask) == (a == b) by bits
+}
+
+proof fn same_bytes_same_checksum(pieces: Pieces, a: [u8], b: [u8], piece: Size) {
+  require pieces.lie_in(a), pieces.lie_in(b), piece < pieces.count()
+  require every i in pieces.offset + 64 * piece
+      ..pieces.offset + min(64 * piece + 64, pieces.size()) {
+    a[i] == b[i]
+  }
+
+  claim pieces.checksum(a, piece) == pieces.checksum(b, piece)
+
+  Block { offset, size } = pieces.span(piece, piece + 1)
+  prove a[offset..offset + size] == b[offset..offset + size]
+}
