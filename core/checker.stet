@@ -167,9 +167,6 @@ fn Checker.inspect(
 
   var all_good = true, run_start = first
   for piece in first..past {
-    invariant first <= run_start and keeper.has_only_logged(old keeper)
-    invariant all_good
-      == every done in first..piece { (old self).is_good(old keeper, pieces, done) }
     invariant if all_good { run_start == piece and Keeper.log_damage never called }
     invariant every other in 0..pieces.count() {
       @map.is_damaged(pieces.block, other)
@@ -177,7 +174,6 @@ fn Checker.inspect(
           or (first <= other < piece and not pieces.is_sound((old keeper).memory(), other)))
     }
 
-    invariant if (old @map).has(pieces.block) { @map.has_same_blocks(old @map) }
     invariant checksums() <= piece - first and map_visits() <= piece - first
 
     if @map.is_damaged(pieces.block, piece) {

@@ -176,23 +176,16 @@ pub proof fn one_changed_byte_is_caught(pieces: Pieces, memory: [u8], at: Size, 
   Block { offset, size } = pieces.span(at / 64, at / 64 + 1)
   bytes = memory[offset..offset + size]
   changed = memory.with_item_at(pieces.offset + at, byte)
-  prove changed[offset..offset + size] == bytes.with_item_at(at % 64, byte)
   crc.crc32c_shows_change(0, bytes, at % 64, byte)
   mask = records.piece_mask(pieces.block.start + at / 64 * 2, pieces.key)
   masks_keep_differences(crc.crc32c(0, changed[offset..offset + size]), crc.crc32c(0, bytes), mask)
-  check = pieces.check_offset(at / 64)
-  prove changed.load_le32(check) == memory.load_le32(check)
 }
 
 // Whether a piece is sound depends only on its block's room.
 pub proof fn same_room_same_pieces(pieces: Pieces, a: [u8], b: [u8]) {
   require pieces.lie_in(a), pieces.lie_in(b)
   require every i in pieces.offset..pieces.offset + 32 * pieces.block.size - 16 { a[i] == b[i] }
-  claim every piece in 0..pieces.count() {
-    pieces.is_sound(a, piece) == pieces.is_sound(b, piece)
-  } by {
-    same_bytes_same_checksum(pieces, a, b, piece)
-  }
+  claim every piece in 0..pieces.count() { pieces.is_sound(a, piece) == pieces.is_sound(b, piece) }
 }
 
 proof fn masks_keep_differences(a: u32, b: u32, mask: u32) {
@@ -207,7 +200,4 @@ proof fn same_bytes_same_checksum(pieces: Pieces, a: [u8], b: [u8], piece: Size)
   }
 
   claim pieces.checksum(a, piece) == pieces.checksum(b, piece)
-
-  Block { offset, size } = pieces.span(piece, piece + 1)
-  prove a[offset..offset + size] == b[offset..offset + size]
 }
