@@ -9,6 +9,10 @@ fn steps_to_finish(edit heap: SpareHeap) -> Int {
   steps
 }
 
+fn damaged_offsets(edit heap: SpareHeap) -> List<Int> {
+  events(edit heap).filter_map(event => if event is :damaged(run) { Int(run.offset) } else { none })
+}
+
 fn with_a_mebibyte() -> (SpareHeap, Block) {
   var heap = SpareHeap(4_194_304)
   block = heap.allocate_checked(1_048_576)
@@ -93,7 +97,25 @@ test "patrol_all checks the pieces that the patrol had already passed" {
   offsets: List<Size> = [blocks[0].offset, blocks[1].offset, blocks[1].offset + 20_480]
   flip_bytes(edit heap, offsets)
   heap.patrol_all()
-  found =
-    events(edit heap).filter_map(event => if event is :damaged(at) { at.offset } else { none })
-  expect found == offsets
+  expect damaged_offsets(edit heap) == offsets
+}
+
+test "a hit anywhere in a block's room costs at most one of its pieces, which a write replaces" {
+  size = each(1, 12, 64, 65, 128, 192, 193, 250)
+  var healthy = SpareHeap(512)
+  block = healthy.allocate_checked(size)
+  for at in 0..healthy.survey()[0].block.size {
+    var heap = copy healthy
+    flip_bytes(edit heap, [block.offset + at])
+    heap.patrol_all()
+    refused = List
+      .filled_by(size.ceil_div(64), piece => block.offset + 64 * piece)
+      .filter(offset => heap.read(block, offset - block.offset, 1) fails :damaged)
+    expect refused.size <= 1 and (at >= size or refused == [block.offset + at / 64 * 64])
+    expect damaged_offsets(edit heap) == refused
+
+    heap.write(block, 0, counting(0, size))
+    heap.patrol_all()
+    expect heap.read(block, 0, size) == counting(0, size) and events(edit heap) == []
+  }
 }
