@@ -3,7 +3,7 @@ An allocator for programs that can't restart when a stray write damages their he
 extent and state are recorded three times: in a header, in a footer, and in a directory at the
 start of the heap's memory. Each call compares the records that it relies on, and a patrol checks
 the rest a few blocks at a time. A record that's outvoted is rewritten. Where no two agree, the span
-is sealed and never allocated again. A log says which happened.
+is sealed and never allocated again. A log says which happened. A block's payload can be checked too.
 
 Add it to a project with `stet add PATH/TO/THIS/FOLDER local/spareheap`, and then:
 
@@ -32,19 +32,66 @@ demo/main.stet goes on to a wiped directory and a sealed block. Build it with
 
 | Call | What it does |
 |-|-|
-| `SpareHeap(capacity, log_capacity = 256, key = 0)` | Makes a heap of up to 32 GiB. The directory adds an eighth, and the seal map 0.8%. |
+| `SpareHeap(capacity, log_capacity = 256, key = 0)` | Makes a heap of up to 32 GiB. The directory adds an eighth, and two maps 1.8%. |
 | `allocate(size)` | Returns a `Block`, which is an offset and a size. It fails with `:full`, or with `:needs_patrol` if damage may be hiding some room. |
-| `bytes(block)` | Returns the payload, to read or change in place. It fails with `:not_found` or `:sealed`. |
-| `free(block)` | Gives a block back, and fails in the same ways. |
-| `patrol(steps = 8)` | Checks the next few blocks, and rebuilds their part of the free lists. Returns true at the end of a round. |
+| `bytes(block)` | Returns the payload, to read or change in place. It fails with `:not_found` or `:sealed`, or with `:wrong_kind` for a checked block. |
+| `allocate_checked(size)` | Returns a checked block of zeros, and fails as `allocate` does. |
+| `read(block, at, size)`, `write(block, at, data)` | Return or change a range of a checked block. They fail with the first that applies of `:not_found` or `:sealed`, `:wrong_kind`, `:out_of_range` and `:damaged`. |
+| `free(block)` | Gives a block of either kind back. It fails with `:not_found` or `:sealed`. |
+| `patrol(steps = 8)` | Checks the next few blocks and their pieces, and rebuilds their part of the free lists. Returns true at the end of a round. |
 | `patrol_all()`, `survey()` | Check the whole heap at once. `survey` also lists its blocks. |
-| `next_event()`, `totals()` | Read the log. An event is `:repaired`, `:sealed` or `:cut_link`. |
+| `next_event()`, `totals()` | Read the log. An event is `:repaired`, `:sealed`, `:cut_link` or `:damaged`. |
 | `memory()`, `record_offset(block, record)` | Reach the raw bytes, to rescue a sealed block's payload or to rehearse damage. |
 
-A block uses its size plus 16 bytes, rounded up to a multiple of 32. Payloads aren't protected: the
-heap never changes a live one, but nor does it notice if a stray write does. A small block's header
-and footer are close together, so one long write can take both and get it sealed. NOTES.md has the
-finer rules, and the damage that no vote can detect.
+A plain block uses its size plus 16 bytes, rounded up to a multiple of 32. Its payload isn't
+protected: the heap never changes a live one, but nor does it notice if a stray write does. A small
+block's header and footer are close together, so one long write can take both and get it sealed.
+NOTES.md has the finer rules, and the damage that no vote can detect.
+
+## Checked blocks
+A checked block's payload has a check for each *piece* of 64 bytes, and the last may be shorter. If
+anything but `write` changes a piece, `read` refuses it.
+
+```stet
+var heap = SpareHeap(4096)
+reading = heap.allocate_checked(16)
+heap.write(reading, 0, "pressure 212 bar")
+
+heap.memory()[reading.offset + 9] ^= 0x04  // A stray write makes it "pressure 612 bar".
+text = heap.read(reading, 0, 16).utf8_lossy() catch :damaged { "no reading" }
+Console.print(text)
+while heap.next_event() is some(event) { Console.print("{event}") }
+
+heap.write(reading, 0, "pressure 214 bar")  // That covers the whole piece, so it's good again.
+Console.print(heap.read(reading, 0, 16).utf8_lossy())
+```
+```text
+no reading
+found damage in 44 bytes at 520
+pressure 214 bar
+```
+The 44 bytes take in the last piece's spare room. A damaged piece is logged once, by the call or the
+patrol step that finds it, and the other pieces stay usable. It stays damaged until a `write` covers
+all of it, and one that covers only part is refused. If the block is sealed, `read` alone still
+works, so that its good pieces can be rescued.
+
+**Costs.** Each piece's check takes 4 bytes of the capacity. Some sizes round up by another 32, but
+a block never takes more than a plain one that's 8 bytes longer for each piece. `allocate_checked`
+takes time for each piece, and `read` and `write` for each that they touch. A patrol step checks up
+to 8 KiB of payload, so a round takes more steps, and longer ones.
+
+**Limits**
+- Damage is noticed, and not repaired. Keep what you need to write a piece again.
+- A change to one byte is always caught. Others are missed about once in 2^32, including zeros, and
+  pieces that were copied with their checks from another place or from under another key.
+- An old copy of a piece and its check, from the same place, passes unless the piece has been found
+  damaged. So does one from another heap with the same key.
+- The check is a CRC-32C under a mask, so it doesn't withstand a forger.
+- A hit on a check or on the last piece's spare room counts as damage to that piece.
+- `read` lends the bytes where they lie, so they're only known to be good when it returns. Stet can't
+  make that loan read-only, and a change through it is a stray write.
+- Use the `Block` that you were given. The heap doesn't record its exact size, so if you shorten it, a
+  `write` up to that size replaces the last piece, and passes any damage in the rest of it.
 
 ## Give each heap its own key
 If a payload may hold outside data, such as a memory dump from another unit, give each heap a key.
@@ -66,29 +113,36 @@ other payload. Nothing else depends on the key. It has these limits:
 
 ## What's kept beside the heap
 Some state lies outside `memory()`, and is trusted: the key, the free lists' heads, the patrol's
-position, the log and the seal map. All of it is reserved when the heap is made, and it never grows.
+position, the log, the seal map and the map of checked blocks. All of it is reserved when the heap is
+made, and it never grows.
 
 The seal map is why a seal lasts for the life of the heap, however many there are and whatever is
 written to its memory. It has two bits for each 32 bytes, and an index over them. That's 0.8% of the
-capacity, or 8 KiB for each MiB, and up to 80 bytes for rounding. The rest doesn't depend on the
-capacity.
+capacity, or 8 KiB for each MiB, and up to 80 bytes for rounding.
+
+The map of checked blocks says where each one lies, and which pieces have been found damaged, so no
+stray write can change either. It has two and a half bits for each 32 bytes, and an index. That's
+0.99% of the capacity, and up to 56 bytes for rounding. The rest doesn't depend on the capacity.
 
 ## What's proved
 These hold for any key and whatever is in the heap's memory, unless they say otherwise. What's said
-of `bytes` is proved of its check of the block, which is all that it does before it lends the
-payload.
+of `bytes` and `read` is proved of their checks, which are all that they do before they lend the
+bytes.
 
 **Calls**
 - No call panics, even on a block that the caller made up. A size or a capacity that's outside its
   type's range, such as a negative one, is the caller's to check.
-- `allocate`, `free`, `bytes`, `patrol`, `patrol_all` and `survey` always come to an end. All but
-  `survey` ask the system for no memory, though it may supply the heap's pages as they're first used.
-- `allocate` gives a block of the size that was asked for, or fails.
+- `allocate`, `allocate_checked`, `free`, `bytes`, `read`, `write`, `patrol`, `patrol_all` and
+  `survey` always come to an end. All but `survey` ask the system for no memory, though it may supply
+  the heap's pages as they're first used.
+- `allocate` gives a plain block of the size that was asked for, or fails. `bytes` lends no checked
+  block.
 
 **Repairs**
 - Two good records win the vote, whatever the third has become, as long as no footer has been forged
-  for a block of another size from the same start. `free` and `bytes` accept that block if it's live,
-  and the patrol finds it on reaching it, unless it overlaps a span that's sealed or being sealed.
+  for a block of another size from the same start. `free` accepts that block if it's live, as does
+  `bytes` if it's plain, and the patrol finds it on reaching it, unless it overlaps a span that's
+  sealed or being sealed.
 - No 8 bytes are both a block's header and its footer, so a payload that repeats them isn't a block.
 - A block that's found by examining it had two agreeing records, or else is sealed. Afterward all
   three are exact.
@@ -110,8 +164,25 @@ another block that overlaps it, apart from a sealed span that takes in all of it
 all be gone. So it only comes into dispute if two such records are written, by a stray write or as
 part of a payload. NOTES.md says how that can happen.
 - No call changes the payload of an undisputed block that's live or sealed, allocates any part of it,
-  or brings it into dispute, until it's freed. That covers splitting, joining, linking and sealing.
-- A new heap's one free block is undisputed, and so is a block that's allocated from an undisputed one.
+  or brings it into dispute, until it's freed. That covers splitting, joining, linking and sealing,
+  and a `write` that fails.
+- There are two exceptions. A `write` that succeeds changes its own block. And what it or
+  `allocate_checked` puts in a block is part of a payload, so it could look like records.
+- A new heap's one free block is undisputed, and so is a plain block that's allocated from an
+  undisputed one.
+
+**Checked blocks.** A piece is *good* if it matches its check and isn't marked as damaged.
+- `allocate_checked` gives the size that was asked for, all zeros and with every piece good, or fails.
+  The block is no longer than a plain one with 8 more bytes for each piece.
+- After a change to one byte of a piece that matched its check, it doesn't match.
+- `read` lends only a range that's inside the block, and whose pieces are all good. In an undisputed
+  checked block that wins its vote or is sealed, it lends every such range.
+- A `write` that succeeds has put its data in that range, and the pieces that it touched are good.
+- In an undisputed checked block that wins its vote, a `write` that's in range is refused just if it
+  would keep part of a piece that isn't good. Otherwise it leaves the other bytes of the payload as
+  they were, and the other pieces as good or bad as they were.
+- Checking some pieces, for a call or the patrol, marks just those that don't match, and unmarks none
+  of that block's. It logs nothing if they're all good.
 
 **The log**
 - Examining a block logs a repair for just those records that were wrong, if it won the vote, and
@@ -121,24 +192,30 @@ part of a payload. NOTES.md says how that can happen.
 - Events come out in the order that they went in. One is only dropped when the log is full, and then
   it's counted. Each total counts the events of its own kind.
 
-**Work.** A call reads and writes at most this many words of the heap's memory, whatever the size of
-the heap or the block. The last column allows for the first block of all 224 lists being lost at once.
+**Work.** Apart from pieces and their checks, a call reads and writes at most this many words of the
+heap's memory, whatever the size of the heap or the block. The last column allows for the first block
+of all 224 lists being lost at once.
 
 | Call | If all that it looks for is intact | If no list has lost its first block | Always |
 |-|-|-|-|
-| `bytes` | 36 | 2,000 | 2,000 |
+| `bytes`, `read`, `write` | 36 | 2,000 | 2,000 |
 | `free` | 125 | 16,000 | 16,000 |
-| `allocate` | 50 | 12,000 | 1,000,000 |
+| `allocate`, `allocate_checked` | 50 | 12,000 | 1,000,000 |
 | A step of `patrol` | 125, or 520 in a sealed span | 20,000 | 500,000 |
 
 That counts what goes through the four loads and stores in core/region.stet, and nothing checks that
 new code uses those.
 
-Work on the seal map is counted in the rows of it that a call changes or looks up a range in, at a
-word or two each. Looking a block up takes at most 5, whatever its size. With the worst damage, in
-any heap and with any number of seals, the limits are 4,000 for `bytes`, 33,000 for `free`,
-2,000,000 for `allocate`, and 1,000,000 for a step of `patrol`. That leaves out reads of a single
-word of the map, and work on the log and the lists' heads.
+Work on pieces is counted in the checks that a call works out. That's at most one for each 64 bytes
+that it's asked for, and 1 more for `allocate_checked`, 2 for `read` and 4 for `write`. A step of
+`patrol` works out at most 128.
+
+Work on the two maps is counted in the rows of them that a call changes or looks up a range in, at a
+word or two each. Looking a block up in one takes at most 5, whatever its size. With the worst
+damage, in any heap and with any number of seals, the limits are 4,000 for `bytes`, 33,000 for
+`free`, 2,000,000 for `allocate`, and 1,000,000 for a step of `patrol`. That leaves out reads of a
+single word of a map, and work on the log and the lists' heads. No such limit is proved for
+`allocate_checked`, `read` or `write`.
 
 ## What's only tested
 - The free blocks that splitting and joining leave are undisputed, so that every live block is. "No
@@ -150,14 +227,23 @@ word of the map, and work on the log and the lists' heads.
 - `free` makes its block available again. `allocate` succeeds when there's room, and gives
   `:needs_patrol` and not `:full` when damage hides it. A full patrol reaches every block and brings
   all free memory back within reach.
+- Over a whole run, `read` gives only what was last written, and nothing is called damaged without a
+  stray write. The proofs are of one call each, and leave out that a call on one block keeps another's
+  kind and marks.
+- Changes to more than one byte of a piece are caught, as are hits on its check. The chance of a miss
+  is worked out, and not measured.
+- The patrol reaches every piece of a live block, in order, and none of a sealed one. Damage is logged
+  once, in runs, and not at all in a sealed block.
+- `read` and `write` give their failures in the order above, and `write` refuses a sealed block.
 - Cut links are logged, and a call's log as a whole matches the damage that was done.
 
 tests/model.tests runs the heap beside a plain list that knows what was damaged, and
 tests/stray_writes.tests scribbles anywhere in a busy heap. Both also undo their damage, as
 tests/healing.tests does case by case. tests/lasting_seals.tests writes old copies back over many
 seals, and tests/keys.tests puts one heap's memory in another's payload. tests/room.tests looks for
-room that damage has hidden, and test/large_heap.stet damages a million blocks at once, and keeps
-half a million seals.
+room that damage has hidden, and tests/piece_model.tests runs checked blocks beside plain copies.
+test/large_heap.stet damages a million blocks at once, keeps half a million seals, and finds a
+million damaged pieces.
 
 ## Speed
 These are rough times from bench/main.stet, for random blocks of up to 256 bytes in a half-full
@@ -172,3 +258,15 @@ but wait for cache misses.
 
 At 1 MiB, a key other than 0 adds about a tenth to `free` and `allocate`. Having any seals adds about
 two fifths, however many there are.
+
+Checked blocks of the same sizes were timed on a slower machine, where a plain `free` and `allocate`
+took about 200 ns at 1 MiB. `read` and `write` are of a whole block.
+
+| Capacity | `free` and `allocate_checked` | `read` | `write` | A step of `patrol` |
+|-|-|-|-|-|
+| 1 MiB | 400 ns | 140 ns | 150 ns | 120 ns |
+| 1 GiB | 1,000 ns | 600 ns | 600 ns | 120 ns |
+
+A step over a full 8 KiB took 2 to 3 µs. A block of 3 GiB took 3 s to allocate, and 1 s to read or to
+patrol. A heap with only plain blocks pays a few tests of whether it has any others, which is 3% of
+the instructions in `free` and `allocate`, and under 20 instructions in `bytes` or a patrol step.
