@@ -10,8 +10,8 @@ None.
 3. Damage to any one of a block's three records is repaired exactly when the block is next examined,
    under any key and after any number of seals.
 4. A span without two agreeing records is sealed, and its healthy neighbors aren't sealed with it.
-   No byte of it is ever allocated again, and `free` and `bytes` refuse every block in it, however
-   many seals there are and whatever is later written to the heap's memory.
+   No byte of it is ever allocated again, and `free`, `bytes` and `write` refuse every block in it,
+   however many seals there are and whatever is later written to the heap's memory.
 5. No damage makes a call crash or hang, and the work for each block has a bound that doesn't depend
    on the size of the heap or the block, or on the number of seals. `allocate_checked`, `read` and
    `write` also work on the bytes that they're asked for, and not on the rest of the block.
@@ -72,5 +72,5 @@ Those rules have these limits.
 - `read` checks every piece in its range, and `write` both of the pieces at its ends, even after one
   has turned out to be damaged.
 - `patrol` and `patrol_all` log a run of damaged pieces once for each step of 8 KiB that it's in.
-- A checked block counts as sealed for `read` whenever `free` would give `:sealed`. Damage that's found
-  then is remembered, and is never logged, even if the block comes back into use.
+- A checked block counts as sealed for `read` whenever `free` would give `:sealed`. Damage that's
+  found then is remembered, and is never logged, even if the block comes back into use.

@@ -90,8 +90,8 @@ to 8 KiB of payload, so a round takes more steps, and longer ones.
 - A hit on a check or on the last piece's spare room counts as damage to that piece.
 - `read` lends the bytes where they lie, so they're only known to be good when it returns. Stet can't
   make that loan read-only, and a change through it is a stray write.
-- Use the `Block` that you were given. The heap doesn't record its exact size, so if you shorten it, a
-  `write` up to that size replaces the last piece, and passes any damage in the rest of it.
+- Use the `Block` that you were given. The heap doesn't record its exact size, so if you shorten it,
+  a `write` up to that size replaces the last piece, and passes any damage in the rest of it.
 
 ## Give each heap its own key
 If a payload may hold outside data, such as a memory dump from another unit, give each heap a key.
@@ -102,7 +102,8 @@ var heap = SpareHeap(4096, key: Random.bytes(8).load_le64(0))
 ```
 A unit's serial number will do too, if no other heap has it, including one from an earlier run.
 Headers and footers that were made under another key then count for nothing, so a dump is like any
-other payload. Nothing else depends on the key. It has these limits:
+other payload. Nor do a checked block's pieces pass under another key. Nothing else depends on it.
+It has these limits:
 - A header or a footer from another key matches by chance about once in 2^32. A block needs both,
   which is about once in 2^63.
 - Heaps with one key still believe each other's records. That includes all that have the default,
@@ -150,8 +151,8 @@ bytes.
   header and footer of the block that's found.
 
 **Seals**
-- Every span that's logged as sealed is in the seal map, and so is all that the patrol has searched of
-  one that it's still sealing. No call takes anything out of the map.
+- Every span that's logged as sealed is in the seal map, and so is all that the patrol has searched
+  of one that it's still sealing. No call takes anything out of the map.
 - No later call allocates any part of such a span. `free` and `bytes` refuse any block that overlaps
   it, with `:sealed` if the block starts there and fits in the heap.
 - The search for a lost span's end stops at the first block that wins a vote and isn't in a span
@@ -172,8 +173,8 @@ part of a payload. NOTES.md says how that can happen.
   undisputed one.
 
 **Checked blocks.** A piece is *good* if it matches its check and isn't marked as damaged.
-- `allocate_checked` gives the size that was asked for, all zeros and with every piece good, or fails.
-  The block is no longer than a plain one with 8 more bytes for each piece.
+- `allocate_checked` gives the size that was asked for, all zeros and with every piece good, or
+  fails. The block is no longer than a plain one with 8 more bytes for each piece.
 - After a change to one byte of a piece that matched its check, it doesn't match.
 - `read` lends only a range that's inside the block, and whose pieces are all good. In an undisputed
   checked block that wins its vote or is sealed, it lends every such range.
@@ -228,12 +229,12 @@ single word of a map, and work on the log and the lists' heads. No such limit is
   `:needs_patrol` and not `:full` when damage hides it. A full patrol reaches every block and brings
   all free memory back within reach.
 - Over a whole run, `read` gives only what was last written, and nothing is called damaged without a
-  stray write. The proofs are of one call each, and leave out that a call on one block keeps another's
-  kind and marks.
+  stray write. The proofs are of one call each, and leave out that a call on one block keeps
+  another's kind and marks.
 - Changes to more than one byte of a piece are caught, as are hits on its check. The chance of a miss
   is worked out, and not measured.
-- The patrol reaches every piece of a live block, in order, and none of a sealed one. Damage is logged
-  once, in runs, and not at all in a sealed block.
+- The patrol reaches every piece of a live block, in order, and none of a sealed one. Damage is
+  logged once, in runs, and not at all in a sealed block.
 - `read` and `write` give their failures in the order above, and `write` refuses a sealed block.
 - Cut links are logged, and a call's log as a whole matches the damage that was done.
 
