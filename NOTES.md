@@ -1,27 +1,31 @@
 # Notes
 
 ## Open questions about the spec
-None.
+- Should `resize` refuse a checked block that has a damaged piece? Its ticket doesn't say. It goes
+  ahead, so that such a block can still be trimmed, and by rule 9 the piece stays damaged.
 
 ## Rules that must always hold
 1. No byte is ever given to two owners at once.
 2. The heap never changes a live block's payload, whatever it's repairing or sealing. It changes a
-   checked payload only in `write`, and a `write` that fails changes none of it.
+   checked payload only in `write` and `resize`, and never that of another block than theirs. If
+   either fails, the block's offset, size and contents are as they were.
 3. Damage to any one of a block's three records is repaired exactly when the block is next examined,
    under any key and after any number of seals.
 4. A span without two agreeing records is sealed, and its healthy neighbors aren't sealed with it.
-   No byte of it is ever allocated again, and `free`, `bytes` and `write` refuse every block in it,
-   however many seals there are and whatever is later written to the heap's memory.
+   No byte of it is ever allocated again, and `free`, `resize`, `bytes` and `write` refuse every
+   block in it, however many seals there are and whatever is later written to the heap's memory.
 5. No damage makes a call crash or hang, and the work for each block has a bound that doesn't depend
    on the size of the heap or the block, or on the number of seals. `allocate_checked`, `read` and
-   `write` also work on the bytes that they're asked for, and not on the rest of the block.
+   `write` also work on the bytes that they're asked for, and not on the rest of the block. The work
+   of `resize` may grow with the block's old and new sizes.
 6. A full patrol makes all free memory that isn't sealed available again.
 7. The log says what was repaired, what was sealed and what was found damaged, and never passes one
    off as another.
 8. A payload that holds records made under another key is treated like any other payload. Otherwise
    a heap answers the same whatever its key, and all 64 bits of the key matter.
-9. `read` gives only what was last written there, or the first zeros. A piece that has been found
-   damaged stays so until it's replaced, and the block's other pieces stay usable.
+9. `read` gives only what was last written there, or the zeros that those bytes began as. A piece
+   that has been found damaged stays so until it's replaced or cut off whole, even if its block
+   moves, and the block's other pieces stay usable.
 10. Without a stray write, nothing is ever called damaged, however calls and patrol steps are
     interleaved.
 
@@ -74,3 +78,11 @@ Those rules have these limits.
 - `patrol` and `patrol_all` log a run of damaged pieces once for each step of 8 KiB that it's in.
 - A checked block counts as sealed for `read` whenever `free` would give `:sealed`. Damage that's
   found then is remembered, and is never logged, even if the block comes back into use.
+- `resize` checks each piece that it keeps any of, even if it then finds no room. It logs damage at
+  the place where the block was, and doesn't look at the pieces that it cuts off.
+- Bytes that `resize` adds to a damaged last piece are refused with the rest of that piece.
+- If `resize` changes a checked block's room while the patrol is partway through its pieces, the
+  patrol leaves the rest of them for its next round, since `resize` has just checked them.
+- `resize` takes a `Block`'s size at its word too, and keeps no more bytes than that. The `Block`
+  from before a resize is refused afterward, unless its offset and its rounded size still match.
+- `resize` never uses a free block just before the block, unless that could hold all of the new size.
