@@ -27,9 +27,16 @@ claim never uses journal.Journal.add except [
   Keeper.log_damage,
 ]
 
-// Records are only rewritten by those, or for a block that's being allocated or freed.
+// Records are only rewritten by those, or for a block that's being allocated, resized or freed.
 claim never uses region.Region.write except [Keeper.repair, Keeper.write]
-claim never uses Keeper.write except [Keeper.seal, SpareHeap.reserve, SpareHeap.add_free]
+
+claim never uses Keeper.write except [
+  Keeper.seal,
+  SpareHeap.cut_from,
+  SpareHeap.trim,
+  SpareHeap.extend,
+  SpareHeap.add_free,
+]
 
 // A block's address and size in the heap's memory. It's plain data, so it can be kept anywhere,
 // even in another block.
@@ -99,9 +106,9 @@ pub type SpareHeap { keeper: Keeper, lists: FreeLists, checker: Checker }
   // through `check_readable`.
   claim every method except [bytes, read, memory] { @keeper.seals.includes(old @keeper.seals) }
   // No call changes the payload of an undisputed block that's live or sealed, or brings it into
-  // dispute. `free` claims that of all but the block that it's given. The two calls that fill a
-  // checked payload have their own claims.
-  claim every pub method except [free, allocate_checked, write, bytes, read, memory] {
+  // dispute. `free` claims that of all but the block that it's given. The three calls that fill a
+  // payload have their own claims.
+  claim every pub method except [free, resize, allocate_checked, write, bytes, read, memory] {
     @keeper.has_spared_all(old @keeper)
   }
 
@@ -224,6 +231,21 @@ pub fn SpareHeap.free(edit self, block: Block) fails BadBlock {
   live = @find_live(block)
   @checker.remove(live)
   @release(live)
+}
+
+// Changes a block's size, and returns the block to use from then on. That begins with the old
+// contents, up to the shorter of the two sizes. Added bytes aren't cleared.
+//
+// It keeps its offset if its own room is enough, or a free block just after it has the rest.
+// Otherwise it moves to where a new block would go. If it fails, the block is as it was.
+pub fn SpareHeap.resize(edit self, block: Block, size: Size) -> Block fails BadBlock | NoRoom {
+  live = @find_live(block)
+  if @checker.map.has(live) { fail :wrong_kind }
+  resized = @change_room(live, granules_for(size), min(block.size, size))
+
+  // As in `allocate`, the map may still have a checked block there.
+  @checker.remove(resized)
+  Block { offset: @keeper.region.payload(resized).offset, size }
 }
 
 // Checks a plain block's records, and returns its payload, to read or to change in place.
@@ -380,7 +402,7 @@ fn granules_for(size: Size) -> Int { (size + 2 * tag_size).ceil_div(granule_size
 // The size in a survey or an event takes in a block's checks too.
 fn usable_size(block: Block, checked: Pieces) -> Size { min(block.size, checked.size()) }
 
-// Cuts a live block from a free one.
+// Finds a free block, and cuts a live one from it.
 fn SpareHeap.reserve(edit self, wanted: Int) -> Description fails NoRoom {
   require wanted >= 1
 
@@ -388,6 +410,13 @@ fn SpareHeap.reserve(edit self, wanted: Int) -> Description fails NoRoom {
   found = @lists.find(edit @keeper, wanted) else {
     fail if @lists.is_complete() { NoRoom.full } else { :needs_patrol }
   }
+
+  @cut_from(found, wanted)
+}
+
+// Makes the first granules of a free block a live one, and leaves the rest free.
+inline fn SpareHeap.cut_from(edit self, found: Description, wanted: Int) -> Description {
+  require @keeper.region.holds(found), found.state is :free, 1 <= wanted <= found.size
 
   @lists.remove(edit @keeper, found)
   block = Description { start: found.start, size: wanted, state: :live }
@@ -397,6 +426,50 @@ fn SpareHeap.reserve(edit self, wanted: Int) -> Description fails NoRoom {
   }
 
   block
+}
+
+// Gives a live block this many granules, and keeps the first bytes of its payload.
+fn SpareHeap.change_room(edit self, live: Description, wanted: Int, kept_size: Size) -> Description
+    fails NoRoom {
+  require @keeper.region.holds(live), live.state is :live, wanted >= 1
+  require kept_size <= min(live.size, wanted) * granule_size - 2 * tag_size
+
+  if wanted == live.size { return live }
+  if wanted < live.size { return @trim(live, wanted) }
+  if @extend(live, wanted) is some(extended) { return extended }
+
+  moved = @reserve(wanted)
+  (from, to) = (@keeper.region.payload(live), @keeper.region.payload(moved))
+  @keeper.memory().copy_items(from.offset, to.offset, kept_size)
+  @release(live)
+  moved
+}
+
+// Splits a live block in two, and frees the second.
+fn SpareHeap.trim(edit self, live: Description, wanted: Int) -> Description {
+  require @keeper.region.holds(live), 1 <= wanted < live.size
+
+  trimmed = Description { ..live, size: wanted }
+  rest = Description { ..live, start: trimmed.end(), size: live.size - wanted }
+  @keeper.write(trimmed)
+
+  // Without records here, a lost block after it couldn't be told from part of a payload.
+  @keeper.write(rest)
+  @release(rest)
+  trimmed
+}
+
+// Joins a live block to the first granules of the next, if that's free and has enough.
+fn SpareHeap.extend(edit self, live: Description, wanted: Int) -> Description? {
+  require @keeper.region.holds(live), wanted > live.size
+
+  next = try @keeper.examine(live.end())
+  if next.state is not :free or next.size < wanted - live.size { return none }
+  _ = @cut_from(next, wanted - live.size)
+  @keeper.erase_boundary(live.end())
+  extended = Description { ..live, size: wanted }
+  @keeper.write(extended)
+  extended
 }
 
 // Returns what a caller's block would have in its records. A checked block is longer than its size
