@@ -38,18 +38,26 @@ pub fn CheckedMap.add(edit self, block: Description) {
   claim @granules() == (old self).granules() and @has(block)
   claim every piece in 0..max(block.size / 2, 1) { not @is_damaged(block, piece) }
 
-  for granule in block.start..block.end() {
-    invariant granule == block.start or @starts.has(block.start)
-    invariant every done in block.start..granule { @ends.has(done) == (done == block.end() - 1) }
-
-    @starts.set(granule, granule == block.start)
-    @ends.set(granule, granule == block.end() - 1)
-  }
-
+  @set_extent(block)
   for pair in block.start / 2..block.start / 2 + block.size / 2 {
     invariant every done in block.start / 2..pair { not @damaged.has(done) }
 
     @damaged.set(pair, false)
+  }
+}
+
+// Puts a block in place of one that starts where it does, or lies clear of it. Its first pieces
+// are as damaged as they were there, and the rest aren't.
+pub fn CheckedMap.resize(edit self, from: Description, to: Description, kept_pieces: Size) {
+  require from.end() <= @granules(), to.end() <= @granules()
+
+  // A block of one granule has this in its extent, which is about to change.
+  is_first_damaged = @is_damaged(from, 0)
+  @remove(from)
+  @set_extent(to)
+  @set_damaged(to, 0, kept_pieces > 0 and is_first_damaged)
+  for piece in 1..to.size / 2 {
+    @set_damaged(to, piece, piece < kept_pieces and @is_damaged(from, piece))
   }
 }
 
@@ -79,6 +87,18 @@ pub fn CheckedMap.set_damaged(edit self, block: Description, piece: Size, is_dam
     @starts.set(block.start, not is_damaged)
   } else {
     @damaged.set(block.start / 2 + piece, is_damaged)
+  }
+}
+
+fn CheckedMap.set_extent(edit self, block: Description) {
+  require block.end() <= @granules()
+
+  for granule in block.start..block.end() {
+    invariant granule == block.start or @starts.has(block.start)
+    invariant every done in block.start..granule { @ends.has(done) == (done == block.end() - 1) }
+
+    @starts.set(granule, granule == block.start)
+    @ends.set(granule, granule == block.end() - 1)
   }
 }
 

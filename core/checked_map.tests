@@ -1,8 +1,12 @@
 type Place = Int where 0 <= it < 12
 type Length = Int where 1 <= it <= 5
-type Step = add(Place, Length) | remove(u8) | mark(u8, u8, Bool)
+type Step = add(Place, Length) | resize(u8, Place?, Length, u8) | remove(u8) | mark(u8, u8, Bool)
 
 data Entry { block: Description, damaged: List<Bool> }
+
+fn Entry.is_under(self, block: Description) -> Bool {
+  @block.start < block.end() and block.start < @block.end()
+}
 
 test "the map agrees with a list of blocks" (steps: List<Step>) {
   var map = CheckedMap(16), entries = List<Entry>()
@@ -10,9 +14,21 @@ test "the map agrees with a list of blocks" (steps: List<Step>) {
     match step {
       :add(start, size) => {
         block = Description { start, size, state: :live }
-        if entries.any(it => it.block.start < block.end() and start < it.block.end()) { continue }
+        if entries.any(it => it.is_under(block)) { continue }
         map.add(block)
         entries.push(Entry { block, damaged: List.filled(max(size / 2, 1), false) })
+      }
+      :resize(pick, place, size, keep) => if not entries.is_empty() {
+        i = Int(pick) % entries.size
+        from = entries[i]
+        block = Description { start: place else from.block.start, size, state: :live }
+        if block.end() > 16 { continue }
+        if entries.any(it => it.block.start != block.start and it.is_under(block)) { continue }
+        if entries.any(it => it.block.start == block.start and it != from) { continue }
+        count = max(size / 2, 1)
+        kept = from.damaged.first_items(Int(keep) % (count + 1))
+        map.resize(from.block, block, kept.size)
+        entries[i] = Entry { block, damaged: kept + List.filled(count - kept.size, false) }
       }
       :remove(pick) => if not entries.is_empty() {
         map.remove(entries.remove(Int(pick) % entries.size).block)
@@ -27,6 +43,19 @@ test "the map agrees with a list of blocks" (steps: List<Step>) {
 
     expect_agreement(map, entries)
   }
+}
+
+test "a block keeps the marks of its first pieces, whatever its old and new extents" {
+  from = Description { start: each(6, 7), size: each(1, 2, 5), state: :live }
+  to = Description { start: each(0, 1, from.start, 12), size: each(1, 3, 4), state: :live }
+  (count, kept_pieces) = (max(to.size / 2, 1), each(0..=max(min(from.size, to.size) / 2, 1)))
+  marked = each(0..max(from.size / 2, 1))
+  var map = CheckedMap(16)
+  map.add(from)
+  map.set_damaged(from, marked, true)
+  map.resize(from, to, kept_pieces)
+  damaged = List.filled_by(count, piece => piece == marked and piece < kept_pieces)
+  expect_agreement(map, [Entry { block: to, damaged }])
 }
 
 fn expect_agreement(map: CheckedMap, entries: [Entry]) {
