@@ -233,18 +233,20 @@ pub fn SpareHeap.free(edit self, block: Block) fails BadBlock {
   @release(live)
 }
 
-// Changes a block's size, and returns the block to use from then on. That begins with the old
-// contents, up to the shorter of the two sizes. Added bytes aren't cleared.
+// Changes the size of a block of either kind, and returns the block to use from then on. That
+// begins with the old contents, up to the shorter of the two sizes. Added bytes are zeros in a
+// checked block, and aren't cleared in a plain one. A damaged piece stays so unless it's cut off.
 //
 // It keeps its offset if its own room is enough, or a free block just after it has the rest.
 // Otherwise it moves to where a new block would go. If it fails, the block is as it was.
 pub fn SpareHeap.resize(edit self, block: Block, size: Size) -> Block fails BadBlock | NoRoom {
   live = @find_live(block)
-  if @checker.map.has(live) { fail :wrong_kind }
-  resized = @change_room(live, granules_for(size), min(block.size, size))
+  resized = if @checker.map.has(live) {
+    @resize_checked(live, size, min(usable_size(block, Pieces(@keeper.region, live)), size))
+  } else {
+    @resize_plain(live, size, min(block.size, size))
+  }
 
-  // As in `allocate`, the map may still have a checked block there.
-  @checker.remove(resized)
   Block { offset: @keeper.region.payload(resized).offset, size }
 }
 
@@ -426,6 +428,34 @@ inline fn SpareHeap.cut_from(edit self, found: Description, wanted: Int) -> Desc
   }
 
   block
+}
+
+fn SpareHeap.resize_plain(edit self, live: Description, size: Size, kept_size: Size) -> Description
+    fails NoRoom {
+  require @keeper.region.holds(live), live.state is :live
+  require kept_size <= min(@keeper.region.payload(live).size, size)
+
+  resized = @change_room(live, granules_for(size), kept_size)
+
+  // As in `allocate`, the map may still have a checked block there.
+  @checker.remove(resized)
+  resized
+}
+
+fn SpareHeap.resize_checked(
+  edit self,
+  live: Description,
+  size: Size,
+  kept_size: Size,
+) -> Description fails NoRoom {
+  require @keeper.region.holds(live), live.state is :live
+  require kept_size <= min(Pieces(@keeper.region, live).size(), size)
+
+  // This marks any damage, which has to come before the old checks are overwritten.
+  _ = @checker.may_read(edit @keeper, Pieces(@keeper.region, live), 0, kept_size, is_sealed: false)
+  resized = @change_room(live, pieces.granules_for(size), kept_size)
+  @checker.resize(edit @keeper, live, Pieces(@keeper.region, resized), kept_size)
+  resized
 }
 
 // Gives a live block this many granules, and keeps the first bytes of its payload.

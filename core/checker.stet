@@ -26,6 +26,22 @@ pub fn Checker.add(edit self, edit keeper: Keeper, block: Description) {
   Pieces(keeper.region, block).clear(edit keeper.memory())
 }
 
+// Makes a block that has just been resized a checked one, with zeros after the bytes that were
+// kept. Every piece gets a new check, so those bytes must have been checked first: only its mark
+// keeps a damaged piece from passing.
+pub fn Checker.resize(
+  edit self,
+  edit keeper: Keeper,
+  from: Description,
+  to: Pieces,
+  kept_size: Size,
+) {
+  require from.end() <= @map.granules(), @can_reach(keeper, to), kept_size <= to.size()
+
+  @map.resize(from, to.block, kept_size.ceil_div(piece_size))
+  to.clear(edit keeper.memory(), kept_size)
+}
+
 pub inline fn Checker.remove(edit self, block: Description) {
   require block.end() <= @map.granules()
 
@@ -113,7 +129,7 @@ pub inline fn Checker.begin_patrol(edit self, edit keeper: Keeper, block: Descri
   if @map.has(block) { @patrol_from(edit keeper, block, 0) }
 }
 
-// Checks the next pieces of that block, unless it has been freed, lost or sealed in the meantime.
+// Checks the next pieces of that block, unless it has since been freed, resized, lost or sealed.
 pub fn Checker.resume_patrol(edit self, edit keeper: Keeper) {
   require keeper.region.granules == @map.granules()
 

@@ -58,15 +58,15 @@ pub fn Pieces.is_sound(self, memory: [u8], piece: Size) -> Bool {
   memory.load_le32(@check_offset(piece)) == @checksum(memory, piece)
 }
 
-// Fills the pieces with zeros, and makes them all sound.
-pub fn Pieces.clear(self, edit memory: [u8]) {
-  require @lie_in(memory)
-  claim every i in @offset..@offset + @size() { memory[i] == 0 }
+// Fills the pieces with zeros from this byte on, and makes them all sound, whatever is before it.
+pub fn Pieces.clear(self, edit memory: [u8], from: Size = 0) {
+  require @lie_in(memory), from <= @size()
+  claim every i in @offset + from..@offset + @size() { memory[i] == 0 }
   claim every piece in 0..@count() { @is_sound(memory, piece) }
-  claim @differ_only_in(memory, old memory, 0, @size())
+  claim @differ_only_in(memory, old memory, from, @size() - from)
   claim checksums() <= @count()
 
-  memory[@offset..@offset + @size()].fill(0)
+  memory[@offset + from..@offset + @size()].fill(0)
   @renew_checks(edit memory, 0, @count())
 }
 
