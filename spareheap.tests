@@ -23,6 +23,11 @@ test "no vote is at odds with a live block, however bits flip and flip back" (se
       else => _ = heap.patrol(3)
     }
 
+    if not owned.is_empty() and rng.chance(0.3) {
+      i = rng.below(owned.size)
+      owned[i] = heap.resize(owned[i], rng.below(150)) catch _ { owned[i] }
+    }
+
     agreed = List.filled_by(64, start => heap.keeper.region.vote(start)).filter_map(vote => vote)
     for live in owned.filter_map(block => heap.as_live(block)) {
       for other in agreed.filter(each => each.start < live.end() and live.start < each.end()) {

@@ -2,7 +2,7 @@
 // heap may choose where to allocate and when to notice damage, and the model checks each choice.
 
 import random
-import spareheap { Block, Event, NoRoom, Record, Span, SpareHeap, State, Totals }
+import spareheap { BadBlock, Block, Event, NoRoom, Record, Span, SpareHeap, State, Totals }
 import ./drills { events, has_pattern, pattern }
 
 // Some bits that were flipped in a record.
@@ -93,28 +93,90 @@ fn Model.allocate(edit self, edit heap: SpareHeap, size: Size) -> Block? {
   }
 
   @read_log(edit heap)
+  expect block.size == size
+  @place(block)
+  block
+}
+
+// Cuts a live piece from the free one that starts where it does.
+fn Model.place(edit self, block: Block) {
+  needed = (block.size + 16).round_up(32)
   i = @find(block) else panic("{block} was allocated, where no block starts")
   Piece { start, end, state, damaged, .. } = @pieces[i]
-  expect state is :free and damaged == [] and start + needed <= end and block.size == size
+  expect state is :free and damaged == [] and start + needed <= end
   @pieces[i] = Piece { start, end: start + needed, state: :live }
   if start + needed < end {
     @pieces.insert(i + 1, Piece { start: start + needed, end, state })
   }
+}
 
-  block
+fn Model.is_sound(self, block: Block) -> Bool {
+  @find(block) is some(at) and @pieces[at].state is :live and not @pieces[at].is_lost()
 }
 
 fn Model.free(edit self, edit heap: SpareHeap, block: Block) -> Bool {
-  is_sound = @find(block) is some(at) and @pieces[at].state is :live and not @pieces[at].is_lost()
+  is_sound = @is_sound(block)
   expect (heap.free(block) succeeds) == is_sound
   @read_log(edit heap)
-  if not is_sound { return false }
+  if is_sound {
+    @release(@find(block) else panic("a sound block was sealed"))
+  }
 
-  i = @find(block) else panic("a sound block was sealed")
+  is_sound
+}
+
+fn Model.release(edit self, i: Size) {
   @pieces[i].state = :free
   for piece in @pieces[max(i - 1, 0)..min(i + 2, @pieces.size)] { expect piece.damaged.size != 1 }
   for right in [i + 1, i] { @join(right) }
-  true
+}
+
+// A copy of the heap says what `free` and `allocate` would have done.
+fn Model.resize(edit self, edit heap: SpareHeap, block: Block, size: Size) -> Block? {
+  var twin = copy heap
+  is_sound = @is_sound(block)
+  var refusal: BadBlock? = none, no_room: NoRoom? = none, resized: Block? = none
+  resized = heap.resize(block, size) catch problem {
+    match problem {
+      BadBlock(reason) => refusal = reason
+      NoRoom(reason) => no_room = reason
+    }
+
+    none
+  }
+
+  @read_log(edit heap)
+  expect (refusal is none) == is_sound
+  if not is_sound {
+    twin.free(block) catch reason { expect refusal == reason }
+    return none
+  }
+
+  i = @find(block) else panic("a sound block was sealed")
+  Piece { start, end, damaged, .. } = @pieces[i]
+  expect damaged == []
+  new_end = start + (size + 16).round_up(32)
+  if new_end < end {
+    @pieces.insert(i + 1, Piece { start: new_end, end, state: :live })
+    @pieces[i].end = new_end
+    @release(i + 1)
+  } else if @pieces.get(i + 1) is some(next) and next.is_usable() and end < new_end <= next.end {
+    @place(Block { offset: end + 8, size: new_end - end - 16 })
+    @pieces[i].end = @pieces.remove(i + 1).end
+  } else if new_end > end {
+    moved = twin.allocate(size) catch reason {
+      expect no_room == reason
+      return none
+    }
+
+    expect resized == moved
+    @place(moved)
+    @release(@find(block) else panic("a sound block was sealed"))
+    return moved
+  }
+
+  expect resized == Block { ..block, size }
+  resized
 }
 
 fn Model.can_join(self, right: Size) -> Bool {
@@ -164,6 +226,7 @@ type Step =
   | allocate(u8)
   | allocate_large(u8)
   | free(u8)
+  | resize(u8, u8)
   | damage(u8, Record)
   | lose(u8, Record)
   | heal(u8, Record)
@@ -188,6 +251,16 @@ fn run(steps: [Step], seed: u64, key: u64) -> (List<Span>, Totals) {
       :free(pick) => if not owned.is_empty() {
         i = Int(pick) % owned.size
         if model.free(edit heap, owned[i]) { _ = owned.remove(i) }
+      }
+      :resize(pick, n) => if not owned.is_empty() {
+        i = Int(pick) % owned.size
+        size = if n % 8 == 7 { Int(n) * 5 } else { Int(n) / 2 }
+        if model.resize(edit heap, owned[i], size) is some(block) {
+          kept = min(owned[i].size, size)
+          expect heap.bytes(block)[..kept] == pattern(owned[i])[..kept]
+          heap.bytes(block).copy_from(pattern(block))
+          owned[i] = block
+        }
       }
       :damage(pick, chosen) | :lose(pick, chosen) => {
         edit piece = model.pieces[Int(pick) % model.pieces.size]
@@ -252,6 +325,8 @@ test "the heap agrees with a plain list over a long run with rare damage" (seed:
       88..=90 => :use_after_free(n)
       else => :patrol(n)
     })
+
+    if rng.chance(0.25) { steps.push(:resize(u8(rng.below(256)), n)) }
   }
 
   expect_agreement(steps, seed, key)
@@ -273,6 +348,8 @@ test "the heap agrees with a plain list when rows of blocks are lost, and then h
       73..=87 => [:heal(n, record)]
       else => [:patrol(n)]
     })
+
+    if rng.chance(0.25) { steps.push(:resize(u8(rng.below(256)), n)) }
   }
 
   expect_agreement(steps, seed, key)

@@ -57,13 +57,12 @@ fn Trial.damage_logged(edit self) -> List<(Int, Int)> {
   })
 }
 
-fn Trial.allocate(edit self) {
-  size = if @rng.chance(0.03) {
-    @rng.below(20_000)
-  } else {
-    @rng.below([13, 70, 400][@rng.below(3)])
-  }
+fn Trial.any_size(edit self) -> Size {
+  if @rng.chance(0.03) { @rng.below(20_000) } else { @rng.below([13, 70, 400][@rng.below(3)]) }
+}
 
+fn Trial.allocate(edit self) {
+  size = @any_size()
   if @rng.chance(0.3) {
     block = @heap.allocate(size) catch _ { return }
     @heap.bytes(block).copy_from(pattern(block))
@@ -136,6 +135,31 @@ fn Trial.write(edit self, i: Size) {
   model.found.retain(piece => not touched.has(piece))
 }
 
+fn Trial.resize(edit self, i: Size) {
+  size = @any_size()
+  block = @models[i].block
+  if @models[i].is_sealed {
+    expect @heap.resize(block, size) fails :sealed
+    return
+  }
+
+  kept = min(block.size, size)
+  touched = @models[i].touched(0, kept)
+  runs = @models[i].look_at(touched)
+  resized = @heap.resize(block, size) catch :full {
+    expect size > block.size and @damage_logged() == runs
+    return
+  }
+
+  expect resized.size == size and @damage_logged() == runs
+  edit model = @models[i]
+  zeros = List.filled(size - kept, u8(0))
+  model.block = resized
+  model.written = model.written[..kept] + zeros
+  model.actual = model.actual[..kept] + zeros
+  model.found.retain(piece => touched.has(piece))
+}
+
 // Changes one byte, or puts a whole payload back as it was written.
 fn Trial.hit(edit self, i: Size) {
   edit model = @models[i]
@@ -195,6 +219,7 @@ fn Trial.step(edit self, has_stray_writes: Bool) {
     else => @seal(i)
   }
 
+  if not @models.is_empty() and @rng.chance(0.15) { @resize(@rng.below(@models.size)) }
   expect @damage_logged() == [] and @plain.all(block => has_pattern(@heap, block))
   for model in @models {
     expect @heap.memory()[model.block.offset..][..model.block.size] == model.actual

@@ -76,6 +76,24 @@ fn Storm.free(edit self) {
   _ = @written.swap_remove(@owned.remove(i))
 }
 
+fn Storm.resize(edit self) {
+  if @owned.is_empty() { return }
+  i = @rng.below(@owned.size)
+  size = @rng.below(if @rng.chance(0.05) { 12_000 } else { 150 })
+  block = @heap.resize(@owned[i], size) catch _ { return }
+  before = @owned.remove(i)
+  @read_log()
+  expect not (@owned + @sealed).any(other => overlap(block, other))
+  @owned.push(block)
+
+  kept = min(before.size, size)
+  @shadow.copy_items(before.offset, block.offset, kept)
+  written =
+    @written.swap_remove(before) else return @put(block.offset + kept, @rng.bytes(size - kept))
+  @written[block] = written[..kept] + List.filled(size - kept, u8(0))
+  @shadow[block.offset..][kept..size].fill(0)
+}
+
 fn Storm.scribble(edit self) {
   size = 1 + @rng.below(if @rng.chance(0.2) { 300 } else { 20 })
 
@@ -161,6 +179,7 @@ fn weather(seed: u64, key: u64, checked_share: F64, harm: fn(edit Storm)) {
       else => _ = storm.heap.patrol(storm.rng.below(6))
     }
 
+    if storm.rng.chance(0.2) { storm.resize() }
     storm.use_checked()
     storm.read_log()
     storm.expect_payloads_untouched()

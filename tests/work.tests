@@ -25,6 +25,9 @@ test "the blocks that a call examines are few, however many there are" {
   // The block, its two free neighbors, and the next in the list on the far side of each.
   expect examined_by(edit heap, (edit it) => it.free(blocks[count / 2 + 1])) == 5
 
+  // The block, the free one that it grows into, and that one's two neighbors in its list.
+  expect examined_by(edit heap, (edit it) => { _ = it.resize(blocks[11], 112) }) == 4
+
   // A free block, the block after it, its one neighbor in the list, and the list's first.
   expect examined_by(edit heap, (edit it) => { _ = it.patrol(1) }) == 4
 }
