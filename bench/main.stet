@@ -70,6 +70,23 @@ fn measure_checked(capacity: spareheap.Capacity) -> Text {
   row + per_item(started, calls)
 }
 
+// Gives blocks new sizes, so that some shrink, some grow where they are, and some move.
+fn measure_resize(capacity: spareheap.Capacity, is_checked: Bool) -> Text {
+  var heap = SpareHeap(capacity), rng = random.new(1)
+  var blocks = List.filled_by(capacity / 320, _ => {
+    size = rng.between(1, 256)
+    if is_checked { heap.allocate_checked(size) } else { heap.allocate(size) }
+  })
+
+  started = Clock.monotonic()
+  for _ in 0..calls {
+    i = rng.below(blocks.size)
+    blocks[i] = heap.resize(blocks[i], rng.between(1, 256))
+  }
+
+  per_item(started, calls)
+}
+
 fn measure_longest_step() -> Text {
   var heap = SpareHeap(2 << 20)
   _ = heap.allocate_checked(1 << 20)
@@ -85,4 +102,10 @@ fn main() {
   Console.print("     checked  free+alloc        read       write patrol step")
   for power in [16, 20, 26, 30] { Console.print(measure_checked(1 << power)) }
   Console.print("A step over 8 KiB of payload: {measure_longest_step().trim()}")
+
+  Console.print("      resize       plain     checked")
+  for power in [16, 20, 26, 30] {
+    label = "{1 << (power - 10)} KiB".pad_start(12)
+    Console.print(label + measure_resize(1 << power, false) + measure_resize(1 << power, true))
+  }
 }

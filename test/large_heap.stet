@@ -1,4 +1,4 @@
-// Damages heaps of a million blocks, and a checked block of two million pieces.
+// Damages heaps of a million blocks, and checked blocks of two million pieces.
 
 import spareheap { Record, SpareHeap }
 
@@ -93,8 +93,31 @@ fn check_every_piece() {
   check(heap.totals().damaged == long_span / 128, "a piece was logged twice")
 }
 
+// Moves a damaged block of 128 MiB, trims it, and grows it back where it is.
+fn resize_every_piece() {
+  var heap = SpareHeap(long_span * 2 + long_span / 4)
+  first = heap.allocate_checked(long_span)
+  _ = heap.allocate(16)
+  contents = List.filled_by(long_span, i => u8.wrap(i / 64))
+  heap.write(first, 0, contents)
+  for at in 0..long_span by 128 { heap.memory()[first.offset + at] ^= 0x04 }
+
+  moved = heap.resize(first, long_span + 64)
+  block = heap.resize(heap.resize(moved, long_span / 2), long_span)
+  check(moved.offset > first.offset and block.offset == moved.offset, "it ended up as {block}")
+  for at in 0..long_span / 2 by 64 {
+    is_intact = (heap.read(block, at, 64) == contents[at..at + 64]) catch :damaged { false }
+    check(is_intact == (at % 128 != 0), "the piece at {at} was wrongly refused or accepted")
+  }
+
+  check(heap.read(block, long_span / 2, long_span / 2).all(byte => byte == 0), "it grew with data")
+  heap.patrol_all()
+  check(heap.totals().damaged == long_span / 128, "{heap.totals().damaged} pieces were logged")
+}
+
 fn main() {
   repair_every_block()
   keep_every_seal()
   check_every_piece()
+  resize_every_piece()
 }
