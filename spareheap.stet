@@ -13,7 +13,7 @@ import ./core/bit_tree { map_visits }
 import ./core/checker { Checker, keeps_part_of }
 import ./core/free_lists { FreeLists, met_damage }
 import ./core/journal
-import ./core/keeper { Keeper }
+import ./core/keeper { Keeper, copy_made_records }
 import ./core/pieces { Pieces, checksums, touches }
 import ./core/records { Description, Granule }
 import ./core/region { accesses, granule_size, tag_size }
@@ -240,9 +240,94 @@ pub fn SpareHeap.free(edit self, block: Block) fails BadBlock {
 // It keeps its offset if its own room is enough, or a free block just after it has the rest.
 // Otherwise it moves to where a new block would go. If it fails, the block is as it was.
 pub fn SpareHeap.resize(edit self, block: Block, size: Size) -> Block fails BadBlock | NoRoom {
+  // It accepts and refuses the blocks that `free` does.
+  spec given = (old self).as_live(block)
+  claim if given is some(live) and (old @keeper).believes(live) { never fails BadBlock }
+  claim if given is some(live) and (old @keeper.seals).has(live.start) { fails :sealed }
+  claim if succeeds {
+    given is some(live) and (old @keeper.seals).is_clear_of(live)
+  }
+
+  // The result has that size, the same kind, and the room of a new block. None of it is sealed.
+  claim if succeeds and given is some(live) {
+    result.size == size
+      and @as_live(result) is some(resized)
+      and @checker.map.has(resized) == (old @checker).map.has(live)
+      and resized.size == (old self).room_for(live, size)
+  }
+
+  claim if succeeds and @as_live(result) is some(resized) {
+    (old @keeper.seals).is_clear_of(resized)
+  }
+
+  // If it has enough room already, it stays where it is, however full the heap is.
+  claim if given is some(live) and (old @keeper).believes(live) {
+    if (old self).room_for(live, size) <= live.size { succeeds and result.offset == block.offset }
+  }
+
+  // So it does if a free block just after it has the rest, and its own records need no repair.
+  claim if given is some(live)
+      and (old @keeper).believes(live)
+      and (old @keeper.region).is_whole(live) {
+    if (old @keeper).has_free_after(live, (old self).room_for(live, size) - live.size) {
+      succeeds and result.offset == block.offset
+    }
+  }
+
+  // A failure changes no payload, and no block's kind or room.
+  claim if fails {
+    @keeper.has_spared_all(old @keeper) and @as_live(block) == given
+  }
+
+  // It takes no part of another block, and changes no other payload.
+  claim if succeeds and @as_live(result) is some(resized) {
+    every kept: Description {
+      if (old @keeper).is_undisputed(kept) and kept.overlaps(resized) {
+        kept.state is :free or given == kept
+      }
+    }
+  }
+
+  claim copy_made_records()
+    or every kept: Description { given == kept or @keeper.has_kept_payload(old @keeper, kept) }
+
+  // It begins with the old contents. In a checked block the rest is zeros, and a piece is good
+  // unless it keeps part of one that wasn't.
+  claim if succeeds and given is some(live) and @as_live(result) is some(resized) {
+    if (old @keeper).may_carry(live, resized) and not copy_made_records() {
+      @keeper.has_carried(old @keeper, live, resized, (old self).kept_size(block, live, size))
+    }
+  }
+
+  claim if succeeds and given is some(live) and (old @checker).map.has(live) {
+    every i in result.offset + (old self).kept_size(block, live, size)..result.offset + size {
+      @keeper.memory()[i] == 0
+    }
+  }
+
+  claim if succeeds and given is some(live) and (old self).is_usable(block, 0, 0) {
+    every piece in 0..size.ceil_div(64) {
+      @is_good(result, piece)
+        == (64 * piece >= (old self).kept_size(block, live, size)
+          or (old self).is_good(block, piece))
+    }
+  }
+
+  claim never allocates
+  claim terminates
+  claim met_damage() or accesses() <= 200
+  claim accesses() <= 1_000_000
+  claim FreeLists.skip_lost_head called or accesses() <= 30_000
+  claim checksums() <= size / 32 + 3
+
   live = @find_live(block)
   resized = if @checker.map.has(live) {
-    @resize_checked(live, size, min(usable_size(block, Pieces(@keeper.region, live)), size))
+    checked = Pieces(@keeper.region, live)
+    proof if (old @keeper).is_undisputed(live) {
+      pieces.same_room_same_pieces(checked, @keeper.memory(), (old @keeper).memory())
+    }
+
+    @resize_checked(live, size, min(usable_size(block, checked), size))
   } else {
     @resize_plain(live, size, min(block.size, size))
   }
@@ -434,6 +519,13 @@ fn SpareHeap.resize_plain(edit self, live: Description, size: Size, kept_size: S
     fails NoRoom {
   require @keeper.region.holds(live), live.state is :live
   require kept_size <= min(@keeper.region.payload(live).size, size)
+  proved require @keeper.region.is_agreed(live)
+  claim if succeeds {
+    @as_live(Block { offset: @keeper.region.payload(result).offset, size }) == result
+      and not @checker.map.has(result)
+  }
+
+  claim if succeeds { (old @keeper.seals).is_clear_of_gain(live, result) }
 
   resized = @change_room(live, granules_for(size), kept_size)
 
@@ -450,10 +542,34 @@ fn SpareHeap.resize_checked(
 ) -> Description fails NoRoom {
   require @keeper.region.holds(live), live.state is :live
   require kept_size <= min(Pieces(@keeper.region, live).size(), size)
+  proved require @keeper.region.is_agreed(live) and @checker.map.has(live)
+  claim if succeeds {
+    @as_live(Block { offset: @keeper.region.payload(result).offset, size }) == result
+      and @checker.map.has(result)
+  }
+
+  claim copy_made_records()
+    or every kept: Description { kept == live or @keeper.has_kept_payload(old @keeper, kept) }
+
+  claim if succeeds and (old @keeper).may_carry(live, result) and not copy_made_records() {
+    @keeper.has_carried(old @keeper, live, result, kept_size)
+  }
+
+  claim if succeeds and (old @keeper).is_undisputed(live) {
+    every piece in 0..size.ceil_div(64) {
+      @checker.is_good(@keeper, Pieces(@keeper.region, result), piece)
+        == (64 * piece >= kept_size
+          or (old @checker).is_good(old @keeper, Pieces(@keeper.region, live), piece))
+    }
+  }
+
+  claim if succeeds { (old @keeper.seals).is_clear_of_gain(live, result) }
+  claim checksums() <= size / 32 + 3
 
   // This marks any damage, which has to come before the old checks are overwritten.
   _ = @checker.may_read(edit @keeper, Pieces(@keeper.region, live), 0, kept_size, is_sealed: false)
   resized = @change_room(live, pieces.granules_for(size), kept_size)
+  proof pieces.layout_fits(Pieces(@keeper.region, resized), size)
   @checker.resize(edit @keeper, live, Pieces(@keeper.region, resized), kept_size)
   resized
 }
@@ -463,21 +579,77 @@ fn SpareHeap.change_room(edit self, live: Description, wanted: Int, kept_size: S
     fails NoRoom {
   require @keeper.region.holds(live), live.state is :live, wanted >= 1
   require kept_size <= min(live.size, wanted) * granule_size - 2 * tag_size
+  proved require @keeper.region.is_agreed(live)
+  claim if succeeds {
+    result.size == wanted and result.state is :live and @keeper.region.holds(result)
+  }
+
+  claim if wanted <= live.size { succeeds and result.start == live.start }
+  claim if (old @keeper).has_free_after(live, wanted - live.size) {
+    succeeds and result.start == live.start
+  }
+
+  claim if succeeds { (old @keeper.seals).is_clear_of_gain(live, result) }
+  claim if fails { @keeper.has_spared_all(old @keeper) }
+  claim if succeeds {
+    every kept: Description {
+      if (old @keeper).is_undisputed(kept) and kept.overlaps(result) {
+        kept.state is :free or (kept == live and result.start == live.start)
+      }
+    }
+  }
+
+  claim copy_made_records()
+    or every kept: Description { kept == live or @keeper.has_kept_payload(old @keeper, kept) }
+
+  claim if succeeds and (old @keeper).may_carry(live, result) and not copy_made_records() {
+    @keeper.has_carried(old @keeper, live, result, kept_size)
+  }
+
+  claim met_damage() or accesses() <= 160
+  claim accesses() <= 990_000
+  claim FreeLists.skip_lost_head called or accesses() <= 28_000
 
   if wanted == live.size { return live }
   if wanted < live.size { return @trim(live, wanted) }
   if @extend(live, wanted) is some(extended) { return extended }
 
   moved = @reserve(wanted)
-  (from, to) = (@keeper.region.payload(live), @keeper.region.payload(moved))
-  @keeper.memory().copy_items(from.offset, to.offset, kept_size)
+
+  // Both blocks are undisputed, so the old payload lasts until it's copied, and the copy after
+  // that.
+  spec is_carried = (old @keeper).may_carry(live, moved)
+  prove if is_carried { @keeper.is_undisputed(moved) and not moved.overlaps(live) }
+  prove if is_carried { @keeper.region.has_same_payload(old @keeper.region, live) }
+
+  _ = @keeper.copy_payload(live, moved, kept_size)
+  spec copied = @keeper
+  prove if is_carried { copied.has_carried(old @keeper, live, moved, kept_size) }
+  prove if is_carried and not copy_made_records() { copied.is_undisputed(moved) }
+
   @release(live)
+  prove if is_carried and not copy_made_records() {
+    @keeper.region.has_same_payload(copied.region, moved)
+  }
+
   moved
 }
 
 // Splits a live block in two, and frees the second.
 fn SpareHeap.trim(edit self, live: Description, wanted: Int) -> Description {
   require @keeper.region.holds(live), 1 <= wanted < live.size
+  proved require @keeper.region.is_agreed(live) and live.state is :live
+  claim result == Description { ..live, size: wanted }
+  claim every kept: Description {
+    kept == live or kept.state is :free or @keeper.has_spared(old @keeper, kept)
+  }
+
+  claim if (old @keeper).is_undisputed(live) {
+    @keeper.region.has_same_payload(old @keeper.region, result)
+  }
+
+  claim met_damage() or accesses() <= 97
+  claim accesses() <= 13_708
 
   trimmed = Description { ..live, size: wanted }
   rest = Description { ..live, start: trimmed.end(), size: live.size - wanted }
@@ -492,6 +664,29 @@ fn SpareHeap.trim(edit self, live: Description, wanted: Int) -> Description {
 // Joins a live block to the first granules of the next, if that's free and has enough.
 fn SpareHeap.extend(edit self, live: Description, wanted: Int) -> Description? {
   require @keeper.region.holds(live), wanted > live.size
+  proved require @keeper.region.is_agreed(live) and live.state is :live
+  claim if result is some(block) {
+    block.start == live.start
+      and block.size == wanted
+      and block.state is :live
+      and @keeper.region.holds(block)
+  } else {
+    every kept: Description { @keeper.has_spared(old @keeper, kept) }
+  }
+
+  claim if (old @keeper).has_free_after(live, wanted - live.size) { result is not none }
+  claim if result is some(block) { (old @keeper.seals).is_clear_of_gain(live, block) }
+  claim if result is some(block) {
+    every kept: Description {
+      if (old @keeper).is_undisputed(kept) and kept.state is not :free {
+        @keeper.region.has_same_payload(old @keeper.region, kept)
+          and (kept == live or not kept.overlaps(block))
+      }
+    }
+  }
+
+  claim met_damage() or accesses() <= if result is none { 5 } else { 47 }
+  claim accesses() <= if result is none { 1900 } else { 9800 }
 
   next = try @keeper.examine(live.end())
   if next.state is not :free or next.size < wanted - live.size { return none }
@@ -715,6 +910,16 @@ spec fn SpareHeap.is_good(self, block: Block, piece: Size) -> Bool {
 
 spec fn SpareHeap.is_live(self, block: Block) -> Bool {
   @as_live(block) is some(found) and @keeper.believes(found)
+}
+
+// How many granules a new block of this one's kind would take.
+spec fn SpareHeap.room_for(self, live: Description, size: Size) -> Int {
+  if @checker.map.has(live) { pieces.granules_for(size) } else { (size + 16).ceil_div(32) }
+}
+
+// How many bytes a resize keeps.
+spec fn SpareHeap.kept_size(self, block: Block, live: Description, size: Size) -> Int {
+  min(if @checker.map.has(live) { @limit_of(block) } else { block.size }, size)
 }
 
 // How far a checked block may be read or written.

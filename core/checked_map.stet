@@ -49,7 +49,14 @@ pub fn CheckedMap.add(edit self, block: Description) {
 // Puts a block in place of one that starts where it does, or lies clear of it. Its first pieces
 // are as damaged as they were there, and the rest aren't.
 pub fn CheckedMap.resize(edit self, from: Description, to: Description, kept_pieces: Size) {
-  require from.end() <= @granules(), to.end() <= @granules()
+  require from.end() <= @granules(), to.end() <= @granules(), kept_pieces <= max(from.size / 2, 1)
+  claim @granules() == (old self).granules() and @has(to)
+  spec is_orderly = from.start == to.start or not from.overlaps(to)
+  claim if is_orderly {
+    every piece in 0..max(to.size / 2, 1) {
+      @is_damaged(to, piece) == (piece < kept_pieces and (old self).is_damaged(from, piece))
+    }
+  }
 
   // A block of one granule has this in its extent, which is about to change.
   is_first_damaged = @is_damaged(from, 0)
@@ -57,6 +64,19 @@ pub fn CheckedMap.resize(edit self, from: Description, to: Description, kept_pie
   @set_extent(to)
   @set_damaged(to, 0, kept_pieces > 0 and is_first_damaged)
   for piece in 1..to.size / 2 {
+    invariant @has(to)
+    invariant if is_orderly {
+      every done in 0..piece {
+        @is_damaged(to, done) == (done < kept_pieces and (old self).is_damaged(from, done))
+      }
+    }
+
+    invariant if is_orderly {
+      every left in piece..kept_pieces {
+        @is_damaged(from, left) == (old self).is_damaged(from, left)
+      }
+    }
+
     @set_damaged(to, piece, piece < kept_pieces and @is_damaged(from, piece))
   }
 }
@@ -92,6 +112,7 @@ pub fn CheckedMap.set_damaged(edit self, block: Description, piece: Size, is_dam
 
 fn CheckedMap.set_extent(edit self, block: Description) {
   require block.end() <= @granules()
+  claim @granules() == (old self).granules() and @has(block) and @starts.has(block.start)
 
   for granule in block.start..block.end() {
     invariant granule == block.start or @starts.has(block.start)

@@ -36,7 +36,20 @@ pub fn Checker.resize(
   to: Pieces,
   kept_size: Size,
 ) {
-  require from.end() <= @map.granules(), @can_reach(keeper, to), kept_size <= to.size()
+  require keeper.region.holds(from), from.end() <= @map.granules()
+  require @can_reach(keeper, to), kept_size <= to.size()
+  require kept_size <= Pieces(keeper.region, from).size()
+  claim @map.granules() == (old @map).granules() and @map.has(to.block)
+  claim every i in to.offset + kept_size..to.offset + to.size() { keeper.memory()[i] == 0 }
+  claim to.differ_only_in(keeper.memory(), (old keeper).memory(), kept_size, to.size() - kept_size)
+  claim if from.start == to.block.start or not from.overlaps(to.block) {
+    every piece in 0..to.count() {
+      @is_good(keeper, to, piece)
+        == (64 * piece >= kept_size or not (old @map).is_damaged(from, piece))
+    }
+  }
+
+  claim checksums() <= to.count()
 
   @map.resize(from, to.block, kept_size.ceil_div(piece_size))
   to.clear(edit keeper.memory(), kept_size)

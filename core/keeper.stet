@@ -39,7 +39,7 @@ pub fn Keeper.write(edit self, block: Description) {
   }
 
   claim every whole: Description {
-    if whole.state is :free and whole.start == block.start and whole.size >= block.size {
+    if whole.start == block.start and whole.size >= block.size {
       if (old self).is_undisputed(whole) { @is_undisputed(block) }
     }
   }
@@ -141,6 +141,28 @@ pub fn Keeper.examine_next(edit self) -> Description? {
 }
 
 pub fn Keeper.memory(self) -> edit [u8] { @region.bytes() }
+
+// Copies the first bytes of one block's payload to another's. Its result is only for claims, and
+// says whether they look like records there, so that two now agree that didn't before.
+pub fn Keeper.copy_payload(
+  edit self,
+  from: Description,
+  to: Description,
+  size: Size,
+) -> ProofOnly<Bool> {
+  require @region.holds(from), @region.holds(to)
+  require size <= min(@region.payload(from).size, @region.payload(to).size)
+  claim @has_carried(old self, from, to, size)
+  spec target = (old @region).payload(to).offset
+  claim every i in 0..@memory().size {
+    target <= i < target + size or @memory()[i] == (old self).memory()[i]
+  }
+
+  claim result != @region.agrees_on_nothing_new(old @region)
+
+  @memory().copy_items(@region.payload(from).offset, @region.payload(to).offset, size)
+  proof_only(not @region.agrees_on_nothing_new(old @region))
+}
 
 pub fn Keeper.write_link(edit self, block: Description, link: Link, target: Granule?) {
   require @region.holds(block), block.state is :free
@@ -426,6 +448,34 @@ pub spec fn Keeper.has_kept_payload(self, before: Keeper, kept: Description) -> 
     or @region.has_same_payload(before.region, kept)
 }
 
+// Whether one block's payload begins with the bytes that another's did.
+pub spec fn Keeper.has_carried(
+  self,
+  before: Keeper,
+  from: Description,
+  to: Description,
+  size: Int,
+) -> Bool {
+  if not (before.region.holds(from) and @region.holds(to)) { return false }
+  (source, target) = (before.region.payload(from).offset, @region.payload(to).offset)
+  source + size <= before.memory().size
+    and target + size <= @memory().size
+    and every i in target..target + size { @memory()[i] == before.memory()[i - target + source] }
+}
+
+// Whether a block is undisputed, and either stays where it is or goes to an undisputed free one.
+pub spec fn Keeper.may_carry(self, from: Description, to: Description) -> Bool {
+  @is_undisputed(from)
+    and (from.start == to.start or any whole: Description {
+      whole.state is :free and @is_undisputed(whole) and whole.overlaps(to)
+    })
+}
+
+// Whether the current call has moved a payload to where its bytes look like records.
+pub spec fn copy_made_records() -> Bool {
+  any Keeper.copy_payload(_, _, _, _) returned made { made }
+}
+
 // Whether a block that was found fits with one that's undisputed.
 pub spec fn Keeper.may_find(self, found: Description?, kept: Description) -> Bool {
   block = found else return true
@@ -456,6 +506,14 @@ spec fn Keeper.has_sealed_if_lost(self, before: Keeper, found: Description?) -> 
 // Whether a block wins the vote, and the seal map has nothing against it.
 pub spec fn Keeper.believes(self, block: Description) -> Bool {
   block.start < @region.granules and @verdict(block.start) == block
+}
+
+// Whether a free block of at least this size wins the vote just after this one.
+pub spec fn Keeper.has_free_after(self, block: Description, size: Int) -> Bool {
+  block.end() < @region.granules
+    and @verdict(block.end()) is some(next)
+    and next.state is :free
+    and next.size >= size
 }
 
 // What has to be logged on finding a block: its repairs if it wins the vote, and otherwise a seal.

@@ -87,6 +87,11 @@ pub spec fn SealMap.is_clear_of(self, block: Description) -> Bool {
   every granule in block.start..block.end() { not @has(granule) }
 }
 
+// Whether none of the granules that a block gains by a resize is sealed.
+pub spec fn SealMap.is_clear_of_gain(self, from: Description, to: Description) -> Bool {
+  every granule in to.start..to.end() { from.start <= granule < from.end() or not @has(granule) }
+}
+
 pub spec fn SealMap.includes(self, before: SealMap) -> Bool {
   every granule: Granule {
     if before.has(granule) { @has(granule) }
