@@ -37,6 +37,7 @@ demo/main.stet goes on to a wiped directory and a sealed block. Build it with
 | `bytes(block)` | Returns the payload, to read or change in place. It fails with `:not_found` or `:sealed`, or with `:wrong_kind` for a checked block. |
 | `allocate_checked(size)` | Returns a checked block of zeros, and fails as `allocate` does. |
 | `read(block, at, size)`, `write(block, at, data)` | Return or change a range of a checked block. They fail with the first that applies of `:not_found` or `:sealed`, `:wrong_kind`, `:out_of_range` and `:damaged`. |
+| `resize(block, size)` | Changes the size of a block of either kind, and returns the `Block` to use from then on. It fails as `free` does, or as `allocate` does if it needs room that isn't there. |
 | `free(block)` | Gives a block of either kind back. It fails with `:not_found` or `:sealed`. |
 | `patrol(steps = 8)` | Checks the next few blocks and their pieces, and rebuilds their part of the free lists. Returns true at the end of a round. |
 | `patrol_all()`, `survey()` | Check the whole heap at once. `survey` also lists its blocks. |
@@ -50,7 +51,7 @@ NOTES.md has the finer rules, and the damage that no vote can detect.
 
 ## Checked blocks
 A checked block's payload has a check for each *piece* of 64 bytes, and the last may be shorter. If
-anything but `write` changes a piece, `read` refuses it.
+anything but `write` or `resize` changes a piece, `read` refuses it.
 
 ```stet
 var heap = SpareHeap(4096)
@@ -93,6 +94,33 @@ to 8 KiB of payload, so a round takes more steps, and longer ones.
 - Use the `Block` that you were given. The heap doesn't record its exact size, so if you shorten it,
   a `write` up to that size replaces the last piece, and passes any damage in the rest of it.
 
+## Resizing
+`resize` returns a block of the new size and the same kind. It begins with the old contents, up to
+the shorter of the two sizes. Added bytes are zeros in a checked block, and aren't cleared in a plain
+one. A size of 0 doesn't free the block.
+
+```stet
+var heap = SpareHeap(4096)
+var history = heap.allocate(16)
+heap.bytes(history).copy_from("pressure 212 bar")
+
+history = heap.resize(history, 4080)  // That fills the heap.
+history = heap.resize(history, 8)
+Console.print("{heap.bytes(history).utf8_lossy()}: {history}")
+```
+```text
+pressure: 8 bytes at 520
+```
+- The block takes as much room as a new one would, and what it gives up can be allocated at once.
+- It keeps its offset if its own room is enough, or if a free block just after it has the rest. So
+  trimming works in a full heap.
+- Otherwise it moves to where a new block would go while the old one is still held. If there's no
+  room for that, it fails, and the block is as it was.
+- A checked block's pieces are checked on the way, and damage doesn't make it fail. A damaged piece
+  stays damaged unless all of it is cut off, and so do any bytes that are added to it.
+- A plain block only takes time for its bytes if it moves. A checked one takes time for each piece,
+  however little its size changes, so grow a long one in large steps.
+
 ## Give each heap its own key
 If a payload may hold outside data, such as a memory dump from another unit, give each heap a key.
 It's any `u64`, and the package draws none itself.
@@ -133,9 +161,9 @@ bytes.
 **Calls**
 - No call panics, even on a block that the caller made up. A size or a capacity that's outside its
   type's range, such as a negative one, is the caller's to check.
-- `allocate`, `allocate_checked`, `free`, `bytes`, `read`, `write`, `patrol`, `patrol_all` and
-  `survey` always come to an end. All but `survey` ask the system for no memory, though it may supply
-  the heap's pages as they're first used.
+- `allocate`, `allocate_checked`, `resize`, `free`, `bytes`, `read`, `write`, `patrol`, `patrol_all`
+  and `survey` always come to an end. All but `survey` ask the system for no memory, though it may
+  supply the heap's pages as they're first used.
 - `allocate` gives a plain block of the size that was asked for, or fails. `bytes` lends no checked
   block.
 
@@ -153,8 +181,8 @@ bytes.
 **Seals**
 - Every span that's logged as sealed is in the seal map, and so is all that the patrol has searched
   of one that it's still sealing. No call takes anything out of the map.
-- No later call allocates any part of such a span. `free` and `bytes` refuse any block that overlaps
-  it, with `:sealed` if the block starts there and fits in the heap.
+- No later call allocates any part of such a span. `free`, `resize` and `bytes` refuse any block that
+  overlaps it, with `:sealed` if the block starts there and fits in the heap.
 - The search for a lost span's end stops at the first block that wins a vote and isn't in a span
   that's sealed or being sealed.
 - When the patrol finishes a span that it has searched part of, all of that part is sealed.
@@ -166,9 +194,10 @@ all be gone. So it only comes into dispute if two such records are written, by a
 part of a payload. NOTES.md says how that can happen.
 - No call changes the payload of an undisputed block that's live or sealed, allocates any part of it,
   or brings it into dispute, until it's freed. That covers splitting, joining, linking and sealing,
-  and a `write` that fails.
-- There are two exceptions. A `write` that succeeds changes its own block. And what it or
-  `allocate_checked` puts in a block is part of a payload, so it could look like records.
+  and a `write` or a `resize` that fails.
+- There are three exceptions. A `write` that succeeds changes its own block. What it or
+  `allocate_checked` puts in a block is part of a payload, so it could look like records. And a
+  `resize` that succeeds has its own rules, below.
 - A new heap's one free block is undisputed, and so is a plain block that's allocated from an
   undisputed one.
 
@@ -185,6 +214,20 @@ part of a payload. NOTES.md says how that can happen.
 - Checking some pieces, for a call or the patrol, marks just those that don't match, and unmarks none
   of that block's. It logs nothing if they're all good.
 
+**Resizing**
+- `resize` gives a block of the size that was asked for, of the same kind, and with the room of a
+  new one. If it fails, an undisputed block has the same room and payload as before.
+- A live block that wins its vote, and overlaps no sealed span, can only be refused for lack of room.
+  It stays where it is if its own room is enough. So it does if its records are intact, and a free
+  block that wins its vote just after it has the rest.
+- It takes no part of another undisputed block that's live or sealed, and doesn't change the payload
+  of one. An undisputed block that stays where it is, or moves to an undisputed free one, begins
+  with its old contents.
+- What's said there of payloads and contents leaves out a move whose bytes look like records in
+  their new place, so that two agree on a block that they didn't before.
+- The bytes that are added to a checked block are zeros. If it's undisputed and wins its vote, a
+  piece is good afterward just if it was good before, or keeps none of the old bytes.
+
 **The log**
 - Examining a block logs a repair for just those records that were wrong, if it won the vote, and
   otherwise one seal, of the span that's then sealed. If a call's examination logs nothing, it has
@@ -193,15 +236,16 @@ part of a payload. NOTES.md says how that can happen.
 - Events come out in the order that they went in. One is only dropped when the log is full, and then
   it's counted. Each total counts the events of its own kind.
 
-**Work.** Apart from pieces and their checks, a call reads and writes at most this many words of the
-heap's memory, whatever the size of the heap or the block. The last column allows for the first block
-of all 224 lists being lost at once.
+**Work.** Apart from pieces, their checks and the payload that `resize` moves, a call reads and
+writes at most this many words of the heap's memory, whatever the size of the heap or the block. The
+last column allows for the first block of all 224 lists being lost at once.
 
 | Call | If all that it looks for is intact | If no list has lost its first block | Always |
 |-|-|-|-|
 | `bytes`, `read`, `write` | 36 | 2,000 | 2,000 |
 | `free` | 125 | 16,000 | 16,000 |
 | `allocate`, `allocate_checked` | 50 | 12,000 | 1,000,000 |
+| `resize` | 200 | 30,000 | 1,000,000 |
 | A step of `patrol` | 125, or 520 in a sealed span | 20,000 | 500,000 |
 
 That counts what goes through the four loads and stores in core/region.stet, and nothing checks that
@@ -209,14 +253,14 @@ new code uses those.
 
 Work on pieces is counted in the checks that a call works out. That's at most one for each 64 bytes
 that it's asked for, and 1 more for `allocate_checked`, 2 for `read` and 4 for `write`. A step of
-`patrol` works out at most 128.
+`patrol` works out at most 128, and `resize` one for each 32 bytes of the new size, and 3 more.
 
 Work on the two maps is counted in the rows of them that a call changes or looks up a range in, at a
 word or two each. Looking a block up in one takes at most 5, whatever its size. With the worst
 damage, in any heap and with any number of seals, the limits are 4,000 for `bytes`, 33,000 for
 `free`, 2,000,000 for `allocate`, and 1,000,000 for a step of `patrol`. That leaves out reads of a
 single word of a map, and work on the log and the lists' heads. No such limit is proved for
-`allocate_checked`, `read` or `write`.
+`allocate_checked`, `resize`, `read` or `write`.
 
 ## What's only tested
 - The free blocks that splitting and joining leave are undisputed, so that every live block is. "No
@@ -236,6 +280,9 @@ single word of a map, and work on the log and the lists' heads. No such limit is
 - The patrol reaches every piece of a live block, in order, and none of a sealed one. Damage is
   logged once, in runs, and not at all in a sealed block.
 - `read` and `write` give their failures in the order above, and `write` refuses a sealed block.
+- `resize` moves a block to where `allocate` would put one, fails as that would, and makes the room
+  that it gives up available. It gives the same refusal as `free`, and brings no block into dispute
+  unless a payload looks like records. One that fails leaves a checked block's good pieces good.
 - Cut links are logged, and a call's log as a whole matches the damage that was done.
 
 tests/model.tests runs the heap beside a plain list that knows what was damaged, and
@@ -243,8 +290,8 @@ tests/stray_writes.tests scribbles anywhere in a busy heap. Both also undo their
 tests/healing.tests does case by case. tests/lasting_seals.tests writes old copies back over many
 seals, and tests/keys.tests puts one heap's memory in another's payload. tests/room.tests looks for
 room that damage has hidden, and tests/piece_model.tests runs checked blocks beside plain copies.
-test/large_heap.stet damages a million blocks at once, keeps half a million seals, and finds a
-million damaged pieces.
+test/large_heap.stet damages a million blocks at once, keeps half a million seals, and finds and
+moves a million damaged pieces.
 
 ## Speed
 These are rough times from bench/main.stet, for random blocks of up to 256 bytes in a half-full
@@ -271,3 +318,7 @@ took about 200 ns at 1 MiB. `read` and `write` are of a whole block.
 A step over a full 8 KiB took 2 to 3 µs. A block of 3 GiB took 3 s to allocate, and 1 s to read or to
 patrol. A heap with only plain blocks pays a few tests of whether it has any others, which is 3% of
 the instructions in `free` and `allocate`, and under 20 instructions in `bytes` or a patrol step.
+
+A `resize` to another such size takes about as long as a `free` and an allocation of that kind, and a
+third longer for a checked block at 1 MiB. A plain block of 3 GiB took 3 s to move to fresh pages,
+and a checked one of 2 GiB took 0.7 s to resize where it was.

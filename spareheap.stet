@@ -85,7 +85,7 @@ pub type BadBlock =
   | wrong_kind
   // The range runs past the block's size.
   | out_of_range
-  // Something other than `write` has changed a piece that the call needs.
+  // Something other than `write` or `resize` has changed a piece that the call needs.
   | damaged
 
 BadBlock is Shown {
