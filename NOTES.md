@@ -7,7 +7,7 @@
 ## Rules that must always hold
 1. No byte is ever given to two owners at once.
 2. The heap never changes a live block's payload, whatever it's repairing or sealing. It changes a
-   checked payload only in `write` and `resize`, and never that of another block than theirs. If
+   checked payload only in `write` and `resize`, which never change another block's payload. If
    either fails, the block's offset, size and contents are as they were.
 3. Damage to any one of a block's three records is repaired exactly when the block is next examined,
    under any key and after any number of seals.

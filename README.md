@@ -281,8 +281,8 @@ single word of a map, and work on the log and the lists' heads. No such limit is
   logged once, in runs, and not at all in a sealed block.
 - `read` and `write` give their failures in the order above, and `write` refuses a sealed block.
 - `resize` moves a block to where `allocate` would put one, fails as that would, and makes the room
-  that it gives up available. It gives the same refusal as `free`, and brings no block into dispute
-  unless a payload looks like records. One that fails leaves a checked block's good pieces good.
+  that it gives up available. It gives the same refusal as `free`, and resizing plain blocks brings
+  none into dispute. One that fails leaves a checked block's good pieces good.
 - Cut links are logged, and a call's log as a whole matches the damage that was done.
 
 tests/model.tests runs the heap beside a plain list that knows what was damaged, and
@@ -315,7 +315,8 @@ took about 200 ns at 1 MiB. `read` and `write` are of a whole block.
 | 1 MiB | 400 ns | 140 ns | 150 ns | 120 ns |
 | 1 GiB | 1,000 ns | 600 ns | 600 ns | 120 ns |
 
-A step over a full 8 KiB took 2 to 3 µs. A block of 3 GiB took 3 s to allocate, and 1 s to read or to
+A step over a full 8 KiB took 2 to 3 µs. A block of 3 GiB took 3 s to allocate, and 1 s to read or
+to
 patrol. A heap with only plain blocks pays a few tests of whether it has any others, which is 3% of
 the instructions in `free` and `allocate`, and under 20 instructions in `bytes` or a patrol step.
 
