@@ -316,9 +316,8 @@ took about 200 ns at 1 MiB. `read` and `write` are of a whole block.
 | 1 GiB | 1,000 ns | 600 ns | 600 ns | 120 ns |
 
 A step over a full 8 KiB took 2 to 3 µs. A block of 3 GiB took 3 s to allocate, and 1 s to read or
-to
-patrol. A heap with only plain blocks pays a few tests of whether it has any others, which is 3% of
-the instructions in `free` and `allocate`, and under 20 instructions in `bytes` or a patrol step.
+to patrol. A heap with only plain blocks pays a few tests of whether it has any others, which is 3%
+of the instructions in `free` and `allocate`, and under 20 instructions in `bytes` or a patrol step.
 
 A `resize` to another such size takes about as long as a `free` and an allocation of that kind, and a
 third longer for a checked block at 1 MiB. A plain block of 3 GiB took 3 s to move to fresh pages,

@@ -321,6 +321,7 @@ pub fn SpareHeap.resize(edit self, block: Block, size: Size) -> Block fails BadB
   claim checksums() <= size / 32 + 3
 
   live = @find_live(block)
+  spec examined = @keeper
   resized = if @checker.map.has(live) {
     checked = Pieces(@keeper.region, live)
     proof if (old @keeper).is_undisputed(live) {
@@ -330,6 +331,11 @@ pub fn SpareHeap.resize(edit self, block: Block, size: Size) -> Block fails BadB
     @resize_checked(live, size, min(usable_size(block, checked), size))
   } else {
     @resize_plain(live, size, min(block.size, size))
+  }
+
+  // Examining the block changed neither its payload nor what's undisputed.
+  prove if (old @keeper).may_carry(live, resized) {
+    examined.may_carry(live, resized) and examined.region.has_same_payload(old @keeper.region, live)
   }
 
   Block { offset: @keeper.region.payload(resized).offset, size }
@@ -525,6 +531,11 @@ fn SpareHeap.resize_plain(edit self, live: Description, size: Size, kept_size: S
       and not @checker.map.has(result)
   }
 
+  claim if granules_for(size) <= live.size { succeeds and result.start == live.start }
+  claim if succeeds and (old @keeper).may_carry(live, result) and not copy_made_records() {
+    @keeper.has_carried(old @keeper, live, result, kept_size)
+  }
+
   claim if succeeds { (old @keeper.seals).is_clear_of_gain(live, result) }
 
   resized = @change_room(live, granules_for(size), kept_size)
@@ -548,6 +559,7 @@ fn SpareHeap.resize_checked(
       and @checker.map.has(result)
   }
 
+  claim if pieces.granules_for(size) <= live.size { succeeds and result.start == live.start }
   claim copy_made_records()
     or every kept: Description { kept == live or @keeper.has_kept_payload(old @keeper, kept) }
 
