@@ -64,7 +64,6 @@ pub fn CheckedMap.resize(edit self, from: Description, to: Description, kept_pie
   @set_extent(to)
   @set_damaged(to, 0, kept_pieces > 0 and is_first_damaged)
   for piece in 1..to.size / 2 {
-    invariant @has(to)
     invariant if is_orderly {
       every done in 0..piece {
         @is_damaged(to, done) == (done < kept_pieces and (old self).is_damaged(from, done))
@@ -116,7 +115,6 @@ fn CheckedMap.set_extent(edit self, block: Description) {
 
   for granule in block.start..block.end() {
     invariant granule == block.start or @starts.has(block.start)
-    invariant every done in block.start..granule { @ends.has(done) == (done == block.end() - 1) }
 
     @starts.set(granule, granule == block.start)
     @ends.set(granule, granule == block.end() - 1)
