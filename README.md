@@ -158,6 +158,19 @@ These hold for any key and whatever is in the heap's memory, unless they say oth
 of `bytes` and `read` is proved of their checks, which are all that they do before they lend the
 bytes.
 
+Many of the rules are about an *undisputed* block. That means that the patrol isn't inside it, and
+that no two records agree on another block that overlaps it, apart from a sealed span that takes in
+all of it. Its own records may all be gone. Every live block is meant to be undisputed, unless a
+stray write or a payload holds two false records that agree. NOTES.md says how that can happen.
+
+The rules share three gaps.
+- It's only partly proved that live blocks are undisputed. The rest is tested for plain blocks. For
+  checked ones, only the results are tested, such as that they keep their contents.
+- It's only tested that a new or resized block is recorded with the right room, so that later calls
+  accept the `Block` that was returned.
+- What a checked block is proved to lend, accept or keep goes up to an end that the heap works out.
+  It's only tested that this takes in every byte that was asked for.
+
 **Calls**
 - No call panics, even on a block that the caller made up. A size or a capacity that's outside its
   type's range, such as a negative one, is the caller's to check.
@@ -188,16 +201,13 @@ bytes.
 - When the patrol finishes a span that it has searched part of, all of that part is sealed.
 - The patrol restores a sealed span's inner directory cells as it passes them.
 
-**Payloads.** A block is *undisputed* if the patrol isn't inside it, and no two records agree on
-another block that overlaps it, apart from a sealed span that takes in all of it. Its own records may
-all be gone. So it only comes into dispute if two such records are written, by a stray write or as
-part of a payload. NOTES.md says how that can happen.
+**Payloads**
 - No call changes the payload of an undisputed block that's live or sealed, allocates any part of it,
   or brings it into dispute, until it's freed. That covers splitting, joining, linking and sealing,
   and a `write` or a `resize` that fails.
-- There are three exceptions. A `write` that succeeds changes its own block. What it or
-  `allocate_checked` puts in a block is part of a payload, so it could look like records. And a
-  `resize` that succeeds has its own rules, below.
+- Three calls are exceptions. A `write` that succeeds changes its own block. That and
+  `allocate_checked` might bring a block into dispute, since the bytes that they store could look
+  like records. A `resize` that succeeds has its own rules, below.
 - A new heap's one free block is undisputed, and so is a plain block that's allocated from an
   undisputed one.
 
@@ -215,18 +225,19 @@ part of a payload. NOTES.md says how that can happen.
   of that block's. It logs nothing if they're all good.
 
 **Resizing**
-- `resize` gives a block of the size that was asked for, of the same kind, and with the room of a
-  new one. If it fails, an undisputed block has the same room and payload as before.
-- A live block that wins its vote, and overlaps no sealed span, can only be refused for lack of room.
-  It stays where it is if its own room is enough. So it does if its records are intact, and a free
-  block that wins its vote just after it has the rest.
-- It takes no part of another undisputed block that's live or sealed, and doesn't change the payload
-  of one. An undisputed block that stays where it is, or moves to an undisputed free one, begins
-  with its old contents.
-- What's said there of payloads and contents leaves out a move whose bytes look like records in
-  their new place, so that two agree on a block that they didn't before.
-- The bytes that are added to a checked block are zeros. If it's undisputed and wins its vote, a
-  piece is good afterward just if it was good before, or keeps none of the old bytes.
+- `resize` gives a block of the same kind and of the size that was asked for, or fails. If it fails,
+  an undisputed block has the same room and payload as before.
+- A live block that wins its vote, and overlaps no sealed span, is resized where it is if its own
+  room is enough. The same goes if its records are intact, and the next block is free, wins its vote
+  and has the rest.
+- Otherwise such a block can only fail with `:full` or `:needs_patrol`. That it moves when there's
+  room is only tested.
+- `resize` takes no part of another undisputed block that's live or sealed, and doesn't change its
+  payload. An undisputed block begins with its old contents, if it stays where it is or moves to an
+  undisputed free one. Payloads and contents aren't covered if the moved bytes look like two agreeing
+  records in their new place, as a dump made under the same key can.
+- The bytes that are added to a checked block are zeros. If the block is undisputed and wins its
+  vote, each piece that keeps any old bytes is as good or bad as it was, and the new pieces are good.
 
 **The log**
 - Examining a block logs a repair for just those records that were wrong, if it won the vote, and
@@ -263,8 +274,8 @@ single word of a map, and work on the log and the lists' heads. No such limit is
 `allocate_checked`, `resize`, `read` or `write`.
 
 ## What's only tested
-- The free blocks that splitting and joining leave are undisputed, so that every live block is. "No
-  byte has two owners" rests on that, as well as on the proofs above.
+- The free blocks that splitting and joining leave are undisputed, so that every live plain block
+  is. "No byte has two owners" rests on that, as well as on the proofs above.
 - A seal covers just the lost blocks, and no other block is taken to be inside it.
 - Records made under another key count for nothing, and a heap's answers don't otherwise depend on
   its key. The chances above are worked out, and only their rough size is tested, a byte at a time.
@@ -280,9 +291,10 @@ single word of a map, and work on the log and the lists' heads. No such limit is
 - The patrol reaches every piece of a live block, in order, and none of a sealed one. Damage is
   logged once, in runs, and not at all in a sealed block.
 - `read` and `write` give their failures in the order above, and `write` refuses a sealed block.
-- `resize` moves a block to where `allocate` would put one, fails as that would, and makes the room
-  that it gives up available. It gives the same refusal as `free`, and resizing plain blocks brings
-  none into dispute. One that fails leaves a checked block's good pieces good.
+- A resized block takes the room of a new one, and what it gives up is available. `resize` moves a
+  block to where `allocate` would put one, and fails as that would. It gives the same refusal as
+  `free`, and resizing plain blocks brings none into dispute. One that fails leaves a checked block's
+  good pieces good.
 - Cut links are logged, and a call's log as a whole matches the damage that was done.
 
 tests/model.tests runs the heap beside a plain list that knows what was damaged, and
