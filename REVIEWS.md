@@ -71,3 +71,60 @@ time, and the tests caught each one. README.md now says that these things are on
 - A checked block's usable size is rounded down to whole pieces, so `read` and `write` refuse its
   last bytes and `resize` drops them. The claims take that limit from the code's own `usable_size`.
 - Every move to over 32,000 bytes gives `:full`, whatever room there is.
+
+## 2027-01-08, a second look (0a3f294)
+There are two new bugs. The first gives a wrong reading with no warning, and the second is a false
+alarm. The code hasn't changed since the review above, so its two bugs are still open.
+
+### What I tried
+- Payloads that carry a checksum of their own, as frames from a sensor do.
+- 60,000 random runs of 400 steps, from a program that imports the package. They lost and healed
+  live and free blocks, with the patrol stopped partway through spans and pieces. Of 670,000 seals,
+  140,000 were of over 8 KiB. No run had an overlap, a changed payload, a healthy block sealed, a
+  seal left unlogged, or free room out of reach after `patrol_all`. They only found bug 2.
+- Every checked size below 20,000, with all of its room overwritten and then written again.
+- A heap of 18 GiB, with repairs, a move, a checked block at its far end, and a seal of nearly all of
+  it, which took 15 s. All was right. This machine couldn't reserve the largest heap.
+
+Each case starts with `SpareHeap(4096)`, unless it says otherwise.
+
+### Bugs
+1. **If readings end in their own CRC-32C, a stray write of one over another is always missed.**
+   - Input: a frame is 16 bytes of text and then their `crc.crc32c`, low byte first. So "pressure 212
+     bar" ends in 90 12 ef 8e, and "pressure 612 bar" in 41 d7 0f 2b. Take
+     `a = allocate_checked(20)`, and `write` the first frame to it. Copy the second over it through
+     `memory`, at 520, as a stale address or a wrong index would. Then `read(a, 0, 16)`.
+   - Right answer: `:damaged`, and an event. README.md says that changes to more than one byte "are
+     missed about once in 2^32", as do NOTES.md and the ticket for checked blocks. README.md leaves
+     out a forger, but this write knows nothing of the heap, its checks or its key.
+   - What it did: it gave "pressure 612 bar". `patrol_all` logged nothing, and all totals were 0.
+   - With random frames and a random key, it missed 10,000,000 such writes of 10,000,000. In a
+     history of frames of 8, 16, 32 or 64 bytes, it missed 10,000 of 10,000 for each size. With the
+     CRC's high byte first, it missed 153 of 10,000,000, which is about once in 2^16. It caught all
+     the frames that ended in `crc.crc32`, and those of 128 bytes, which span two pieces.
+2. **After `patrol_all`, with no new damage, the heap can log a broken link and ask for a patrol.**
+   - Input: allocate 16 bytes three times, at 520, 552 and 584, and then 3,984 to fill the heap. Free
+     the block at 520, and then the one at 584. Flip bit 0x04 at 583 and 600, in the latter's header
+     and footer. `patrol_all` seals it, and logs a cut link at 520. Now `allocate(16)` twice.
+   - Right answer: 520 and then `:full`, with nothing more logged. NOTES.md says that `:needs_patrol`
+     "lasts until `patrol_all`", and nothing has been damaged since.
+   - What it did: the first call gave 520, and logged "cut a broken free-list link of 16 bytes at
+     520" again. The second gave `:needs_patrol`. A second `patrol_all` in their place logs that event
+     too. With `patrol`, `:needs_patrol` lasts a round longer. I saw no room lost.
+
+Bug 1 of the review above doesn't need `resize`. After `a = allocate_checked(200)`, `free(a)` and
+`other = allocate(195)`, a second `free(a)` succeeds, though the kind and the room differ. The next
+`allocate(195)` is given `other`'s bytes.
+
+### For the owner to decide
+1. **A write to a freed block can hide free room behind `:full`, with nothing logged.** Fill the heap
+   with 128 blocks of 16 bytes, and free every other one, from the first. In the last one freed, move
+   the 12 bytes at 4556 down to 4552, as code that drops its oldest 4-byte reading would. One
+   `allocate(16)` succeeds, and the next gives `:full` with 63 blocks free, until a patrol. NOTES.md
+   allows that for an old copy of a link, but this needs no old copy.
+2. **A full log can lose the only report of where a payload is damaged.** In a heap of 65,536 bytes,
+   make a checked block and then 300 plain ones. Flip a bit in the first's payload, and zero the
+   directory. The 302 repairs push the `:damaged` event out, and it's never logged again. `totals`
+   counts it, but `survey` shows the block as live, so only reading every block would find it.
+3. **README.md says "up to 32 GiB", but a capacity of exactly 32 GiB ends the program.** The most is
+   one byte less, as the comment on `Capacity` says.
