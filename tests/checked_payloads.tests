@@ -17,6 +17,20 @@ test "one flipped bit doesn't turn 212 bar into 612" {
   expect heap.memory()[520..536].utf8_lossy() == "pressure 612 bar"
 }
 
+test "nor does another frame, though each ends in its own CRC-32C" {
+  frame = concat(["pressure 212 bar", [0x90, 0x12, 0xef, 0x8e]])
+  var heap = SpareHeap(4096)
+  reading = heap.allocate_checked(20)
+  expect reading.offset == 520
+  heap.write(reading, 0, frame)
+
+  heap.memory()[520..540].copy_from(concat(["pressure 612 bar", [0x41, 0xd7, 0x0f, 0x2b]]))
+  expect heap.read(reading, 0, 16) fails :damaged
+  expect logged(edit heap) == ["found damage in 44 bytes at 520"]
+  heap.write(reading, 0, frame)
+  expect heap.read(reading, 0, 20) == frame
+}
+
 test "failures come in order, and a damaged block's room is reused for either kind" {
   var (heap, block) = with_table()
   flip_bytes(edit heap, [530, 590])
