@@ -37,8 +37,9 @@ Those rules have these limits.
   with only a repair in the log. If a payload has such a header and footer, `free` accepts them as a
   block, and so does the patrol once the payload's own block is lost.
 - An old copy of a link can end a free list early, unlogged, until the next patrol.
-- A change to one byte of a piece is always caught, and others are missed about once in 2^32. An old
-  copy of a piece and its check may pass in the same place, unless it was found damaged first.
+- A change to one byte of a piece is always caught, and others are missed about once in 2^32,
+  whatever common checksum the payload carries. An old copy of a piece and its check may pass in the
+  same place, unless it was found damaged first.
 
 ## Other rules that a user would notice
 - A new heap reserves its memory, and doesn't touch it. The system may supply each page only when

@@ -83,11 +83,12 @@ to 8 KiB of payload, so a round takes more steps, and longer ones.
 
 **Limits**
 - Damage is noticed, and not repaired. Keep what you need to write a piece again.
-- A change to one byte is always caught. Others are missed about once in 2^32, including zeros, and
-  pieces that were copied with their checks from another place or from under another key.
+- A change to one byte is always caught. Others are missed about once in 2^32, under any key. That
+  includes zeros, frames that end in a CRC or a sum of their own, and pieces that were copied with
+  their checks from another place or from under another key.
 - An old copy of a piece and its check, from the same place, passes unless the piece has been found
   damaged. So does one from another heap with the same key.
-- The check is a CRC-32C under a mask, so it doesn't withstand a forger.
+- The check is a weighted sum of the piece's words under a mask, so it doesn't withstand a forger.
 - A hit on a check or on the last piece's spare room counts as damage to that piece.
 - `read` lends the bytes where they lie, so they're only known to be good when it returns. Stet can't
   make that loan read-only, and a change through it is a stray write.
@@ -287,7 +288,8 @@ single word of a map, and work on the log and the lists' heads. No such limit is
   stray write. The proofs are of one call each, and leave out that a call on one block keeps
   another's kind and marks.
 - Changes to more than one byte of a piece are caught, as are hits on its check. The chance of a miss
-  is worked out, and not measured.
+  is worked out. test/frames.stet bounds it for frames that end in each of ten common checksums, by
+  allowing one miss in two million.
 - The patrol reaches every piece of a live block, in order, and none of a sealed one. Damage is
   logged once, in runs, and not at all in a sealed block.
 - `read` and `write` give their failures in the order above, and `write` refuses a sealed block.

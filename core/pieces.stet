@@ -3,9 +3,9 @@
 //   | header | piece, piece, …, last piece and spare room | check, check, …, check | unused | footer |
 //
 // All of that follows from the block's extent, since the size that was asked for isn't recorded.
-// A check is the piece's CRC-32C, under a mask that depends on its place and on the heap's key.
+// A check is the piece's digest, under a mask that depends on its place and on the heap's key.
 
-import crc
+import ./digest { digest, shows_change }
 import ./records { Description }
 import ./region { Block, Region, granule_size, tag_size }
 
@@ -135,7 +135,7 @@ fn Pieces.checksum(self, memory: [u8], piece: Size) -> u32 {
 
   Block { offset, size } = @span(piece, piece + 1)
   granule = @block.start + piece * (piece_size / granule_size)
-  crc.crc32c(0, memory[offset..offset + size]) ^ records.piece_mask(granule, @key)
+  digest(memory[offset..offset + size], records.piece_mask(granule, @key))
 }
 
 fn Pieces.check_offset(self, piece: Size) -> Int { @offset + @size() + piece * check_size }
@@ -174,11 +174,9 @@ pub proof fn one_changed_byte_is_caught(pieces: Pieces, memory: [u8], at: Size, 
   claim not pieces.is_sound(memory.with_item_at(pieces.offset + at, byte), at / 64)
 
   Block { offset, size } = pieces.span(at / 64, at / 64 + 1)
-  bytes = memory[offset..offset + size]
   changed = memory.with_item_at(pieces.offset + at, byte)
-  crc.crc32c_shows_change(0, bytes, at % 64, byte)
   mask = records.piece_mask(pieces.block.start + at / 64 * 2, pieces.key)
-  masks_keep_differences(crc.crc32c(0, changed[offset..offset + size]), crc.crc32c(0, bytes), mask)
+  shows_change(changed[offset..offset + size], memory[offset..offset + size], mask, at % 64)
 }
 
 // Whether a piece is sound depends only on its block's room.
@@ -186,10 +184,6 @@ pub proof fn same_room_same_pieces(pieces: Pieces, a: [u8], b: [u8]) {
   require pieces.lie_in(a), pieces.lie_in(b)
   require every i in pieces.offset..pieces.offset + 32 * pieces.block.size - 16 { a[i] == b[i] }
   claim every piece in 0..pieces.count() { pieces.is_sound(a, piece) == pieces.is_sound(b, piece) }
-}
-
-proof fn masks_keep_differences(a: u32, b: u32, mask: u32) {
-  claim (a ^ mask == b ^ mask) == (a == b) by bits
 }
 
 proof fn same_bytes_same_checksum(pieces: Pieces, a: [u8], b: [u8], piece: Size) {

@@ -81,7 +81,7 @@ pub fn from_signpost(cell: u32) -> Granule? {
   if cell & 3 == 0 { Int(cell >> 2) } else { none }
 }
 
-// What the check of a payload's piece is stored under, if the piece starts in this granule.
+// What the check of a payload's piece is worked out under, if the piece starts in this granule.
 pub fn piece_mask(granule: Granule, key: u64) -> u32 { check(granule, 0, key) }
 
 fn to_summary(block: Description) -> u32 {
