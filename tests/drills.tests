@@ -1,6 +1,6 @@
 // Helpers for tests that damage a heap from outside, as a user would.
 
-import spareheap { Block, Event, Record, SpareHeap }
+import spareheap { BadBlock, Block, Event, Record, SpareHeap }
 
 // Fills a heap with blocks of these sizes, each with its own pattern, and leaves no room over.
 pub fn packed(sizes: [Size]) -> (SpareHeap, List<Block>) {
@@ -61,6 +61,22 @@ pub fn exhaust(edit heap: SpareHeap) -> List<Block> {
   loop {
     blocks.push(heap.allocate(16) catch _ { return blocks })
   }
+}
+
+// Returns a live or sealed block as a survey would give it, without patrolling.
+pub fn with_all_room(heap: SpareHeap, block: Block) -> Block {
+  footer = heap.record_offset(block, :footer) else panic("the block is in the heap")
+  Block { ..block, size: footer - block.offset }
+}
+
+// Returns why `read`, `write`, `resize` and `free` refuse a block, and leaves out any that doesn't.
+pub fn refusals(edit heap: SpareHeap, block: Block) -> List<BadBlock> {
+  var reasons = List<BadBlock>()
+  _ = heap.read(block, 0, 0) catch reason { reasons.push(reason) }
+  heap.write(block, 0, []) catch reason { reasons.push(reason) }
+  _ = heap.resize(block, 0) catch BadBlock(reason) { reasons.push(reason) }
+  heap.free(block) catch reason { reasons.push(reason) }
+  reasons
 }
 
 pub fn events(edit heap: SpareHeap) -> List<Event> {

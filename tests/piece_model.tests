@@ -3,7 +3,7 @@
 
 import random { Rng }
 import spareheap { BadBlock, Block, SpareHeap }
-import ./drills { damage, events, has_pattern, pattern }
+import ./drills { damage, events, has_pattern, pattern, refusals, with_all_room }
 
 data Model {
   block: Block,
@@ -87,10 +87,24 @@ fn Trial.range_in(edit self, block: Block) -> (Size, Size) {
   (ends[0], ends[1] - ends[0])
 }
 
+// Returns a block as its owner has it, or as a survey would give it. No answer depends on which.
+fn Trial.either_block(edit self, i: Size) -> Block {
+  if @rng.chance(0.7) { @models[i].block } else { with_all_room(@heap, @models[i].block) }
+}
+
+// Tries a size that's near the block's own, as one from before a resize often is.
+fn Trial.use_wrong_size(edit self, i: Size) {
+  block = @models[i].block
+  wrong = Block { ..block, size: @rng.between(max(block.size - 70, 0), block.size * 9 / 8 + 70) }
+  if wrong == block or wrong == with_all_room(@heap, block) { return }
+  expect refusals(edit @heap, wrong)
+    == [if @models[i].is_sealed { BadBlock.sealed } else { :not_found }; 4]
+}
+
 fn Trial.read(edit self, i: Size) {
   (at, size) = @range_in(@models[i].block)
-  block = @models[i].block
-  if at + size > block.size {
+  block = @either_block(i)
+  if at + size > @models[i].block.size {
     expect @heap.read(block, at, size) fails :out_of_range
     return
   }
@@ -110,7 +124,8 @@ fn Trial.write(edit self, i: Size) {
   (at, size) = @range_in(@models[i].block)
   data = @rng.bytes(size)
   var refusal: BadBlock? = none
-  @heap.write(@models[i].block, at, data) catch problem { refusal = problem }
+  block = @either_block(i)
+  @heap.write(block, at, data) catch problem { refusal = problem }
   logged = @damage_logged()
 
   edit model = @models[i]
@@ -138,15 +153,16 @@ fn Trial.write(edit self, i: Size) {
 fn Trial.resize(edit self, i: Size) {
   size = @any_size()
   block = @models[i].block
+  given = @either_block(i)
   if @models[i].is_sealed {
-    expect @heap.resize(block, size) fails :sealed
+    expect @heap.resize(given, size) fails :sealed
     return
   }
 
   kept = min(block.size, size)
   touched = @models[i].touched(0, kept)
   runs = @models[i].look_at(touched)
-  resized = @heap.resize(block, size) catch :full {
+  resized = @heap.resize(given, size) catch :full {
     expect size > block.size and @damage_logged() == runs
     return
   }
@@ -205,7 +221,11 @@ fn Trial.step(edit self, has_stray_writes: Bool) {
   i = @rng.below(@models.size)
   match @rng.below(if has_stray_writes { 100 } else { 80 }) {
     0..=14 => @allocate()
-    15..=22 => if not @models[i].is_sealed { @heap.free(@models.remove(i).block) }
+    15..=22 => if not @models[i].is_sealed {
+      block = @either_block(i)
+      @heap.free(block)
+      _ = @models.remove(i)
+    }
     23..=25 => if @plain.pop() is some(block) { @heap.free(block) }
     26..=44 => @read(i)
     45..=63 => @write(i)
@@ -220,6 +240,7 @@ fn Trial.step(edit self, has_stray_writes: Bool) {
   }
 
   if not @models.is_empty() and @rng.chance(0.15) { @resize(@rng.below(@models.size)) }
+  if not @models.is_empty() { @use_wrong_size(@rng.below(@models.size)) }
   expect @damage_logged() == [] and @plain.all(block => has_pattern(@heap, block))
   for model in @models {
     expect @heap.memory()[model.block.offset..][..model.block.size] == model.actual

@@ -1,7 +1,8 @@
 // A checked block answers to its present size or to all its room, and ends where that size does.
 
-import spareheap { Block, SpareHeap }
-import ./drills { events, flip_bytes, logged }
+import random
+import spareheap { BadBlock, Block, SpareHeap }
+import ./drills { events, flip_bytes, logged, refusals, with_all_room }
 
 test "a Block from before a block grew can't pass its damage as good" {
   var heap = SpareHeap(4096)
@@ -64,4 +65,58 @@ test "a sealed block keeps its present size" {
   expect heap.read(each(reading, whole), 0, 16).utf8_lossy() == "pressure 212 bar"
   expect heap.read(whole, 16, 8) fails :out_of_range
   expect heap.read(Block { offset: 520, size: 20 }, 0, 16) fails :sealed
+}
+
+test "no stray write makes a checked block answer to another size" (seed: u64, key: u64) {
+  var rng = random.new(seed), heap = SpareHeap(512, key: key)
+  var block = heap.allocate_checked(rng.below(200)), copies = List<List<u8>>()
+  for _ in 0..4 {
+    copies.push(copy heap.memory())
+    block = heap.resize(block, rng.below([13, 200][rng.below(2)]))
+  }
+
+  // An old copy of all of memory has three records that agree on the block's old room.
+  whole = with_all_room(heap, block)
+  for stray in copies + [rng.bytes(heap.memory().size), List.filled(heap.memory().size, u8(0))] {
+    var hit = copy heap
+    to = if rng.chance(0.5) { stray.size } else { rng.below(stray.size) }
+    hit.memory()[..to].copy_from(stray[..to])
+    for size in 0..256 {
+      if size == block.size or size == whole.size { continue }
+      reasons = refusals(edit hit, Block { ..block, size })
+      expect reasons == [BadBlock.not_found; 4] or reasons == [BadBlock.sealed; 4]
+    }
+  }
+}
+
+test "whichever Block is used, and wherever its room was hit, `read` gives what was written" (
+  seed: u64,
+) {
+  var rng = random.new(seed), heap = SpareHeap(512)
+  var block = heap.allocate_checked(0), written = List<u8>(), known = List<Block>()
+  for _ in 0..40 {
+    whole = with_all_room(heap, block)
+    known += [block, whole]
+    heap.memory()[block.offset + rng.below(whole.size)] ^= u8(1 + rng.below(255))
+
+    given = known[known.size - 1 - rng.below(min(known.size, 6))]
+    if rng.chance(0.5) {
+      data = rng.bytes(known[rng.below(known.size)].size)
+      if heap.write(given, 0, data) succeeds {
+        expect data.size <= written.size
+        written[..data.size].copy_from(data)
+      }
+    } else {
+      block = heap.resize(given, rng.below(150)) catch _ { block }
+      written.truncate(block.size)
+      written.grow_to(block.size, 0)
+    }
+
+    for reader in known.last_items(4) + [block] {
+      for at in 0..reader.size {
+        bytes = heap.read(reader, at, 1) catch _ { continue }
+        expect written.get(at) == bytes[0]
+      }
+    }
+  }
 }
