@@ -1,8 +1,7 @@
 # Notes
 
 ## Open questions about the spec
-- Should `resize` refuse a checked block that has a damaged piece? Its ticket doesn't say. It goes
-  ahead, so that such a block can still be trimmed, and by rule 9 the piece stays damaged.
+None.
 
 ## Rules that must always hold
 1. No byte is ever given to two owners at once.
@@ -23,11 +22,13 @@
    off as another.
 8. A payload that holds records made under another key is treated like any other payload. Otherwise
    a heap answers the same whatever its key, and all 64 bits of the key matter.
-9. `read` gives only what was last written there, or the zeros that those bytes began as. A piece
-   that has been found damaged stays so until it's replaced or cut off whole, even if its block
-   moves, and the block's other pieces stay usable.
+9. `read` gives only what was last written there, or the zeros that those bytes began as, whichever
+   `Block` it accepts. A piece that has been found damaged stays so until it's replaced or cut off
+   whole, even if its block moves, and the block's other pieces stay usable.
 10. Without a stray write, nothing is ever called damaged, however calls and patrol steps are
     interleaved.
+11. `read`, `write`, `resize` and `free` accept a checked block only by its present size or by all
+    its room, and no stray write changes which sizes those are.
 
 Those rules have these limits.
 - A stray write may hit any byte of the heap's memory. The state beside it is trusted, and README.md
@@ -58,8 +59,8 @@ Those rules have these limits.
 - `:needs_patrol` lasts until `patrol_all`, or until a whole round of `patrol` has passed that began
   after the damage was found and met no more of it. It doesn't promise that there will be room.
 - The patrol reorders the free lists, so it affects which free block is allocated next.
-- A block that's freed twice is refused, unless a new one has its offset and its rounded size. The
-  two can't be told apart then.
+- A `Block` that has been freed or resized is refused, unless the block that's now at its offset
+  answers to its size. The two can't be told apart then.
 - A block of over 16 bytes also has a directory cell at its end, which points to its start and has
   no vote. Damage to that is logged as a repair of the directory record.
 - Every cell of a sealed span points to its start. The patrol checks them in each round, 8 KiB of the
@@ -67,10 +68,11 @@ Those rules have these limits.
 - A full log drops its oldest event, and counts it in `totals().missed`. `survey` still lists every
   sealed span.
 - The size in an event or a survey is all the room in the block, and not the size that was asked for.
-- For a checked block, that room takes in its checks. `free` and `record_offset` accept such a
-  `Block`. So do `read` and `write`, for which it ends where the last piece's spare room does.
-- A checked block's exact size isn't recorded, so a `Block` with another size that rounds the same is
-  taken at its word. A `write` up to that size replaces the last piece.
+  For a checked block, that takes in its checks.
+- `bytes` and `record_offset` don't hold a checked block to its present size. For any size that
+  rounds to its room, one gives `:wrong_kind` and the other finds its records.
+- A call that refuses a checked block for its size still examines its records, and may repair or
+  seal it. It doesn't look at its pieces.
 - A hit on a piece's check counts as damage to that piece, and one on the last piece's spare room as
   damage to that. An empty checked block has only spare room, where the patrol may log damage.
 - A damaged piece isn't logged again if it's hit again. It has to be replaced first.
@@ -84,6 +86,5 @@ Those rules have these limits.
 - Bytes that `resize` adds to a damaged last piece are refused with the rest of that piece.
 - If `resize` changes a checked block's room while the patrol is partway through its pieces, the
   patrol leaves the rest of them for its next round, since `resize` has just checked them.
-- `resize` takes a `Block`'s size at its word too, and keeps no more bytes than that. The `Block`
-  from before a resize is refused afterward, unless its offset and its rounded size still match.
+- `resize` takes a plain `Block`'s size at its word, and keeps no more bytes than that.
 - `resize` never uses a free block just before the block, unless that could hold all of the new size.

@@ -32,7 +32,7 @@ demo/main.stet goes on to a wiped directory and a sealed block. Build it with
 
 | Call | What it does |
 |-|-|
-| `SpareHeap(capacity, log_capacity = 256, key = 0)` | Makes a heap of up to 32 GiB. The directory adds an eighth, and two maps 1.8%. |
+| `SpareHeap(capacity, log_capacity = 256, key = 0)` | Makes a heap of under 32 GiB. The directory adds an eighth, and two maps 5.1%. |
 | `allocate(size)` | Returns a `Block`, which is an offset and a size. It fails with `:full`, or with `:needs_patrol` if damage may be hiding some room. |
 | `bytes(block)` | Returns the payload, to read or change in place. It fails with `:not_found` or `:sealed`, or with `:wrong_kind` for a checked block. |
 | `allocate_checked(size)` | Returns a checked block of zeros, and fails as `allocate` does. |
@@ -48,6 +48,11 @@ A plain block uses its size plus 16 bytes, rounded up to a multiple of 32. Its p
 protected: the heap never changes a live one, but nor does it notice if a stray write does. A small
 block's header and footer are close together, so one long write can take both and get it sealed.
 NOTES.md has the finer rules, and the damage that no vote can detect.
+
+**Drop a `Block` once you've freed or resized it.** A plain block answers to any size that rounds to
+its room, even in an old `Block` from a checked one. So if a plain block now lies at that offset, the
+old `Block` may lend its bytes, trim it or free it, with nothing logged. Its owner can then lose its
+contents, or share them with the next block that's allocated.
 
 ## Checked blocks
 A checked block's payload has a check for each *piece* of 64 bytes, and the last may be shorter. If
@@ -76,6 +81,10 @@ patrol step that finds it, and the other pieces stay usable. It stays damaged un
 all of it, and one that covers only part is refused. If the block is sealed, `read` alone still
 works, so that its good pieces can be rescued.
 
+A checked block answers only to its present size, or to all its room, as a survey or a seal's event
+gives it. Either way it ends where its present size does. `read`, `write`, `resize` and `free` refuse
+any other size with `:not_found`, or with `:sealed` if the block is sealed.
+
 **Costs.** Each piece's check takes 4 bytes of the capacity. Some sizes round up by another 32, but
 a block never takes more than a plain one that's 8 bytes longer for each piece. `allocate_checked`
 takes time for each piece, and `read` and `write` for each that they touch. A patrol step checks up
@@ -92,8 +101,8 @@ to 8 KiB of payload, so a round takes more steps, and longer ones.
 - A hit on a check or on the last piece's spare room counts as damage to that piece.
 - `read` lends the bytes where they lie, so they're only known to be good when it returns. Stet can't
   make that loan read-only, and a change through it is a stray write.
-- Use the `Block` that you were given. The heap doesn't record its exact size, so if you shorten it,
-  a `write` up to that size replaces the last piece, and passes any damage in the rest of it.
+- An old `Block` still passes for a new checked block that has its offset, if its size is one of the
+  two that the new one answers to.
 
 ## Resizing
 `resize` returns a block of the new size and the same kind. It begins with the old contents, up to
@@ -150,9 +159,10 @@ The seal map is why a seal lasts for the life of the heap, however many there ar
 written to its memory. It has two bits for each 32 bytes, and an index over them. That's 0.8% of the
 capacity, or 8 KiB for each MiB, and up to 80 bytes for rounding.
 
-The map of checked blocks says where each one lies, and which pieces have been found damaged, so no
-stray write can change either. It has two and a half bits for each 32 bytes, and an index. That's
-0.99% of the capacity, and up to 56 bytes for rounding. The rest doesn't depend on the capacity.
+The map of checked blocks says where each one lies, what size it has, and which pieces have been
+found damaged, so no stray write can change those. It has 11 bits for each 32 bytes, and an index.
+That's 4.3% of the capacity, and up to 88 bytes for rounding. The rest doesn't depend on the
+capacity.
 
 ## What's proved
 These hold for any key and whatever is in the heap's memory, unless they say otherwise. What's said

@@ -76,14 +76,14 @@ NoRoom is Shown {
 }
 
 pub type BadBlock =
-  // No live block of that size is known at that offset. It may have been freed already.
+  // No live block of that size is known at that offset. It may have been freed or resized.
   | not_found
   // Its records were lost. Its payload is still in `memory`, where the heap will never touch it.
   // `read` doesn't give this for a checked block.
   | sealed
   // A checked block was given to `bytes`, or a plain one to `read` or `write`.
   | wrong_kind
-  // The range runs past the block's size.
+  // The range runs past the block's present size.
   | out_of_range
   // Something other than `write` or `resize` has changed a piece that the call needs.
   | damaged
@@ -115,7 +115,7 @@ pub type SpareHeap { keeper: Keeper, lists: FreeLists, checker: Checker }
 // Makes a heap, and reserves all the memory that it will ever use. The capacity is rounded down to
 // a multiple of 32, and the directory adds an eighth to it. Seals are also mapped outside the
 // heap's memory, in another 0.8%, so that nothing that's written there can undo them. So are
-// checked blocks and their damaged pieces, in just under 1%.
+// checked blocks, their sizes and their damaged pieces, in 4.3%.
 //
 // Headers and footers that were made under another key count for nothing. So give each heap its own
 // if a payload may hold another heap's memory.
@@ -204,15 +204,17 @@ pub fn SpareHeap.allocate_checked(edit self, size: Size) -> Block fails NoRoom {
 
   block = @reserve(pieces.granules_for(size))
   proof pieces.layout_fits(Pieces(@keeper.region, block), size)
-  @checker.add(edit @keeper, block)
+  @checker.add(edit @keeper, Pieces(@keeper.region, block), size)
   Block { offset: @keeper.region.payload(block).offset, size }
 }
 
 // Gives a block back.
 pub fn SpareHeap.free(edit self, block: Block) fails BadBlock {
-  // A block that wins the vote is accepted, and none that overlaps a sealed span is.
+  // A block that wins the vote is accepted if its size is right, and none that overlaps a sealed
+  // span is.
   spec given = (old self).as_live(block)
-  claim if given is some(live) and (old @keeper).believes(live) { succeeds }
+  claim if (old self).is_live(block) { succeeds }
+  claim if succeeds { (old self).has_right_size(block) }
   claim if given is some(live) and (old @keeper.seals).has(live.start) { fails :sealed }
   claim if succeeds {
     given is some(live) and (old @keeper.seals).is_clear_of(live) and not @checker.map.has(live)
@@ -228,7 +230,7 @@ pub fn SpareHeap.free(edit self, block: Block) fails BadBlock {
   claim accesses() <= 16_000
   claim map_visits() <= 33_000
 
-  live = @find_live(block)
+  live = @find_exact(block)
   @checker.remove(live)
   @release(live)
 }
@@ -242,7 +244,8 @@ pub fn SpareHeap.free(edit self, block: Block) fails BadBlock {
 pub fn SpareHeap.resize(edit self, block: Block, size: Size) -> Block fails BadBlock | NoRoom {
   // It accepts and refuses the blocks that `free` does.
   spec given = (old self).as_live(block)
-  claim if given is some(live) and (old @keeper).believes(live) { never fails BadBlock }
+  claim if (old self).is_live(block) { never fails BadBlock }
+  claim if succeeds { (old self).has_right_size(block) }
   claim if given is some(live) and (old @keeper.seals).has(live.start) { fails :sealed }
   claim if succeeds {
     given is some(live) and (old @keeper.seals).is_clear_of(live)
@@ -261,13 +264,13 @@ pub fn SpareHeap.resize(edit self, block: Block, size: Size) -> Block fails BadB
   }
 
   // If it has enough room already, it stays where it is, however full the heap is.
-  claim if given is some(live) and (old @keeper).believes(live) {
+  claim if given is some(live) and (old self).is_live(block) {
     if (old self).room_for(live, size) <= live.size { succeeds and result.offset == block.offset }
   }
 
   // So it does if a free block just after it has the rest, and its own records need no repair.
   claim if given is some(live)
-      and (old @keeper).believes(live)
+      and (old self).is_live(block)
       and (old @keeper.region).is_whole(live) {
     if (old @keeper).has_free_after(live, (old self).room_for(live, size) - live.size) {
       succeeds and result.offset == block.offset
@@ -320,15 +323,15 @@ pub fn SpareHeap.resize(edit self, block: Block, size: Size) -> Block fails BadB
   claim FreeLists.skip_lost_head called or accesses() <= 30_000
   claim checksums() <= size / 32 + 3
 
-  live = @find_live(block)
+  live = @find_exact(block)
   spec examined = @keeper
-  resized = if @checker.map.has(live) {
-    checked = Pieces(@keeper.region, live)
+  checked = Pieces(@keeper.region, live)
+  resized = if @checker.size_of(checked) is some(present) {
     proof if (old @keeper).is_undisputed(live) {
       pieces.same_room_same_pieces(checked, @keeper.memory(), (old @keeper).memory())
     }
 
-    @resize_checked(live, size, min(usable_size(block, checked), size))
+    @resize_checked(live, size, min(present, size))
   } else {
     @resize_plain(live, size, min(block.size, size))
   }
@@ -402,12 +405,13 @@ pub fn SpareHeap.write(edit self, block: Block, at: Size, data: [u8]) fails BadB
   claim accesses() <= 2000
   claim checksums() <= data.size / 64 + 4
 
-  checked = @pieces_of(@find_live(block))
+  live = @find_exact(block)
+  checked = Pieces(@keeper.region, live)
+  size = @checker.size_of(checked) else fail :wrong_kind
   proof if (old @keeper).is_undisputed(checked.block) {
     pieces.same_room_same_pieces(checked, @keeper.memory(), (old @keeper).memory())
   }
 
-  size = usable_size(block, checked)
   if at + data.size > size { fail :out_of_range }
   if not @checker.write(edit @keeper, checked, size, at, data) { fail :damaged }
 }
@@ -491,9 +495,6 @@ pub fn SpareHeap.record_offset(self, block: Block, record: Record) -> Size? {
 }
 
 fn granules_for(size: Size) -> Int { (size + 2 * tag_size).ceil_div(granule_size) }
-
-// The size in a survey or an event takes in a block's checks too.
-fn usable_size(block: Block, checked: Pieces) -> Size { min(block.size, checked.size()) }
 
 // Finds a free block, and cuts a live one from it.
 fn SpareHeap.reserve(edit self, wanted: Int) -> Description fails NoRoom {
@@ -582,7 +583,7 @@ fn SpareHeap.resize_checked(
   _ = @checker.may_read(edit @keeper, Pieces(@keeper.region, live), 0, kept_size, is_sealed: false)
   resized = @change_room(live, pieces.granules_for(size), kept_size)
   proof pieces.layout_fits(Pieces(@keeper.region, resized), size)
-  @checker.resize(edit @keeper, live, Pieces(@keeper.region, resized), kept_size)
+  @checker.resize(edit @keeper, live, Pieces(@keeper.region, resized), size, kept_size)
   resized
 }
 
@@ -729,6 +730,26 @@ fn SpareHeap.extent(self, start: Granule, size: Int) -> Description? {
   Description { start, size, state: :live }
 }
 
+// Returns where a checked block starts, if the caller's has that offset and neither its present
+// size nor all its room. This doesn't look at the heap's memory, so no stray write can change it.
+inline fn SpareHeap.wrongly_sized(self, block: Block) -> Granule? {
+  start = try @keeper.region.granule_of_payload(block.offset)
+  if not @checker.map.has_start(start) { return none }
+  live = @as_live(block) else return start
+  present = @checker.size_of(Pieces(@keeper.region, live)) else return start
+  if block.size == present or block == @keeper.region.payload(live) { none } else { start }
+}
+
+// Finds a live block, but holds a checked one to its size, as well as to its room.
+inline fn SpareHeap.find_exact(edit self, block: Block) -> Description fails BadBlock {
+  if @wrongly_sized(block) is some(start) {
+    _ = @keeper.examine(start)
+    fail @refusal_at(start)
+  }
+
+  @find_live(block)
+}
+
 fn SpareHeap.find_live(edit self, block: Block) -> Description fails BadBlock {
   // A block that wins the vote is accepted, and one that starts in a sealed span gives `:sealed`.
   claim if @as_live(block) is some(live) and (old @keeper).believes(live) { succeeds }
@@ -755,7 +776,13 @@ fn SpareHeap.find_live(edit self, block: Block) -> Description fails BadBlock {
   // The caller has said where all three records are, so they can be fetched at the same time.
   if @keeper.region.is_whole(expected) and @keeper.admits(expected) { return expected }
   if @keeper.examine(expected.start) == expected { return expected }
-  fail if @keeper.is_lost(expected.start) { BadBlock.sealed } else { :not_found }
+  fail @refusal_at(expected.start)
+}
+
+fn SpareHeap.refusal_at(self, start: Granule) -> BadBlock {
+  require start < @keeper.region.granules
+
+  if @keeper.is_lost(start) { :sealed } else { :not_found }
 }
 
 fn SpareHeap.check_lendable(edit self, block: Block) fails BadBlock {
@@ -808,25 +835,20 @@ fn SpareHeap.check_readable(edit self, block: Block, at: Size, size: Size) fails
   claim checksums() <= size / 64 + 2
 
   var is_sealed = false
-  found = @find_live(block) catch :sealed {
+  found = @find_exact(block) catch :sealed {
     is_sealed = true
+    if @wrongly_sized(block) is not none { fail :sealed }
     if @as_live(block) is some(lost) and @checker.map.has(lost) { lost } else { fail :sealed }
   }
 
-  checked = @pieces_of(found)
+  checked = Pieces(@keeper.region, found)
+  present = @checker.size_of(checked) else fail :wrong_kind
   proof if (old @keeper).is_undisputed(found) {
     pieces.same_room_same_pieces(checked, @keeper.memory(), (old @keeper).memory())
   }
 
-  if at + size > usable_size(block, checked) { fail :out_of_range }
+  if at + size > present { fail :out_of_range }
   if not @checker.may_read(edit @keeper, checked, at, size, is_sealed) { fail :damaged }
-}
-
-fn SpareHeap.pieces_of(self, block: Description) -> Pieces fails BadBlock {
-  require @keeper.region.holds(block)
-
-  if not @checker.map.has(block) { fail :wrong_kind }
-  Pieces(@keeper.region, block)
 }
 
 fn SpareHeap.is_round_over(self) -> Bool { @keeper.is_at_end() and not @checker.is_in_block() }
@@ -920,8 +942,9 @@ spec fn SpareHeap.is_good(self, block: Block, piece: Size) -> Bool {
   @checker.map.has(found) and @checker.is_good(@keeper, Pieces(@keeper.region, found), piece)
 }
 
+// Whether a block wins the vote, and has a size that it answers to.
 spec fn SpareHeap.is_live(self, block: Block) -> Bool {
-  @as_live(block) is some(found) and @keeper.believes(found)
+  @as_live(block) is some(found) and @keeper.believes(found) and @has_right_size(block)
 }
 
 // How many granules a new block of this one's kind would take.
@@ -934,16 +957,20 @@ spec fn SpareHeap.kept_size(self, block: Block, live: Description, size: Size) -
   min(if @checker.map.has(live) { @limit_of(block) } else { block.size }, size)
 }
 
-// How far a checked block may be read or written.
+// A checked block's present size, which is how far it may be read or written.
 spec fn SpareHeap.limit_of(self, block: Block) -> Int {
   found = @as_live(block) else return 0
-  usable_size(block, Pieces(@keeper.region, found))
+  @checker.size_of(Pieces(@keeper.region, found)) else 0
 }
+
+// Whether a block is a plain one, or has a size that its checked one answers to.
+spec fn SpareHeap.has_right_size(self, block: Block) -> Bool { @wrongly_sized(block) is none }
 
 // Whether a range lies in a checked block that's undisputed, and is live or sealed.
 spec fn SpareHeap.is_usable(self, block: Block, at: Int, size: Int) -> Bool {
   found = @as_live(block) else return false
   @checker.map.has(found)
+    and @has_right_size(block)
     and @keeper.is_undisputed(found)
     and (@keeper.believes(found) or @keeper.seals.has(found.start))
     and at + size <= @limit_of(block)

@@ -1,56 +1,77 @@
-// Where the checked blocks are, and which of their pieces have been found damaged.
+// Where the checked blocks are, what size they have, and which of their pieces have been found
+// damaged.
 //
-// It's kept beside the heap's memory, so that a block keeps its kind when its records are lost, and
-// so that damage can't be undone. It has two and a half bits for each granule, which is all that
-// fits in 1% of the capacity.
+// It's kept beside the heap's memory, so that a block keeps its kind and its size when its records
+// are lost, and so that damage can't be undone. It has three bits and a byte for each granule.
 //
-// A block's first granule is in `starts`, and its last is in `ends`. Each piece has a bit in
-// `damaged`, which has one for every two granules. A block of one granule can't have one of those
-// to itself, so it's known by its end alone, and loses its start when it's damaged.
+// A block's first granule is in `starts`, and its last is in `ends`. Its pieces have a bit each in
+// `damaged`, from its first granule's on. That granule's byte in `spare_room` says how much of the
+// last piece lies past the block's size.
 
 import ./bit_tree { BitTree, Row }
 import ./records { Description, Granule }
 
-pub type CheckedMap { starts: Row, ends: BitTree, damaged: Row }
-  claim @starts.fits(@ends.limit) and @damaged.fits(@ends.limit / 2)
+pub type CheckedMap { starts: BitTree, ends: BitTree, damaged: Row, spare_room: List<u8> }
+  claim @starts.limit == @ends.limit and @spare_room.size == @ends.limit
+  claim @damaged.fits(@ends.limit)
 
 pub fn CheckedMap.new(granules: Granule) -> CheckedMap {
-  CheckedMap { starts: Row(granules), ends: BitTree(granules), damaged: Row(granules / 2) }
+  CheckedMap {
+    starts: BitTree(granules),
+    ends: BitTree(granules),
+    damaged: Row(granules),
+    spare_room: List.filled(granules, u8(0)),
+  }
 }
 
 pub fn CheckedMap.granules(self) -> Granule { @ends.limit }
 
-pub fn CheckedMap.is_empty(self) -> Bool { @ends.is_empty() }
+pub fn CheckedMap.is_empty(self) -> Bool { @starts.is_empty() }
 
-// Returns whether a checked block has just this extent. The last granule of a longer one also
-// passes for a block, whose piece is damaged.
+// Returns whether a checked block of any extent starts at this granule.
+pub inline fn CheckedMap.has_start(self, granule: Granule) -> Bool {
+  not @is_empty() and @starts.has(granule)
+}
+
+// Returns whether a checked block has just this extent.
 pub inline fn CheckedMap.has(self, block: Description) -> Bool {
   require block.end() <= @granules()
 
   last = block.end() - 1
-  if @is_empty() or not @ends.has(last) { return false }
-  block.size == 1 or (@starts.has(block.start) and @ends.is_clear(block.start, last))
+  @has_start(block.start) and @ends.has(last) and @ends.is_clear(block.start, last)
+}
+
+pub fn CheckedMap.spare_room_of(self, block: Description) -> u8 {
+  require block.end() <= @granules()
+
+  @spare_room[block.start]
 }
 
 // Adds a block with no damage, in place of whatever was there.
-pub fn CheckedMap.add(edit self, block: Description) {
+pub fn CheckedMap.add(edit self, block: Description, spare_room: u8) {
   require block.end() <= @granules()
-  claim @granules() == (old self).granules() and @has(block)
+  claim @granules() == (old self).granules() and @has(block) and @spare_room_of(block) == spare_room
   claim every piece in 0..max(block.size / 2, 1) { not @is_damaged(block, piece) }
 
-  @set_extent(block)
-  for pair in block.start / 2..block.start / 2 + block.size / 2 {
-    invariant every done in block.start / 2..pair { not @damaged.has(done) }
+  @place(block, spare_room)
+  for piece in 0..max(block.size / 2, 1) {
+    invariant every done in 0..piece { not @is_damaged(block, done) }
 
-    @damaged.set(pair, false)
+    @set_damaged(block, piece, false)
   }
 }
 
 // Puts a block in place of one that starts where it does, or lies clear of it. Its first pieces
 // are as damaged as they were there, and the rest aren't.
-pub fn CheckedMap.resize(edit self, from: Description, to: Description, kept_pieces: Size) {
+pub fn CheckedMap.resize(
+  edit self,
+  from: Description,
+  to: Description,
+  spare_room: u8,
+  kept_pieces: Size,
+) {
   require from.end() <= @granules(), to.end() <= @granules(), kept_pieces <= max(from.size / 2, 1)
-  claim @granules() == (old self).granules() and @has(to)
+  claim @granules() == (old self).granules() and @has(to) and @spare_room_of(to) == spare_room
   spec is_orderly = from.start == to.start or not from.overlaps(to)
   claim if is_orderly {
     every piece in 0..max(to.size / 2, 1) {
@@ -58,12 +79,9 @@ pub fn CheckedMap.resize(edit self, from: Description, to: Description, kept_pie
     }
   }
 
-  // A block of one granule has this in its extent, which is about to change.
-  is_first_damaged = @is_damaged(from, 0)
   @remove(from)
-  @set_extent(to)
-  @set_damaged(to, 0, kept_pieces > 0 and is_first_damaged)
-  for piece in 1..to.size / 2 {
+  @place(to, spare_room)
+  for piece in 0..max(to.size / 2, 1) {
     invariant if is_orderly {
       every done in 0..piece {
         @is_damaged(to, done) == (done < kept_pieces and (old self).is_damaged(from, done))
@@ -84,35 +102,31 @@ pub fn CheckedMap.resize(edit self, from: Description, to: Description, kept_pie
 pub inline fn CheckedMap.remove(edit self, block: Description) {
   require block.end() <= @granules()
 
-  if @is_empty() { return }
+  if not @has_start(block.start) { return }
   @starts.set(block.start, false)
   @ends.set(block.end() - 1, false)
 }
 
 pub fn CheckedMap.is_damaged(self, block: Description, piece: Size) -> Bool {
-  if block.size == 1 { not @starts.has(block.start) } else { @damaged.has(block.start / 2 + piece) }
+  @damaged.has(block.start + piece)
 }
 
 pub fn CheckedMap.set_damaged(edit self, block: Description, piece: Size, is_damaged: Bool) {
   require block.end() <= @granules(), piece < max(block.size / 2, 1)
-  claim @granules() == (old self).granules()
-  claim if (old self).has(block) { @has_same_blocks(old self) }
+  claim @has_same_blocks(old self)
   claim every other in 0..max(block.size / 2, 1) {
     @is_damaged(block, other)
       == if other == piece { is_damaged } else { (old self).is_damaged(block, other) }
   }
 
-  if block.size == 1 {
-    @starts.set(block.start, not is_damaged)
-  } else {
-    @damaged.set(block.start / 2 + piece, is_damaged)
-  }
+  @damaged.set(block.start + piece, is_damaged)
 }
 
-fn CheckedMap.set_extent(edit self, block: Description) {
+fn CheckedMap.place(edit self, block: Description, spare_room: u8) {
   require block.end() <= @granules()
-  claim @granules() == (old self).granules() and @has(block) and @starts.has(block.start)
+  claim @granules() == (old self).granules() and @has(block) and @spare_room_of(block) == spare_room
 
+  @spare_room[block.start] = spare_room
   for granule in block.start..block.end() {
     invariant granule == block.start or @starts.has(block.start)
 
@@ -121,8 +135,9 @@ fn CheckedMap.set_extent(edit self, block: Description) {
   }
 }
 
+// Whether the same blocks are checked, and have the same sizes.
 pub spec fn CheckedMap.has_same_blocks(self, before: CheckedMap) -> Bool {
-  identical(@ends, before.ends) and every granule: Granule {
-    @ends.has(granule) or @starts.has(granule) == before.starts.has(granule)
-  }
+  identical(@starts, before.starts)
+    and identical(@ends, before.ends)
+    and identical(@spare_room, before.spare_room)
 }

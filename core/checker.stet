@@ -3,7 +3,7 @@
 import ./bit_tree { map_visits }
 import ./checked_map { CheckedMap }
 import ./keeper { Keeper }
-import ./pieces { Pieces, checksums, piece_size, touched_by, touches }
+import ./pieces { Pieces, checksums, granules_for, piece_size, touched_by, touches }
 import ./records { Description, Granule }
 import ./region { accesses }
 
@@ -18,12 +18,20 @@ pub type Checker { pub readonly map: CheckedMap, unfinished: Progress? = none }
 
 pub fn Checker.new(granules: Granule) -> Checker { Checker { map: CheckedMap(granules) } }
 
-// Makes a block that has just been allocated a checked one, and fills it with zeros.
-pub fn Checker.add(edit self, edit keeper: Keeper, block: Description) {
-  require keeper.region.holds(block), block.end() <= @map.granules()
+// Returns the size that a block was last given, or none if it isn't a checked one.
+pub inline fn Checker.size_of(self, pieces: Pieces) -> Size? {
+  require pieces.block.end() <= @map.granules()
 
-  @map.add(block)
-  Pieces(keeper.region, block).clear(edit keeper.memory())
+  if not @map.has(pieces.block) { return none }
+  Size.of(pieces.size() - @map.spare_room_of(pieces.block))
+}
+
+// Makes a block that has just been allocated a checked one, and fills it with zeros.
+pub fn Checker.add(edit self, edit keeper: Keeper, pieces: Pieces, size: Size) {
+  require @can_reach(keeper, pieces), pieces.block.size == granules_for(size)
+
+  @map.add(pieces.block, pieces.spare_room(size))
+  pieces.clear(edit keeper.memory())
 }
 
 // Makes a block that has just been resized a checked one, with zeros after the bytes that were
@@ -34,12 +42,13 @@ pub fn Checker.resize(
   edit keeper: Keeper,
   from: Description,
   to: Pieces,
+  size: Size,
   kept_size: Size,
 ) {
   require keeper.region.holds(from), from.end() <= @map.granules()
-  require @can_reach(keeper, to), kept_size <= to.size()
+  require @can_reach(keeper, to), to.block.size == granules_for(size), kept_size <= to.size()
   require kept_size <= Pieces(keeper.region, from).size()
-  claim @map.granules() == (old @map).granules() and @map.has(to.block)
+  claim @map.granules() == (old @map).granules() and @size_of(to) == size
   claim every i in to.offset + kept_size..to.offset + to.size() { keeper.memory()[i] == 0 }
   claim to.differ_only_in(keeper.memory(), (old keeper).memory(), kept_size, to.size() - kept_size)
   claim if from.start == to.block.start or not from.overlaps(to.block) {
@@ -51,7 +60,7 @@ pub fn Checker.resize(
 
   claim checksums() <= to.count()
 
-  @map.resize(from, to.block, kept_size.ceil_div(piece_size))
+  @map.resize(from, to.block, to.spare_room(size), kept_size.ceil_div(piece_size))
   to.clear(edit keeper.memory(), kept_size)
 }
 
@@ -105,8 +114,7 @@ pub fn Checker.write(
     }
   }
 
-  claim @map.granules() == (old @map).granules()
-  claim if (old @map).has(pieces.block) { @map.has_same_blocks(old @map) }
+  claim @map.has_same_blocks(old @map)
   claim checksums() <= data.size / piece_size + 4
 
   (first, past) = touched_by(at, data.size)
@@ -123,7 +131,6 @@ pub fn Checker.write(
   pieces.write(edit keeper.memory(), at, data)
   spec marked = @map
   for piece in first..past {
-    invariant if (old @map).has(pieces.block) { @map.has_same_blocks(old @map) }
     invariant every other in 0..pieces.count() {
       @map.is_damaged(pieces.block, other)
         == (marked.is_damaged(pieces.block, other) and not first <= other < piece)
@@ -189,8 +196,7 @@ fn Checker.inspect(
 
   claim before Keeper.log_damage(_, _) { is_logged }
   claim if result { Keeper.log_damage never called }
-  claim @map.granules() == (old @map).granules() and @unfinished == old @unfinished
-  claim if (old @map).has(pieces.block) { @map.has_same_blocks(old @map) }
+  claim @map.has_same_blocks(old @map) and @unfinished == old @unfinished
   claim keeper.has_only_logged(old keeper)
   claim checksums() <= max(past - first, 0) and map_visits() <= max(past - first, 0)
 

@@ -2,7 +2,7 @@
 //
 //   | header | piece, piece, …, last piece and spare room | check, check, …, check | unused | footer |
 //
-// All of that follows from the block's extent, since the size that was asked for isn't recorded.
+// All of that follows from the block's extent, apart from where the spare room begins.
 // A check is the piece's digest, under a mask that depends on its place and on the heap's key.
 
 import ./digest { digest, shows_change }
@@ -40,6 +40,15 @@ pub fn Pieces.count(self) -> Size {
 
 // Returns how many bytes the pieces have, with the spare room.
 pub fn Pieces.size(self) -> Size { min(@count() * piece_size, @room() - @count() * check_size) }
+
+// Returns how much of the last piece lies past this size.
+pub fn Pieces.spare_room(self, size: Size) -> u8 {
+  require @block.size == granules_for(size)
+  claim size + result == @size()
+
+  proof layout_fits(self, size)
+  u8(@size() - size)
+}
 
 // Returns the bytes of the pieces from `first` up to `past`.
 pub fn Pieces.span(self, first: Size, past: Size) -> Block {

@@ -34,6 +34,23 @@ test "a Block from before a trim is refused, even without a directory" {
   expect heap.free(next) succeeds
 }
 
+test "an old Block still finds a checked block's records, and is the wrong kind for `bytes`" {
+  var heap = SpareHeap(4096)
+  short = heap.allocate_checked(16)
+  grown = heap.resize(short, 32)
+  expect heap.record_offset(short, :footer) == heap.record_offset(grown, :footer)
+  expect heap.bytes(short) fails :wrong_kind
+}
+
+test "a plain block answers to any size that rounds to its room, even from a checked one" {
+  var heap = SpareHeap(4096)
+  checked = heap.allocate_checked(200)
+  heap.free(checked)
+  plain = heap.allocate(195)
+  expect heap.free(checked) succeeds
+  expect heap.bytes(plain) fails :not_found
+}
+
 test "a survey's Block doesn't reach a stray byte in the spare room" {
   var heap = SpareHeap(4096)
   reading = heap.allocate_checked(16)
@@ -65,6 +82,7 @@ test "a sealed block keeps its present size" {
   expect heap.read(each(reading, whole), 0, 16).utf8_lossy() == "pressure 212 bar"
   expect heap.read(whole, 16, 8) fails :out_of_range
   expect heap.read(Block { offset: 520, size: 20 }, 0, 16) fails :sealed
+  expect refusals(edit heap, Block { offset: 520, size: 1 << 56 }) == [BadBlock.sealed; 4]
 }
 
 test "no stray write makes a checked block answer to another size" (seed: u64, key: u64) {
