@@ -1,7 +1,7 @@
 // `:full` tells a caller that no patrol will help, so damage mustn't hide room behind it.
 
 import random
-import spareheap { SpareHeap }
+import spareheap { Block, SpareHeap }
 import ./drills { events, exhaust, flip, losses, packed }
 
 // The link leads from granule 2 to granule 0, which differ in one bit.
@@ -14,6 +14,17 @@ test "a link that's flipped to lead to its own block is cut and logged" {
   expect events(edit heap) == [:cut_link(blocks[2])]
   heap.patrol_all()
   expect exhaust(edit heap) == [blocks[0]]
+}
+
+test "a link that's overwritten by its block's other link is cut and logged" {
+  var (heap, blocks) = packed([16; 128])
+  for i in 0..128 by 2 { heap.free(blocks[i]) }
+  heap.memory().copy_items(4556, 4552, 12)
+  expect heap.allocate(16).offset == 4552
+  expect heap.allocate(16) fails :needs_patrol
+  expect events(edit heap) == [:cut_link(Block { offset: 4552, size: 16 })]
+  heap.patrol_all()
+  expect exhaust(edit heap).size == 63 and heap.allocate(16) fails :full
 }
 
 // Makes a heap of blocks with these sizes in granules, and frees about half, in any order. Returns
