@@ -3,8 +3,8 @@
 import spareheap { BadBlock, Block, Event, Record, SpareHeap }
 
 // Fills a heap with blocks of these sizes, each with its own pattern, and leaves no room over.
-pub fn packed(sizes: [Size]) -> (SpareHeap, List<Block>) {
-  var heap = SpareHeap(sizes.sum(size => (size + 16).round_up(32)))
+pub fn packed(sizes: [Size], key: u64 = 0) -> (SpareHeap, List<Block>) {
+  var heap = SpareHeap(sizes.sum(size => (size + 16).round_up(32)), key: key)
   blocks = sizes.map(size => heap.allocate(size))
   for block in blocks { heap.bytes(block).copy_from(pattern(block)) }
   (heap, blocks)

@@ -29,12 +29,18 @@ test "a link that's overwritten by its block's other link is cut and logged" {
 
 // Makes a heap of blocks with these sizes in granules, and frees about half, in any order. Returns
 // it with the number of granules that are free.
-fn fragmented(sizes: [Size], edit rng: random.Rng) -> (SpareHeap, Int) {
-  var (heap, blocks) = packed(sizes.map(size => 32 * size - 16))
+fn fragmented(sizes: [Size], edit rng: random.Rng, key: u64 = 0) -> (SpareHeap, Int) {
+  var (heap, blocks) = packed(sizes.map(size => 32 * size - 16), key)
   rng.shuffle(edit blocks)
   freed = blocks[..blocks.size / 2]
   for block in freed { heap.free(block) }
   (heap, freed.sum(block => (block.size + 16) / 32))
+}
+
+fn expect_no_hidden_room(take heap: SpareHeap, room: Int) {
+  if exhaust(edit heap).size == room { return }
+  expect heap.allocate(16) fails :needs_patrol
+  expect heap.totals().cut_links > 0
 }
 
 test "no flipped bit hides room without a word in the log and in the failure" (seed: u64) {
@@ -43,9 +49,65 @@ test "no flipped bit hides room without a word in the log and in the failure" (s
   for bit in 0..8 * healthy.memory().size {
     var heap = copy healthy
     heap.memory()[bit / 8] ^= u8(1) << (bit % 8)
-    if exhaust(edit heap).size == room { continue }
-    expect heap.allocate(16) fails :needs_patrol
-    expect heap.totals().cut_links > 0
+    expect_no_hidden_room(heap, room)
+  }
+}
+
+// Returns where the free blocks' links are.
+fn link_offsets(take heap: SpareHeap) -> List<Size> {
+  heap.survey()
+    .filter(span => span.state is :free)
+    .flat_map(span => [span.block.offset, span.block.offset + 4])
+}
+
+test "nor does any word that's copied over a link, from this heap or another" (seed: u64) {
+  var rng = random.new(seed)
+  sizes: List<Size> = List.filled_by(8, _ => 1 + rng.below(2))
+  key: u64 = if rng.chance(0.5) { 0 } else { rng.next() }
+
+  (healthy, room) = fragmented(sizes, edit rng, key)
+  (other, _) = fragmented(sizes, edit rng, key ^ (u64(1) << rng.below(64)))
+  for link in link_offsets(healthy) {
+    for source in [healthy.memory(), other.memory()] {
+      for from in 0..=source.size - 4 {
+        var heap = copy healthy
+        heap.memory()[link..link + 4].copy_from(source[from..from + 4])
+        expect_no_hidden_room(heap, room)
+      }
+    }
+  }
+}
+
+// Two of them can agree with each other, as when stale code unlinks a block.
+test "nor do two links that are copied over two others" {
+  var (healthy, blocks) = packed([16; 8])
+  for i in 0..8 by 2 { healthy.free(blocks[i]) }
+  links = link_offsets(healthy)
+  moves = links.flat_map(from => links.map(to => (from, to)))
+  for first in moves {
+    for second in moves {
+      var heap = copy healthy
+      for (from, to) in [first, second] {
+        heap.memory().store_le32(to, healthy.memory().load_le32(from))
+      }
+
+      expect_no_hidden_room(heap, 4)
+    }
+  }
+}
+
+test "nor does arithmetic on a link" (seed: u64) {
+  var rng = random.new(seed)
+  (healthy, room) = fragmented(List.filled_by(8, _ => 1 + rng.below(2)), edit rng)
+  for link in link_offsets(healthy) {
+    word = healthy.memory().load_le32(link)
+    for base in [0, word, ~word, word.swap_bytes(), word.rotate_left(16)] {
+      for step in -16..=16 {
+        var heap = copy healthy
+        heap.memory().store_le32(link, base +% u32.wrap(step))
+        expect_no_hidden_room(heap, room)
+      }
+    }
   }
 }
 
