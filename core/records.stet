@@ -84,6 +84,14 @@ pub fn from_signpost(cell: u32) -> Granule? {
 // What the check of a payload's piece is worked out under, if the piece starts in this granule.
 pub fn piece_mask(granule: Granule, key: u64) -> u32 { check(granule, 0, key) }
 
+// A key that's spread over all its bits, even if it's 0 or a small serial number.
+pub fn to_link_key(key: u64) -> u64 { spread(~key) }
+
+// What a free block's link is stored under, if it lies at this byte offset.
+pub fn link_pad(offset: Size, link_key: u64) -> u64 {
+  (u64(offset) ^ link_key) *% 0x9e37_79b9_7f4a_7c15
+}
+
 fn to_summary(block: Description) -> u32 {
   code: u32 = match block.state {
     :free => 1
@@ -113,11 +121,15 @@ fn check(start: Granule, summary: u32, key: u64) -> u32 {
 
 // What a key does to the checks of a block that starts here. It leaves out the summary, so the same
 // flipped bits are caught under every key. Each step can be undone, so no two keys have one pad at
-// any place, and key 0's is 0. The steps after the first are MurmurHash3's finalizer.
+// any place, and key 0's is 0.
 fn pad(start: Granule, key: u64) -> u64 {
   if key == 0 { return 0 }  // The steps would give that too, but take time.
-  var bits = key *% u64(2 * start + 1)
-  bits = (bits ^ (bits >> 33)) *% 0xff51_afd7_ed55_8ccd
+  spread(key *% u64(2 * start + 1))
+}
+
+// This is MurmurHash3's finalizer.
+inline fn spread(word: u64) -> u64 {
+  var bits = (word ^ (word >> 33)) *% 0xff51_afd7_ed55_8ccd
   bits = (bits ^ (bits >> 33)) *% 0xc4ce_b9fe_1a85_ec53
   bits ^ (bits >> 33)
 }

@@ -26,14 +26,6 @@ pub table Link | offset: Size {
   previous     | 4
 }
 
-// Links are stored under this mask, so that zeros and small numbers lead out of the heap.
-const link_mask: u32 = 0x9d5c_a63b
-
-// What a block's link says if it has no neighbor on that side. A link that's damaged into this
-// would cut its list unnoticed, so it's far from every granule's number, and differs for each
-// block.
-fn end_of_list(start: Granule) -> u32 { ~u32(start) }
-
 // The part of the heap's memory that lies between a header and a footer, in bytes.
 pub data Block { offset: Size, size: Size }
 
@@ -47,6 +39,7 @@ pub type Region {
   pub readonly granules: Granule,
   first_header: Size,
   pub readonly key: u64,
+  link_key: u64,
 } where first_header >= granules * cell_size, memory.size == first_header + granules * granule_size
 
 pub fn Region.new(granules: Granule, key: u64) -> Region {
@@ -54,7 +47,7 @@ pub fn Region.new(granules: Granule, key: u64) -> Region {
 
   first_header = (granules * cell_size).round_up(granule_size)
   memory = List.filled(first_header + granules * granule_size, u8(0))
-  Region { memory, granules, first_header, key }
+  Region { memory, granules, first_header, key, link_key: records.to_link_key(key) }
 }
 
 pub fn Region.bytes(self) -> edit [u8] { @memory[..] }
@@ -176,14 +169,15 @@ pub fn Region.erase_boundary(edit self, boundary: Granule) {
 pub fn Region.read_link(self, start: Granule, link: Link) -> u32 {
   require start < @granules
 
-  @load_word(@offset_of(start) + tag_size + link.offset) ^ link_mask
+  offset = @link_offset(start, link)
+  @load_word(offset) ^ @link_mask(offset)
 }
 
 // Returns whether a link says that its block has no neighbor on that side.
 pub fn Region.ends_list(self, start: Granule, link: Link) -> Bool {
   require start < @granules
 
-  @read_link(start, link) == end_of_list(start)
+  @read_link(start, link) == @end_of_list(@link_offset(start, link))
 }
 
 // This is the only write that the heap makes to a payload, and so it insists on a free block.
@@ -192,8 +186,28 @@ pub fn Region.write_link(edit self, block: Description, link: Link, target: Gran
   claim @agrees_on_nothing_new(old self)
   claim every kept: Description { kept.overlaps(block) or @has_same_payload(old self, kept) }
 
-  word = if target is some(granule) { u32(granule) } else { end_of_list(block.start) }
-  @store_word(@offset_of(block.start) + tag_size + link.offset, word ^ link_mask)
+  offset = @link_offset(block.start, link)
+  word = if target is some(granule) { u32(granule) } else { @end_of_list(offset) }
+  @store_word(offset, word ^ @link_mask(offset))
+}
+
+inline fn Region.link_offset(self, start: Granule, link: Link) -> Size {
+  require start < @granules
+
+  @offset_of(start) + tag_size + link.offset
+}
+
+// Each link is stored under a mask of its own, so that it means nothing in another place or heap.
+// That leaves a list's end as the pad's top half, which differs widely from place to place.
+inline fn Region.link_mask(self, offset: Size) -> u32 {
+  u32(records.link_pad(offset, @link_key) >> 32) ^ @end_of_list(offset)
+}
+
+// What a link says if its block has no neighbor on that side. A link that's damaged into this would
+// cut its list unnoticed. So it's at least two bits from every granule's number, and otherwise
+// scrambled, so that no simple change makes one into the other.
+inline fn Region.end_of_list(self, offset: Size) -> u32 {
+  u32.wrap(records.link_pad(offset, @link_key)) | 0xc000_0000
 }
 
 // Returns whether one of a block's records is exactly as `write` leaves it.
