@@ -84,7 +84,10 @@ pub fn FreeLists.push(edit self, edit keeper: Keeper, block: Description) {
   claim map_visits() <= 8000
 
   class = class_of(block.size)
-  next = @first(edit keeper, class)
+
+  // After damage, a list can still lead to a block that has been taken out of it.
+  var next = @first(edit keeper, class)
+  if next == block { next = none }
   if next is some(after) { keeper.write_link(after, :previous, block.start) }
   keeper.write_link(block, :next, next?.start)
   keeper.write_link(block, :previous, none)
