@@ -20,6 +20,15 @@ test "a list whose first block was sealed raises no alarm after the patrol" {
   expect events(edit heap) == []
 }
 
+test "nor does a list whose blocks an old copy of memory has taken away" {
+  var (heap, blocks) = packed([16, 16])
+  when_full = copy heap.memory()
+  heap.free(blocks[0])
+  heap.memory().copy_from(when_full)
+  heap.patrol_all()
+  expect heap.allocate(16) fails :full
+}
+
 type Trial {
   heap: SpareHeap,
   rng: Rng,
