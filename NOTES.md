@@ -29,6 +29,7 @@ None.
     interleaved.
 11. `read`, `write`, `resize` and `free` accept a checked block only by its present size or by all
     its room, and no stray write changes which sizes those are.
+12. After `patrol_all`, until there's new damage, no call logs anything or gives `:needs_patrol`.
 
 Those rules have these limits.
 - A stray write may hit any byte of the heap's memory. The state beside it is trusted, and README.md

@@ -439,7 +439,8 @@ pub fn SpareHeap.patrol(edit self, steps: Size = 8) -> Bool {
 }
 
 // Patrols the whole heap at once. Afterward all records are sound, all free blocks are in reach,
-// and every checked payload that isn't sealed has been checked.
+// and every checked payload that isn't sealed has been checked. So until there's new damage, no
+// call logs anything or gives `:needs_patrol`.
 pub fn SpareHeap.patrol_all(edit self) {
   claim never allocates
   claim terminates
@@ -460,7 +461,7 @@ pub fn SpareHeap.patrol_all(edit self) {
   }
 
   @keeper.rewind()
-  @lists.finish_unbroken_round()
+  @lists.finish_unbroken_round(edit @keeper)
 }
 
 // Patrols the whole heap, and returns its blocks in order of address.

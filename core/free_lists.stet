@@ -30,7 +30,13 @@ pub fn FreeLists.finish_round(edit self) {
 }
 
 // Notes the same of a round that ran without a pause, and so can't have had damage behind it.
-pub fn FreeLists.finish_unbroken_round(edit self) {
+pub fn FreeLists.finish_unbroken_round(edit self, edit keeper: Keeper) {
+  claim keeper.seals.includes(old keeper.seals)
+  claim every kept: Description { keeper.has_spared(old keeper, kept) }
+
+  // A list that got no block may still have a stale head. Looking at it now drops it, so that it
+  // isn't taken for new damage later.
+  for class in 0..class_count { _ = @first(edit keeper, class) }
   @lost_this_round = false
   @lost_last_round = false
 }
