@@ -37,7 +37,8 @@ Those rules have these limits.
 - Two false records that agree under the heap's own key are beyond any vote, though seals outlast
   even that. If 32 bytes of an old copy are written back, a small live block can be allocated again,
   with only a repair in the log. If a payload has such a header and footer, `free` accepts them as a
-  block, and so does the patrol once the payload's own block is lost.
+  block, and so does the patrol once the payload's own block is lost. The patrol doesn't look inside
+  a sound block, so a call may meet such records there, and log them, even after `patrol_all`.
 - An old copy of a link, back in its own place, can end a free list early, unlogged, until the next
   patrol. Any other change to a link does that about once in 2^32.
 - A change to one byte of a piece is always caught, and others are missed about once in 2^32,

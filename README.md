@@ -173,14 +173,14 @@ Many of the rules are about an *undisputed* block. That means that the patrol is
 that no two records agree on another block that overlaps it, apart from a sealed span that takes in
 all of it. Its own records may all be gone. Every live block is meant to be undisputed, unless a
 stray write or a payload holds two false records that agree. NOTES.md says how that can happen.
+Where a call is said to accept a checked block, that's by its present size or by all its room.
 
 The rules share three gaps.
 - It's only partly proved that live blocks are undisputed. The rest is tested for plain blocks. For
   checked ones, only the results are tested, such as that they keep their contents.
 - It's only tested that a new or resized block is recorded with the right room, so that later calls
   accept the `Block` that was returned.
-- What a checked block is proved to lend, accept or keep goes up to an end that the heap works out.
-  It's only tested that this takes in every byte that was asked for.
+- It's only tested that a checked block keeps its size while others are allocated, resized or freed.
 
 **Calls**
 - No call panics, even on a block that the caller made up. A size or a capacity that's outside its
@@ -225,6 +225,10 @@ The rules share three gaps.
 **Checked blocks.** A piece is *good* if it matches its check and isn't marked as damaged.
 - `allocate_checked` gives the size that was asked for, all zeros and with every piece good, or
   fails. The block is no longer than a plain one with 8 more bytes for each piece.
+- A block's present size is the one that `allocate_checked` or `resize` was asked for. Only the calls
+  that allocate, resize or free change any, and nothing in the heap's memory has a say.
+- `read`, `write`, `resize` and `free` refuse a checked block unless they're given that size or all
+  its room. `read` and `write` stop at that size, and `resize` keeps no more.
 - After a change to one byte of a piece that matched its check, it doesn't match.
 - `read` lends only a range that's inside the block, and whose pieces are all good. In an undisputed
   checked block that wins its vote or is sealed, it lends every such range.
@@ -249,6 +253,10 @@ The rules share three gaps.
   records in their new place, as a dump made under the same key can.
 - The bytes that are added to a checked block are zeros. If the block is undisputed and wins its
   vote, each piece that keeps any old bytes is as good or bad as it was, and the new pieces are good.
+
+**Free lists**
+- A link reads back as it was written, so a neighbor is never taken for the end of a list.
+- Putting a block in a list never links it to itself.
 
 **The log**
 - Examining a block logs a repair for just those records that were wrong, if it won the vote, and
@@ -294,6 +302,9 @@ single word of a map, and work on the log and the lists' heads. No such limit is
 - `free` makes its block available again. `allocate` succeeds when there's room, and gives
   `:needs_patrol` and not `:full` when damage hides it. A full patrol reaches every block and brings
   all free memory back within reach.
+- A link that's flipped, changed by arithmetic or overwritten by another word hides no room without a
+  cut link and `:needs_patrol`. The chance of a miss is worked out, and not measured.
+- After `patrol_all`, until there's new damage, no call logs anything or gives `:needs_patrol`.
 - Over a whole run, `read` gives only what was last written, and nothing is called damaged without a
   stray write. The proofs are of one call each, and leave out that a call on one block keeps
   another's kind and marks.
@@ -302,7 +313,8 @@ single word of a map, and work on the log and the lists' heads. No such limit is
   allowing one miss in two million.
 - The patrol reaches every piece of a live block, in order, and none of a sealed one. Damage is
   logged once, in runs, and not at all in a sealed block.
-- `read` and `write` give their failures in the order above, and `write` refuses a sealed block.
+- `read` and `write` give their failures in the order above, and `write` refuses a sealed block. A
+  checked block's wrong size gives `:not_found`, or `:sealed` if it's sealed.
 - A resized block takes the room of a new one, and what it gives up is available. `resize` moves a
   block to where `allocate` would put one, and fails as that would. It gives the same refusal as
   `free`, and resizing plain blocks brings none into dispute. One that fails leaves a checked block's
@@ -314,6 +326,7 @@ tests/stray_writes.tests scribbles anywhere in a busy heap. Both also undo their
 tests/healing.tests does case by case. tests/lasting_seals.tests writes old copies back over many
 seals, and tests/keys.tests puts one heap's memory in another's payload. tests/room.tests looks for
 room that damage has hidden, and tests/piece_model.tests runs checked blocks beside plain copies.
+tests/present_size.tests uses old `Block`s, and tests/settling.tests looks for false alarms.
 test/large_heap.stet damages a million blocks at once, keeps half a million seals, and finds and
 moves a million damaged pieces.
 

@@ -111,6 +111,10 @@ pub type SpareHeap { keeper: Keeper, lists: FreeLists, checker: Checker }
   claim every pub method except [free, resize, allocate_checked, write, bytes, read, memory] {
     @keeper.has_spared_all(old @keeper)
   }
+  // Only the calls that give or take back room change where a checked block is, or its size.
+  claim every pub method except [allocate, allocate_checked, resize, free, bytes, read, memory] {
+    @checker.map.has_same_blocks(old @checker.map)
+  }
 
 // Makes a heap, and reserves all the memory that it will ever use. The capacity is rounded down to
 // a multiple of 32, and the directory adds an eighth to it. Seals are also mapped outside the
@@ -138,7 +142,7 @@ pub fn SpareHeap.new(
 pub fn SpareHeap.allocate(edit self, size: Size) -> Block fails NoRoom {
   claim if succeeds { result.size == size }
   claim if succeeds {
-    @as_live(result) is some(block) and not @checker.map.has(block)
+    @as_live(result) is some(block) and not @checker.map.has_start(block.start)
   }
 
   // No part of a sealed span is allocated, whatever is in memory.
@@ -181,6 +185,8 @@ pub fn SpareHeap.allocate_checked(edit self, size: Size) -> Block fails NoRoom {
   claim if succeeds {
     every piece in 0..size.ceil_div(64) { @is_good(result, piece) }
   }
+
+  claim if succeeds { @has_right_size(result) and @limit_of(result) == size }
 
   // It takes nothing that's sealed or has an owner, and changes no one else's payload.
   claim if succeeds {
@@ -257,6 +263,10 @@ pub fn SpareHeap.resize(edit self, block: Block, size: Size) -> Block fails BadB
       and @as_live(result) is some(resized)
       and @checker.map.has(resized) == (old @checker).map.has(live)
       and resized.size == (old self).room_for(live, size)
+  }
+
+  claim if succeeds and given is some(live) and (old @checker).map.has(live) {
+    @limit_of(result) == size
   }
 
   claim if succeeds and @as_live(result) is some(resized) {
@@ -365,6 +375,10 @@ pub fn SpareHeap.read(edit self, block: Block, at: Size, size: Size) -> edit [u8
 pub fn SpareHeap.write(edit self, block: Block, at: Size, data: [u8]) fails BadBlock {
   claim if succeeds {
     at + data.size <= block.size and @keeper.memory()[block.offset + at..][..data.size] == data
+  }
+
+  claim if succeeds {
+    (old self).has_right_size(block) and at + data.size <= @limit_of(block)
   }
 
   claim if succeeds {
@@ -558,7 +572,7 @@ fn SpareHeap.resize_checked(
   proved require @keeper.region.is_agreed(live) and @checker.map.has(live)
   claim if succeeds {
     @as_live(Block { offset: @keeper.region.payload(result).offset, size }) == result
-      and @checker.map.has(result)
+      and @checker.size_of(Pieces(@keeper.region, result)) == size
   }
 
   claim if pieces.granules_for(size) <= live.size { succeeds and result.start == live.start }
@@ -734,6 +748,8 @@ fn SpareHeap.extent(self, start: Granule, size: Int) -> Description? {
 // Returns where a checked block starts, if the caller's has that offset and neither its present
 // size nor all its room. This doesn't look at the heap's memory, so no stray write can change it.
 inline fn SpareHeap.wrongly_sized(self, block: Block) -> Granule? {
+  claim (result is none) == @has_right_size(block)
+
   start = try @keeper.region.granule_of_payload(block.offset)
   if not @checker.map.has_start(start) { return none }
   live = @as_live(block) else return start
@@ -741,7 +757,8 @@ inline fn SpareHeap.wrongly_sized(self, block: Block) -> Granule? {
   if block.size == present or block == @keeper.region.payload(live) { none } else { start }
 }
 
-// Finds a live block, but holds a checked one to its size, as well as to its room.
+// Finds a live block, but holds a checked one to its size, as well as to its room. It's inline so
+// that each caller of `read` can prove its range from the claims on `find_live`.
 inline fn SpareHeap.find_exact(edit self, block: Block) -> Description fails BadBlock {
   if @wrongly_sized(block) is some(start) {
     _ = @keeper.examine(start)
@@ -757,6 +774,7 @@ fn SpareHeap.find_live(edit self, block: Block) -> Description fails BadBlock {
   claim if @as_live(block) is some(live) and (old @keeper.seals).has(live.start) { fails :sealed }
   claim if succeeds { @keeper.region.votes_for(result) == 3 }
   claim if succeeds { block.offset + block.size <= @keeper.memory().size }
+  claim if succeeds { block.offset == @keeper.region.payload(result).offset }
   claim if succeeds {
     @as_live(block) == result and (old @keeper.seals).is_clear_of(result)
   }
@@ -800,6 +818,7 @@ fn SpareHeap.check_lendable(edit self, block: Block) fails BadBlock {
     given is some(live) and (old @keeper.seals).is_clear_of(live) and not @checker.map.has(live)
   }
 
+  claim @checker.map.has_same_blocks(old @checker.map)
   claim @keeper.has_spared_all(old @keeper)
   claim never allocates
   claim terminates
@@ -820,6 +839,12 @@ fn SpareHeap.check_readable(edit self, block: Block, at: Size, size: Size) fails
       if touches(at, size, piece) { @is_good(block, piece) }
     }
   }
+
+  claim if succeeds {
+    (old self).has_right_size(block) and at + size <= @limit_of(block)
+  }
+
+  claim @checker.map.has_same_blocks(old @checker.map)
 
   // In an undisputed block that's live or sealed, a range is refused only for a bad piece in it.
   claim if (old self).is_usable(block, at, size) {
@@ -964,8 +989,14 @@ spec fn SpareHeap.limit_of(self, block: Block) -> Int {
   @checker.size_of(Pieces(@keeper.region, found)) else 0
 }
 
-// Whether a block is a plain one, or has a size that its checked one answers to.
-spec fn SpareHeap.has_right_size(self, block: Block) -> Bool { @wrongly_sized(block) is none }
+// Whether a block has the present size or all the room of any checked one that starts there.
+spec fn SpareHeap.has_right_size(self, block: Block) -> Bool {
+  start = @keeper.region.granule_of_payload(block.offset) else return true
+  if not @checker.map.has_start(start) { return true }
+  @as_live(block) is some(found)
+    and @checker.size_of(Pieces(@keeper.region, found)) is some(present)
+    and (block.size == present or block.size == 32 * found.size - 16)
+}
 
 // Whether a range lies in a checked block that's undisputed, and is live or sealed.
 spec fn SpareHeap.is_usable(self, block: Block, at: Int, size: Int) -> Bool {

@@ -85,6 +85,9 @@ pub fn FreeLists.push(edit self, edit keeper: Keeper, block: Description) {
     if kept.fits_with(block) { keeper.has_spared(old keeper, kept) }
   }
 
+  // It never becomes its own neighbor.
+  claim before Keeper.write_link(_, linked, _, target) { target != linked.start }
+
   claim met_damage() or accesses() <= 8
   claim accesses() <= 3900
   claim map_visits() <= 8000
@@ -93,7 +96,7 @@ pub fn FreeLists.push(edit self, edit keeper: Keeper, block: Description) {
 
   // After damage, a list can still lead to a block that has been taken out of it.
   var next = @first(edit keeper, class)
-  if next == block { next = none }
+  if next?.start == block.start { next = none }
   if next is some(after) { keeper.write_link(after, :previous, block.start) }
   keeper.write_link(block, :next, next?.start)
   keeper.write_link(block, :previous, none)

@@ -186,6 +186,10 @@ pub fn Region.write_link(edit self, block: Description, link: Link, target: Gran
   claim @agrees_on_nothing_new(old self)
   claim every kept: Description { kept.overlaps(block) or @has_same_payload(old self, kept) }
 
+  // It reads back, and no neighbor is taken for the end of the list.
+  claim @ends_list(block.start, link) == (target is none)
+  claim if target is some(granule) { @read_link(block.start, link) == granule }
+
   offset = @link_offset(block.start, link)
   word = if target is some(granule) { u32(granule) } else { @end_of_list(offset) }
   @store_word(offset, word ^ @link_mask(offset))
