@@ -54,11 +54,7 @@ pub fn CheckedMap.add(edit self, block: Description, spare_room: u8) {
   claim every piece in 0..max(block.size / 2, 1) { not @is_damaged(block, piece) }
 
   @place(block, spare_room)
-  for piece in 0..max(block.size / 2, 1) {
-    invariant every done in 0..piece { not @is_damaged(block, done) }
-
-    @set_damaged(block, piece, false)
-  }
+  for piece in 0..max(block.size / 2, 1) { @set_damaged(block, piece, false) }
 }
 
 // Puts a block in place of one that starts where it does, or lies clear of it. Its first pieces

@@ -203,12 +203,6 @@ fn Checker.inspect(
   var all_good = true, run_start = first
   for piece in first..past {
     invariant if all_good { run_start == piece and Keeper.log_damage never called }
-    invariant every other in 0..pieces.count() {
-      @map.is_damaged(pieces.block, other)
-        == ((old @map).is_damaged(pieces.block, other)
-          or (first <= other < piece and not pieces.is_sound((old keeper).memory(), other)))
-    }
-
     invariant checksums() <= piece - first and map_visits() <= piece - first
 
     if @map.is_damaged(pieces.block, piece) {

@@ -80,7 +80,7 @@ proof fn words_are_apart(a: u32, b: u32, mask: u32, word: Int, byte: Int) {
   (high, low) = (max(a ^ mask, b ^ mask), min(a ^ mask, b ^ mask))
   step = u8.wrap((high - low) >> (8 * byte))
   prove step != 0 and high - low == u32(step) << (8 * byte) by bits
-  prove weighed(high, word) -% weighed(low, word) == weighed(high - low, word) by { cases word }
+  prove weighed(high, word) -% weighed(low, word) == weighed(high - low, word)
   weights_show_each_byte(step, word, byte)
 }
 

@@ -46,7 +46,6 @@ pub fn Pieces.spare_room(self, size: Size) -> u8 {
   require @block.size == granules_for(size)
   claim size + result == @size()
 
-  proof layout_fits(self, size)
   u8(@size() - size)
 }
 
@@ -93,15 +92,6 @@ pub fn Pieces.write(self, edit memory: [u8], at: Size, data: [u8]) {
   memory[@offset + at..@offset + at + data.size].copy_from(data)
   (first, past) = touched_by(at, data.size)
   @renew_checks(edit memory, first, past)
-  prove every piece in 0..@count() {
-    if not touches(at, data.size, piece) {
-      @is_sound(memory, piece) == @is_sound(old memory, piece)
-    }
-  } by {
-    if not touches(at, data.size, piece) {
-      same_bytes_same_checksum(self, memory, old memory, piece)
-    }
-  }
 }
 
 // Returns the first piece that a range touches, and the one after the last.
@@ -122,20 +112,12 @@ fn Pieces.renew_checks(self, edit memory: [u8], first: Size, past: Size) {
   claim checksums() <= max(past - first, 0)
 
   for piece in first..past {
-    invariant every i in 0..memory.size {
-      @check_offset(first) <= i < @check_offset(piece) or memory[i] == (old memory)[i]
-    }
-
     invariant every done in first..piece {
       memory.load_le32(@check_offset(done)) == @checksum(old memory, done)
     }
 
     proof same_bytes_same_checksum(self, memory, old memory, piece)
     memory.store_le32(@check_offset(piece), @checksum(memory, piece))
-  }
-
-  prove every piece in first..past { @is_sound(memory, piece) } by {
-    same_bytes_same_checksum(self, memory, old memory, piece)
   }
 }
 
