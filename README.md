@@ -345,17 +345,18 @@ At 1 MiB, a key other than 0 adds about a tenth to `free` and `allocate`. Having
 two fifths, however many there are.
 
 Checked blocks of the same sizes were timed on a slower machine, where a plain `free` and `allocate`
-took about 200 ns at 1 MiB. `read` and `write` are of a whole block.
+took about 150 ns at 1 MiB. `read` and `write` are of a whole block.
 
 | Capacity | `free` and `allocate_checked` | `read` | `write` | A step of `patrol` |
 |-|-|-|-|-|
-| 1 MiB | 400 ns | 140 ns | 150 ns | 120 ns |
-| 1 GiB | 1,000 ns | 600 ns | 600 ns | 120 ns |
+| 1 MiB | 310 ns | 110 ns | 110 ns | 70 ns |
+| 1 GiB | 1,400 ns | 1,000 ns | 870 ns | 85 ns |
 
-A step over a full 8 KiB took 2 to 3 µs. A block of 3 GiB took 3 s to allocate, and 1 s to read or
-to patrol. A heap with only plain blocks pays a few tests of whether it has any others, which is 3%
-of the instructions in `free` and `allocate`, and under 20 instructions in `bytes` or a patrol step.
+A step over a full 8 KiB took 2 µs. A block of 3 GiB took 3 s to allocate, and 1.5 s to read or to
+patrol. A heap with only plain blocks pays a few tests of whether it has any others, which is about
+5% of the instructions in `free` and `allocate`, and under 20 instructions in `bytes` or a patrol
+step.
 
 A `resize` to another such size takes about as long as a `free` and an allocation of that kind, and a
-third longer for a checked block at 1 MiB. A plain block of 3 GiB took 3 s to move to fresh pages,
-and a checked one of 2 GiB took 0.7 s to resize where it was.
+fifth longer for a checked block at 1 MiB. A plain block of 3 GiB took 3 s to move to fresh pages,
+and a checked one took 2 s to trim from 3 GiB to 2.
