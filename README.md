@@ -140,8 +140,8 @@ var heap = SpareHeap(4096, key: Random.bytes(8).load_le64(0))
 ```
 A unit's serial number will do too, if no other heap has it, including one from an earlier run.
 Headers and footers that were made under another key then count for nothing, so a dump is like any
-other payload. Nor do a checked block's pieces pass under another key. Nothing else depends on it.
-It has these limits:
+other payload. Nor do a checked block's pieces or a free block's links pass under another key.
+Nothing else depends on it. It has these limits:
 - A header or a footer from another key matches by chance about once in 2^32. A block needs both,
   which is about once in 2^63.
 - Heaps with one key still believe each other's records. That includes all that have the default,
