@@ -6,7 +6,6 @@ import random { Rng }
 import spareheap { SpareHeap }
 
 const trials = 2_000_000
-const block_size = 320
 const modbus = crc.Crc.of(0xa001)
 const ccitt = crc.HighCrc.of(0x1021, 16)
 
@@ -57,7 +56,7 @@ fn Checksum.frame(self, size: Size, is_high_first: Bool, edit rng: Rng) -> List<
   frame
 }
 
-// Returns how many of a hundred stray frames are read as good, in a block that's full of frames.
+// Returns how many of a hundred stray frames are read as good, in two pieces full of frames.
 fn missed_in_one_heap(
   checksum: Checksum,
   size: Size,
@@ -66,17 +65,17 @@ fn missed_in_one_heap(
   edit rng: Rng,
 ) -> Int {
   var heap = SpareHeap(4096, key: key), contents = List<u8>(), missed = 0
-  block = heap.allocate_checked(block_size)
-  while contents.size < block_size {
+  block = heap.allocate_checked(128 / size * size)
+  while contents.size < block.size {
     contents.append(checksum.frame(size, is_high_first, edit rng))
   }
 
   for _ in 0..100 {
     heap.write(block, 0, contents)
-    at = size * rng.below(block_size / size)
+    at = size * rng.below(block.size / size)
     contents[at..at + size].copy_from(checksum.frame(size, is_high_first, edit rng))
-    heap.memory()[block.offset..][..block_size].copy_from(contents)
-    _ = heap.read(block, 0, block_size) catch :damaged { continue }
+    heap.memory()[block.offset..][..block.size].copy_from(contents)
+    _ = heap.read(block, 0, block.size) catch :damaged { continue }
     missed += 1
   }
 
