@@ -91,6 +91,8 @@ pub fn flip_bytes(edit heap: SpareHeap, offsets: [Size]) {
   for offset in offsets { heap.memory()[offset] ^= 0x04 }
 }
 
+pub fn zeros(size: Size) -> List<u8> { List.filled(size, u8(0)) }
+
 pub fn counting(from: Size, to: Size) -> List<u8> { List.filled_by(to - from, i => u8(from + i)) }
 
 // Makes a heap whose first block is a checked one, with the bytes 0 to 199. Its pieces are at 520,

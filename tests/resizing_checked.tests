@@ -1,9 +1,7 @@
 // A checked block keeps its kind, its contents and its damage when it changes size.
 
 import spareheap { Block, SpareHeap }
-import ./drills { counting, damage, events, flip_bytes, logged, losses, with_table }
-
-fn zeros(size: Size) -> List<u8> { List.filled(size, u8(0)) }
+import ./drills { counting, damage, events, flip_bytes, logged, losses, with_table, zeros }
 
 // Returns the pieces that `read` refuses.
 fn refused(edit heap: SpareHeap, block: Block) -> List<Int> {
