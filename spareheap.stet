@@ -236,7 +236,7 @@ pub fn SpareHeap.free(edit self, block: Block) fails BadBlock {
   claim accesses() <= 16_000
   claim map_visits() <= 33_000
 
-  live = @find_exact(block)
+  live = @find(block, :change).block
   @checker.remove(live)
   @release(live)
 }
@@ -333,15 +333,16 @@ pub fn SpareHeap.resize(edit self, block: Block, size: Size) -> Block fails BadB
   claim FreeLists.skip_lost_head called or accesses() <= 30_000
   claim checksums() <= size / 32 + 3
 
-  live = @find_exact(block)
+  found = @find(block, :change)
+  live = found.block
   spec examined = @keeper
-  checked = Pieces(@keeper.region, live)
-  resized = if @checker.size_of(checked) is some(present) {
+  spec checked = Pieces(@keeper.region, live)
+  resized = if found.present_size is some(present_size) {
     proof if (old @keeper).is_undisputed(live) {
       pieces.same_room_same_pieces(checked, @keeper.memory(), (old @keeper).memory())
     }
 
-    @resize_checked(live, size, min(present, size))
+    @resize_checked(live, size, min(present_size, size))
   } else {
     @resize_plain(live, size, min(block.size, size))
   }
@@ -374,12 +375,10 @@ pub fn SpareHeap.read(edit self, block: Block, at: Size, size: Size) -> edit [u8
 // piece that it covers whole is good again. If it fails, the payload is as it was.
 pub fn SpareHeap.write(edit self, block: Block, at: Size, data: [u8]) fails BadBlock {
   claim if succeeds {
-    at + data.size <= block.size and @keeper.memory()[block.offset + at..][..data.size] == data
-  }
-
-  claim if succeeds {
     (old self).has_right_size(block) and at + data.size <= @limit_of(block)
   }
+
+  claim if succeeds { @keeper.memory()[block.offset + at..][..data.size] == data }
 
   claim if succeeds {
     every piece: Size {
@@ -419,15 +418,15 @@ pub fn SpareHeap.write(edit self, block: Block, at: Size, data: [u8]) fails BadB
   claim accesses() <= 2000
   claim checksums() <= data.size / 64 + 4
 
-  live = @find_exact(block)
-  checked = Pieces(@keeper.region, live)
-  size = @checker.size_of(checked) else fail :wrong_kind
+  found = @find(block, :change)
+  present_size = found.present_size else fail :wrong_kind
+  checked = Pieces(@keeper.region, found.block)
   proof if (old @keeper).is_undisputed(checked.block) {
     pieces.same_room_same_pieces(checked, @keeper.memory(), (old @keeper).memory())
   }
 
-  if at + data.size > size { fail :out_of_range }
-  if not @checker.write(edit @keeper, checked, size, at, data) { fail :damaged }
+  if at + data.size > present_size { fail :out_of_range }
+  if not @checker.write(edit @keeper, checked, present_size, at, data) { fail :damaged }
 }
 
 // Checks the next few blocks in order of address, and rebuilds their part of the free lists. A lost
@@ -725,6 +724,79 @@ fn SpareHeap.extend(edit self, live: Description, wanted: Int) -> Description? {
   extended
 }
 
+// What a call wants a block for. `bytes` lends it, and `write`, `resize` and `free` change it.
+type Purpose = lend | read | change
+
+// A block that has been accepted. `present_size` is only there if it was held to that size, as a
+// checked block is unless it's to be lent.
+data Found { block: Description, present_size: Size? = none, is_sealed: Bool = false }
+
+// Decides whether a caller's `Block` is accepted, and if not, why.
+//
+// It's inline so that each call pays only for the rules of its own purpose.
+inline fn SpareHeap.find(edit self, block: Block, purpose: Purpose) -> Found fails BadBlock {
+  // A block that wins the vote is accepted if its size will do. One that starts in a sealed span
+  // gives `:sealed`, unless it's a checked one that's to be read.
+  spec given = (old self).as_live(block)
+  spec will_size_do = purpose is :lend or (old self).has_right_size(block)
+  claim if given is some(live) and (old @keeper).believes(live) and will_size_do {
+    succeeds and not result.is_sealed
+  }
+
+  claim if given is some(live) and (old @keeper.seals).has(live.start) {
+    if purpose is :read and will_size_do and @checker.map.has(live) {
+      succeeds and result.is_sealed
+    } else {
+      fails :sealed
+    }
+  }
+
+  claim if succeeds { will_size_do and given == result.block }
+  claim if succeeds { block.offset + block.size <= @keeper.memory().size }
+  claim if succeeds { block.offset == @keeper.region.payload(result.block).offset }
+  claim if succeeds and purpose is not :lend {
+    result.present_size == @checker.size_of(Pieces(@keeper.region, result.block))
+  }
+
+  // No payload can start at any other offset.
+  start = @keeper.region.granule_of_payload(block.offset) else fail :not_found
+
+  // A plain block answers to any size that rounds to its room, and a checked one only to its
+  // present size or all its room. `bytes` refuses every checked block, so it doesn't look closer.
+  found = if purpose is not :lend and @checker.map.has_start(start) {
+    @as_checked(block) else {
+      _ = @keeper.examine(start)  // This may seal it, which changes the refusal.
+      fail @refusal_at(start)
+    }
+  } else {
+    Found { block: @as_live(block) else fail :not_found }
+  }
+
+  // Its records have to agree that it's live, and has that room.
+  if @confirm(found.block) { return found }
+
+  // The one exception lets `read` rescue the good pieces of a checked block that's sealed.
+  refusal = @refusal_at(start)
+  if purpose is :read and refusal is :sealed and found.present_size is not none {
+    return Found { ..found, is_sealed: true }
+  }
+
+  fail refusal
+}
+
+// Returns the checked block at the caller's offset, if the caller gave its present size or all its
+// room. This doesn't look at the heap's memory, so no stray write can change the answer.
+inline fn SpareHeap.as_checked(self, block: Block) -> Found? {
+  claim if @keeper.region.granule_of_payload(block.offset) is some(start) {
+    if @checker.map.has_start(start) { (result is not none) == @has_right_size(block) }
+  }
+
+  live = try @as_live(block)
+  present_size = try @checker.size_of(Pieces(@keeper.region, live))
+  is_right = block.size == present_size or block == @keeper.region.payload(live)
+  if is_right { Found { block: live, present_size } } else { none }
+}
+
 // Returns what a caller's block would have in its records. A checked block is longer than its size
 // says, unless that came from a survey or an event.
 fn SpareHeap.as_live(self, block: Block) -> Description? {
@@ -745,57 +817,29 @@ fn SpareHeap.extent(self, start: Granule, size: Int) -> Description? {
   Description { start, size, state: :live }
 }
 
-// Returns where a checked block starts, if the caller's has that offset and neither its present
-// size nor all its room. This doesn't look at the heap's memory, so no stray write can change it.
-inline fn SpareHeap.wrongly_sized(self, block: Block) -> Granule? {
-  claim (result is none) == @has_right_size(block)
-
-  start = try @keeper.region.granule_of_payload(block.offset)
-  if not @checker.map.has_start(start) { return none }
-  live = @as_live(block) else return start
-  present = @checker.size_of(Pieces(@keeper.region, live)) else return start
-  if block.size == present or block == @keeper.region.payload(live) { none } else { start }
-}
-
-// Finds a live block, but holds a checked one to its size, as well as to its room. It's inline so
-// that each caller of `read` can prove its range from the claims on `find_live`.
-inline fn SpareHeap.find_exact(edit self, block: Block) -> Description fails BadBlock {
-  if @wrongly_sized(block) is some(start) {
-    _ = @keeper.examine(start)
-    fail @refusal_at(start)
-  }
-
-  @find_live(block)
-}
-
-fn SpareHeap.find_live(edit self, block: Block) -> Description fails BadBlock {
-  // A block that wins the vote is accepted, and one that starts in a sealed span gives `:sealed`.
-  claim if @as_live(block) is some(live) and (old @keeper).believes(live) { succeeds }
-  claim if @as_live(block) is some(live) and (old @keeper.seals).has(live.start) { fails :sealed }
-  claim if succeeds { @keeper.region.votes_for(result) == 3 }
-  claim if succeeds { block.offset + block.size <= @keeper.memory().size }
-  claim if succeeds { block.offset == @keeper.region.payload(result).offset }
-  claim if succeeds {
-    @as_live(block) == result and (old @keeper.seals).is_clear_of(result)
+// Examines the block where this one should start, which may repair or seal it, and returns whether
+// it's the one that was expected. It's inline because it's most of the work in `bytes`.
+inline fn SpareHeap.confirm(edit self, expected: Description) -> Bool {
+  require @keeper.region.holds(expected), expected.state is :live
+  claim if (old @keeper).believes(expected) { result }
+  claim if result {
+    @keeper.region.votes_for(expected) == 3 and (old @keeper.seals).is_clear_of(expected)
   }
 
   claim @keeper.has_spared_all(old @keeper)
-  claim if succeeds {
-    every kept: Description { (old @keeper).may_find(result, kept) }
+  claim if result {
+    every kept: Description { (old @keeper).may_find(expected, kept) }
   }
 
   claim never allocates
   claim terminates
-  claim met_damage() or accesses() <= 36
-  claim accesses() <= 2000
-  claim map_visits() <= 3990
-
-  expected = @as_live(block) else fail :not_found
+  claim met_damage() or accesses() <= 9
+  claim accesses() <= 1904
+  claim map_visits() <= 3955
 
   // The caller has said where all three records are, so they can be fetched at the same time.
-  if @keeper.region.is_whole(expected) and @keeper.admits(expected) { return expected }
-  if @keeper.examine(expected.start) == expected { return expected }
-  fail @refusal_at(expected.start)
+  if @keeper.region.is_whole(expected) and @keeper.admits(expected) { return true }
+  @keeper.examine(expected.start) == expected
 }
 
 fn SpareHeap.refusal_at(self, start: Granule) -> BadBlock {
@@ -826,8 +870,8 @@ fn SpareHeap.check_lendable(edit self, block: Block) fails BadBlock {
   claim accesses() <= 2000
   claim map_visits() <= 4000
 
-  live = @find_live(block)
-  if @checker.map.has(live) { fail :wrong_kind }
+  found = @find(block, :lend)
+  if @checker.map.has(found.block) { fail :wrong_kind }
 }
 
 fn SpareHeap.check_readable(edit self, block: Block, at: Size, size: Size) fails BadBlock {
@@ -835,13 +879,13 @@ fn SpareHeap.check_readable(edit self, block: Block, at: Size, size: Size) fails
 
   // What's lent is in the block, and matches its checks.
   claim if succeeds {
-    at + size <= block.size and every piece: Size {
-      if touches(at, size, piece) { @is_good(block, piece) }
-    }
+    (old self).has_right_size(block) and at + size <= @limit_of(block)
   }
 
   claim if succeeds {
-    (old self).has_right_size(block) and at + size <= @limit_of(block)
+    every piece: Size {
+      if touches(at, size, piece) { @is_good(block, piece) }
+    }
   }
 
   claim @checker.map.has_same_blocks(old @checker.map)
@@ -860,21 +904,15 @@ fn SpareHeap.check_readable(edit self, block: Block, at: Size, size: Size) fails
   claim accesses() <= 2000
   claim checksums() <= size / 64 + 2
 
-  var is_sealed = false
-  found = @find_exact(block) catch :sealed {
-    is_sealed = true
-    if @wrongly_sized(block) is not none { fail :sealed }
-    if @as_live(block) is some(lost) and @checker.map.has(lost) { lost } else { fail :sealed }
-  }
-
-  checked = Pieces(@keeper.region, found)
-  present = @checker.size_of(checked) else fail :wrong_kind
-  proof if (old @keeper).is_undisputed(found) {
+  found = @find(block, :read)
+  present_size = found.present_size else fail :wrong_kind
+  checked = Pieces(@keeper.region, found.block)
+  proof if (old @keeper).is_undisputed(found.block) {
     pieces.same_room_same_pieces(checked, @keeper.memory(), (old @keeper).memory())
   }
 
-  if at + size > present { fail :out_of_range }
-  if not @checker.may_read(edit @keeper, checked, at, size, is_sealed) { fail :damaged }
+  if at + size > present_size { fail :out_of_range }
+  if not @checker.may_read(edit @keeper, checked, at, size, found.is_sealed) { fail :damaged }
 }
 
 fn SpareHeap.is_round_over(self) -> Bool { @keeper.is_at_end() and not @checker.is_in_block() }
