@@ -186,7 +186,7 @@ pub fn SpareHeap.allocate_checked(edit self, size: Size) -> Block fails NoRoom {
     every piece in 0..size.ceil_div(64) { @is_good(result, piece) }
   }
 
-  claim if succeeds { @has_right_size(result) and @limit_of(result) == size }
+  claim if succeeds { @has_right_size(result) and @present_size(result) == size }
 
   // It takes nothing that's sealed or has an owner, and changes no one else's payload.
   claim if succeeds {
@@ -266,7 +266,7 @@ pub fn SpareHeap.resize(edit self, block: Block, size: Size) -> Block fails BadB
   }
 
   claim if succeeds and given is some(live) and (old @checker).map.has(live) {
-    @limit_of(result) == size
+    @present_size(result) == size
   }
 
   claim if succeeds and @as_live(result) is some(resized) {
@@ -375,7 +375,7 @@ pub fn SpareHeap.read(edit self, block: Block, at: Size, size: Size) -> edit [u8
 // piece that it covers whole is good again. If it fails, the payload is as it was.
 pub fn SpareHeap.write(edit self, block: Block, at: Size, data: [u8]) fails BadBlock {
   claim if succeeds {
-    (old self).has_right_size(block) and at + data.size <= @limit_of(block)
+    (old self).has_right_size(block) and at + data.size <= @present_size(block)
   }
 
   claim if succeeds { @keeper.memory()[block.offset + at..][..data.size] == data }
@@ -389,13 +389,13 @@ pub fn SpareHeap.write(edit self, block: Block, at: Size, data: [u8]) fails BadB
   // In an undisputed block, it keeps no part of a bad piece, and leaves the rest as it was.
   claim if (old self).is_usable(block, at, data.size) and (old self).is_live(block) {
     succeeds == every piece: Size {
-      not keeps_part_of((old self).limit_of(block), at, data.size, piece)
+      not keeps_part_of((old self).present_size(block), at, data.size, piece)
         or (old self).is_good(block, piece)
     }
   }
 
   claim if succeeds and (old self).is_usable(block, at, data.size) {
-    every i in block.offset..block.offset + (old self).limit_of(block) {
+    every i in block.offset..block.offset + (old self).present_size(block) {
       at <= i - block.offset < at + data.size or @keeper.memory()[i] == (old @keeper).memory()[i]
     }
   }
@@ -567,11 +567,11 @@ fn SpareHeap.resize_checked(
   kept_size: Size,
 ) -> Description fails NoRoom {
   require @keeper.region.holds(live), live.state is :live
-  require kept_size <= min(Pieces(@keeper.region, live).size(), size)
+  require kept_size <= min(Pieces(@keeper.region, live).size_with_spare(), size)
   proved require @keeper.region.is_agreed(live) and @checker.map.has(live)
   claim if succeeds {
     @as_live(Block { offset: @keeper.region.payload(result).offset, size }) == result
-      and @checker.size_of(Pieces(@keeper.region, result)) == size
+      and @checker.present_size(Pieces(@keeper.region, result)) == size
   }
 
   claim if pieces.granules_for(size) <= live.size { succeeds and result.start == live.start }
@@ -755,7 +755,7 @@ inline fn SpareHeap.find(edit self, block: Block, purpose: Purpose) -> Found fai
   claim if succeeds { block.offset + block.size <= @keeper.memory().size }
   claim if succeeds { block.offset == @keeper.region.payload(result.block).offset }
   claim if succeeds and purpose is not :lend {
-    result.present_size == @checker.size_of(Pieces(@keeper.region, result.block))
+    result.present_size == @checker.present_size(Pieces(@keeper.region, result.block))
   }
 
   // No payload can start at any other offset.
@@ -792,7 +792,7 @@ inline fn SpareHeap.as_checked(self, block: Block) -> Found? {
   }
 
   live = try @as_live(block)
-  present_size = try @checker.size_of(Pieces(@keeper.region, live))
+  present_size = try @checker.present_size(Pieces(@keeper.region, live))
   is_right = block.size == present_size or block == @keeper.region.payload(live)
   if is_right { Found { block: live, present_size } } else { none }
 }
@@ -879,7 +879,7 @@ fn SpareHeap.check_readable(edit self, block: Block, at: Size, size: Size) fails
 
   // What's lent is in the block, and matches its checks.
   claim if succeeds {
-    (old self).has_right_size(block) and at + size <= @limit_of(block)
+    (old self).has_right_size(block) and at + size <= @present_size(block)
   }
 
   claim if succeeds {
@@ -1018,13 +1018,13 @@ spec fn SpareHeap.room_for(self, live: Description, size: Size) -> Int {
 
 // How many bytes a resize keeps.
 spec fn SpareHeap.kept_size(self, block: Block, live: Description, size: Size) -> Int {
-  min(if @checker.map.has(live) { @limit_of(block) } else { block.size }, size)
+  min(if @checker.map.has(live) { @present_size(block) } else { block.size }, size)
 }
 
 // A checked block's present size, which is how far it may be read or written.
-spec fn SpareHeap.limit_of(self, block: Block) -> Int {
+spec fn SpareHeap.present_size(self, block: Block) -> Int {
   found = @as_live(block) else return 0
-  @checker.size_of(Pieces(@keeper.region, found)) else 0
+  @checker.present_size(Pieces(@keeper.region, found)) else 0
 }
 
 // Whether a block has the present size or all the room of any checked one that starts there.
@@ -1032,7 +1032,7 @@ spec fn SpareHeap.has_right_size(self, block: Block) -> Bool {
   start = @keeper.region.granule_of_payload(block.offset) else return true
   if not @checker.map.has_start(start) { return true }
   @as_live(block) is some(found)
-    and @checker.size_of(Pieces(@keeper.region, found)) is some(present)
+    and @checker.present_size(Pieces(@keeper.region, found)) is some(present)
     and (block.size == present or block.size == 32 * found.size - 16)
 }
 
@@ -1043,5 +1043,5 @@ spec fn SpareHeap.is_usable(self, block: Block, at: Int, size: Int) -> Bool {
     and @has_right_size(block)
     and @keeper.is_undisputed(found)
     and (@keeper.believes(found) or @keeper.seals.has(found.start))
-    and at + size <= @limit_of(block)
+    and at + size <= @present_size(block)
 }

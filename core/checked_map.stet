@@ -6,7 +6,7 @@
 //
 // A block's first granule is in `starts`, and its last is in `ends`. Its pieces have a bit each in
 // `damaged`, from its first granule's on. That granule's byte in `spare_room` says how much of the
-// last piece lies past the block's size.
+// last piece lies past the block's present size.
 
 import ./bit_tree { BitTree, Row }
 import ./records { Description, Granule }

@@ -19,11 +19,11 @@ pub type Checker { pub readonly map: CheckedMap, unfinished: Progress? = none }
 pub fn Checker.new(granules: Granule) -> Checker { Checker { map: CheckedMap(granules) } }
 
 // Returns the size that a block was last given, or none if it isn't a checked one.
-pub inline fn Checker.size_of(self, pieces: Pieces) -> Size? {
+pub inline fn Checker.present_size(self, pieces: Pieces) -> Size? {
   require pieces.block.end() <= @map.granules()
 
   if not @map.has(pieces.block) { return none }
-  Size.of(pieces.size() - @map.spare_room_of(pieces.block))
+  Size.of(pieces.size_with_spare() - @map.spare_room_of(pieces.block))
 }
 
 // Makes a block that has just been allocated a checked one, and fills it with zeros.
@@ -46,11 +46,21 @@ pub fn Checker.resize(
   kept_size: Size,
 ) {
   require keeper.region.holds(from), from.end() <= @map.granules()
-  require @can_reach(keeper, to), to.block.size == granules_for(size), kept_size <= to.size()
-  require kept_size <= Pieces(keeper.region, from).size()
-  claim @map.granules() == (old @map).granules() and @size_of(to) == size
-  claim every i in to.offset + kept_size..to.offset + to.size() { keeper.memory()[i] == 0 }
-  claim to.differ_only_in(keeper.memory(), (old keeper).memory(), kept_size, to.size() - kept_size)
+  require @can_reach(keeper, to),
+    to.block.size == granules_for(size),
+    kept_size <= to.size_with_spare()
+  require kept_size <= Pieces(keeper.region, from).size_with_spare()
+  claim @map.granules() == (old @map).granules() and @present_size(to) == size
+  claim every i in to.offset + kept_size..to.offset + to.size_with_spare() {
+    keeper.memory()[i] == 0
+  }
+
+  claim to.differ_only_in(
+    keeper.memory(),
+    (old keeper).memory(),
+    kept_size,
+    to.size_with_spare() - kept_size,
+  )
   claim if from.start == to.block.start or not from.overlaps(to.block) {
     every piece in 0..to.count() {
       @is_good(keeper, to, piece)
@@ -79,25 +89,26 @@ pub fn Checker.may_read(
   size: Size,
   is_sealed: Bool,
 ) -> Bool {
-  require @can_reach(keeper, pieces), at + size <= pieces.size()
+  require @can_reach(keeper, pieces), at + size <= pieces.size_with_spare()
 
   (first, past) = touched_by(at, size)
   @inspect(edit keeper, pieces, first, past, is_logged: not is_sealed)
 }
 
-// Writes a range of a payload that has `size` bytes. Returns false, and writes nothing, if that
-// would keep any part of a damaged piece.
+// Writes a range of a payload. Returns false, and writes nothing, if that would keep any part of a
+// damaged piece.
 pub fn Checker.write(
   edit self,
   edit keeper: Keeper,
   pieces: Pieces,
-  size: Size,
+  present_size: Size,
   at: Size,
   data: [u8],
 ) -> Bool {
-  require @can_reach(keeper, pieces), at + data.size <= size <= pieces.size()
+  require @can_reach(keeper, pieces), at + data.size <= present_size <= pieces.size_with_spare()
   claim result == every piece in 0..pieces.count() {
-    not keeps_part_of(size, at, data.size, piece) or (old self).is_good(old keeper, pieces, piece)
+    not keeps_part_of(present_size, at, data.size, piece)
+      or (old self).is_good(old keeper, pieces, piece)
   }
 
   claim if result {
@@ -119,7 +130,7 @@ pub fn Checker.write(
 
   (first, past) = touched_by(at, data.size)
   first_whole = at.ceil_div(piece_size)
-  past_whole = if at + data.size == size { past } else { (at + data.size) / piece_size }
+  past_whole = if at + data.size == present_size { past } else { (at + data.size) / piece_size }
   is_allowed = if first_whole < past_whole {
     @inspect(edit keeper, pieces, first, first_whole)
       & @inspect(edit keeper, pieces, past_whole, past)
@@ -239,7 +250,7 @@ pub spec fn Checker.is_good(self, keeper: Keeper, pieces: Pieces, piece: Size) -
     and pieces.is_sound(keeper.memory(), piece)
 }
 
-// Whether a write to a payload of `limit` bytes touches a piece, and doesn't cover all of it.
-pub spec fn keeps_part_of(limit: Int, at: Int, size: Int, piece: Int) -> Bool {
-  touches(at, size, piece) and (64 * piece < at or at + size < min(64 * piece + 64, limit))
+// Whether a write touches a piece, and doesn't cover all of it.
+pub spec fn keeps_part_of(present_size: Int, at: Int, size: Int, piece: Int) -> Bool {
+  touches(at, size, piece) and (64 * piece < at or at + size < min(64 * piece + 64, present_size))
 }

@@ -38,15 +38,17 @@ pub fn Pieces.count(self) -> Size {
   max(@room() - granule_size, 0) / (piece_size + check_size) + 1
 }
 
-// Returns how many bytes the pieces have, with the spare room.
-pub fn Pieces.size(self) -> Size { min(@count() * piece_size, @room() - @count() * check_size) }
+// Returns how many bytes the pieces have, which is the block's present size and its spare room.
+pub fn Pieces.size_with_spare(self) -> Size {
+  min(@count() * piece_size, @room() - @count() * check_size)
+}
 
 // Returns how much of the last piece lies past this size.
 pub fn Pieces.spare_room(self, size: Size) -> u8 {
   require @block.size == granules_for(size)
-  claim size + result == @size()
+  claim size + result == @size_with_spare()
 
-  u8(@size() - size)
+  u8(@size_with_spare() - size)
 }
 
 // Returns the bytes of the pieces from `first` up to `past`.
@@ -54,7 +56,7 @@ pub fn Pieces.span(self, first: Size, past: Size) -> Block {
   require first < past <= @count()
 
   from = first * piece_size
-  Block { offset: @offset + from, size: min(past * piece_size, @size()) - from }
+  Block { offset: @offset + from, size: min(past * piece_size, @size_with_spare()) - from }
 }
 
 pub fn Pieces.lie_in(self, memory: [u8]) -> Bool { @offset + @room() <= memory.size }
@@ -68,19 +70,19 @@ pub fn Pieces.is_sound(self, memory: [u8], piece: Size) -> Bool {
 
 // Fills the pieces with zeros from this byte on, and makes them all sound, whatever is before it.
 pub fn Pieces.clear(self, edit memory: [u8], from: Size = 0) {
-  require @lie_in(memory), from <= @size()
-  claim every i in @offset + from..@offset + @size() { memory[i] == 0 }
+  require @lie_in(memory), from <= @size_with_spare()
+  claim every i in @offset + from..@offset + @size_with_spare() { memory[i] == 0 }
   claim every piece in 0..@count() { @is_sound(memory, piece) }
-  claim @differ_only_in(memory, old memory, from, @size() - from)
+  claim @differ_only_in(memory, old memory, from, @size_with_spare() - from)
   claim checksums() <= @count()
 
-  memory[@offset + from..@offset + @size()].fill(0)
+  memory[@offset + from..@offset + @size_with_spare()].fill(0)
   @renew_checks(edit memory, 0, @count())
 }
 
 // Writes a range, and makes each piece that it touches sound, whatever else is in that piece.
 pub fn Pieces.write(self, edit memory: [u8], at: Size, data: [u8]) {
-  require @lie_in(memory), at + data.size <= @size()
+  require @lie_in(memory), at + data.size <= @size_with_spare()
   claim memory[@offset + at..@offset + at + data.size] == data
   claim @differ_only_in(memory, old memory, at, data.size)
   claim every piece in 0..@count() {
@@ -129,7 +131,9 @@ fn Pieces.checksum(self, memory: [u8], piece: Size) -> u32 {
   digest(memory[offset..offset + size], records.piece_mask(granule, @key))
 }
 
-fn Pieces.check_offset(self, piece: Size) -> Int { @offset + @size() + piece * check_size }
+fn Pieces.check_offset(self, piece: Size) -> Int {
+  @offset + @size_with_spare() + piece * check_size
+}
 
 fn Pieces.room(self) -> Size { @block.size * granule_size - 2 * tag_size }
 
@@ -142,7 +146,7 @@ pub spec fn touches(at: Int, size: Int, piece: Int) -> Bool {
 pub spec fn Pieces.differ_only_in(self, after: [u8], before: [u8], at: Int, size: Int) -> Bool {
   after.size == before.size and every i in 0..after.size {
     @offset + at <= i < @offset + at + size
-      or @offset + @size() <= i < @offset + @room()
+      or @offset + @size_with_spare() <= i < @offset + @room()
       or after[i] == before[i]
   }
 }
@@ -154,13 +158,13 @@ pub spec fn checksums() -> Int { Pieces.checksum.calls.size }
 // for each.
 pub proof fn layout_fits(pieces: Pieces, size: Size) {
   require pieces.block.size == granules_for(size)
-  claim pieces.count() == max((size + 63) / 64, 1) and size <= pieces.size()
+  claim pieces.count() == max((size + 63) / 64, 1) and size <= pieces.size_with_spare()
   claim 32 * pieces.block.size < size + 8 * ((size + 63) / 64) + 16 + 32
 }
 
 // A change to one byte of a sound piece is always caught.
 pub proof fn one_changed_byte_is_caught(pieces: Pieces, memory: [u8], at: Size, byte: u8) {
-  require pieces.lie_in(memory), at < pieces.size(), pieces.is_sound(memory, at / 64)
+  require pieces.lie_in(memory), at < pieces.size_with_spare(), pieces.is_sound(memory, at / 64)
   require byte != memory[pieces.offset + at]
   claim not pieces.is_sound(memory.with_item_at(pieces.offset + at, byte), at / 64)
 
@@ -180,7 +184,7 @@ pub proof fn same_room_same_pieces(pieces: Pieces, a: [u8], b: [u8]) {
 proof fn same_bytes_same_checksum(pieces: Pieces, a: [u8], b: [u8], piece: Size) {
   require pieces.lie_in(a), pieces.lie_in(b), piece < pieces.count()
   require every i in pieces.offset + 64 * piece
-      ..pieces.offset + min(64 * piece + 64, pieces.size()) {
+      ..pieces.offset + min(64 * piece + 64, pieces.size_with_spare()) {
     a[i] == b[i]
   }
 

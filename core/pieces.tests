@@ -12,7 +12,7 @@ fn Pieces.unsound(self, memory: [u8]) -> List<Int> {
 test "a block's extent gives its pieces back, and has at most 8 more bytes for each" {
   for size in 0..5000 {
     (pieces, count) = (pieces_for(size), size.ceil_div(64))
-    expect pieces.count() == max(count, 1) and size <= pieces.size()
+    expect pieces.count() == max(count, 1) and size <= pieces.size_with_spare()
     expect pieces.block.size <= (size + 8 * count + 16).ceil_div(32)
   }
 }
@@ -20,10 +20,10 @@ test "a block's extent gives its pieces back, and has at most 8 more bytes for e
 test "every change to one byte spoils just its own piece, or is in unused room" {
   pieces = pieces_for(each(0, 1, 64, 65, 128), key: 7)
   var memory = random.new(1).bytes(32 * pieces.block.size)
-  pieces.write(edit memory, 0, random.new(2).bytes(pieces.size()))
+  pieces.write(edit memory, 0, random.new(2).bytes(pieces.size_with_spare()))
   for at in 0..pieces.room() {
-    check = (at - pieces.size()) / 4
-    spoiled: List<Int> = if at < pieces.size() {
+    check = (at - pieces.size_with_spare()) / 4
+    spoiled: List<Int> = if at < pieces.size_with_spare() {
       [at / 64]
     } else if check < pieces.count() {
       [check]
