@@ -3,8 +3,13 @@
 // Each block's extent and state are recorded three times: in a header, a footer and a directory.
 // Every call compares the records of the blocks that it relies on, and rewrites one that's
 // outvoted. If no two agree, the span is sealed, and is never allocated again.
+//
+// This file has the public calls and their claims. The parts in heap/ do their work, apart from
+// heap/specs.stet, which defines the terms in the claims.
 
 pub module
+
+part heap/lookup, heap/lending, heap/blocks, heap/resizing, heap/patrolling, heap/specs
 
 // No contents of memory, and no block that a caller makes up, may crash the program.
 must not panic
@@ -506,542 +511,4 @@ pub fn SpareHeap.memory(self) -> edit [u8] { @keeper.memory() }
 // A header or a footer has 8 bytes, and a directory entry has 4.
 pub fn SpareHeap.record_offset(self, block: Block, record: Record) -> Size? {
   @keeper.region.record_offset(try @as_live(block), record)
-}
-
-fn granules_for(size: Size) -> Int { (size + 2 * tag_size).ceil_div(granule_size) }
-
-// Finds a free block, and cuts a live one from it.
-fn SpareHeap.reserve(edit self, wanted: Int) -> Description fails NoRoom {
-  require wanted >= 1
-
-  if wanted > @keeper.region.granules { fail :full }
-  found = @lists.find(edit @keeper, wanted) else {
-    fail if @lists.is_complete() { NoRoom.full } else { :needs_patrol }
-  }
-
-  @cut_from(found, wanted)
-}
-
-// Makes the first granules of a free block a live one, and leaves the rest free.
-inline fn SpareHeap.cut_from(edit self, found: Description, wanted: Int) -> Description {
-  require @keeper.region.holds(found), found.state is :free, 1 <= wanted <= found.size
-
-  @lists.remove(edit @keeper, found)
-  block = Description { start: found.start, size: wanted, state: :live }
-  @keeper.write(block)
-  if found.size > wanted {
-    @add_free(Description { start: block.end(), size: found.size - wanted, state: :free })
-  }
-
-  block
-}
-
-fn SpareHeap.resize_plain(edit self, live: Description, size: Size, kept_size: Size) -> Description
-    fails NoRoom {
-  require @keeper.region.holds(live), live.state is :live
-  require kept_size <= min(@keeper.region.payload(live).size, size)
-  proved require @keeper.region.is_agreed(live)
-  claim if succeeds {
-    @as_live(Block { offset: @keeper.region.payload(result).offset, size }) == result
-      and not @checker.map.has(result)
-  }
-
-  claim if granules_for(size) <= live.size { succeeds and result.start == live.start }
-  claim if succeeds and (old @keeper).may_carry(live, result) and not copy_made_records() {
-    @keeper.has_carried(old @keeper, live, result, kept_size)
-  }
-
-  claim if succeeds { (old @keeper.seals).is_clear_of_gain(live, result) }
-
-  resized = @change_room(live, granules_for(size), kept_size)
-
-  // As in `allocate`, the map may still have a checked block there.
-  @checker.remove(resized)
-  resized
-}
-
-fn SpareHeap.resize_checked(
-  edit self,
-  live: Description,
-  size: Size,
-  kept_size: Size,
-) -> Description fails NoRoom {
-  require @keeper.region.holds(live), live.state is :live
-  require kept_size <= min(Pieces(@keeper.region, live).size_with_spare(), size)
-  proved require @keeper.region.is_agreed(live) and @checker.map.has(live)
-  claim if succeeds {
-    @as_live(Block { offset: @keeper.region.payload(result).offset, size }) == result
-      and @checker.present_size(Pieces(@keeper.region, result)) == size
-  }
-
-  claim if pieces.granules_for(size) <= live.size { succeeds and result.start == live.start }
-  claim copy_made_records()
-    or every kept: Description { kept == live or @keeper.has_kept_payload(old @keeper, kept) }
-
-  claim if succeeds and (old @keeper).may_carry(live, result) and not copy_made_records() {
-    @keeper.has_carried(old @keeper, live, result, kept_size)
-  }
-
-  claim if succeeds and (old @keeper).is_undisputed(live) {
-    every piece in 0..size.ceil_div(64) {
-      @checker.is_good(@keeper, Pieces(@keeper.region, result), piece)
-        == (64 * piece >= kept_size
-          or (old @checker).is_good(old @keeper, Pieces(@keeper.region, live), piece))
-    }
-  }
-
-  claim if succeeds { (old @keeper.seals).is_clear_of_gain(live, result) }
-  claim checksums() <= size / 32 + 3
-
-  // This marks any damage, which has to come before the old checks are overwritten.
-  _ = @checker.may_read(edit @keeper, Pieces(@keeper.region, live), 0, kept_size, is_sealed: false)
-  resized = @change_room(live, pieces.granules_for(size), kept_size)
-  proof pieces.layout_fits(Pieces(@keeper.region, resized), size)
-  @checker.resize(edit @keeper, live, Pieces(@keeper.region, resized), size, kept_size)
-  resized
-}
-
-// Gives a live block this many granules, and keeps the first bytes of its payload.
-fn SpareHeap.change_room(edit self, live: Description, wanted: Int, kept_size: Size) -> Description
-    fails NoRoom {
-  require @keeper.region.holds(live), live.state is :live, wanted >= 1
-  require kept_size <= min(live.size, wanted) * granule_size - 2 * tag_size
-  proved require @keeper.region.is_agreed(live)
-  claim if succeeds {
-    result.size == wanted and result.state is :live and @keeper.region.holds(result)
-  }
-
-  claim if wanted <= live.size { succeeds and result.start == live.start }
-  claim if (old @keeper).has_free_after(live, wanted - live.size) {
-    succeeds and result.start == live.start
-  }
-
-  claim if succeeds { (old @keeper.seals).is_clear_of_gain(live, result) }
-  claim if fails { @keeper.has_spared_all(old @keeper) }
-  claim if succeeds {
-    every kept: Description {
-      if (old @keeper).is_undisputed(kept) and kept.overlaps(result) {
-        kept.state is :free or (kept == live and result.start == live.start)
-      }
-    }
-  }
-
-  claim copy_made_records()
-    or every kept: Description { kept == live or @keeper.has_kept_payload(old @keeper, kept) }
-
-  claim if succeeds and (old @keeper).may_carry(live, result) and not copy_made_records() {
-    @keeper.has_carried(old @keeper, live, result, kept_size)
-  }
-
-  claim met_damage() or accesses() <= 160
-  claim accesses() <= 990_000
-  claim FreeLists.skip_lost_head called or accesses() <= 28_000
-
-  if wanted == live.size { return live }
-  if wanted < live.size { return @trim(live, wanted) }
-  if @extend(live, wanted) is some(extended) { return extended }
-
-  moved = @reserve(wanted)
-
-  // Both blocks are undisputed, so the old payload lasts until it's copied, and the copy after
-  // that.
-  spec is_carried = (old @keeper).may_carry(live, moved)
-  prove if is_carried { @keeper.is_undisputed(moved) and not moved.overlaps(live) }
-  prove if is_carried { @keeper.region.has_same_payload(old @keeper.region, live) }
-
-  _ = @keeper.copy_payload(live, moved, kept_size)
-  spec copied = @keeper
-  prove if is_carried { copied.has_carried(old @keeper, live, moved, kept_size) }
-  prove if is_carried and not copy_made_records() { copied.is_undisputed(moved) }
-
-  @release(live)
-  prove if is_carried and not copy_made_records() {
-    @keeper.region.has_same_payload(copied.region, moved)
-  }
-
-  moved
-}
-
-// Splits a live block in two, and frees the second.
-fn SpareHeap.trim(edit self, live: Description, wanted: Int) -> Description {
-  require @keeper.region.holds(live), 1 <= wanted < live.size
-  proved require @keeper.region.is_agreed(live) and live.state is :live
-  claim result == Description { ..live, size: wanted }
-  claim every kept: Description {
-    kept == live or kept.state is :free or @keeper.has_spared(old @keeper, kept)
-  }
-
-  claim if (old @keeper).is_undisputed(live) {
-    @keeper.region.has_same_payload(old @keeper.region, result)
-  }
-
-  claim met_damage() or accesses() <= 97
-  claim accesses() <= 13_708
-
-  trimmed = Description { ..live, size: wanted }
-  rest = Description { ..live, start: trimmed.end(), size: live.size - wanted }
-  @keeper.write(trimmed)
-
-  // Without records here, a lost block after it couldn't be told from part of a payload.
-  @keeper.write(rest)
-  @release(rest)
-  trimmed
-}
-
-// Joins a live block to the first granules of the next, if that's free and has enough.
-fn SpareHeap.extend(edit self, live: Description, wanted: Int) -> Description? {
-  require @keeper.region.holds(live), wanted > live.size
-  proved require @keeper.region.is_agreed(live) and live.state is :live
-  claim if result is some(block) {
-    block.start == live.start
-      and block.size == wanted
-      and block.state is :live
-      and @keeper.region.holds(block)
-  } else {
-    every kept: Description { @keeper.has_spared(old @keeper, kept) }
-  }
-
-  claim if (old @keeper).has_free_after(live, wanted - live.size) { result is not none }
-  claim if result is some(block) { (old @keeper.seals).is_clear_of_gain(live, block) }
-  claim if result is some(block) {
-    every kept: Description {
-      if (old @keeper).is_undisputed(kept) and kept.state is not :free {
-        @keeper.region.has_same_payload(old @keeper.region, kept)
-          and (kept == live or not kept.overlaps(block))
-      }
-    }
-  }
-
-  claim met_damage() or accesses() <= if result is none { 5 } else { 47 }
-  claim accesses() <= if result is none { 1900 } else { 9800 }
-
-  next = try @keeper.examine(live.end())
-  if next.state is not :free or next.size < wanted - live.size { return none }
-  _ = @cut_from(next, wanted - live.size)
-  @keeper.erase_boundary(live.end())
-  extended = Description { ..live, size: wanted }
-  @keeper.write(extended)
-  extended
-}
-
-// What a call wants a block for. `bytes` lends it, and `write`, `resize` and `free` change it.
-type Purpose = lend | read | change
-
-// A block that has been accepted. `present_size` is only there if it was held to that size, as a
-// checked block is unless it's to be lent.
-data Found { block: Description, present_size: Size? = none, is_sealed: Bool = false }
-
-// Decides whether a caller's `Block` is accepted, and if not, why.
-//
-// It's inline so that each call pays only for the rules of its own purpose.
-inline fn SpareHeap.find(edit self, block: Block, purpose: Purpose) -> Found fails BadBlock {
-  // A block that wins the vote is accepted if its size will do. One that starts in a sealed span
-  // gives `:sealed`, unless it's a checked one that's to be read.
-  spec given = (old self).as_live(block)
-  spec will_size_do = purpose is :lend or (old self).has_right_size(block)
-  claim if given is some(live) and (old @keeper).believes(live) and will_size_do {
-    succeeds and not result.is_sealed
-  }
-
-  claim if given is some(live) and (old @keeper.seals).has(live.start) {
-    if purpose is :read and will_size_do and @checker.map.has(live) {
-      succeeds and result.is_sealed
-    } else {
-      fails :sealed
-    }
-  }
-
-  claim if succeeds { will_size_do and given == result.block }
-  claim if succeeds { block.offset + block.size <= @keeper.memory().size }
-  claim if succeeds { block.offset == @keeper.region.payload(result.block).offset }
-  claim if succeeds and purpose is not :lend {
-    result.present_size == @checker.present_size(Pieces(@keeper.region, result.block))
-  }
-
-  // No payload can start at any other offset.
-  start = @keeper.region.granule_of_payload(block.offset) else fail :not_found
-
-  // A plain block answers to any size that rounds to its room, and a checked one only to its
-  // present size or all its room. `bytes` refuses every checked block, so it doesn't look closer.
-  found = if purpose is not :lend and @checker.map.has_start(start) {
-    @as_checked(block) else {
-      _ = @keeper.examine(start)  // This may seal it, which changes the refusal.
-      fail @refusal_at(start)
-    }
-  } else {
-    Found { block: @as_live(block) else fail :not_found }
-  }
-
-  // Its records have to agree that it's live, and has that room.
-  if @confirm(found.block) { return found }
-
-  // The one exception lets `read` rescue the good pieces of a checked block that's sealed.
-  refusal = @refusal_at(start)
-  if purpose is :read and refusal is :sealed and found.present_size is not none {
-    return Found { ..found, is_sealed: true }
-  }
-
-  fail refusal
-}
-
-// Returns the checked block at the caller's offset, if the caller gave its present size or all its
-// room. This doesn't look at the heap's memory, so no stray write can change the answer.
-inline fn SpareHeap.as_checked(self, block: Block) -> Found? {
-  claim if @keeper.region.granule_of_payload(block.offset) is some(start) {
-    if @checker.map.has_start(start) { (result is not none) == @has_right_size(block) }
-  }
-
-  live = try @as_live(block)
-  present_size = try @checker.present_size(Pieces(@keeper.region, live))
-  is_right = block.size == present_size or block == @keeper.region.payload(live)
-  if is_right { Found { block: live, present_size } } else { none }
-}
-
-// Returns what a caller's block would have in its records. A checked block is longer than its size
-// says, unless that came from a survey or an event.
-fn SpareHeap.as_live(self, block: Block) -> Description? {
-  start = try @keeper.region.granule_of_payload(block.offset)
-  if not @checker.map.is_empty()
-      and @extent(start, pieces.granules_for(block.size)) is some(checked)
-      and @checker.map.has(checked) {
-    return checked
-  }
-
-  @extent(start, granules_for(block.size))
-}
-
-fn SpareHeap.extent(self, start: Granule, size: Int) -> Description? {
-  require size >= 1
-
-  if size > @keeper.region.granules - start { return none }
-  Description { start, size, state: :live }
-}
-
-// Examines the block where this one should start, which may repair or seal it, and returns whether
-// it's the one that was expected. It's inline because it's most of the work in `bytes`.
-inline fn SpareHeap.confirm(edit self, expected: Description) -> Bool {
-  require @keeper.region.holds(expected), expected.state is :live
-  claim if (old @keeper).believes(expected) { result }
-  claim if result {
-    @keeper.region.votes_for(expected) == 3 and (old @keeper.seals).is_clear_of(expected)
-  }
-
-  claim @keeper.has_spared_all(old @keeper)
-  claim if result {
-    every kept: Description { (old @keeper).may_find(expected, kept) }
-  }
-
-  claim never allocates
-  claim terminates
-  claim met_damage() or accesses() <= 9
-  claim accesses() <= 1904
-  claim map_visits() <= 3955
-
-  // The caller has said where all three records are, so they can be fetched at the same time.
-  if @keeper.region.is_whole(expected) and @keeper.admits(expected) { return true }
-  @keeper.examine(expected.start) == expected
-}
-
-fn SpareHeap.refusal_at(self, start: Granule) -> BadBlock {
-  require start < @keeper.region.granules
-
-  if @keeper.is_lost(start) { :sealed } else { :not_found }
-}
-
-fn SpareHeap.check_lendable(edit self, block: Block) fails BadBlock {
-  claim if succeeds { block.offset + block.size <= @keeper.memory().size }
-
-  // It accepts and refuses what `free` does, but no checked block.
-  spec given = (old self).as_live(block)
-  claim if given is some(live) and (old @keeper).believes(live) {
-    if (old @checker).map.has(live) { fails :wrong_kind } else { succeeds }
-  }
-
-  claim if given is some(live) and (old @keeper.seals).has(live.start) { fails :sealed }
-  claim if succeeds {
-    given is some(live) and (old @keeper.seals).is_clear_of(live) and not @checker.map.has(live)
-  }
-
-  claim @checker.map.has_same_blocks(old @checker.map)
-  claim @keeper.has_spared_all(old @keeper)
-  claim never allocates
-  claim terminates
-  claim met_damage() or accesses() <= 36
-  claim accesses() <= 2000
-  claim map_visits() <= 4000
-
-  found = @find(block, :lend)
-  if @checker.map.has(found.block) { fail :wrong_kind }
-}
-
-fn SpareHeap.check_readable(edit self, block: Block, at: Size, size: Size) fails BadBlock {
-  claim if succeeds { block.offset + at + size <= @keeper.memory().size }
-
-  // What's lent is in the block, and matches its checks.
-  claim if succeeds {
-    (old self).has_right_size(block) and at + size <= @present_size(block)
-  }
-
-  claim if succeeds {
-    every piece: Size {
-      if touches(at, size, piece) { @is_good(block, piece) }
-    }
-  }
-
-  claim @checker.map.has_same_blocks(old @checker.map)
-
-  // In an undisputed block that's live or sealed, a range is refused only for a bad piece in it.
-  claim if (old self).is_usable(block, at, size) {
-    succeeds == every piece: Size {
-      not touches(at, size, piece) or (old self).is_good(block, piece)
-    }
-  }
-
-  claim @keeper.has_spared_all(old @keeper)
-  claim never allocates
-  claim terminates
-  claim met_damage() or accesses() <= 36
-  claim accesses() <= 2000
-  claim checksums() <= size / 64 + 2
-
-  found = @find(block, :read)
-  present_size = found.present_size else fail :wrong_kind
-  checked = Pieces(@keeper.region, found.block)
-  proof if (old @keeper).is_undisputed(found.block) {
-    pieces.same_room_same_pieces(checked, @keeper.memory(), (old @keeper).memory())
-  }
-
-  if at + size > present_size { fail :out_of_range }
-  if not @checker.may_read(edit @keeper, checked, at, size, found.is_sealed) { fail :damaged }
-}
-
-fn SpareHeap.is_round_over(self) -> Bool { @keeper.is_at_end() and not @checker.is_in_block() }
-
-fn SpareHeap.patrol_step(edit self) {
-  claim if (old @checker).is_in_block() {
-    @keeper.is_level_with(old @keeper) and @checker.left_to_check() < (old @checker).left_to_check()
-  } else {
-    (old @keeper).is_at_end() or @keeper.is_ahead_of(old @keeper)
-  }
-
-  claim @keeper.has_spared_all(old @keeper)
-  claim checksums() <= 128
-  claim met_damage() or accesses() <= 520
-  claim accesses() <= 500_000
-  claim map_visits() <= 1_000_000
-  claim FreeLists.skip_lost_head called or accesses() <= 20_000
-  claim met_damage() or Keeper.pass_sealed called or accesses() <= 125
-
-  if @checker.is_in_block() { return @checker.resume_patrol(edit @keeper) }
-  block = @keeper.examine_next() else return
-  match block.state {
-    :live => @checker.begin_patrol(edit @keeper, block)
-    :sealed => @lists.leave_out(edit @keeper, block)
-
-    // Sound links don't show that a block can be reached, since its part of the list may have been
-    // cut off. So each one is moved to the front, where it certainly can.
-    :free => {
-      @lists.remove(edit @keeper, block)
-      @release(block)
-    }
-  }
-}
-
-// Makes a block free, and joins it to any free neighbors. It mustn't be in a list.
-fn SpareHeap.release(edit self, block: Description) {
-  require @keeper.region.holds(block)
-  claim @keeper.is_not_behind(old @keeper)
-  claim every kept: Description {
-    kept.state is :free or kept.overlaps(block) or @keeper.has_spared(old @keeper, kept)
-  }
-
-  claim met_damage() or accesses() <= 89
-  claim accesses() <= 13_700
-  claim map_visits() <= 28_100
-
-  // A neighbor may be too damaged to find from here. If it turns out to be free, the patrol joins
-  // them.
-  left = @keeper.examine_before(block.start)
-  if left is none and block.start > 0 { @lists.mark_incomplete() }
-  before = @unlist_if_free(left)
-
-  right = @keeper.examine(block.end())
-  if right is none and block.end() < @keeper.region.granules { @lists.mark_incomplete() }
-  after = @unlist_if_free(right)
-
-  if before is not none { @keeper.erase_boundary(block.start) }
-  if after is not none { @keeper.erase_boundary(block.end()) }
-
-  start = (before else block).start
-  end = (after else block).end()
-  @add_free(Description { start, size: end - start, state: :free })
-}
-
-fn SpareHeap.unlist_if_free(edit self, neighbor: Description?) -> Description? {
-  require if neighbor is some(block) { @keeper.region.holds(block) }
-
-  block = try neighbor
-  if block.state is not :free { return none }
-  @lists.remove(edit @keeper, block)
-  block
-}
-
-fn SpareHeap.add_free(edit self, block: Description) {
-  require @keeper.region.holds(block), block.state is :free
-  claim every kept: Description {
-    if kept.fits_with(block) { @keeper.has_spared(old @keeper, kept) }
-  }
-
-  claim met_damage() or accesses() <= 12
-  claim accesses() <= 3904
-
-  @keeper.write(block)
-  @lists.push(edit @keeper, block)
-}
-
-// Whether a block is a checked one, and this piece of it matches its check and isn't known to be
-// damaged.
-spec fn SpareHeap.is_good(self, block: Block, piece: Size) -> Bool {
-  found = @as_live(block) else return false
-  @checker.map.has(found) and @checker.is_good(@keeper, Pieces(@keeper.region, found), piece)
-}
-
-// Whether a block wins the vote, and has a size that it answers to.
-spec fn SpareHeap.is_live(self, block: Block) -> Bool {
-  @as_live(block) is some(found) and @keeper.believes(found) and @has_right_size(block)
-}
-
-// How many granules a new block of this one's kind would take.
-spec fn SpareHeap.room_for(self, live: Description, size: Size) -> Int {
-  if @checker.map.has(live) { pieces.granules_for(size) } else { (size + 16).ceil_div(32) }
-}
-
-// How many bytes a resize keeps.
-spec fn SpareHeap.kept_size(self, block: Block, live: Description, size: Size) -> Int {
-  min(if @checker.map.has(live) { @present_size(block) } else { block.size }, size)
-}
-
-// A checked block's present size, which is how far it may be read or written.
-spec fn SpareHeap.present_size(self, block: Block) -> Int {
-  found = @as_live(block) else return 0
-  @checker.present_size(Pieces(@keeper.region, found)) else 0
-}
-
-// Whether a block has the present size or all the room of any checked one that starts there.
-spec fn SpareHeap.has_right_size(self, block: Block) -> Bool {
-  start = @keeper.region.granule_of_payload(block.offset) else return true
-  if not @checker.map.has_start(start) { return true }
-  @as_live(block) is some(found)
-    and @checker.present_size(Pieces(@keeper.region, found)) is some(present)
-    and (block.size == present or block.size == 32 * found.size - 16)
-}
-
-// Whether a range lies in a checked block that's undisputed, and is live or sealed.
-spec fn SpareHeap.is_usable(self, block: Block, at: Int, size: Int) -> Bool {
-  found = @as_live(block) else return false
-  @checker.map.has(found)
-    and @has_right_size(block)
-    and @keeper.is_undisputed(found)
-    and (@keeper.believes(found) or @keeper.seals.has(found.start))
-    and at + size <= @present_size(block)
 }
