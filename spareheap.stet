@@ -6,6 +6,11 @@
 //
 // This file has the public calls and their claims. The parts in heap/ do their work, apart from
 // heap/specs.stet, which defines the terms in the claims.
+//
+// A limit on `accesses()` or `map_visits()` bounds a call's work. Each is the sum of the limits of
+// what the call uses, often rounded up, and matters only in that it doesn't grow with the heap.
+// With damage, nearly all of it comes from `Keeper.examine`, which may search 256 granules to seal
+// a lost span. The largest allow for that at the head of each of the 224 free lists.
 
 pub module
 

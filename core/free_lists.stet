@@ -52,6 +52,7 @@ pub fn FreeLists.find(edit self, edit keeper: Keeper, size: Granule) -> Descript
     keeper.has_spared(old keeper, kept) and (old keeper).may_find(result, kept)
   }
 
+  // It may look at the first block of every list.
   claim met_damage() or accesses() <= 10
   claim accesses() <= 4000 * class_count
   claim map_visits() <= 8000 * class_count
@@ -88,6 +89,7 @@ pub fn FreeLists.push(edit self, edit keeper: Keeper, block: Description) {
   // It never becomes its own neighbor.
   claim before Keeper.write_link(_, linked, _, target) { target != linked.start }
 
+  // It examines at most two blocks, at 1,900 accesses each, and the rest is for links.
   claim met_damage() or accesses() <= 8
   claim accesses() <= 3900
   claim map_visits() <= 8000
@@ -111,6 +113,7 @@ pub fn FreeLists.remove(edit self, edit keeper: Keeper, block: Description) {
     if kept.fits_with(block) { keeper.has_spared(old keeper, kept) }
   }
 
+  // It examines both neighbors in the list, at 1,900 accesses each, and the rest is for links.
   claim met_damage() or accesses() <= 18
   claim accesses() <= 3900
   claim map_visits() <= 8000

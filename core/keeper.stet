@@ -66,6 +66,8 @@ pub inline fn Keeper.examine(edit self, start: Granule) -> Description? {
   claim if start < @region.granules and (old @seals).is_inside(start) { result is none }
   claim if start < @region.granules and (old self).verdict(start) is some(block) { result == block }
 
+  // Sealing is the most work. For each of 256 granules, it takes a vote (6 accesses and 5 visits),
+  // writes a signpost (1 access) and adds to the seal map (10 visits). The rest is a few votes.
   claim accesses() <= 1900
   claim map_visits() <= 3950
   claim Keeper.recover called or accesses() <= 5

@@ -16,7 +16,8 @@ fn SpareHeap.reserve(edit self, wanted: Int) -> Description fails NoRoom {
   @cut_from(found, wanted)
 }
 
-// Makes the first granules of a free block a live one, and leaves the rest free.
+// Makes the first granules of a free block a live one, and leaves the rest free. It takes the
+// accesses of `remove`, a write and `add_free`, which is 34, or 7,808 with damage.
 inline fn SpareHeap.cut_from(edit self, found: Description, wanted: Int) -> Description {
   require @keeper.region.holds(found), found.state is :free, 1 <= wanted <= found.size
 
@@ -38,6 +39,9 @@ fn SpareHeap.release(edit self, block: Description) {
     kept.state is :free or kept.overlaps(block) or @keeper.has_spared(old @keeper, kept)
   }
 
+  // It examines two neighbors (28 and 5), unlists them (18 each), erases two boundaries (4 each)
+  // and calls `add_free` (12). With damage that's 28 + 1,900 + 2 * 3,900 + 8 + 3,904, rounded up.
+  // The same calls make 10 + 3,950 + 3 * 8,000 visits.
   claim met_damage() or accesses() <= 89
   claim accesses() <= 13_700
   claim map_visits() <= 28_100
@@ -75,6 +79,7 @@ fn SpareHeap.add_free(edit self, block: Description) {
     if kept.fits_with(block) { @keeper.has_spared(old @keeper, kept) }
   }
 
+  // Writing the records takes 4, and `push` takes 8, or 3,900 with damage.
   claim met_damage() or accesses() <= 12
   claim accesses() <= 3904
 

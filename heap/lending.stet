@@ -21,6 +21,8 @@ fn SpareHeap.check_lendable(edit self, block: Block) fails BadBlock {
   claim @keeper.has_spared_all(old @keeper)
   claim never allocates
   claim terminates
+
+  // These allow for `confirm`, and for the votes that explain a refusal.
   claim met_damage() or accesses() <= 36
   claim accesses() <= 2000
   claim map_visits() <= 4000
@@ -55,6 +57,8 @@ fn SpareHeap.check_readable(edit self, block: Block, at: Size, size: Size) fails
   claim @keeper.has_spared_all(old @keeper)
   claim never allocates
   claim terminates
+
+  // These allow for `confirm`, and for the votes that explain a refusal.
   claim met_damage() or accesses() <= 36
   claim accesses() <= 2000
   claim checksums() <= size / 64 + 2

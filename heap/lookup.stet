@@ -112,6 +112,8 @@ inline fn SpareHeap.confirm(edit self, expected: Description) -> Bool {
 
   claim never allocates
   claim terminates
+
+  // `is_whole` takes 4 accesses and `admits` 5 visits, on top of the limits of `examine`.
   claim met_damage() or accesses() <= 9
   claim accesses() <= 1904
   claim map_visits() <= 3955

@@ -13,6 +13,10 @@ fn SpareHeap.patrol_step(edit self) {
 
   claim @keeper.has_spared_all(old @keeper)
   claim checksums() <= 128
+
+  // A free block takes `examine_next`, `remove` and `release`, which is 5 + 18 + 89, or with damage
+  // 2,400 + 3,900 + 13,700. In a sealed span, a step may read and rewrite 256 signposts, and
+  // `leave_out` may take 2,000 accesses and 4,000 visits for each of the 224 lists.
   claim met_damage() or accesses() <= 520
   claim accesses() <= 500_000
   claim map_visits() <= 1_000_000

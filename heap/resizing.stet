@@ -99,6 +99,9 @@ fn SpareHeap.change_room(edit self, live: Description, wanted: Int, kept_size: S
     @keeper.has_carried(old @keeper, live, result, kept_size)
   }
 
+  // A move is the most work: an `extend` that fails, `FreeLists.find`, `cut_from` and `release`.
+  // That's 5 + 10 + 34 + 89, or with damage 1,900 + 4,000 + 7,808 + 13,700, rounded up. If lists
+  // have lost their first blocks, the 4,000 may be needed for each of the 224.
   claim met_damage() or accesses() <= 160
   claim accesses() <= 990_000
   claim FreeLists.skip_lost_head called or accesses() <= 28_000
@@ -141,6 +144,7 @@ fn SpareHeap.trim(edit self, live: Description, wanted: Int) -> Description {
     @keeper.region.has_same_payload(old @keeper.region, result)
   }
 
+  // Writing two blocks' records takes 8, and `release` takes 89, or 13,700 with damage.
   claim met_damage() or accesses() <= 97
   claim accesses() <= 13_708
 
@@ -178,6 +182,8 @@ fn SpareHeap.extend(edit self, live: Description, wanted: Int) -> Description? {
     }
   }
 
+  // It examines the next block (5), cuts from it (34), and erases and writes records (8). With
+  // damage that's 1,900 + 7,808 + 8, rounded up.
   claim met_damage() or accesses() <= if result is none { 5 } else { 47 }
   claim accesses() <= if result is none { 1900 } else { 9800 }
 
