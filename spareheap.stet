@@ -24,9 +24,9 @@ import ./core/checker { Checker, keeps_part_of }
 import ./core/free_lists { FreeLists, met_damage }
 import ./core/journal
 import ./core/keeper { Keeper, copy_made_records }
-import ./core/pieces { Pieces, checksums, touches }
+import ./core/pieces { Pieces, checksums, granules_for_checked, touches }
 import ./core/records { Description, Granule }
-import ./core/region { accesses, granule_size, tag_size }
+import ./core/region { accesses, granule_size, granules_for_plain, tag_size }
 
 // Each of these claims what it logs, and the last two can only log a cut link or damaged pieces.
 claim never uses journal.Journal.add except [
@@ -177,7 +177,7 @@ pub fn SpareHeap.allocate(edit self, size: Size) -> Block fails NoRoom {
   claim map_visits() <= 2_000_000
   claim FreeLists.skip_lost_head called or accesses() <= 12_000
 
-  block = @reserve(granules_for(size))
+  block = @reserve(granules_for_plain(size))
 
   // An old copy of memory can bring back a free block where the map still has a checked one.
   @checker.remove(block)
@@ -218,7 +218,7 @@ pub fn SpareHeap.allocate_checked(edit self, size: Size) -> Block fails NoRoom {
   claim FreeLists.skip_lost_head called or accesses() <= 12_000
   claim checksums() <= size / 64 + 1
 
-  block = @reserve(pieces.granules_for(size))
+  block = @reserve(granules_for_checked(size))
   proof pieces.layout_fits(Pieces(@keeper.region, block), size)
   @checker.add(edit @keeper, Pieces(@keeper.region, block), size)
   Block { offset: @keeper.region.payload(block).offset, size }

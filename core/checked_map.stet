@@ -4,11 +4,12 @@
 // It's kept beside the heap's memory, so that a block keeps its kind and its size when its records
 // are lost, and so that damage can't be undone. It has three bits and a byte for each granule.
 //
-// A block's first granule is in `starts`, and its last is in `ends`. Its pieces have a bit each in
-// `damaged`, from its first granule's on. That granule's byte in `spare_room` says how much of the
-// last piece lies past the block's present size.
+// A block's first granule is in `starts`, and its last is in `ends`. Its pieces have a mark each in
+// `damaged`, from its first granule's bit on. That granule's byte in `spare_room` says how much of
+// the last piece lies past the block's present size. pieces.stet has the rest of the layout.
 
 import ./bit_tree { BitTree, Row }
+import ./pieces { marks_for }
 import ./records { Description, Granule }
 
 pub type CheckedMap { starts: BitTree, ends: BitTree, damaged: Row, spare_room: List<u8> }
@@ -51,10 +52,10 @@ pub fn CheckedMap.spare_room_of(self, block: Description) -> u8 {
 pub fn CheckedMap.add(edit self, block: Description, spare_room: u8) {
   require block.end() <= @granules()
   claim @granules() == (old self).granules() and @has(block) and @spare_room_of(block) == spare_room
-  claim every piece in 0..max(block.size / 2, 1) { not @is_damaged(block, piece) }
+  claim every piece in 0..marks_for(block) { not @is_damaged(block, piece) }
 
   @place(block, spare_room)
-  for piece in 0..max(block.size / 2, 1) { @set_damaged(block, piece, false) }
+  for piece in 0..marks_for(block) { @set_damaged(block, piece, false) }
 }
 
 // Puts a block in place of one that starts where it does, or lies clear of it. Its first pieces
@@ -66,18 +67,18 @@ pub fn CheckedMap.resize(
   spare_room: u8,
   kept_pieces: Size,
 ) {
-  require from.end() <= @granules(), to.end() <= @granules(), kept_pieces <= max(from.size / 2, 1)
+  require from.end() <= @granules(), to.end() <= @granules(), kept_pieces <= marks_for(from)
   claim @granules() == (old self).granules() and @has(to) and @spare_room_of(to) == spare_room
   spec is_orderly = from.start == to.start or not from.overlaps(to)
   claim if is_orderly {
-    every piece in 0..max(to.size / 2, 1) {
+    every piece in 0..marks_for(to) {
       @is_damaged(to, piece) == (piece < kept_pieces and (old self).is_damaged(from, piece))
     }
   }
 
   @remove(from)
   @place(to, spare_room)
-  for piece in 0..max(to.size / 2, 1) {
+  for piece in 0..marks_for(to) {
     invariant if is_orderly {
       every done in 0..piece {
         @is_damaged(to, done) == (done < kept_pieces and (old self).is_damaged(from, done))
@@ -94,7 +95,7 @@ pub fn CheckedMap.resize(
   }
 }
 
-// Makes a block plain. Its pieces' bits are left for `add` to clear, since they may be many.
+// Makes a block plain. Its marks are left for `add` to clear, since they may be many.
 pub inline fn CheckedMap.remove(edit self, block: Description) {
   require block.end() <= @granules()
 
@@ -108,9 +109,9 @@ pub fn CheckedMap.is_damaged(self, block: Description, piece: Size) -> Bool {
 }
 
 pub fn CheckedMap.set_damaged(edit self, block: Description, piece: Size, is_damaged: Bool) {
-  require block.end() <= @granules(), piece < max(block.size / 2, 1)
+  require block.end() <= @granules(), piece < marks_for(block)
   claim @has_same_blocks(old self)
-  claim every other in 0..max(block.size / 2, 1) {
+  claim every other in 0..marks_for(block) {
     @is_damaged(block, other)
       == if other == piece { is_damaged } else { (old self).is_damaged(block, other) }
   }

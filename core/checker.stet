@@ -3,7 +3,7 @@
 import ./bit_tree { map_visits }
 import ./checked_map { CheckedMap }
 import ./keeper { Keeper }
-import ./pieces { Pieces, checksums, granules_for, piece_size, touched_by, touches }
+import ./pieces { Pieces, checksums, granules_for_checked, piece_size, touched_by, touches }
 import ./records { Description, Granule }
 import ./region { accesses }
 
@@ -28,7 +28,7 @@ pub inline fn Checker.present_size(self, pieces: Pieces) -> Size? {
 
 // Makes a block that has just been allocated a checked one, and fills it with zeros.
 pub fn Checker.add(edit self, edit keeper: Keeper, pieces: Pieces, size: Size) {
-  require @can_reach(keeper, pieces), pieces.block.size == granules_for(size)
+  require @can_reach(keeper, pieces), pieces.block.size == granules_for_checked(size)
 
   @map.add(pieces.block, pieces.spare_room(size))
   pieces.clear(edit keeper.memory())
@@ -47,7 +47,7 @@ pub fn Checker.resize(
 ) {
   require keeper.region.holds(from), from.end() <= @map.granules()
   require @can_reach(keeper, to),
-    to.block.size == granules_for(size),
+    to.block.size == granules_for_checked(size),
     kept_size <= to.size_with_spare()
   require kept_size <= Pieces(keeper.region, from).size_with_spare()
   claim @map.granules() == (old @map).granules() and @present_size(to) == size

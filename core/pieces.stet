@@ -12,8 +12,8 @@ import ./region { Block, Region, granule_size, tag_size }
 pub const piece_size = 64
 const check_size = 4
 
-// Returns how many granules a checked block of this size takes.
-pub fn granules_for(size: Size) -> Int {
+// Returns how many granules a checked block of this size takes, with its checks.
+pub fn granules_for_checked(size: Size) -> Int {
   count = size.ceil_div(piece_size)
   needed = (size + count * check_size + 2 * tag_size).ceil_div(granule_size)
   if count <= 1 { return needed }
@@ -21,6 +21,15 @@ pub fn granules_for(size: Size) -> Int {
   // It has to be longer than any block with fewer pieces, so that its extent tells them apart.
   fewer = ((count - 1) * (piece_size + check_size) + 2 * tag_size).ceil_div(granule_size)
   max(needed, fewer + 1)
+}
+
+// Returns how many marks for damage the map of checked blocks keeps for a block. A whole piece is
+// two granules long, so one mark for every two is enough, though a long block has a few to spare.
+pub fn marks_for(block: Description) -> Size {
+  // They fit in the map's bits for the block's own granules.
+  claim result <= block.size
+
+  max(block.size / 2, 1)
 }
 
 // One checked block's pieces. `offset` is where the first starts in the heap's memory.
@@ -35,6 +44,8 @@ pub fn Pieces.new(region: Region, block: Description) -> Pieces {
 
 // An empty block has one piece too, which is all spare room.
 pub fn Pieces.count(self) -> Size {
+  claim result <= marks_for(@block)
+
   max(@room() - granule_size, 0) / (piece_size + check_size) + 1
 }
 
@@ -45,7 +56,7 @@ pub fn Pieces.size_with_spare(self) -> Size {
 
 // Returns how much of the last piece lies past this size.
 pub fn Pieces.spare_room(self, size: Size) -> u8 {
-  require @block.size == granules_for(size)
+  require @block.size == granules_for_checked(size)
   claim size + result == @size_with_spare()
 
   u8(@size_with_spare() - size)
@@ -157,7 +168,7 @@ pub spec fn checksums() -> Int { Pieces.checksum.calls.size }
 // A block has the pieces that were asked for, and is no longer than a plain one with 8 more bytes
 // for each.
 pub proof fn layout_fits(pieces: Pieces, size: Size) {
-  require pieces.block.size == granules_for(size)
+  require pieces.block.size == granules_for_checked(size)
   claim pieces.count() == max((size + 63) / 64, 1) and size <= pieces.size_with_spare()
   claim 32 * pieces.block.size < size + 8 * ((size + 63) / 64) + 16 + 32
 }

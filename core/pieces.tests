@@ -1,7 +1,7 @@
 import random
 
 fn pieces_for(size: Size, start: Size = 0, key: u64 = 0) -> Pieces {
-  block = Description { start, size: granules_for(size), state: :live }
+  block = Description { start, size: granules_for_checked(size), state: :live }
   Pieces { block, offset: 32 * start + 8, key }
 }
 

@@ -33,6 +33,9 @@ Block is Shown {
   fn text(self) -> Text { "{@size} bytes at {@offset}" }
 }
 
+// Returns how many granules a plain block of this size takes, with its header and its footer.
+pub fn granules_for_plain(size: Size) -> Int { (size + 2 * tag_size).ceil_div(granule_size) }
+
 // Any of the bytes may change between two calls, so nothing that's read from them is trusted.
 pub type Region {
   memory: List<u8>,

@@ -2,8 +2,6 @@
 
 part of spareheap
 
-fn granules_for(size: Size) -> Int { (size + 2 * tag_size).ceil_div(granule_size) }
-
 // Finds a free block, and cuts a live one from it.
 fn SpareHeap.reserve(edit self, wanted: Int) -> Description fails NoRoom {
   require wanted >= 1

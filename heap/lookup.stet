@@ -81,12 +81,12 @@ inline fn SpareHeap.as_checked(self, block: Block) -> Found? {
 fn SpareHeap.as_live(self, block: Block) -> Description? {
   start = try @keeper.region.granule_of_payload(block.offset)
   if not @checker.map.is_empty()
-      and @extent(start, pieces.granules_for(block.size)) is some(checked)
+      and @extent(start, granules_for_checked(block.size)) is some(checked)
       and @checker.map.has(checked) {
     return checked
   }
 
-  @extent(start, granules_for(block.size))
+  @extent(start, granules_for_plain(block.size))
 }
 
 fn SpareHeap.extent(self, start: Granule, size: Int) -> Description? {

@@ -12,14 +12,14 @@ fn SpareHeap.resize_plain(edit self, live: Description, size: Size, kept_size: S
       and not @checker.map.has(result)
   }
 
-  claim if granules_for(size) <= live.size { succeeds and result.start == live.start }
+  claim if granules_for_plain(size) <= live.size { succeeds and result.start == live.start }
   claim if succeeds and (old @keeper).may_carry(live, result) and not copy_made_records() {
     @keeper.has_carried(old @keeper, live, result, kept_size)
   }
 
   claim if succeeds { (old @keeper.seals).is_clear_of_gain(live, result) }
 
-  resized = @change_room(live, granules_for(size), kept_size)
+  resized = @change_room(live, granules_for_plain(size), kept_size)
 
   // As in `allocate`, the map may still have a checked block there.
   @checker.remove(resized)
@@ -40,7 +40,8 @@ fn SpareHeap.resize_checked(
       and @checker.present_size(Pieces(@keeper.region, result)) == size
   }
 
-  claim if pieces.granules_for(size) <= live.size { succeeds and result.start == live.start }
+  claim if granules_for_checked(size) <= live.size { succeeds and result.start == live.start }
+
   claim copy_made_records()
     or every kept: Description { kept == live or @keeper.has_kept_payload(old @keeper, kept) }
 
@@ -61,7 +62,7 @@ fn SpareHeap.resize_checked(
 
   // This marks any damage, which has to come before the old checks are overwritten.
   _ = @checker.may_read(edit @keeper, Pieces(@keeper.region, live), 0, kept_size, is_sealed: false)
-  resized = @change_room(live, pieces.granules_for(size), kept_size)
+  resized = @change_room(live, granules_for_checked(size), kept_size)
   proof pieces.layout_fits(Pieces(@keeper.region, resized), size)
   @checker.resize(edit @keeper, live, Pieces(@keeper.region, resized), size, kept_size)
   resized

@@ -17,7 +17,7 @@ spec fn SpareHeap.is_live(self, block: Block) -> Bool {
 
 // How many granules a new block of this one's kind would take.
 spec fn SpareHeap.room_for(self, live: Description, size: Size) -> Int {
-  if @checker.map.has(live) { pieces.granules_for(size) } else { (size + 16).ceil_div(32) }
+  if @checker.map.has(live) { granules_for_checked(size) } else { (size + 16).ceil_div(32) }
 }
 
 // How many bytes a resize keeps.
