@@ -6,8 +6,9 @@
 
 import ./bit_tree { map_visits }
 import ./keeper { Keeper }
+import ./links { Link }
 import ./records { Description, Granule }
-import ./region { Link, accesses }
+import ./region { accesses }
 import ./size_classes { Class, Heads, class_count, class_of }
 
 // What damage puts out of reach is back after the first round of the patrol that starts later.

@@ -3,8 +3,9 @@
 
 import ./bit_tree { map_visits }
 import ./journal { Event, Journal }
+import ./links { Link }
 import ./records { Description, Granule }
-import ./region { Block, Link, Record, Region, accesses }
+import ./region { Block, Record, Region, accesses }
 import ./seal_map { SealMap }
 
 // The most granules of a lost or sealed span that are looked at in one go.

@@ -84,14 +84,6 @@ pub fn from_signpost(cell: u32) -> Granule? {
 // What the check of a payload's piece is worked out under, if the piece starts in this granule.
 pub fn piece_mask(granule: Granule, key: u64) -> u32 { check(granule, 0, key) }
 
-// A key that's spread over all its bits, even if it's 0 or a small serial number.
-pub fn to_link_key(key: u64) -> u64 { spread(~key) }
-
-// What a free block's link is stored under, if it lies at this byte offset.
-pub fn link_pad(offset: Size, link_key: u64) -> u64 {
-  (u64(offset) ^ link_key) *% 0x9e37_79b9_7f4a_7c15
-}
-
 fn to_summary(block: Description) -> u32 {
   code: u32 = match block.state {
     :free => 1
@@ -128,7 +120,7 @@ fn pad(start: Granule, key: u64) -> u64 {
 }
 
 // This is MurmurHash3's finalizer.
-inline fn spread(word: u64) -> u64 {
+pub inline fn spread(word: u64) -> u64 {
   var bits = (word ^ (word >> 33)) *% 0xff51_afd7_ed55_8ccd
   bits = (bits ^ (bits >> 33)) *% 0xc4ce_b9fe_1a85_ec53
   bits ^ (bits >> 33)

@@ -8,6 +8,7 @@
 //
 // The directory comes first, so that writing past the end of a payload leads away from it.
 
+import ./links { Link }
 import ./records { Description, Granule }
 
 pub const granule_size = 32
@@ -18,12 +19,6 @@ pub table Record {
   header
   footer
   directory
-}
-
-// A free block's payload starts with these two links.
-pub table Link | offset: Size {
-  next         | 0
-  previous     | 4
 }
 
 // The part of the heap's memory that lies between a header and a footer, in bytes.
@@ -50,7 +45,7 @@ pub fn Region.new(granules: Granule, key: u64) -> Region {
 
   first_header = (granules * cell_size).round_up(granule_size)
   memory = List.filled(first_header + granules * granule_size, u8(0))
-  Region { memory, granules, first_header, key, link_key: records.to_link_key(key) }
+  Region { memory, granules, first_header, key, link_key: links.to_link_key(key) }
 }
 
 pub fn Region.bytes(self) -> edit [u8] { @memory[..] }
@@ -173,14 +168,15 @@ pub fn Region.read_link(self, start: Granule, link: Link) -> u32 {
   require start < @granules
 
   offset = @link_offset(start, link)
-  @load_word(offset) ^ @link_mask(offset)
+  links.from_word(@load_word(offset), offset, @link_key)
 }
 
 // Returns whether a link says that its block has no neighbor on that side.
 pub fn Region.ends_list(self, start: Granule, link: Link) -> Bool {
   require start < @granules
 
-  @read_link(start, link) == @end_of_list(@link_offset(start, link))
+  offset = @link_offset(start, link)
+  links.is_end(@load_word(offset), offset, @link_key)
 }
 
 // This is the only write that the heap makes to a payload, and so it insists on a free block.
@@ -194,27 +190,13 @@ pub fn Region.write_link(edit self, block: Description, link: Link, target: Gran
   claim if target is some(granule) { @read_link(block.start, link) == granule }
 
   offset = @link_offset(block.start, link)
-  word = if target is some(granule) { u32(granule) } else { @end_of_list(offset) }
-  @store_word(offset, word ^ @link_mask(offset))
+  @store_word(offset, links.to_word(target, offset, @link_key))
 }
 
 inline fn Region.link_offset(self, start: Granule, link: Link) -> Size {
   require start < @granules
 
   @offset_of(start) + tag_size + link.offset
-}
-
-// Each link is stored under a mask of its own, so that it means nothing in another place or heap.
-// That leaves a list's end as the pad's top half, which differs widely from place to place.
-inline fn Region.link_mask(self, offset: Size) -> u32 {
-  u32(records.link_pad(offset, @link_key) >> 32) ^ @end_of_list(offset)
-}
-
-// What a link says if its block has no neighbor on that side. A link that's damaged into this would
-// cut its list unnoticed. So it's at least two bits from every granule's number, and otherwise
-// scrambled, so that no simple change makes one into the other.
-inline fn Region.end_of_list(self, offset: Size) -> u32 {
-  u32.wrap(records.link_pad(offset, @link_key)) | 0xc000_0000
 }
 
 // Returns whether one of a block's records is exactly as `write` leaves it.
