@@ -80,19 +80,20 @@ pub inline fn Checker.remove(edit self, block: Description) {
   @map.remove(block)
 }
 
-// Returns whether all the pieces that a range touches are good.
-pub fn Checker.may_read(
+// Checks the pieces that a range touches, marks and logs any new damage, and returns whether
+// they're all good.
+pub fn Checker.inspect_range(
   edit self,
   edit keeper: Keeper,
   pieces: Pieces,
   at: Size,
   size: Size,
-  is_sealed: Bool,
+  is_logged: Bool = true,
 ) -> Bool {
   require @can_reach(keeper, pieces), at + size <= pieces.size_with_spare()
 
   (first, past) = touched_by(at, size)
-  @inspect(edit keeper, pieces, first, past, is_logged: not is_sealed)
+  @inspect(edit keeper, pieces, first, past, is_logged)
 }
 
 // Writes a range of a payload. Returns false, and writes nothing, if that would keep any part of a

@@ -8,7 +8,7 @@ import ./records { Description, Granule }
 import ./region { Block, Record, Region, accesses }
 import ./seal_map { SealMap }
 
-// The most granules of a lost or sealed span that are looked at in one go.
+// The most granules of a lost or sealed span that are looked at in one go, which is a stretch.
 pub const search_limit = 256
 
 type Search = ends_at(Granule) | stopped_at(Granule)
@@ -103,7 +103,7 @@ pub fn Keeper.examine_before(edit self, end: Granule) -> Description? {
   @repair(try @if_admitted(@region.vote_before(end)))
 }
 
-// Examines the block that the patrol is at, and moves past it, or past a piece of a long span
+// Examines the block that the patrol is at, and moves past it, or past a stretch of a long span
 // that's lost or sealed. Returns none at the end of the heap, and until a lost span's end is found.
 pub fn Keeper.examine_next(edit self) -> Description? {
   claim if result is some(block) { @region.holds(block) }
@@ -298,7 +298,7 @@ fn Keeper.recover_at_cursor(edit self) -> Description? {
   }
 }
 
-// Moves the patrol past the next piece of a sealed span, and restores the signposts there.
+// Moves the patrol past the next stretch of a sealed span, and restores the signposts there.
 fn Keeper.pass_sealed(edit self, span: Description) {
   require @region.holds(span), span.start == @cursor.at
   proved require @seals.covers(span.start, span.end())
@@ -353,8 +353,8 @@ fn Keeper.search(self, from: Granule) -> Search {
   if reached < @region.granules { :stopped_at(reached) } else { :ends_at(@region.granules) }
 }
 
-// Takes the next piece of a lost span out of use for good. A piece overlaps the one before it by a
-// granule, which joins them in the map.
+// Takes the next stretch of a lost span out of use for good. A stretch overlaps the one before it
+// by a granule, which joins them in the map.
 fn Keeper.give_up(edit self, start: Granule, from: Granule, to: Granule) {
   require start < from <= to <= @region.granules, to - from <= search_limit
   claim map_visits() <= 10 * 257

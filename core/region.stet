@@ -179,7 +179,8 @@ pub fn Region.ends_list(self, start: Granule, link: Link) -> Bool {
   links.is_end(@load_word(offset), offset, @link_key)
 }
 
-// This is the only write that the heap makes to a payload, and so it insists on a free block.
+// A link lies in a payload, where it would overwrite an owner's bytes, so this insists on a free
+// block.
 pub fn Region.write_link(edit self, block: Description, link: Link, target: Granule?) {
   require @holds(block), block.state is :free
   claim @agrees_on_nothing_new(old self)
@@ -328,7 +329,8 @@ fn Region.cell(self, granule: Granule) -> u32 {
   @load_word(granule * cell_size)
 }
 
-// All of the heap's own reads and writes go through these four, so that `accesses` counts them.
+// Records, signposts and links are only read and written through these four, so that `accesses`
+// counts them. `Pieces` and `Keeper.copy_payload` work on payloads directly, and aren't counted.
 inline fn Region.load_word(self, offset: Int) -> u32 {
   require 0 <= offset <= @memory.size - cell_size
 
@@ -472,6 +474,6 @@ proof fn only_footer(region: Region, block: Description, other: Description) {
   records.records_read_back(other, 0, region.key)  // which reads back as only one block.
 }
 
-// How many words of the heap's memory the current call has read or written. It's the measure of a
-// call's work.
+// How many records, signposts and links the current call has read or written. It's the measure of a
+// call's work, apart from that on payloads.
 pub spec fn accesses() -> Int { count_access.calls.size }

@@ -71,5 +71,6 @@ fn SpareHeap.check_readable(edit self, block: Block, at: Size, size: Size) fails
   }
 
   if at + size > present_size { fail :out_of_range }
-  if not @checker.may_read(edit @keeper, checked, at, size, found.is_sealed) { fail :damaged }
+  is_logged = not found.is_sealed
+  if not @checker.inspect_range(edit @keeper, checked, at, size, is_logged) { fail :damaged }
 }

@@ -61,7 +61,7 @@ fn SpareHeap.resize_checked(
   claim checksums() <= size / 32 + 3
 
   // This marks any damage, which has to come before the old checks are overwritten.
-  _ = @checker.may_read(edit @keeper, Pieces(@keeper.region, live), 0, kept_size, is_sealed: false)
+  _ = @checker.inspect_range(edit @keeper, Pieces(@keeper.region, live), 0, kept_size)
   resized = @change_room(live, granules_for_checked(size), kept_size)
   proof pieces.layout_fits(Pieces(@keeper.region, resized), size)
   @checker.resize(edit @keeper, live, Pieces(@keeper.region, resized), size, kept_size)

@@ -1,4 +1,4 @@
-// Runs the heap beside a plain list of pieces, which knows which records have been damaged. The
+// Runs the heap beside a plain list of blocks, which knows which records have been damaged. The
 // heap may choose where to allocate and when to notice damage, and the model checks each choice.
 
 import random
@@ -13,7 +13,8 @@ fn Flip.apply(self, edit heap: SpareHeap) {
   heap.memory().store_le32(@offset, word ^ @bits)
 }
 
-data Piece {
+// A block or a sealed span, as the model knows it.
+data Extent {
   // These are byte offsets, and take in the header and the footer.
   start: Size,
   end: Size,
@@ -26,54 +27,54 @@ data Piece {
   has_bad_signposts: Bool = false,
 }
 
-fn Piece.block(self) -> Block { Block { offset: @start + 8, size: @end - @start - 16 } }
-fn Piece.is_lost(self) -> Bool { @damaged.size >= 2 }
-fn Piece.is_usable(self) -> Bool { @state is :free and not @is_lost() }
+fn Extent.block(self) -> Block { Block { offset: @start + 8, size: @end - @start - 16 } }
+fn Extent.is_lost(self) -> Bool { @damaged.size >= 2 }
+fn Extent.is_usable(self) -> Bool { @state is :free and not @is_lost() }
 
-fn seal(lost: [Piece]) -> Piece {
-  var span = Piece { start: lost[0].start, end: lost[lost.size - 1].end, state: :sealed }
-  for piece in lost {
-    span.buried += piece.buried + piece.flips.filter(flip => match flip.record {
-      :header => piece.start > span.start
-      :footer => piece.end < span.end
-      :directory => span.start < piece.start < span.end - 32
+fn seal(lost: [Extent]) -> Extent {
+  var span = Extent { start: lost[0].start, end: lost[lost.size - 1].end, state: :sealed }
+  for extent in lost {
+    span.buried += extent.buried + extent.flips.filter(flip => match flip.record {
+      :header => extent.start > span.start
+      :footer => extent.end < span.end
+      :directory => span.start < extent.start < span.end - 32
     })
   }
 
   span
 }
 
-type Model { pieces: List<Piece> }
+type Model { extents: List<Extent> }
 
 fn Model.find(self, block: Block) -> Size? {
-  @pieces.find_where(piece => piece.start + 8 == block.offset)
+  @extents.find_where(extent => extent.start + 8 == block.offset)
 }
 
 fn Model.expect_event(edit self, event: Event) {
   match event {
     :repaired(block, record) => {
-      edit piece = @pieces[@find(block) else panic("{event}, where no block starts")]
-      expect piece.block() == block
-      if piece.damaged == [] and piece.has_bad_signposts {
+      edit extent = @extents[@find(block) else panic("{event}, where no block starts")]
+      expect extent.block() == block
+      if extent.damaged == [] and extent.has_bad_signposts {
         expect record is :directory
-        piece.has_bad_signposts = false
+        extent.has_bad_signposts = false
       } else {
-        expect piece.damaged == [record]
-        piece.damaged = []
-        piece.flips = []
+        expect extent.damaged == [record]
+        extent.damaged = []
+        extent.flips = []
       }
     }
     :sealed(span) => {
       first = @find(span) else panic("{event}, where no block starts")
       var past = first
-      while past < @pieces.size and @pieces[past].is_lost() { past += 1 }
+      while past < @extents.size and @extents[past].is_lost() { past += 1 }
       expect past > first
-      sealed = seal(@pieces[first..past])
+      sealed = seal(@extents[first..past])
       expect span == sealed.block()
-      @pieces.remove_range(first, past)
-      @pieces.insert(first, sealed)
+      @extents.remove_range(first, past)
+      @extents.insert(first, sealed)
     }
-    :cut_link(block) => expect @find(block) is some(i) and @pieces[i].state is :free
+    :cut_link(block) => expect @find(block) is some(i) and @extents[i].state is :free
     :damaged(_) => panic("{event}, though no payload was hit")
   }
 }
@@ -87,7 +88,7 @@ fn Model.allocate(edit self, edit heap: SpareHeap, size: Size) -> Block? {
   block = heap.allocate(size) catch reason {
     @read_log(edit heap)
     enough = if needed <= 512 { needed } else { needed + needed / 8 + 1 }
-    has_room = @pieces.any(piece => piece.is_usable() and piece.end - piece.start >= enough)
+    has_room = @extents.any(extent => extent.is_usable() and extent.end - extent.start >= enough)
     expect not has_room or reason == NoRoom.needs_patrol
     return none
   }
@@ -98,20 +99,20 @@ fn Model.allocate(edit self, edit heap: SpareHeap, size: Size) -> Block? {
   block
 }
 
-// Cuts a live piece from the free one that starts where it does.
+// Cuts a live extent from the free one that starts where it does.
 fn Model.place(edit self, block: Block) {
   needed = (block.size + 16).round_up(32)
   i = @find(block) else panic("{block} was allocated, where no block starts")
-  Piece { start, end, state, damaged, .. } = @pieces[i]
+  Extent { start, end, state, damaged, .. } = @extents[i]
   expect state is :free and damaged == [] and start + needed <= end
-  @pieces[i] = Piece { start, end: start + needed, state: :live }
+  @extents[i] = Extent { start, end: start + needed, state: :live }
   if start + needed < end {
-    @pieces.insert(i + 1, Piece { start: start + needed, end, state })
+    @extents.insert(i + 1, Extent { start: start + needed, end, state })
   }
 }
 
 fn Model.is_sound(self, block: Block) -> Bool {
-  @find(block) is some(at) and @pieces[at].state is :live and not @pieces[at].is_lost()
+  @find(block) is some(at) and @extents[at].state is :live and not @extents[at].is_lost()
 }
 
 fn Model.free(edit self, edit heap: SpareHeap, block: Block) -> Bool {
@@ -126,8 +127,11 @@ fn Model.free(edit self, edit heap: SpareHeap, block: Block) -> Bool {
 }
 
 fn Model.release(edit self, i: Size) {
-  @pieces[i].state = :free
-  for piece in @pieces[max(i - 1, 0)..min(i + 2, @pieces.size)] { expect piece.damaged.size != 1 }
+  @extents[i].state = :free
+  for extent in @extents[max(i - 1, 0)..min(i + 2, @extents.size)] {
+    expect extent.damaged.size != 1
+  }
+
   for right in [i + 1, i] { @join(right) }
 }
 
@@ -153,16 +157,16 @@ fn Model.resize(edit self, edit heap: SpareHeap, block: Block, size: Size) -> Bl
   }
 
   i = @find(block) else panic("a sound block was sealed")
-  Piece { start, end, damaged, .. } = @pieces[i]
+  Extent { start, end, damaged, .. } = @extents[i]
   expect damaged == []
   new_end = start + (size + 16).round_up(32)
   if new_end < end {
-    @pieces.insert(i + 1, Piece { start: new_end, end, state: :live })
-    @pieces[i].end = new_end
+    @extents.insert(i + 1, Extent { start: new_end, end, state: :live })
+    @extents[i].end = new_end
     @release(i + 1)
-  } else if @pieces.get(i + 1) is some(next) and next.is_usable() and end < new_end <= next.end {
+  } else if @extents.get(i + 1) is some(next) and next.is_usable() and end < new_end <= next.end {
     @place(Block { offset: end + 8, size: new_end - end - 16 })
-    @pieces[i].end = @pieces.remove(i + 1).end
+    @extents[i].end = @extents.remove(i + 1).end
   } else if new_end > end {
     moved = twin.allocate(size) catch reason {
       expect no_room == reason
@@ -180,37 +184,38 @@ fn Model.resize(edit self, edit heap: SpareHeap, block: Block, size: Size) -> Bl
 }
 
 fn Model.can_join(self, right: Size) -> Bool {
-  0 < right < @pieces.size and @pieces[right - 1].is_usable() and @pieces[right].is_usable()
+  0 < right < @extents.size and @extents[right - 1].is_usable() and @extents[right].is_usable()
 }
 
-// Joins a piece to the one before it, if both are free.
+// Joins an extent to the one before it, if both are free.
 fn Model.join(edit self, right: Size) {
   if not @can_join(right) { return }
-  joined = @pieces.remove(right)
-  @pieces[right - 1].end = joined.end
+  joined = @extents.remove(right)
+  @extents[right - 1].end = joined.end
 }
 
-// Flips the same bits again, in one of a piece's records and in those of that kind that it buried.
+// Flips the same bits again, in one of an extent's records and in those of that kind that it
+// buried.
 fn Model.heal(edit self, edit heap: SpareHeap, i: Size, record: Record) {
-  edit piece = @pieces[i]
-  for flip in piece.flips + piece.buried {
+  edit extent = @extents[i]
+  for flip in extent.flips + extent.buried {
     if flip.record == record { flip.apply(edit heap) }
   }
 
-  if record is :directory and piece.buried.any(flip => flip.record == record) {
-    piece.has_bad_signposts = true
+  if record is :directory and extent.buried.any(flip => flip.record == record) {
+    extent.has_bad_signposts = true
   }
 
-  piece.damaged.retain(each => each != record)
-  piece.flips.retain(flip => flip.record != record)
-  piece.buried.retain(flip => flip.record != record)
+  extent.damaged.retain(each => each != record)
+  extent.flips.retain(flip => flip.record != record)
+  extent.buried.retain(flip => flip.record != record)
 
   // It was lost when its neighbor was freed, so it takes a patrol to join them.
   if @can_join(i) or @can_join(i + 1) {
     heap.patrol_all()
-    start = @pieces[i].start
+    start = @extents[i].start
     @read_log(edit heap)
-    moved = @pieces.find_where(each => each.start == start) else panic("a sound block was sealed")
+    moved = @extents.find_where(each => each.start == start) else panic("a sound block was sealed")
     for right in [moved + 1, moved] { @join(right) }
   }
 }
@@ -218,8 +223,8 @@ fn Model.heal(edit self, edit heap: SpareHeap, i: Size, record: Record) {
 fn Model.survey(edit self, edit heap: SpareHeap) {
   spans = heap.survey()
   @read_log(edit heap)
-  expect @pieces.all(piece => piece.damaged == [] and not piece.has_bad_signposts)
-  expect spans == @pieces.map(piece => Span { block: piece.block(), state: piece.state })
+  expect @extents.all(extent => extent.damaged == [] and not extent.has_bad_signposts)
+  expect spans == @extents.map(extent => Span { block: extent.block(), state: extent.state })
 }
 
 type Step =
@@ -239,7 +244,7 @@ fn run(steps: [Step], seed: u64, key: u64) -> (List<Span>, Totals) {
   var heap = SpareHeap(4096, key: key)
   var rng = random.new(seed), owned = List<Block>()
   first = heap.survey()[0].block.offset - 8
-  var model = Model { pieces: [Piece { start: first, end: first + 4096, state: :free }] }
+  var model = Model { extents: [Extent { start: first, end: first + 4096, state: :free }] }
   for step in steps {
     match step {
       :allocate(n) | :allocate_large(n) => {
@@ -263,25 +268,26 @@ fn run(steps: [Step], seed: u64, key: u64) -> (List<Span>, Totals) {
         }
       }
       :damage(pick, chosen) | :lose(pick, chosen) => {
-        edit piece = model.pieces[Int(pick) % model.pieces.size]
+        edit extent = model.extents[Int(pick) % model.extents.size]
         for record in Record.all.filter(each => (each == chosen) == (step is :damage(_, _))) {
-          offset = heap.record_offset(piece.block(), record) else panic("the piece is in the heap")
+          offset =
+            heap.record_offset(extent.block(), record) else panic("the extent is in the heap")
           flip = Flip { record, offset, bits: u32(1 + rng.below(0xffff_ffff)) }
           flip.apply(edit heap)
-          piece.flips.push(flip)
-          piece.damaged.push_unique(record)
+          extent.flips.push(flip)
+          extent.damaged.push_unique(record)
         }
       }
       :heal(pick, record) => {
         hurt = List
-          .filled_by(model.pieces.size, i => i)
-          .filter(i => model.pieces[i].flips + model.pieces[i].buried != [])
+          .filled_by(model.extents.size, i => i)
+          .filter(i => model.extents[i].flips + model.extents[i].buried != [])
         if not hurt.is_empty() { model.heal(edit heap, hurt[Int(pick) % hurt.size], record) }
       }
       :use_after_free(pick) => {
-        piece = model.pieces[Int(pick) % model.pieces.size]
-        if piece.state is :free {
-          heap.memory()[piece.start + 8..][..8].copy_from(rng.bytes(8))
+        extent = model.extents[Int(pick) % model.extents.size]
+        if extent.state is :free {
+          heap.memory()[extent.start + 8..][..8].copy_from(rng.bytes(8))
         }
       }
       :patrol(count) => {
@@ -295,7 +301,8 @@ fn run(steps: [Step], seed: u64, key: u64) -> (List<Span>, Totals) {
   }
 
   model.survey(edit heap)
-  usable = model.pieces.filter(piece => piece.is_usable()).sum(piece => piece.end - piece.start)
+  usable =
+    model.extents.filter(extent => extent.is_usable()).sum(extent => extent.end - extent.start)
   outcome = (heap.survey(), heap.totals())
   expect drills.exhaust(edit heap).size * 32 == usable
   outcome

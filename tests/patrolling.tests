@@ -61,7 +61,7 @@ test "one round rebuilds a list that has lost every link" {
   expect exhaust(edit heap).size == 5 and events(edit heap) == []
 }
 
-test "a long lost span is sealed a piece at a time, and logged once" {
+test "a long lost span is sealed a stretch at a time, and logged once" {
   var (heap, blocks) = packed([16, 32 * 1000 - 16, 16])
   damage(edit heap, blocks[1], each(losses))
   expect calls_in_a_round(edit heap, 1) == 1 + 4 + 1
@@ -78,7 +78,7 @@ test "a lost span that ends where a step does isn't sealed with its neighbor" {
 }
 
 test "a patrol restores a sealed span's signposts, and logs each 8 KiB that needed it" {
-  (granules, pieces) = each((3, 1), (257, 1), (258, 1), (259, 2), (1000, 4))
+  (granules, stretches) = each((3, 1), (257, 1), (258, 1), (259, 2), (1000, 4))
   var (heap, blocks) = packed([32 * (granules - 2) - 16, 16, 16])
   for block in blocks { damage(edit heap, block, [:header, :footer]) }
   span = heap.survey()[0].block
@@ -89,7 +89,7 @@ test "a patrol restores a sealed span's signposts, and logs each 8 KiB that need
   if each(false, true) { heap.patrol_all() } else { _ = calls_in_a_round(edit heap, 1) }
   expect blocks.all(block => heap.free(block) fails :sealed)
   expect heap.memory() == sealed
-  expect events(edit heap) == List.filled(pieces, Event.repaired(span, :directory))
+  expect events(edit heap) == List.filled(stretches, Event.repaired(span, :directory))
 }
 
 test "a sealed span that's lost while the patrol is partway through it is sealed again, whole" {
