@@ -1,4 +1,5 @@
 import random
+import ./tests/drills { offset_of }
 
 // The claims about payloads are about undisputed blocks. They'd say nothing if the heap itself left
 // old records behind to dispute them.
@@ -14,7 +15,7 @@ test "no vote is at odds with a live block, however bits flip and flip back" (se
       }
       7 => if rng.choice(owned) is some(block) {
         for record in Record.all.filter(_ => rng.chance(0.5)) {
-          offset = heap.record_offset(block, record) else panic("the block is in the heap")
+          offset = offset_of(heap, block, record)
           heap.memory()[offset] ^= 4
           flipped.push(offset)
         }

@@ -16,6 +16,12 @@ fn flip(edit heap: SpareHeap, block: spareheap.Block, record: Record) {
   heap.memory()[offset] ^= 0x40
 }
 
+fn steps_in_a_round(edit heap: SpareHeap) -> Int {
+  var steps = 1
+  while not heap.patrol(1) { steps += 1 }
+  steps
+}
+
 // Damages a record of every block, loses a span of 128 MiB, and checks that a patrol puts it right
 // in the number of steps that's promised.
 fn repair_every_block() {
@@ -29,8 +35,7 @@ fn repair_every_block() {
   for i, block in blocks { flip(edit heap, block, Record.all[i % 3]) }
   for record in [Record.header, :directory] { flip(edit heap, lost, record) }
 
-  var steps = 1
-  while not heap.patrol(1) { steps += 1 }
+  steps = steps_in_a_round(edit heap)
   check(steps == block_count + long_span / 8192, "a round took {steps} steps")
   check(heap.totals().repairs == block_count, "there were {heap.totals().repairs} repairs")
   check(heap.totals().seals == 1 and heap.totals().cut_links == 0, "more than one span was lost")
@@ -77,8 +82,7 @@ fn check_every_piece() {
   heap.write(block, 0, contents)
   for at in 0..long_span by 128 { heap.memory()[block.offset + at + at / 128 % 64] ^= 0x04 }
 
-  var steps = 1
-  while not heap.patrol(1) { steps += 1 }
+  steps = steps_in_a_round(edit heap)
   check(steps == long_span / 8192 + 1, "a round took {steps} steps")
   check(heap.totals().damaged == long_span / 128, "{heap.totals().damaged} pieces were damaged")
 

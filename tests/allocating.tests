@@ -1,5 +1,5 @@
 import spareheap { Block, Record, SpareHeap }
-import ./drills { damage, events, has_pattern, packed }
+import ./drills { damage, events, has_pattern, offset_of, packed }
 
 test "one block can take the whole heap, and no more" {
   capacity = each(32, 64, 1000 * 32, 1023 * 32)
@@ -95,7 +95,7 @@ test "a block's old header, which calls it free, doesn't get it allocated twice"
   before = copy heap.memory()
   first = heap.allocate(16)
   second = heap.allocate(16)
-  header = heap.record_offset(first, :header) else panic("the block is in the heap")
+  header = offset_of(heap, first, :header)
   heap.memory()[header..][..8].copy_from(before[header..][..8])
   heap.free(second)
   expect heap.allocate(48) fails :full
@@ -117,7 +117,7 @@ test "no record outlives its block, to side with an old one that's written back"
   for i in [0, 2, 1] { heap.free(blocks[i]) }
   _ = heap.allocate(112)
   record = each(Record.all)
-  offset = heap.record_offset(blocks[1], record) else panic("the block is in the heap")
+  offset = offset_of(heap, blocks[1], record)
   size = if record is :directory { 4 } else { 8 }
   heap.memory()[offset..][..size].copy_from(before[offset..][..size])
   expect heap.free(blocks[1]) fails :not_found

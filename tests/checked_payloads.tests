@@ -1,7 +1,7 @@
 // `read` and `write` refuse what has been damaged, and only that.
 
 import spareheap { Block, SpareHeap, Totals }
-import ./drills { counting, events, flip_bytes, logged, with_table }
+import ./drills { contents, counting, events, flip_bytes, logged, with_all_room, with_table }
 
 test "one flipped bit doesn't turn 212 bar into 612" {
   var heap = SpareHeap(4096)
@@ -125,23 +125,17 @@ test "a survey's block reaches the pieces, and not their checks" {
   expect heap.read(block, 198, 2) == [198, 7] and logged(edit heap) == []
 }
 
-// Returns all that lies between a block's header and its footer.
-fn inside(heap: SpareHeap, block: Block) -> edit [u8] {
-  footer = heap.record_offset(block, :footer) else panic("the block is in the heap")
-  heap.memory()[block.offset..footer]
-}
-
 test "another block's pieces and checks don't pass, and nor do zeros" {
   var heap = SpareHeap(4096)
   (first, second) = (heap.allocate_checked(64), heap.allocate_checked(64))
   heap.write(first, 0, "a".repeat(64))
   heap.write(second, 0, "b".repeat(64))
-  copied = copy inside(heap, first)
-  inside(edit heap, second).copy_from(copied)
+  copied = copy contents(heap, with_all_room(heap, first))
+  contents(edit heap, with_all_room(heap, second)).copy_from(copied)
   expect heap.read(first, 0, 64).utf8_lossy() == "a".repeat(64)
   expect heap.read(second, 0, 64) fails :damaged
 
-  inside(edit heap, first).fill(0)
+  contents(edit heap, with_all_room(heap, first)).fill(0)
   expect heap.read(first, 0, 64) fails :damaged
 }
 
@@ -149,6 +143,7 @@ test "nor do those from the same place under another key" {
   var (first, block) = with_table(key: 1)
   var (second, _) = with_table(key: 2)
   first.write(block, 0, "a".repeat(200))
-  inside(edit second, block).copy_from(inside(first, block))
+  whole = with_all_room(first, block)
+  contents(edit second, whole).copy_from(contents(first, whole))
   for at in 0..200 by 64 { expect second.read(block, at, 1) fails :damaged }
 }

@@ -15,12 +15,21 @@ pub fn pattern(block: Block) -> List<u8> {
 }
 
 pub fn has_pattern(heap: SpareHeap, block: Block) -> Bool {
-  heap.memory()[block.offset..][..block.size] == pattern(block)
+  contents(heap, block) == pattern(block)
+}
+
+// Returns a block's bytes straight from memory, so that the heap examines nothing.
+pub fn contents(heap: SpareHeap, block: Block) -> edit [u8] {
+  heap.memory()[block.offset..][..block.size]
+}
+
+pub fn offset_of(heap: SpareHeap, block: Block, record: Record) -> Size {
+  heap.record_offset(block, record) else panic("the block is in the heap")
 }
 
 pub fn damage(edit heap: SpareHeap, block: Block, records: [Record]) {
   for record in records {
-    offset = heap.record_offset(block, record) else panic("the block is in the heap")
+    offset = offset_of(heap, block, record)
     heap.memory()[offset..][..if record is :directory { 4 } else { 8 }].fill(0xa5)
   }
 }
@@ -28,7 +37,7 @@ pub fn damage(edit heap: SpareHeap, block: Block, records: [Record]) {
 // Flips a bit in each of these records. Doing it again undoes that, unless one has been rewritten.
 pub fn flip(edit heap: SpareHeap, block: Block, records: [Record]) {
   for record in records {
-    offset = heap.record_offset(block, record) else panic("the block is in the heap")
+    offset = offset_of(heap, block, record)
     heap.memory()[offset] ^= 0x40
   }
 }
@@ -36,14 +45,14 @@ pub fn flip(edit heap: SpareHeap, block: Block, records: [Record]) {
 // Flips a bit in a block's header and in its directory entry, so that no two records agree.
 pub fn lose(edit heap: SpareHeap, block: Block) {
   for (record, byte) in [(Record.header, 7), (:directory, 1)] {
-    offset = heap.record_offset(block, record) else panic("the block is in the heap")
+    offset = offset_of(heap, block, record)
     heap.memory()[offset + byte] ^= 0x40
   }
 }
 
 // Overwrites the directory's cells for all of a span's granules but the first and the last.
 pub fn damage_inner_cells(edit heap: SpareHeap, span: Block, byte: u8) {
-  entry = heap.record_offset(span, :directory) else panic("the span is in the heap")
+  entry = offset_of(heap, span, :directory)
   heap.memory()[entry + 4..entry + (span.size + 16) / 8 - 4].fill(byte)
 }
 
@@ -55,6 +64,13 @@ pub const losses: List<List<Record>> = [
   [:header, :footer, :directory],
 ]
 
+// Patrols to the end of the round, this many steps at a time, and returns how many calls that took.
+pub fn finish_round(edit heap: SpareHeap, steps: Size = 8) -> Int {
+  var calls = 1
+  while not heap.patrol(steps) { calls += 1 }
+  calls
+}
+
 // Allocates the smallest blocks until there's no room.
 pub fn exhaust(edit heap: SpareHeap) -> List<Block> {
   var blocks = List<Block>()
@@ -65,8 +81,7 @@ pub fn exhaust(edit heap: SpareHeap) -> List<Block> {
 
 // Returns a live or sealed block as a survey would give it, without patrolling.
 pub fn with_all_room(heap: SpareHeap, block: Block) -> Block {
-  footer = heap.record_offset(block, :footer) else panic("the block is in the heap")
-  Block { ..block, size: footer - block.offset }
+  Block { ..block, size: offset_of(heap, block, :footer) - block.offset }
 }
 
 // Returns why `read`, `write`, `resize` and `free` refuse a block, and leaves out any that doesn't.
@@ -77,6 +92,13 @@ pub fn refusals(edit heap: SpareHeap, block: Block) -> List<BadBlock> {
   _ = heap.resize(block, 0) catch BadBlock(reason) { reasons.push(reason) }
   heap.free(block) catch reason { reasons.push(reason) }
   reasons
+}
+
+// Returns the pieces that `read` refuses.
+pub fn refused_pieces(edit heap: SpareHeap, block: Block) -> List<Int> {
+  List
+    .filled_by(block.size.ceil_div(64), piece => piece)
+    .filter(piece => heap.read(block, 64 * piece, 1) fails :damaged)
 }
 
 pub fn events(edit heap: SpareHeap) -> List<Event> {

@@ -2,16 +2,14 @@
 // then has two agreeing records again.
 
 import spareheap { Block, Span, SpareHeap }
-import ./drills { damage_inner_cells, events, exhaust, flip, has_pattern, losses, packed }
+import ./drills {
+  damage_inner_cells, events, exhaust, finish_round, flip, has_pattern, losses, packed,
+}
 
 const long = 32 * 600 - 16
 
 fn spanning(first: Block, last: Block) -> Block {
   Block { offset: first.offset, size: last.offset + last.size - first.offset }
-}
-
-fn finish_round(edit heap: SpareHeap) {
-  while not heap.patrol() {}
 }
 
 test "a span that the patrol has begun to seal stays out of use, even if its blocks heal" {
@@ -28,7 +26,7 @@ test "a span that the patrol has begun to seal stays out of use, even if its blo
 
   heap.free(blocks[0])
   expect exhaust(edit heap) == [blocks[0]]
-  if each(false, true) { finish_round(edit heap) }
+  if each(false, true) { _ = finish_round(edit heap) }
   heap.patrol_all()
   span = spanning(blocks[1], blocks[3])
   expect heap.next_event() == :sealed(span)
@@ -63,7 +61,7 @@ test "a free block that heals while it's being sealed isn't joined to its neighb
   expect not heap.patrol(1)
   flip(edit heap, blocks[0], loss)
   heap.free(blocks[1])
-  finish_round(edit heap)
+  _ = finish_round(edit heap)
   expect events(edit heap) == [:sealed(blocks[0])]
   expect exhaust(edit heap) == [blocks[1]]
 }
@@ -74,7 +72,7 @@ test "a call doesn't seal the tail of a span that the patrol has begun to seal" 
   expect not heap.patrol(1)
   flip(edit heap, blocks[0], [:header, :footer])
   expect blocks.all(block => heap.free(block) fails :sealed)
-  finish_round(edit heap)
+  _ = finish_round(edit heap)
   expect events(edit heap) == [:sealed(spanning(blocks[0], blocks[2]))]
 }
 

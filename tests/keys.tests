@@ -2,7 +2,7 @@
 
 import random
 import spareheap { Block, Span, SpareHeap }
-import ./drills { damage, events, lose, losses }
+import ./drills { contents, damage, events, lose, losses }
 
 const buffer = Block { offset: 520, size: 496 }
 const rest = Block { offset: 1032, size: 3568 }
@@ -14,8 +14,6 @@ const key_pairs: List<(u64, u64)> = [
   (0, 1 << 63),
   (0, u64.max_value()),
 ]
-
-fn contents(heap: SpareHeap, block: Block) -> [u8] { heap.memory()[block.offset..][..block.size] }
 
 // Makes a full heap whose buffer has another heap's bytes from the same offset.
 fn holding_a_dump(keys: (u64, u64)) -> SpareHeap {

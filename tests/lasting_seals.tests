@@ -2,7 +2,7 @@
 
 import random
 import spareheap { Block, Span, SpareHeap }
-import ./drills { events, exhaust, lose, packed }
+import ./drills { events, exhaust, lose, offset_of, packed }
 
 const row = Block { offset: 1_179_400, size: 176 }
 const middle = Block { offset: 1_179_464, size: 48 }
@@ -32,7 +32,7 @@ test "a block that heals in a sealed span is refused, after any number of earlie
   expect events(edit heap).last() == :sealed(row) and heap.totals().seals == earlier + 1
 
   heap.memory()[middle.offset - 1] ^= 0x40
-  entry = heap.record_offset(middle, :directory) else panic("the block is in the heap")
+  entry = offset_of(heap, middle, :directory)
   heap.memory()[entry..][..4].fill(0)
   expect heap.free(middle) fails :sealed
   expect heap.bytes(middle) fails :sealed

@@ -3,7 +3,7 @@
 
 import random
 import spareheap { BadBlock, Block, Event, NoRoom, Record, Span, SpareHeap, State, Totals }
-import ./drills { events, has_pattern, pattern }
+import ./drills { events, exhaust, has_pattern, offset_of, pattern }
 
 // Some bits that were flipped in a record.
 data Flip { record: Record, offset: Size, bits: u32 }
@@ -270,8 +270,7 @@ fn run(steps: [Step], seed: u64, key: u64) -> (List<Span>, Totals) {
       :damage(pick, chosen) | :lose(pick, chosen) => {
         edit extent = model.extents[Int(pick) % model.extents.size]
         for record in Record.all.filter(each => (each == chosen) == (step is :damage(_, _))) {
-          offset =
-            heap.record_offset(extent.block(), record) else panic("the extent is in the heap")
+          offset = offset_of(heap, extent.block(), record)
           flip = Flip { record, offset, bits: u32(1 + rng.below(0xffff_ffff)) }
           flip.apply(edit heap)
           extent.flips.push(flip)
@@ -304,7 +303,7 @@ fn run(steps: [Step], seed: u64, key: u64) -> (List<Span>, Totals) {
   usable =
     model.extents.filter(extent => extent.is_usable()).sum(extent => extent.end - extent.start)
   outcome = (heap.survey(), heap.totals())
-  expect drills.exhaust(edit heap).size * 32 == usable
+  expect exhaust(edit heap).size * 32 == usable
   outcome
 }
 

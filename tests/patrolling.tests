@@ -1,10 +1,6 @@
 import spareheap { Block, Event, Record, Span, SpareHeap }
-import ./drills { damage, damage_inner_cells, events, exhaust, has_pattern, losses, packed }
-
-fn calls_in_a_round(edit heap: SpareHeap, steps: Size) -> Int {
-  var calls = 1
-  while not heap.patrol(steps) { calls += 1 }
-  calls
+import ./drills {
+  damage, damage_inner_cells, events, exhaust, finish_round, has_pattern, losses, packed, pattern,
 }
 
 // Makes a heap in which every other block is free, and all are in one list.
@@ -24,7 +20,7 @@ test "a patrol checks only as many blocks as it's asked to, and carries on from 
     expect events(edit heap) == pair.map(block => Event.repaired(block, record))
   }
 
-  expect calls_in_a_round(edit heap, 1) == 5 and events(edit heap) == []
+  expect finish_round(edit heap, 1) == 5 and events(edit heap) == []
 }
 
 test "a directory that's wiped out is rebuilt" {
@@ -44,7 +40,7 @@ test "free memory behind a broken link comes back" {
   if each(false, true) {
     heap.patrol_all()
   } else {
-    for _ in 0..2 { _ = calls_in_a_round(edit heap, 3) }
+    for _ in 0..2 { _ = finish_round(edit heap, 3) }
   }
 
   found.append(exhaust(edit heap))
@@ -56,7 +52,7 @@ test "free memory behind a broken link comes back" {
 test "one round rebuilds a list that has lost every link" {
   var (heap, blocks) = checkered()
   for i in 0..10 by 2 { heap.memory()[blocks[i].offset..][..16].fill(0) }
-  _ = calls_in_a_round(edit heap, 1)
+  _ = finish_round(edit heap, 1)
   _ = events(edit heap)
   expect exhaust(edit heap).size == 5 and events(edit heap) == []
 }
@@ -64,8 +60,8 @@ test "one round rebuilds a list that has lost every link" {
 test "a long lost span is sealed a stretch at a time, and logged once" {
   var (heap, blocks) = packed([16, 32 * 1000 - 16, 16])
   damage(edit heap, blocks[1], each(losses))
-  expect calls_in_a_round(edit heap, 1) == 1 + 4 + 1
-  expect calls_in_a_round(edit heap, 1) == 1 + 4 + 1  // This one checks its signposts.
+  expect finish_round(edit heap, 1) == 1 + 4 + 1
+  expect finish_round(edit heap, 1) == 1 + 4 + 1  // This one checks its signposts.
   expect events(edit heap) == [:sealed(blocks[1])]
   expect blocks.all(block => has_pattern(heap, block))
 }
@@ -86,7 +82,7 @@ test "a patrol restores a sealed span's signposts, and logs each 8 KiB that need
   sealed = copy heap.memory()
 
   damage_inner_cells(edit heap, span, each(0, 0xff))
-  if each(false, true) { heap.patrol_all() } else { _ = calls_in_a_round(edit heap, 1) }
+  if each(false, true) { heap.patrol_all() } else { _ = finish_round(edit heap, 1) }
   expect blocks.all(block => heap.free(block) fails :sealed)
   expect heap.memory() == sealed
   expect events(edit heap) == List.filled(stretches, Event.repaired(span, :directory))
@@ -99,7 +95,7 @@ test "a sealed span that's lost while the patrol is partway through it is sealed
   sealed = copy heap.memory()
   expect not heap.patrol(each(1..4))
   damage(edit heap, blocks[0], each(losses))
-  _ = calls_in_a_round(edit heap, 1)
+  _ = finish_round(edit heap, 1)
   expect heap.memory() == sealed
   expect events(edit heap) == [:sealed(blocks[0]), :sealed(blocks[0])]
 }
@@ -127,8 +123,8 @@ test "the patrol keeps its place when the blocks around it are joined and reused
   expect not heap.patrol(each(1..4))
   for block in blocks { heap.free(block) }
   block = heap.allocate(112)
-  heap.bytes(block).copy_from(drills.pattern(block))
-  _ = calls_in_a_round(edit heap, 1)
+  heap.bytes(block).copy_from(pattern(block))
+  _ = finish_round(edit heap, 1)
   expect events(edit heap) == [] and has_pattern(heap, block)
 }
 
@@ -137,7 +133,7 @@ test "the patrol keeps its place when a call seals a span around it" {
   expect not heap.patrol(1)
   for lost in [0, 1] { damage(edit heap, blocks[lost], [:header, :footer]) }
   expect heap.free(blocks[0]) fails :sealed
-  expect calls_in_a_round(edit heap, 1) == 1
+  expect finish_round(edit heap, 1) == 1
   expect events(edit heap) == [:sealed(Block { offset: blocks[0].offset, size: 48 })]
 }
 

@@ -1,12 +1,8 @@
 // The patrol checks the pieces of checked blocks, 8 KiB a step.
 
 import spareheap { Block, SpareHeap, Totals }
-import ./drills { counting, damage, events, flip_bytes, logged, losses, with_table }
-
-fn steps_to_finish(edit heap: SpareHeap) -> Int {
-  var steps = 1
-  while not heap.patrol(1) { steps += 1 }
-  steps
+import ./drills {
+  counting, damage, events, finish_round, flip_bytes, logged, losses, refused_pieces, with_table,
 }
 
 fn damaged_offsets(edit heap: SpareHeap) -> List<Int> {
@@ -51,7 +47,7 @@ test "a large block is checked in order, and a read doesn't look at the rest of 
   expect heap.read(block, 0, 64) succeeds
   for _ in 0..100 { expect not heap.patrol(1) }
   expect events(edit heap) == []
-  expect steps_to_finish(edit heap) == 29
+  expect finish_round(edit heap, 1) == 29
   expect events(edit heap) is [:damaged(Block { offset: 1_572_808, .. })]
 }
 
@@ -63,7 +59,7 @@ test "the patrol leaves a block that's freed while it's partway through" {
   plain = heap.allocate(each(block.size, whole.size))
   expect plain.offset == 524_296
   heap.bytes(plain).fill(0xff)
-  _ = steps_to_finish(edit heap)
+  _ = finish_round(edit heap, 1)
   heap.patrol_all()
   expect events(edit heap) == [] and heap.bytes(plain).all(byte => byte == 0xff)
 }
@@ -74,7 +70,7 @@ test "and one that loses its records, whether or not it's sealed yet" {
   expect not heap.patrol(1)
   damage(edit heap, block, each(losses))
   flip_bytes(edit heap, [block.offset + 9000])
-  if each(false, true) { _ = steps_to_finish(edit heap) }
+  if each(false, true) { _ = finish_round(edit heap, 1) }
   heap.patrol_all()
   expect heap.totals() == Totals { seals: 1 }
 }
@@ -108,11 +104,9 @@ test "a hit anywhere in a block's room costs at most one of its pieces, which a 
     var heap = copy healthy
     flip_bytes(edit heap, [block.offset + at])
     heap.patrol_all()
-    refused = List
-      .filled_by(size.ceil_div(64), piece => block.offset + 64 * piece)
-      .filter(offset => heap.read(block, offset - block.offset, 1) fails :damaged)
-    expect refused.size <= 1 and (at >= size or refused == [block.offset + at / 64 * 64])
-    expect damaged_offsets(edit heap) == refused
+    refused = refused_pieces(edit heap, block)
+    expect refused.size <= 1 and (at >= size or refused == [at / 64])
+    expect damaged_offsets(edit heap) == refused.map(piece => block.offset + 64 * piece)
 
     heap.write(block, 0, counting(0, size))
     heap.patrol_all()

@@ -1,13 +1,9 @@
 // A checked block keeps its kind, its contents and its damage when it changes size.
 
 import spareheap { Block, SpareHeap }
-import ./drills { counting, damage, events, flip_bytes, logged, losses, with_table, zeros }
-
-// Returns the pieces that `read` refuses.
-fn refused(edit heap: SpareHeap, block: Block) -> List<Int> {
-  List
-    .filled_by(block.size.ceil_div(64), piece => piece)
-    .filter(piece => heap.read(block, 64 * piece, 1) fails :damaged)
+import ./drills {
+  counting, damage, events, exhaust, finish_round, flip_bytes, logged, losses, refused_pieces,
+  with_table, zeros,
 }
 
 test "a checked block shrinks, grows with zeros, and moves" {
@@ -67,10 +63,10 @@ test "a damaged piece stays damaged and is logged once, whether or not it had be
 
   resized = heap.resize(block, each(65, 128, 199, 200, 201, 1000))
   expect logged(edit heap) == ["found damage in 64 bytes at 584"]
-  expect refused(edit heap, resized) == [1] and heap.read(resized, 0, 64) == counting(0, 64)
+  expect refused_pieces(edit heap, resized) == [1] and heap.read(resized, 0, 64) == counting(0, 64)
   heap.write(resized, 64, counting(64, min(128, resized.size)))
   heap.patrol_all()
-  expect refused(edit heap, resized) == [] and events(edit heap) == []
+  expect refused_pieces(edit heap, resized) == [] and events(edit heap) == []
 }
 
 test "a damaged piece that's cut off whole is forgotten" {
@@ -94,7 +90,7 @@ test "damage to the smallest block goes with it, and so does damage that's trimm
   if each(false, true) { _ = heap.allocate(16) }
   flip_bytes(edit heap, [block.offset])
   resized = heap.resize(block, each(4, 40, 500))
-  expect refused(edit heap, resized) == [0] and heap.totals().damaged == 1
+  expect refused_pieces(edit heap, resized) == [0] and heap.totals().damaged == 1
 }
 
 test "a checked block that can't be resized is left as it was" {
@@ -111,7 +107,7 @@ test "the room that a checked block gives up can be used for plain ones" {
   var (heap, block) = with_table()
   _ = heap.allocate(16)
   _ = heap.resize(block, each(0, 70, 1000))
-  for plain in drills.exhaust(edit heap) { heap.bytes(plain).fill(0xff) }
+  for plain in exhaust(edit heap) { heap.bytes(plain).fill(0xff) }
   heap.patrol_all()
   expect events(edit heap) == []
 }
@@ -123,8 +119,8 @@ test "a resize while the patrol is partway through neither hides damage nor make
   expect not heap.patrol(1)
   flip_bytes(edit heap, [block.offset + 19_200])
   resized = heap.resize(block, each(20_000, 30_000, 40_000))
-  for plain in drills.exhaust(edit heap) { heap.bytes(plain).fill(0xff) }
-  while not heap.patrol() {}
+  for plain in exhaust(edit heap) { heap.bytes(plain).fill(0xff) }
+  _ = finish_round(edit heap)
   expect events(edit heap) == [:damaged(Block { offset: block.offset + 19_200, size: 64 })]
-  expect refused(edit heap, resized) == [300]
+  expect refused_pieces(edit heap, resized) == [300]
 }

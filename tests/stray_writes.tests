@@ -2,7 +2,7 @@
 
 import random { Rng }
 import spareheap { Block, Record, SpareHeap }
-import ./drills { events }
+import ./drills { events, exhaust, offset_of }
 
 type Storm {
   heap: SpareHeap,
@@ -121,7 +121,7 @@ fn Storm.flip_row(edit self) {
   for block in row[@rng.below(row.size + 1)..].first_items(4) {
     for record in Record.all {
       if @rng.chance(0.2) { continue }
-      start = @heap.record_offset(block, record) else panic("the block is in the heap")
+      start = offset_of(@heap, block, record)
       (offset, bit) = (start + @rng.below(4), u8(1) << @rng.below(8))
       @flip(offset, bit)
       @flipped.push((offset, bit))
@@ -160,7 +160,7 @@ fn Storm.expect_recovery(edit self, capacity: Size) {
 
   expect @heap.survey() == spans
   room = spans.filter(span => span.state is :free).sum(span => span.block.size + 16)
-  expect drills.exhaust(edit @heap).size * 32 == room
+  expect exhaust(edit @heap).size * 32 == room
   expect @heap.allocate(0) fails :full
   expect events(edit @heap) == [] and @heap.totals().missed == 0
 }
