@@ -55,7 +55,7 @@ test "pieces that are copied with their checks don't pass in another place" (key
   }
 }
 
-test "nor under a key that differs in any bit" (key: u64) {
+test "pieces and their checks don't pass under a key that differs in any bit" (key: u64) {
   var memory = List.filled(256, u8(0))
   pieces_for(200, 0, key).clear(edit memory)
   expect pieces_for(200, 0, key).unsound(memory) == []

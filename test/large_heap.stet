@@ -11,7 +11,7 @@ fn check(holds: Bool, what: Str) {
   if not holds { fail Wrong { what } }
 }
 
-fn flip(edit heap: SpareHeap, block: spareheap.Block, record: Record) {
+fn flip_record(edit heap: SpareHeap, block: spareheap.Block, record: Record) {
   offset = heap.record_offset(block, record) else panic("the block is in the heap")
   heap.memory()[offset] ^= 0x40
 }
@@ -32,8 +32,8 @@ fn repair_every_block() {
     if i % 2 == 0 { heap.bytes(block).fill(u8.wrap(i)) } else { heap.free(block) }
   }
 
-  for i, block in blocks { flip(edit heap, block, Record.all[i % 3]) }
-  for record in [Record.header, :directory] { flip(edit heap, lost, record) }
+  for i, block in blocks { flip_record(edit heap, block, Record.all[i % 3]) }
+  for record in [Record.header, :directory] { flip_record(edit heap, lost, record) }
 
   steps = steps_in_a_round(edit heap)
   check(steps == block_count + long_span / 8192, "a round took {steps} steps")
@@ -56,7 +56,7 @@ fn keep_every_seal() {
   blocks = List.filled_by(block_count, _ => heap.allocate(16))
   when_full = copy heap.memory()
   for i in 0..block_count by 2 {
-    for record in [Record.header, :directory] { flip(edit heap, blocks[i], record) }
+    for record in [Record.header, :directory] { flip_record(edit heap, blocks[i], record) }
   }
 
   heap.patrol_all()

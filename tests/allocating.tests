@@ -1,5 +1,5 @@
 import spareheap { Block, Record, SpareHeap }
-import ./drills { damage, events, has_pattern, offset_of, packed }
+import ./drills { events, has_pattern, offset_of, overwrite_records, packed }
 
 test "one block can take the whole heap, and no more" {
   capacity = each(32, 64, 1000 * 32, 1023 * 32)
@@ -51,7 +51,7 @@ test "using a block repairs it" {
   var (heap, blocks) = packed([48, 48, 48])
   before = copy heap.memory()
   record = each(Record.all)
-  damage(edit heap, blocks[1], [record])
+  overwrite_records(edit heap, blocks[1], [record])
   expect heap.bytes(blocks[1]).size == 48
   expect heap.memory() == before
   expect events(edit heap) == [:repaired(blocks[1], record)]
@@ -66,7 +66,7 @@ test "freeing a block repairs it and both of its neighbors, live or free" {
   var twin = copy heap
   victim = blocks[each(0..3)]
   record = each(Record.all)
-  damage(edit heap, victim, [record])
+  overwrite_records(edit heap, victim, [record])
   heap.free(blocks[1])
   twin.free(blocks[1])
   expect heap.memory() == twin.memory()
@@ -77,7 +77,7 @@ test "allocating repairs the free block that it takes" {
   var (heap, blocks) = packed([48, 208, 48])
   heap.free(blocks[1])
   record = each(Record.all)
-  damage(edit heap, blocks[1], [record])
+  overwrite_records(edit heap, blocks[1], [record])
   expect heap.allocate(10).offset == blocks[1].offset
   expect events(edit heap) == [:repaired(blocks[1], record)]
 }

@@ -1,7 +1,7 @@
 // A checked block is allocated, found and freed like any other.
 
 import spareheap { Block, Record, Span, SpareHeap }
-import ./drills { damage, events, exhaust, losses, packed }
+import ./drills { events, exhaust, losses, overwrite_records, packed }
 
 test "a checked block is all zeros, and takes no more room than 8 bytes for each piece" {
   for size in 0..700 {
@@ -18,7 +18,7 @@ test "allocate_checked fails as allocate does" {
   var (heap, blocks) = packed([32 * 300 - 16])
   expect heap.allocate_checked(each(0, 1, 1 << 56)) fails :full
   heap.free(blocks[0])
-  damage(edit heap, blocks[0], [:header, :footer])
+  overwrite_records(edit heap, blocks[0], [:header, :footer])
   expect heap.allocate_checked(16) fails :needs_patrol
 }
 
@@ -44,7 +44,7 @@ test "a checked block's records are found and repaired, by its own size or a sur
   whole = heap.survey()[1].block
   before = copy heap.memory()
   record = each(Record.all)
-  damage(edit heap, each(blocks[1], whole), [record])
+  overwrite_records(edit heap, each(blocks[1], whole), [record])
   expect heap.bytes(blocks[1]) fails :wrong_kind
   expect events(edit heap) == [:repaired(whole, record)] and heap.memory() == before
 }
@@ -53,7 +53,7 @@ test "a checked block without two good records is sealed" {
   var heap = SpareHeap(4096)
   block = heap.allocate_checked(each(8, 200))
   whole = heap.survey()[0].block
-  damage(edit heap, block, each(losses))
+  overwrite_records(edit heap, block, each(losses))
   expect heap.free(block) fails :sealed
   expect heap.bytes(block) fails :sealed
   expect events(edit heap) == [:sealed(whole)]

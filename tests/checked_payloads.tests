@@ -17,7 +17,7 @@ test "one flipped bit doesn't turn 212 bar into 612" {
   expect heap.memory()[520..536].utf8_lossy() == "pressure 612 bar"
 }
 
-test "nor does another frame, though each ends in its own CRC-32C" {
+test "a stray frame isn't read as good, though it and the right one end in their own CRC-32C" {
   frame = concat(["pressure 212 bar", [0x90, 0x12, 0xef, 0x8e]])
   var heap = SpareHeap(4096)
   reading = heap.allocate_checked(20)
@@ -139,7 +139,7 @@ test "another block's pieces and checks don't pass, and nor do zeros" {
   expect heap.read(first, 0, 64) fails :damaged
 }
 
-test "nor do those from the same place under another key" {
+test "pieces and checks from the same place under another key don't pass" {
   var (first, block) = with_table(key: 1)
   var (second, _) = with_table(key: 2)
   first.write(block, 0, "a".repeat(200))

@@ -27,31 +27,39 @@ pub fn offset_of(heap: SpareHeap, block: Block, record: Record) -> Size {
   heap.record_offset(block, record) else panic("the block is in the heap")
 }
 
-pub fn damage(edit heap: SpareHeap, block: Block, records: [Record]) {
+// Fills each of these records with a fixed byte. One is repaired, and any two lose the block.
+pub fn overwrite_records(edit heap: SpareHeap, block: Block, records: [Record]) {
   for record in records {
     offset = offset_of(heap, block, record)
     heap.memory()[offset..][..if record is :directory { 4 } else { 8 }].fill(0xa5)
   }
 }
 
-// Flips a bit in each of these records. Doing it again undoes that, unless one has been rewritten.
-pub fn flip(edit heap: SpareHeap, block: Block, records: [Record]) {
+// Flips a bit of the size in each of these records, so any two lose the block here too. Doing it
+// again undoes that, unless one has been rewritten.
+pub fn flip_records(edit heap: SpareHeap, block: Block, records: [Record]) {
   for record in records {
     offset = offset_of(heap, block, record)
     heap.memory()[offset] ^= 0x40
   }
 }
 
-// Flips a bit in a block's header and in its directory entry, so that no two records agree.
-pub fn lose(edit heap: SpareHeap, block: Block) {
+// Loses a block in another way than `flip_records` does: its header keeps the right size, but has a
+// bit flipped in its check, and its directory entry has one flipped far up in its size.
+pub fn flip_check_and_entry(edit heap: SpareHeap, block: Block) {
   for (record, byte) in [(Record.header, 7), (:directory, 1)] {
     offset = offset_of(heap, block, record)
     heap.memory()[offset + byte] ^= 0x40
   }
 }
 
+// Flips bit 0x04 at each of these offsets in memory, whatever lies there.
+pub fn flip_bytes(edit heap: SpareHeap, offsets: [Size]) {
+  for offset in offsets { heap.memory()[offset] ^= 0x04 }
+}
+
 // Overwrites the directory's cells for all of a span's granules but the first and the last.
-pub fn damage_inner_cells(edit heap: SpareHeap, span: Block, byte: u8) {
+pub fn overwrite_inner_cells(edit heap: SpareHeap, span: Block, byte: u8) {
   entry = offset_of(heap, span, :directory)
   heap.memory()[entry + 4..entry + (span.size + 16) / 8 - 4].fill(byte)
 }
@@ -108,10 +116,6 @@ pub fn events(edit heap: SpareHeap) -> List<Event> {
 }
 
 pub fn logged(edit heap: SpareHeap) -> List<Text> { events(edit heap).map(event => "{event}") }
-
-pub fn flip_bytes(edit heap: SpareHeap, offsets: [Size]) {
-  for offset in offsets { heap.memory()[offset] ^= 0x04 }
-}
 
 pub fn zeros(size: Size) -> List<u8> { List.filled(size, u8(0)) }
 

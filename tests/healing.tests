@@ -3,7 +3,7 @@
 
 import spareheap { Block, Span, SpareHeap }
 import ./drills {
-  damage_inner_cells, events, exhaust, finish_round, flip, has_pattern, losses, packed,
+  events, exhaust, finish_round, flip_records, has_pattern, losses, overwrite_inner_cells, packed,
 }
 
 const long = 32 * 600 - 16
@@ -16,11 +16,11 @@ test "a span that the patrol has begun to seal stays out of use, even if its blo
   var (heap, blocks) = packed([16, 48, 48, long, 16])
   if each(false, true) { heap.free(blocks[each(1, 2)]) }
   loss = each(losses)
-  for lost in 1..=3 { flip(edit heap, blocks[lost], loss) }
+  for lost in 1..=3 { flip_records(edit heap, blocks[lost], loss) }
   expect not heap.patrol(2)
 
   for healed in [1, 2] {
-    flip(edit heap, blocks[healed], loss)
+    flip_records(edit heap, blocks[healed], loss)
     expect heap.free(blocks[healed]) fails :sealed
   }
 
@@ -37,17 +37,17 @@ test "a span that the patrol has begun to seal stays out of use, even if its blo
   expect exhaust(edit heap) == [] and has_pattern(heap, blocks[3])
 }
 
-test "nor does it come back into use if it starts with an older sealed span, which heals" {
+test "a span that's being sealed stays out of use if it starts with an older one, which heals" {
   var (heap, blocks) = packed([16, 48, long, 16])
   heap.free(blocks[1])
-  flip(edit heap, blocks[0], [:header, :footer])
+  flip_records(edit heap, blocks[0], [:header, :footer])
   heap.patrol_all()
   expect events(edit heap) == [:sealed(blocks[0])]
 
-  for lost in 0..3 { flip(edit heap, blocks[lost], [:header, :footer]) }
+  for lost in 0..3 { flip_records(edit heap, blocks[lost], [:header, :footer]) }
   expect not heap.patrol(1)
   expect heap.bytes(blocks[2]) fails :sealed
-  for healed in 0..2 { flip(edit heap, blocks[healed], [:header, :footer]) }
+  for healed in 0..2 { flip_records(edit heap, blocks[healed], [:header, :footer]) }
   heap.patrol_all()
   expect exhaust(edit heap) == []
   expect events(edit heap) == [:sealed(spanning(blocks[0], blocks[2]))]
@@ -57,9 +57,9 @@ test "a free block that heals while it's being sealed isn't joined to its neighb
   var (heap, blocks) = packed([long, 16])
   heap.free(blocks[0])
   loss = each(losses)
-  flip(edit heap, blocks[0], loss)
+  flip_records(edit heap, blocks[0], loss)
   expect not heap.patrol(1)
-  flip(edit heap, blocks[0], loss)
+  flip_records(edit heap, blocks[0], loss)
   heap.free(blocks[1])
   _ = finish_round(edit heap)
   expect events(edit heap) == [:sealed(blocks[0])]
@@ -68,9 +68,9 @@ test "a free block that heals while it's being sealed isn't joined to its neighb
 
 test "a call doesn't seal the tail of a span that the patrol has begun to seal" {
   var (heap, blocks) = packed([32 * 200 - 16, 16, 32 * 100 - 16])
-  for block in blocks { flip(edit heap, block, [:header, :footer]) }
+  for block in blocks { flip_records(edit heap, block, [:header, :footer]) }
   expect not heap.patrol(1)
-  flip(edit heap, blocks[0], [:header, :footer])
+  flip_records(edit heap, blocks[0], [:header, :footer])
   expect blocks.all(block => heap.free(block) fails :sealed)
   _ = finish_round(edit heap)
   expect events(edit heap) == [:sealed(spanning(blocks[0], blocks[2]))]
@@ -79,12 +79,12 @@ test "a call doesn't seal the tail of a span that the patrol has begun to seal" 
 test "a call that can't find the end of a lost span leaves it as it was" {
   var (heap, blocks) = packed([48, 48, long])
   loss = each(losses)
-  for block in blocks { flip(edit heap, block, loss) }
+  for block in blocks { flip_records(edit heap, block, loss) }
   before = copy heap.memory()
   expect heap.free(blocks[0]) fails :sealed
   expect heap.memory() == before
 
-  for block in blocks { flip(edit heap, block, loss) }
+  for block in blocks { flip_records(edit heap, block, loss) }
   expect heap.survey() == blocks.map(block => Span { block, state: :live })
   expect events(edit heap) == []
 }
@@ -108,15 +108,15 @@ test "a span stays sealed if the bits that got it sealed flip again" {
   var (heap, blocks) = packed([size, size, size, 16])
   if each(false, true) { heap.free(blocks[1]) }
   loss = each(losses)
-  for lost in 0..3 { flip(edit heap, blocks[lost], loss) }
+  for lost in 0..3 { flip_records(edit heap, blocks[lost], loss) }
   heap.patrol_all()
 
   for lost in 0..3 {
-    if each(false, true) { flip(edit heap, blocks[lost], loss) }
+    if each(false, true) { flip_records(edit heap, blocks[lost], loss) }
   }
 
   if each(false, true) {
-    damage_inner_cells(edit heap, spanning(blocks[0], blocks[2]), 0)
+    overwrite_inner_cells(edit heap, spanning(blocks[0], blocks[2]), 0)
   }
 
   expect_sealed_for_good(edit heap, blocks)
@@ -126,7 +126,7 @@ test "a span stays sealed if all of memory goes back to how it was" {
   var (heap, blocks) = packed([48, 48, 48, 16])
   if each(false, true) { heap.free(blocks[1]) }
   before = copy heap.memory()
-  for lost in 0..3 { flip(edit heap, blocks[lost], [:header, :footer]) }
+  for lost in 0..3 { flip_records(edit heap, blocks[lost], [:header, :footer]) }
   heap.patrol_all()
   heap.memory().copy_from(before)
   expect_sealed_for_good(edit heap, blocks)

@@ -2,7 +2,7 @@
 
 import random
 import spareheap { Block, Span, SpareHeap }
-import ./drills { contents, damage, events, lose, losses }
+import ./drills { contents, events, flip_check_and_entry, losses, overwrite_records }
 
 const buffer = Block { offset: 520, size: 496 }
 const rest = Block { offset: 1032, size: 3568 }
@@ -29,7 +29,7 @@ fn holding_a_dump(keys: (u64, u64)) -> SpareHeap {
 test "a lost buffer that holds another heap's records is sealed whole" {
   var heap = holding_a_dump(each(key_pairs))
   dump = copy contents(heap, buffer)
-  lose(edit heap, buffer)
+  flip_check_and_entry(edit heap, buffer)
   expect heap.survey()
     == [Span { block: buffer, state: :sealed }, Span { block: rest, state: :live }]
   expect events(edit heap) == [:sealed(buffer)]
@@ -62,7 +62,7 @@ fn busy_memory(key: u64, edit rng: random.Rng) -> List<u8> {
   for block in List.filled_by(16, _ => heap.allocate(rng.below(100))) {
     match rng.below(4) {
       0 => heap.free(block)
-      1 => lose(edit heap, block)
+      1 => flip_check_and_entry(edit heap, block)
       else => {}
     }
   }
@@ -88,7 +88,7 @@ test "records made under any other key are like any other payload" (key: u64, se
       expect heap.free(inner) fails :not_found
     }
 
-    damage(edit heap, whole, losses[rng.below(losses.size)])
+    overwrite_records(edit heap, whole, losses[rng.below(losses.size)])
     expect heap.survey() == [Span { block: whole, state: :sealed }]
     expect events(edit heap) == [:sealed(whole)] and contents(heap, whole) == dump
   }

@@ -2,7 +2,7 @@
 
 import random
 import spareheap { Block, Span, SpareHeap }
-import ./drills { events, exhaust, lose, offset_of, packed }
+import ./drills { events, exhaust, flip_check_and_entry, offset_of, packed }
 
 const row = Block { offset: 1_179_400, size: 176 }
 const middle = Block { offset: 1_179_464, size: 48 }
@@ -18,7 +18,7 @@ fn seal_many(edit heap: SpareHeap, blocks: [Block], count: Size) -> List<Block> 
   singles = List.filled_by(count, i => blocks[2 * i])
   in_row = List.filled_by(3, i => Block { offset: row.offset + 64 * i, size: 48 })
   for lost in [singles, in_row] {
-    for block in lost { lose(edit heap, block) }
+    for block in lost { flip_check_and_entry(edit heap, block) }
     heap.patrol_all()
   }
 
@@ -60,7 +60,7 @@ test "a span whose records say that it's sealed is sealed for good, if it wasn't
   heap.free(blocks[0])
   before = copy heap.memory()
   var twin = copy heap
-  lose(edit twin, blocks[0])
+  flip_check_and_entry(edit twin, blocks[0])
   twin.patrol_all()
 
   heap.memory().copy_from(twin.memory())
@@ -84,7 +84,7 @@ test "nothing that the log calls sealed is used again, whatever is written back"
   blocks = sizes.map(size => heap.allocate(32 * size - 16))
   for _ in 0..3 {
     copies.push(copy heap.memory())
-    for block in blocks.filter(_ => rng.chance(0.4)) { lose(edit heap, block) }
+    for block in blocks.filter(_ => rng.chance(0.4)) { flip_check_and_entry(edit heap, block) }
     if rng.chance(0.7) { heap.patrol_all() } else { _ = heap.patrol(rng.below(blocks.size)) }
     for event in events(edit heap) {
       if event is :sealed(span) { sealed.extend(granules_of(span)) }

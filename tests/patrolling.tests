@@ -1,6 +1,7 @@
 import spareheap { Block, Event, Record, Span, SpareHeap }
 import ./drills {
-  damage, damage_inner_cells, events, exhaust, finish_round, has_pattern, losses, packed, pattern,
+  events, exhaust, finish_round, has_pattern, losses, overwrite_inner_cells, overwrite_records,
+  packed, pattern,
 }
 
 // Makes a heap in which every other block is free, and all are in one list.
@@ -13,7 +14,7 @@ fn checkered() -> (SpareHeap, List<Block>) {
 test "a patrol checks only as many blocks as it's asked to, and carries on from there" {
   var (heap, blocks) = packed([48; 5])
   record = each(Record.all)
-  for block in blocks { damage(edit heap, block, [record]) }
+  for block in blocks { overwrite_records(edit heap, block, [record]) }
   expect not heap.patrol(0) and events(edit heap) == []
   for pair in blocks.chunks(2) {
     expect heap.patrol(2) == (pair.size == 1)
@@ -59,7 +60,7 @@ test "one round rebuilds a list that has lost every link" {
 
 test "a long lost span is sealed a stretch at a time, and logged once" {
   var (heap, blocks) = packed([16, 32 * 1000 - 16, 16])
-  damage(edit heap, blocks[1], each(losses))
+  overwrite_records(edit heap, blocks[1], each(losses))
   expect finish_round(edit heap, 1) == 1 + 4 + 1
   expect finish_round(edit heap, 1) == 1 + 4 + 1  // This one checks its signposts.
   expect events(edit heap) == [:sealed(blocks[1])]
@@ -68,7 +69,7 @@ test "a long lost span is sealed a stretch at a time, and logged once" {
 
 test "a lost span that ends where a step does isn't sealed with its neighbor" {
   var (heap, blocks) = packed([32 * each(256, 257, 258, 513) - 16, 16])
-  damage(edit heap, blocks[0], each(losses))
+  overwrite_records(edit heap, blocks[0], each(losses))
   heap.patrol_all()
   expect events(edit heap) == [:sealed(blocks[0])]
 }
@@ -76,12 +77,12 @@ test "a lost span that ends where a step does isn't sealed with its neighbor" {
 test "a patrol restores a sealed span's signposts, and logs each 8 KiB that needed it" {
   (granules, stretches) = each((3, 1), (257, 1), (258, 1), (259, 2), (1000, 4))
   var (heap, blocks) = packed([32 * (granules - 2) - 16, 16, 16])
-  for block in blocks { damage(edit heap, block, [:header, :footer]) }
+  for block in blocks { overwrite_records(edit heap, block, [:header, :footer]) }
   span = heap.survey()[0].block
   expect events(edit heap) == [:sealed(span)]
   sealed = copy heap.memory()
 
-  damage_inner_cells(edit heap, span, each(0, 0xff))
+  overwrite_inner_cells(edit heap, span, each(0, 0xff))
   if each(false, true) { heap.patrol_all() } else { _ = finish_round(edit heap, 1) }
   expect blocks.all(block => heap.free(block) fails :sealed)
   expect heap.memory() == sealed
@@ -90,11 +91,11 @@ test "a patrol restores a sealed span's signposts, and logs each 8 KiB that need
 
 test "a sealed span that's lost while the patrol is partway through it is sealed again, whole" {
   var (heap, blocks) = packed([32 * 1000 - 16, 16])
-  damage(edit heap, blocks[0], [:header, :footer])
+  overwrite_records(edit heap, blocks[0], [:header, :footer])
   heap.patrol_all()
   sealed = copy heap.memory()
   expect not heap.patrol(each(1..4))
-  damage(edit heap, blocks[0], each(losses))
+  overwrite_records(edit heap, blocks[0], each(losses))
   _ = finish_round(edit heap, 1)
   expect heap.memory() == sealed
   expect events(edit heap) == [:sealed(blocks[0]), :sealed(blocks[0])]
@@ -102,7 +103,7 @@ test "a sealed span that's lost while the patrol is partway through it is sealed
 
 test "a sealed span is still a sound neighbor while the patrol is partway through it" {
   var (heap, blocks) = packed([32 * 1000 - 16, 16])
-  damage(edit heap, blocks[0], [:header, :footer])
+  overwrite_records(edit heap, blocks[0], [:header, :footer])
   heap.patrol_all()
   expect not heap.patrol(1)
   heap.free(blocks[1])
@@ -131,7 +132,10 @@ test "the patrol keeps its place when the blocks around it are joined and reused
 test "the patrol keeps its place when a call seals a span around it" {
   var (heap, blocks) = packed([16, 16, 16])
   expect not heap.patrol(1)
-  for lost in [0, 1] { damage(edit heap, blocks[lost], [:header, :footer]) }
+  for lost in [0, 1] {
+    overwrite_records(edit heap, blocks[lost], [:header, :footer])
+  }
+
   expect heap.free(blocks[0]) fails :sealed
   expect finish_round(edit heap, 1) == 1
   expect events(edit heap) == [:sealed(Block { offset: blocks[0].offset, size: 48 })]
@@ -140,7 +144,7 @@ test "the patrol keeps its place when a call seals a span around it" {
 test "free neighbors that damage kept apart are joined by the patrol" {
   var (heap, blocks) = packed([48, 48])
   heap.free(blocks[0])
-  damage(edit heap, blocks[0], [:footer])
+  overwrite_records(edit heap, blocks[0], [:footer])
   heap.memory()[4..8].fill(0xff)  // This is the first block's signpost.
   heap.free(blocks[1])
   expect heap.allocate(112) fails :needs_patrol

@@ -2,7 +2,8 @@
 
 import spareheap { Block, SpareHeap, Totals }
 import ./drills {
-  counting, damage, events, finish_round, flip_bytes, logged, losses, refused_pieces, with_table,
+  counting, events, finish_round, flip_bytes, logged, losses, overwrite_records, refused_pieces,
+  with_table,
 }
 
 fn damaged_offsets(edit heap: SpareHeap) -> List<Int> {
@@ -64,11 +65,11 @@ test "the patrol leaves a block that's freed while it's partway through" {
   expect events(edit heap) == [] and heap.bytes(plain).all(byte => byte == 0xff)
 }
 
-test "and one that loses its records, whether or not it's sealed yet" {
+test "the patrol leaves a block that's lost while it's partway through, sealed yet or not" {
   var heap = SpareHeap(65_536)
   block = heap.allocate_checked(30_000)
   expect not heap.patrol(1)
-  damage(edit heap, block, each(losses))
+  overwrite_records(edit heap, block, each(losses))
   flip_bytes(edit heap, [block.offset + 9000])
   if each(false, true) { _ = finish_round(edit heap, 1) }
   heap.patrol_all()

@@ -3,7 +3,7 @@
 
 import random { Rng }
 import spareheap { BadBlock, Block, SpareHeap }
-import ./drills { damage, events, has_pattern, pattern, refusals, with_all_room }
+import ./drills { events, has_pattern, overwrite_records, pattern, refusals, with_all_room }
 
 data Model {
   block: Block,
@@ -211,7 +211,7 @@ fn Trial.patrol_all(edit self) {
 fn Trial.seal(edit self, i: Size) {
   if @models[i].is_sealed { return }
   @patrol_all()
-  damage(edit @heap, @models[i].block, [:header, :footer])
+  overwrite_records(edit @heap, @models[i].block, [:header, :footer])
   @models[i].is_sealed = true
   @patrol_all()
 }
@@ -235,7 +235,9 @@ fn Trial.step(edit self, has_stray_writes: Bool) {
     }
     78..=79 => @patrol_all()
     80..=94 => @hit(i)
-    95..=98 => if not @models[i].is_sealed { damage(edit @heap, @models[i].block, [:header]) }
+    95..=98 => if not @models[i].is_sealed {
+      overwrite_records(edit @heap, @models[i].block, [:header])
+    }
     else => @seal(i)
   }
 

@@ -1,7 +1,9 @@
 // A checked block's good pieces can still be read after it's sealed.
 
 import spareheap { Block, SpareHeap, Totals }
-import ./drills { counting, damage, events, flip, flip_bytes, losses, with_table }
+import ./drills {
+  counting, events, flip_bytes, flip_records, losses, overwrite_records, with_table,
+}
 
 test "a checked block is repaired, and then sealed, and its good pieces are rescued" {
   var (heap, block) = with_table()
@@ -26,7 +28,7 @@ test "a sealed block's piece stays damaged, whether it was found before the seal
   var (heap, block) = with_table()
   flip_bytes(edit heap, [530, 590])
   expect heap.read(block, 0, 1) fails :damaged
-  damage(edit heap, block, each(losses))
+  overwrite_records(edit heap, block, each(losses))
   expect heap.read(block, 64, 1) fails :damaged
 
   flip_bytes(edit heap, [530, 590])
@@ -42,7 +44,7 @@ test "in a sealed row, only the blocks that were live and checked can be read" {
   (freed, last) = (heap.allocate_checked(size), heap.allocate_checked(size))
   for block in [first, last] { heap.write(block, 0, counting(0, size)) }
   heap.free(freed)
-  for span in heap.survey()[..4] { damage(edit heap, span.block, [:header, :footer]) }
+  for span in heap.survey()[..4] { overwrite_records(edit heap, span.block, [:header, :footer]) }
   row = heap.survey()[0].block
   expect events(edit heap) == [:sealed(row)]
 
@@ -58,7 +60,7 @@ test "a block that's too long for a call to seal can be read before, during and 
   var heap = SpareHeap(65_536)
   block = heap.allocate_checked(30_000)
   heap.write(block, 29_800, counting(0, 200))
-  flip(edit heap, block, each(losses))
+  flip_records(edit heap, block, each(losses))
   flip_bytes(edit heap, [block.offset])
   for _ in 0..6 {
     expect heap.write(block, 0, []) fails :sealed

@@ -1,7 +1,7 @@
 // A plain block changes its size where it is if it can, and otherwise moves.
 
 import spareheap { Block, Record, Span, SpareHeap }
-import ./drills { damage, events, exhaust, has_pattern, losses, packed, pattern }
+import ./drills { events, exhaust, has_pattern, losses, overwrite_records, packed, pattern }
 
 fn span(offset: Size, size: Size, state: spareheap.State) -> Span {
   Span { block: Block { offset, size }, state }
@@ -69,41 +69,41 @@ test "a block that `free` would refuse is refused in the same way" {
   expect heap.resize(Block { offset: each(0, 1 << 56), size: 48 }, size) fails :not_found
 
   heap.free(blocks[2])
-  damage(edit heap, blocks[1], each(losses))
+  overwrite_records(edit heap, blocks[1], each(losses))
   expect heap.resize(blocks[1], size) fails :sealed
   expect events(edit heap) == [:sealed(blocks[1])] and has_pattern(heap, blocks[1])
 }
 
-test "the block after it is repaired before it's joined to either part" {
+test "the block after a resized one is repaired before it's joined to either part" {
   var (heap, blocks) = packed([48, 48, 16])
   heap.free(blocks[1])
   record = each(Record.all)
-  damage(edit heap, blocks[1], [record])
+  overwrite_records(edit heap, blocks[1], [record])
   (size, left) = each((16, 3), (80, 1), (112, 0))
   expect heap.resize(blocks[0], size) == Block { ..blocks[0], size }
   expect exhaust(edit heap).size == left
   expect events(edit heap) == [:repaired(blocks[1], record)]
 }
 
-test "a lost block after it is sealed, and never grown into" {
+test "a lost block after a resized one is sealed, and never grown into" {
   var (heap, blocks) = packed([48, 48, 16, 200])
   for i in [1, 3] { heap.free(blocks[i]) }
-  damage(edit heap, blocks[1], each(losses))
+  overwrite_records(edit heap, blocks[1], each(losses))
   (size, offset) = each((16, blocks[0].offset), (80, blocks[3].offset))
   resized = heap.resize(blocks[0], size)
   expect resized.offset == offset and heap.bytes(resized)[..16] == pattern(blocks[0])[..16]
   expect events(edit heap) == [:sealed(blocks[1])]
 }
 
-test "it fails as allocate does when damage hides the room" {
+test "resize fails as allocate does when damage hides the room" {
   var (heap, blocks) = packed([16, 16, 200])
   heap.free(blocks[2])
-  damage(edit heap, blocks[2], [:header, :footer])
+  overwrite_records(edit heap, blocks[2], [:header, :footer])
   expect heap.resize(blocks[0], 100) fails :needs_patrol
   expect heap.bytes(blocks[0]) == pattern(blocks[0])
 }
 
-test "a free block before it is only used if it can hold the whole new size" {
+test "a free block before a resized one is only used if it can hold the whole new size" {
   var (heap, blocks) = packed([80, 48])
   heap.free(blocks[0])
   expect heap.resize(blocks[1], 81) fails :full

@@ -2,8 +2,8 @@
 
 import spareheap { Block, SpareHeap }
 import ./drills {
-  counting, damage, events, exhaust, finish_round, flip_bytes, logged, losses, refused_pieces,
-  with_table, zeros,
+  counting, events, exhaust, finish_round, flip_bytes, logged, losses, overwrite_records,
+  refused_pieces, with_table, zeros,
 }
 
 test "a checked block shrinks, grows with zeros, and moves" {
@@ -26,7 +26,7 @@ test "a checked block shrinks, grows with zeros, and moves" {
   expect events(edit heap) == []
 }
 
-test "it takes the room of a new one, and never shows a byte that was cut off" {
+test "a resized checked block takes the room of a new one, and shows no byte that was cut off" {
   (from, is_hemmed_in) = (each(0, 12, 13, 64, 65, 128, 200), each(false, true))
   var start = SpareHeap(1024)
   block = start.allocate_checked(from)
@@ -46,7 +46,7 @@ test "it takes the room of a new one, and never shows a byte that was cut off" {
   }
 }
 
-test "a survey's size will do, and the checks aren't taken for contents" {
+test "resize accepts a survey's size, and doesn't take the checks for contents" {
   var (heap, _) = with_table()
   resized = heap.resize(heap.survey()[0].block, 300)
   expect heap.read(resized, 0, 300) == counting(0, 200) + zeros(100)
@@ -98,7 +98,7 @@ test "a checked block that can't be resized is left as it was" {
   expect heap.resize(block, each(3900, 1 << 56)) fails :full
   expect heap.read(block, 0, 200) == counting(0, 200) and events(edit heap) == []
 
-  damage(edit heap, block, each(losses))
+  overwrite_records(edit heap, block, each(losses))
   expect heap.resize(block, 70) fails :sealed
   expect heap.read(block, 0, 200) == counting(0, 200)
 }

@@ -2,7 +2,7 @@
 
 import random
 import spareheap { Block, SpareHeap }
-import ./drills { events, exhaust, flip, losses, packed }
+import ./drills { events, exhaust, flip_records, losses, packed }
 
 // The link leads from granule 2 to granule 0, which differ in one bit.
 test "a link that's flipped to lead to its own block is cut and logged" {
@@ -60,7 +60,9 @@ fn link_offsets(take heap: SpareHeap) -> List<Size> {
     .flat_map(span => [span.block.offset, span.block.offset + 4])
 }
 
-test "nor does any word that's copied over a link, from this heap or another" (seed: u64) {
+test "no word from this heap or another silently hides room if it's copied over a link" (
+  seed: u64,
+) {
   var rng = random.new(seed)
   sizes: List<Size> = List.filled_by(8, _ => 1 + rng.below(2))
   key: u64 = if rng.chance(0.5) { 0 } else { rng.next() }
@@ -79,7 +81,7 @@ test "nor does any word that's copied over a link, from this heap or another" (s
 }
 
 // Two of them can agree with each other, as when stale code unlinks a block.
-test "nor do two links that are copied over two others" {
+test "two links that are copied over two others don't silently hide room" {
   var (healthy, blocks) = packed([16; 8])
   for i in 0..8 by 2 { healthy.free(blocks[i]) }
   links = link_offsets(healthy)
@@ -96,7 +98,7 @@ test "nor do two links that are copied over two others" {
   }
 }
 
-test "nor does arithmetic on a link" (seed: u64) {
+test "arithmetic on a link doesn't silently hide room" (seed: u64) {
   var rng = random.new(seed)
   (healthy, room) = fragmented(List.filled_by(8, _ => 1 + rng.below(2)), edit rng)
   for link in link_offsets(healthy) {
@@ -115,9 +117,9 @@ test "a block that's freed before a long lost one needs a patrol to join it, onc
   var (heap, blocks) = packed([16, 32 * 600 - 16])
   heap.free(blocks[1])
   loss = each(losses)
-  flip(edit heap, blocks[1], loss)
+  flip_records(edit heap, blocks[1], loss)
   heap.free(blocks[0])
-  flip(edit heap, blocks[1], loss)
+  flip_records(edit heap, blocks[1], loss)
   expect heap.allocate(32 * 601 - 16) fails :needs_patrol
   heap.patrol_all()
   expect heap.allocate(32 * 601 - 16) succeeds
@@ -131,13 +133,13 @@ test "whatever is lost and heals, a patrol finds no room after `:full`" (seed: u
 
     lost = blocks.filter(_ => rng.chance(0.3))
     loss = losses[rng.below(losses.size)]
-    for block in lost { flip(edit heap, block, loss) }
+    for block in lost { flip_records(edit heap, block, loss) }
     for block in blocks.filter(_ => rng.chance(0.5)) {
       heap.free(block) catch _ {}
     }
 
     _ = heap.patrol(rng.below(4))
-    for block in lost { flip(edit heap, block, loss) }
+    for block in lost { flip_records(edit heap, block, loss) }
     _ = heap.patrol(rng.below(4))
 
     // A free block that's less than an eighth larger than what's asked for may be passed over.

@@ -2,7 +2,7 @@
 
 import random { Rng }
 import spareheap { Block, SpareHeap }
-import ./drills { events, exhaust, flip, flip_bytes, losses, packed }
+import ./drills { events, exhaust, flip_bytes, flip_records, losses, packed }
 
 test "a list whose first block was sealed raises no alarm after the patrol" {
   var (heap, blocks) = packed([16, 16, 16, 3984])
@@ -20,7 +20,7 @@ test "a list whose first block was sealed raises no alarm after the patrol" {
   expect events(edit heap) == []
 }
 
-test "nor does a list whose blocks an old copy of memory has taken away" {
+test "a list that an old copy of memory has emptied raises no alarm after the patrol" {
   var (heap, blocks) = packed([16, 16])
   when_full = copy heap.memory()
   heap.free(blocks[0])
@@ -71,10 +71,10 @@ fn Trial.harm(edit self) {
   match @rng.below(10) {
     0..=3 => {
       loss = @rng.below(losses.size)
-      flip(edit @heap, block, losses[loss])
+      flip_records(edit @heap, block, losses[loss])
       @flipped.push((block, loss))
     }
-    4 => if @flipped.pop() is some((lost, loss)) { flip(edit @heap, lost, losses[loss]) }
+    4 => if @flipped.pop() is some((lost, loss)) { flip_records(edit @heap, lost, losses[loss]) }
     5 => @heap.memory()[block.offset + @rng.below(16)] ^= u8(1 + @rng.below(255))
     6 => @heap.memory()[@rng.below(@heap.memory().size)] ^= u8(1 + @rng.below(255))
     7 => if @rng.choice(@copies) is some(past) {

@@ -196,7 +196,10 @@ test "stray writes never lead the heap to harm a payload or reuse a sealed span"
   weather(seed, key, 0.0, (edit storm) => storm.scribble())
 }
 
-test "nor do bits that flip, and later flip back" (seed: u64, key: u64) {
+test "bits that flip and flip back never lead the heap to harm a payload or reuse a sealed span" (
+  seed: u64,
+  key: u64,
+) {
   weather(seed, key, 0.0, (edit storm) => match storm.rng.below(5) {
     0 => storm.scribble()
     1 | 2 => storm.flip_row()
@@ -204,7 +207,10 @@ test "nor do bits that flip, and later flip back" (seed: u64, key: u64) {
   })
 }
 
-test "nor do they make `read` give anything but what was written" (seed: u64, key: u64) {
+test "stray writes and flipped bits never make `read` give anything but what was written" (
+  seed: u64,
+  key: u64,
+) {
   weather(seed, key, 0.7, (edit storm) => match storm.rng.below(5) {
     0..=2 => storm.scribble()
     3 => storm.flip_row()

@@ -2,10 +2,10 @@
 // shows up as a repair.
 
 import spareheap { SpareHeap }
-import ./drills { damage, packed }
+import ./drills { overwrite_records, packed }
 
 fn examined_by<E>(edit heap: SpareHeap, call: fn(edit SpareHeap) fails E) -> u64 fails E {
-  for span in heap.survey() { damage(edit heap, span.block, [:header]) }
+  for span in heap.survey() { overwrite_records(edit heap, span.block, [:header]) }
   before = heap.totals().repairs
   call(edit heap)
   heap.totals().repairs - before
