@@ -1,111 +1,118 @@
 // Times the heap at several sizes. Each is about half full of blocks of up to 256 bytes.
 
-import random
-import spareheap { Block, SpareHeap }
+import random { Rng }
+import spareheap { Block, Capacity, SpareHeap }
 
 const calls = 2_000_000
+const capacities: List<Capacity> = [1 << 16, 1 << 20, 1 << 26, 1 << 30]
 
-fn per_item(started: MonotonicTime, count: Int) -> Text {
-  nanoseconds = (Clock.monotonic() - started).float_seconds() * 1e9 / F64(count)
-  "{nanoseconds.to_fixed(1)} ns".pad_start(12)
+// A heap whose blocks are all plain, or all checked.
+type Workload { heap: SpareHeap, rng: Rng, is_checked: Bool, blocks: List<Block> = [] }
+
+fn Workload.new(capacity: Capacity, is_checked: Bool) -> Workload {
+  var workload = Workload { heap: SpareHeap(capacity), rng: random.new(1), is_checked }
+  workload.blocks = List.filled_by(capacity / 320, _ => workload.allocate())
+  workload
 }
 
-fn measure(capacity: spareheap.Capacity) -> Text {
-  var heap = SpareHeap(capacity), rng = random.new(1)
-  var blocks = List.filled_by(capacity / 320, _ => heap.allocate(rng.between(1, 256)))
-  var row = "{capacity >> 10} KiB".pad_start(12)
-
-  var started = Clock.monotonic()
-  for _ in 0..calls {
-    i = rng.below(blocks.size)
-    heap.free(blocks[i])
-    blocks[i] = heap.allocate(rng.between(1, 256))
-  }
-
-  row += per_item(started, calls)
-
-  started = Clock.monotonic()
-  for _ in 0..calls { heap.bytes(blocks[rng.below(blocks.size)])[0] ^= 1 }
-  row += per_item(started, calls)
-
-  started = Clock.monotonic()
-  for _ in 0..calls { _ = heap.patrol(1) }
-  row + per_item(started, calls)
+inline fn Workload.allocate(edit self) -> Block {
+  size = @rng.between(1, 256)
+  if @is_checked { @heap.allocate_checked(size) } else { @heap.allocate(size) }
 }
 
-// The same with checked blocks. `read` and `write` are of a whole block.
-fn measure_checked(capacity: spareheap.Capacity) -> Text {
-  var heap = SpareHeap(capacity), rng = random.new(1)
-  var blocks = List.filled_by(capacity / 320, _ => heap.allocate_checked(rng.between(1, 256)))
-  var row = "{capacity >> 10} KiB".pad_start(12)
+inline fn Workload.any_block(edit self) -> Block { @blocks[@rng.below(@blocks.size)] }
 
-  var started = Clock.monotonic()
-  for _ in 0..calls {
-    i = rng.below(blocks.size)
-    heap.free(blocks[i])
-    blocks[i] = heap.allocate_checked(rng.between(1, 256))
-  }
+fn Workload.time_free_and_allocate(edit self) -> Text {
+  time(() => {
+    i = @rng.below(@blocks.size)
+    @heap.free(@blocks[i])
+    @blocks[i] = @allocate()
+  })
+}
 
-  row += per_item(started, calls)
+fn Workload.time_bytes(edit self) -> Text {
+  time(() => {
+    block = @any_block()
+    @heap.bytes(block)[0] ^= 1
+  })
+}
 
-  started = Clock.monotonic()
-  for _ in 0..calls {
-    block = blocks[rng.below(blocks.size)]
-    _ = heap.read(block, 0, block.size)
-  }
+// `read` and `write` are of a whole block.
+fn Workload.time_read(edit self) -> Text {
+  time(() => {
+    block = @any_block()
+    _ = @heap.read(block, 0, block.size)
+  })
+}
 
-  row += per_item(started, calls)
+fn Workload.time_write(edit self) -> Text {
+  data = @rng.bytes(256)
+  time(() => {
+    block = @any_block()
+    @heap.write(block, 0, data[..block.size])
+  })
+}
 
-  data = rng.bytes(256)
-  started = Clock.monotonic()
-  for _ in 0..calls {
-    block = blocks[rng.below(blocks.size)]
-    heap.write(block, 0, data[..block.size])
-  }
-
-  row += per_item(started, calls)
-
-  started = Clock.monotonic()
-  for _ in 0..calls { _ = heap.patrol(1) }
-  row + per_item(started, calls)
+fn Workload.time_patrol_step(edit self) -> Text {
+  time(() => { _ = @heap.patrol(1) })
 }
 
 // Gives blocks new sizes, so that some shrink, some grow where they are, and some move.
-fn measure_resize(capacity: spareheap.Capacity, is_checked: Bool) -> Text {
-  var heap = SpareHeap(capacity), rng = random.new(1)
-  var blocks = List.filled_by(capacity / 320, _ => {
-    size = rng.between(1, 256)
-    if is_checked { heap.allocate_checked(size) } else { heap.allocate(size) }
+fn Workload.time_resize(edit self) -> Text {
+  time(() => {
+    i = @rng.below(@blocks.size)
+    @blocks[i] = @heap.resize(@blocks[i], @rng.between(1, 256))
   })
-
-  started = Clock.monotonic()
-  for _ in 0..calls {
-    i = rng.below(blocks.size)
-    blocks[i] = heap.resize(blocks[i], rng.between(1, 256))
-  }
-
-  per_item(started, calls)
 }
 
-fn measure_longest_step() -> Text {
+// A round over 1 MiB of payload is 128 steps.
+fn time_longest_step() -> Text {
   var heap = SpareHeap(2 << 20)
   _ = heap.allocate_checked(1 << 20)
+  time(() => heap.patrol_all(), repeats: 1000, items: 128)
+}
+
+// Repeats some work, and returns the time for each of the items in it, as a cell of a table.
+fn time<E>(work: fn() fails E, repeats: Size = calls, items: Size = 1) -> Text fails E {
   started = Clock.monotonic()
-  for _ in 0..1000 { heap.patrol_all() }
-  per_item(started, 1000 * 128)
+  for _ in 0..repeats { work() }
+  nanoseconds = (Clock.monotonic() - started).float_seconds() * 1e9 / F64(repeats * items)
+  "{nanoseconds.to_fixed(1)} ns".pad_start(12)
+}
+
+fn print_row(capacity: Capacity, cells: [Text]) {
+  Console.print("{capacity >> 10} KiB".pad_start(12) + cells.join(""))
 }
 
 fn main() {
   Console.print("    capacity  free+alloc       bytes patrol step")
-  for power in [16, 20, 26, 30] { Console.print(measure(1 << power)) }
+  for capacity in capacities {
+    var plain = Workload(capacity, is_checked: false)
+    print_row(capacity, [
+      plain.time_free_and_allocate(),
+      plain.time_bytes(),
+      plain.time_patrol_step(),
+    ])
+  }
 
   Console.print("     checked  free+alloc        read       write patrol step")
-  for power in [16, 20, 26, 30] { Console.print(measure_checked(1 << power)) }
-  Console.print("A step over 8 KiB of payload: {measure_longest_step().trim()}")
+  for capacity in capacities {
+    var checked = Workload(capacity, is_checked: true)
+    print_row(capacity, [
+      checked.time_free_and_allocate(),
+      checked.time_read(),
+      checked.time_write(),
+      checked.time_patrol_step(),
+    ])
+  }
+
+  Console.print("A step over 8 KiB of payload: {time_longest_step().trim()}")
 
   Console.print("      resize       plain     checked")
-  for power in [16, 20, 26, 30] {
-    label = "{1 << (power - 10)} KiB".pad_start(12)
-    Console.print(label + measure_resize(1 << power, false) + measure_resize(1 << power, true))
+  for capacity in capacities {
+    print_row(capacity, [false, true].map(is_checked => {
+      var workload = Workload(capacity, is_checked)
+      workload.time_resize()
+    }))
   }
 }
