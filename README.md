@@ -191,6 +191,8 @@ The chances below are worked out, and only roughly tested if at all. The tests u
   until you write that whole piece. Damage that a move finds is logged at the block's old place.
 - The system may supply the heap's pages only as they're first written, so a machine that's short of
   memory can still end the program later.
+- If your own program says `must not panic`, `stet prove` still reports guards inside this package,
+  though the package's own proof rules them out.
 
 ## Costs
 A plain block uses its size plus 16 bytes, rounded up to a multiple of 32. A checked one uses 4 more
